@@ -1,0 +1,106 @@
+// Reads and writes Netpbm pictures. Such a file has a header of text, and then the bare pixels.
+must not panic
+
+import ./picture { Picture, Side }
+
+pub table Problem | message: LogLine {
+  unknown_format  | "it isn't a PPM or PGM picture"
+  bad_header      | "its header needs a width, a height and a maximum value"
+  bad_size        | "its width and height have to be from 1 to 65535"
+  not_8_bit       | "its maximum value has to be 255, which is 8 bits for each sample"
+  bad_sample      | "a sample isn't a number from 0 to 255"
+  too_few_pixels  | "it has fewer pixels than its header says"
+  too_many_pixels | "there's more after its last pixel"
+}
+
+table Format | magic: Str | is_gray: Bool | is_text: Bool {
+  text_gray  | "P2"       | true          | true
+  text_color | "P3"       | false         | true
+  raw_gray   | "P5"       | true          | false
+  raw_color  | "P6"       | false         | false
+}
+
+const whitespace = ascii_set_where(c => c is ' ' | 9..=13)
+const line_ends = ascii_set("\r\n")
+
+// Reads a PPM or a PGM. A raw PPM's pixels stay in the memory that the file was read into.
+pub fn decode(take file: List<u8>) -> Picture {
+  var words = Words { rest: file }
+  magic = words.next()
+  format = Format.all.first_where(f => f.magic.bytes == magic) else fail Problem.unknown_format
+  width = Side.of(words.header_number()) else fail Problem.bad_size
+  height = Side.of(words.header_number()) else fail Problem.bad_size
+  if words.header_number() != 255 { fail Problem.not_8_bit }
+
+  count = width * height * (if format.is_gray { 1 } else { 3 })
+  samples = if format.is_text {
+    words.text_samples(count)
+  } else {
+    words.skip_comment()
+    rest_size = words.rest.size
+    raw_samples(file, rest_size, count)
+  }
+
+  Picture { width, height, samples: if format.is_gray { gray_to_color(samples) } else { samples } }
+}
+
+// A raw PPM is this header, followed by the picture's samples.
+pub fn ppm_header(picture: Picture) -> Text { "P6\n{picture.width} {picture.height}\n255\n" }
+
+// The words of a file's text, which are separated by whitespace and comments.
+type Words { rest: [u8] }
+
+// Returns an empty word at the end of the file.
+fn Words.next(edit self) -> [u8] {
+  loop {
+    @rest = @rest[@rest.skip(0, whitespace)..]
+    if not @rest.starts_with("#") { break }
+    @skip_comment()
+  }
+
+  size = @rest.find_where(byte => byte == '#' or whitespace.has(byte)) else @rest.size
+  word = @rest[..size]
+  @rest = @rest[size..]
+  word
+}
+
+fn Words.skip_comment(edit self) {
+  if @rest.starts_with("#") { @rest = @rest[@rest.find_in_or_end(line_ends)..] }
+}
+
+fn Words.header_number(edit self) -> Int { @next().parse_digits(10) else fail Problem.bad_header }
+
+// The list grows as samples are found, so a header can't make it larger than the file.
+fn Words.text_samples(edit self, count: Size) -> List<u8> {
+  claim if succeeds { result.size == count }
+
+  var samples = List<u8>()
+  for _ in 0..count {
+    word = @next()
+    if word.is_empty() { fail Problem.too_few_pixels }
+    number = word.parse_digits(10) else fail Problem.bad_sample
+    samples.push(u8.of(number) else fail Problem.bad_sample)
+  }
+
+  if not @next().is_empty() { fail Problem.too_many_pixels }
+  samples
+}
+
+// Just one byte of whitespace follows the header, since a sample may look like whitespace too.
+fn raw_samples(take file: List<u8>, size_after_header: Size, count: Size) -> List<u8> {
+  require size_after_header <= file.size
+  claim if succeeds { result.size == count }
+
+  if size_after_header <= count { fail Problem.too_few_pixels }
+  start = file.size - size_after_header + 1
+  if file.skip(start + count, whitespace) < file.size { fail Problem.too_many_pixels }
+  file.truncate(start + count)
+  file.remove_range(0, start)
+  file
+}
+
+fn gray_to_color(grays: [u8]) -> List<u8> {
+  claim result.size == 3 * grays.size
+
+  List.filled_by(3 * grays.size, i => grays[i / 3])
+}

@@ -1,0 +1,50 @@
+fn decoded(file: [u8]) -> Picture { decode(copy file) }
+
+fn two_pixels() -> Picture {
+  Picture { width: 2, height: 1, samples: [10, 32, 35, 0, 128, 255] }
+}
+
+test "it reads color, as text or raw" {
+  expect decoded("P3\n2 1\n255\n10 32 35\n0 128 255\n") == two_pixels()
+
+  // The first three samples are a newline, a space and a #.
+  expect decoded(concat(["P6\n2 1\n255\n", two_pixels().samples])) == two_pixels()
+}
+
+test "it reads gray as color" {
+  expected = Picture { width: 1, height: 2, samples: [65, 65, 65, 66, 66, 66] }
+  expect decoded(each("P2 1 2 255 65 66", "P5 1 2 255 AB", "P5 1 2 255\nAB\n")) == expected
+}
+
+test "comments and any whitespace may part the words" {
+  expect decoded("P3#a\r\n2\t# b 7\r1 255 10 32 35 # c\n\n0 128 255#d") == two_pixels()
+  expect decoded("P5 1 1 255#a\nA").samples == [65, 65, 65]
+}
+
+test "a bad header is refused" {
+  expect decoded(each("", "P", "P1 1 1 0", "P61 1 255 abc", "GIF89a")) fails :unknown_format
+  expect decoded(each("P6", "P6 1 1", "P6 -1 1 255 ", "P6 1 1 255abc")) fails :bad_header
+  expect decoded(each("P6 0 1 255 ", "P6 1 0 255 ", "P6 65536 1 255 ")) fails :bad_size
+  expect decoded(each("P2 1 1 15 0", "P2 1 1 65535 0")) fails :not_8_bit
+}
+
+test "the pixels have to match the header" {
+  expect decoded(each("P6 1 1 255", "P6 1 1 255 ab", "P3 1 1 255 1 2")) fails :too_few_pixels
+  expect decoded(each("P6 65535 65535 255 a", "P3 65535 65535 255 1")) fails :too_few_pixels
+  expect decoded(each("P6 1 1 255 abcd", "P2 1 1 255 1 2")) fails :too_many_pixels
+  expect decoded("P2 1 1 255 {each("256", "-1", "1x", "9".repeat(30))}") fails :bad_sample
+}
+
+test "what's written reads back the same, unless it's cut short" (
+  first: picture.Color,
+  others: List<picture.Color>,
+  is_tall: Bool,
+  cut: u16,
+) {
+  samples = copy first[..] + others.flat_map(color => copy color[..])
+  (width, height) = if is_tall { (1, others.size + 1) } else { (others.size + 1, 1) }
+  original = Picture { width, height, samples }
+  file = concat([ppm_header(original), samples])
+  expect decoded(file) == original
+  expect decoded(file[..Int(cut) % file.size]) fails _
+}
