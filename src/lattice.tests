@@ -1,0 +1,135 @@
+import ./drawings { SmallSide, differences, draw, with_grain }
+import ./grid { Radius, Tolerance }
+
+fn smoothed(take picture: Picture, grid: Grid) -> Picture {
+  smooth(edit picture, grid)
+  picture
+}
+
+// A dark roof against a light sky, with a slanted edge between them.
+fn roof(width: Int, height: Int) -> Picture {
+  draw(width, height, (x, y) => if 2 * y > x + 5 { [90, 50, 40] } else { [170, 200, 230] })
+}
+
+// The plain lattice, in a Map and with exact arithmetic.
+type PlainLattice = Map<Key, [i128; 4]>
+
+fn plain_splat(picture: Picture, grid: Grid) -> PlainLattice {
+  var points = Map<Key, [i128; 4]>()
+  for pixel in 0..picture.width * picture.height {
+    color = color_at(picture.samples, pixel)
+    cell = grid.cell(pixel % picture.width, pixel / picture.width, color)
+    for k, corner in cell.corners {
+      edit sums = points.get_or_insert(corner, [0; 4])
+      for i in 0..3 { sums[i] += cell.weights[k] * color[i] }
+      sums[3] += cell.weights[k]
+    }
+  }
+
+  points
+}
+
+fn plain_smooth(picture: Picture, grid: Grid) -> Picture {
+  var points = plain_splat(picture, grid)
+  for step in steps {
+    before = copy points
+    for key, _ in before {
+      for neighbor in [key - step, key, key + step] {
+        sums = before.get(neighbor) else continue
+        edit total = points.get(key) else panic("it's a copy")
+        for i in 0..4 { total[i] += sums[i] }
+      }
+    }
+  }
+
+  draw(picture.width, picture.height, (x, y) => {
+    cell = grid.cell(x, y, color_at(picture.row(y), x))
+    var total = [i128(0); 4]
+    for k, corner in cell.corners {
+      sums = points.get(corner) else panic("it was splatted")
+      for i in 0..4 { total[i] += sums[i] * cell.weights[k] }
+    }
+
+    arrays.map([0, 1, 2], i => u8((2 * total[i] + total[3]) / (2 * total[3])))
+  })
+}
+
+// The filter that the lattice approximates: every pixel weighs every other by a Gaussian.
+fn bilateral(picture: Picture, radius: Int, tolerance: Int) -> Picture {
+  draw(picture.width, picture.height, (x, y) => {
+    own = color_at(picture.row(y), x)
+    var total = [0.0; 3], weights = 0.0
+    for pixel in 0..picture.width * picture.height {
+      color = color_at(picture.samples, pixel)
+      (dx, dy) = (pixel % picture.width - x, pixel / picture.width - y)
+      var squared = F64(dx * dx + dy * dy) / F64(radius * radius)
+      for i in 0..3 {
+        squared += (F64(Int(color[i]) - own[i]) / F64(tolerance)).powi(2)
+      }
+
+      weight = (-squared / 2.0).exp()
+      weights += weight
+      for i in 0..3 { total[i] += weight * F64(color[i]) }
+    }
+
+    arrays.map(total, sum => u8((sum / weights).round().to_int_clamped(0, 255)))
+  })
+}
+
+test "a solid color comes back unchanged" (
+  width: SmallSide,
+  height: SmallSide,
+  color: Color,
+  radius: Radius,
+  tolerance: Tolerance,
+) {
+  solid = draw(width, height, (_, _) => color)
+  expect smoothed(solid, Grid.new(radius, tolerance)) == solid
+}
+
+test "it matches the plain lattice" (
+  width: SmallSide,
+  height: SmallSide,
+  grain: u8,
+  radius: SmallSide,
+  tolerance: Tolerance,
+) {
+  photo = with_grain(roof(width, height), grain)
+  grid = Grid.new(radius, tolerance)
+  expect smoothed(photo, grid) == plain_smooth(photo, grid)
+}
+
+test "it stores just the corners that pixels touch, once each" (
+  width: SmallSide,
+  height: SmallSide,
+  grain: u8,
+  radius: SmallSide,
+  tolerance: Tolerance,
+) {
+  photo = with_grain(roof(width, height), grain)
+  grid = Grid.new(radius, tolerance)
+  lattice = splat(photo, grid)
+  expect lattice.points.keys.sorted() == plain_splat(photo, grid).keys().sorted()
+  expect lattice.sums.size == lattice.points.keys.size
+}
+
+// The last case blends across the edge. There it shows that the lattice's kernel isn't quite a
+// Gaussian, and that no blur passes through the points that aren't stored.
+test "it's close to a true bilateral filter" {
+  photo = with_grain(roof(24, 24), 20)
+  (radius, tolerance, mean_error) = each((2, 40, 0.6), (4, 20, 0.6), (8, 30, 0.6), (3, 150, 2.5))
+  errors =
+    differences(smoothed(photo, Grid.new(radius, tolerance)), bilateral(photo, radius, tolerance))
+  expect F64(errors.sum()) / F64(errors.size) < mean_error
+}
+
+test "grain is smoothed away, and no pixel takes color from across an edge" {
+  clean = roof(48, 32)
+  errors = differences(smoothed(with_grain(clean, 12), Grid.new(8, 20)), clean)
+  expect errors.all(error => error <= 4)
+}
+
+test "a line one pixel wide is left as it is" {
+  wires = draw(30, 30, (x, y) => if x == 7 or x == y { [20, 20, 20] } else { [200, 200, 200] })
+  expect smoothed(wires, Grid.new(8, 20)) == wires
+}
