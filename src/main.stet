@@ -1,18 +1,21 @@
 // flatten PHOTO FOLDER
 import cli
 import io
-import ./grid { Grid }
+import ./grid { Grid, Radius, Tolerance }
 import ./lattice
 import ./netpbm
+import ./output
 import ./picture { Picture }
+import ./tones
 
-// Smooths a photograph into flat areas with crisp edges.
+// Smooths a photograph into flat areas with crisp edges, and divides it into tone layers.
 data Options {
-  photo: cli.FileOrDash,           // an 8-bit PPM or PGM, or - for standard input
-  folder: cli.File,                // where to write flat.ppm
-  radius: grid.Radius = 8,         // how far to smooth, in pixels
-  tolerance: grid.Tolerance = 20,  // how different two colors can be and still blend, out of 255
-  passes: Passes = 3,              // how many times to smooth; more is flatter
+  photo: cli.FileOrDash,      // an 8-bit PPM or PGM, or - for standard input
+  folder: cli.File,           // where to write flat.ppm, and the layers from tone-1.pbm (darkest)
+  radius: Radius = 8,         // how far to smooth, in pixels
+  tolerance: Tolerance = 20,  // how far apart colors can be and still blend
+  passes: Passes = 3,         // how many times to smooth; more is flatter
+  layers: tones.Count = 4,    // how many tone layers to write
 }
 
 type Passes = Int where it >= 1
@@ -22,31 +25,35 @@ Options is cli.Cli {
   folder as "FOLDER",
   radius as "-r --radius",
   tolerance as "-t --tolerance",
-  passes as "-p --passes"
+  passes as "-p --passes",
+  layers as "-l --layers"
 }
 
 fn read_photo(path: Path?) -> Picture { netpbm.decode(io.reader_or_stdin(path).read_all()) }
 
-fn save(folder: Path, flat: Picture) {
-  io.make_folders(folder)
-  io.save_with("{folder}/flat.ppm", add => {
-    add(netpbm.ppm_header(flat))
-    add(flat.samples)
-  })
-}
-
 fn main() -> u8 {
   options = cli.read<Options>("flatten") catch e { return cli.report(e) }
-  var picture = read_photo(options.photo.path()) catch e {
+  (photo, folder) = (options.photo.path(), options.folder.path())
+  var picture = read_photo(photo) catch e {
     return match e {
       netpbm.Problem(problem) => io.report(1, "flatten: can't use the photo: {problem.message}")
       io.Error(error) => io.report(2, "flatten: {error}")
     }
   }
 
+  if photo is some(file) {
+    is_at_risk = output.would_destroy(folder, file) catch e { return io.report(3, "flatten: {e}") }
+    if is_at_risk {
+      return io.report(2, "flatten: the output would replace the photo")
+    }
+  }
+
   grid = Grid.new(options.radius, options.tolerance)
   for _ in 0..options.passes { lattice.smooth(edit picture, grid) }
 
-  save(options.folder.path(), picture) catch e { return io.report(3, "flatten: {e}") }
+  output.save(folder, picture, tones.layers(picture, options.layers)) catch e {
+    return io.report(3, "flatten: {e}")
+  }
+
   0
 }

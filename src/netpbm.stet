@@ -47,6 +47,9 @@ pub fn decode(take file: List<u8>) -> Picture {
 // A raw PPM is this header, followed by the picture's samples.
 pub fn ppm_header(picture: Picture) -> Text { "P6\n{picture.width} {picture.height}\n255\n" }
 
+// A raw PBM is this header, followed by a bit for each pixel, which is 1 for black.
+pub fn pbm_header(picture: Picture) -> Text { "P4\n{picture.width} {picture.height}\n" }
+
 // The words of a file's text, which are separated by whitespace and comments.
 type Words { rest: [u8] }
 
