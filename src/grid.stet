@@ -6,7 +6,7 @@
 // the whole numbers, and each unit cube is cut into 120 cells, one for each order that the five
 // fractions can come in. So finding a cell only takes a sort of five numbers. The coordinates are
 // fixed-point, which makes a pixel's weights add up exactly.
-import ./picture { Color, max_side }
+import ./picture { max_side }
 
 // The standard deviation of the blur across the picture, in pixels.
 pub type Radius = Int where 1 <= it <= 1000
@@ -19,6 +19,7 @@ pub const corner_count = dimensions + 1
 
 const fraction_bits = 20
 pub const whole_weight = 1 << fraction_bits
+const fraction_mask = whole_weight - 1
 
 // A lattice point, packed so that moving along an axis is one addition. From the lowest bit up, it
 // has 9 bits for each of the first three coordinates, 16 for the fourth, and then the point's
@@ -38,13 +39,39 @@ pub const steps: [Key; corner_count] = [
   1 + (1 << 9) + (1 << 18) + (1 << 27) + (1 << level_shift),
 ]
 
-// The corners around a pixel, and the share of its weight that each one gets.
-pub data Cell { corners: [Key; corner_count], weights: [Int; corner_count] }
+// A cell's corners are a walk across a unit cube, with one step along each of the five axes. `walk`
+// lists the axes in three bits each, from the lowest bits up.
+pub data Cell { start: Key, walk: i32 }
+
+pub inline fn Cell.corners(self) -> [Key; corner_count] {
+  var corners = [@start; corner_count]
+  for k in 0..dimensions { corners[k + 1] = corners[k] + steps[(@walk >> (3 * k)) & 7] }
+  corners
+}
+
+// Cells are found for this many pixels of a row at once, one in each lane of a vector.
+pub const batch = 16
+
+type Lanes = [i32; batch]
+
+// The cells of a batch of pixels. `weights[k][i]` is the share of pixel i that its corner k gets.
+pub type Cells {
+  starts: [Key; batch] = [0; batch],
+  walks: Lanes = [0; batch],
+  pub readonly weights: [[F64; batch]; corner_count] = [[0.0; batch]; corner_count],
+}
+
+pub fn Cells.new() -> Cells { Cells {} }
+
+pub inline fn Cells.at(self, i: Int) -> Cell { Cell { start: @starts[i], walk: @walks[i] } }
+
+// A column or a row of a picture.
+pub type Place = Int where 0 <= it < max_side
 
 type Unit = Int where 0 < it < whole_weight
 
 // The units say how far one level of red, green or blue, or one pixel of x or y, moves a point.
-pub type Grid { units: [Unit; dimensions] }
+pub type Grid { pub readonly units: [Unit; dimensions] }
 
 pub fn Grid.new(radius: Radius, tolerance: Tolerance) -> Grid {
   Grid {
@@ -65,30 +92,69 @@ fn unit(dimension: Int, deviation: Int) -> Unit {
   (scale * F64(whole_weight) / F64(deviation)).round().to_int() else panic("a unit is finite")
 }
 
-pub fn Grid.cell(self, x: Int, y: Int, color: Color) -> Cell {
-  require 0 <= x < max_side, 0 <= y < max_side
+// Finds the cells of a batch of pixels, the first of which is at x and y.
+pub simd fn Grid.find_cells(self, x: Place, y: Place, samples: [u8; 3 * batch], edit cells: Cells) {
+  // The whole part of x and y goes straight into the key, so that what's left fits in 32 bits.
+  across = 5 * @units[3] * x
+  down = @units[3] * x + 6 * @units[4] * y
+  origin = (across >> fraction_bits) * steps[3] + (down >> fraction_bits) * steps[4]
 
-  features = [Int(color[0]), Int(color[1]), Int(color[2]), x, y]
-  var key = 0, earlier = 0, fractions = [0; dimensions]
+  var coordinates = [[i32(0); batch]; dimensions]
+  for i in 0..batch {
+    red = i32(samples[3 * i]) * i32(@units[0])
+    green = i32(samples[3 * i + 1]) * i32(@units[1])
+    blue = i32(samples[3 * i + 2]) * i32(@units[2])
+    offset = i32(i) * i32(@units[3])
+    coordinates[0][i] = 2 * red
+    coordinates[1][i] = red + 3 * green
+    coordinates[2][i] = red + green + 4 * blue
+    coordinates[3][i] = red + green + blue + 5 * offset + i32(across & fraction_mask)
+    coordinates[4][i] = red + green + blue + offset + i32(down & fraction_mask)
+  }
+
+  for i in 0..batch {
+    a = coordinates[0][i] >> fraction_bits
+    b = coordinates[1][i] >> fraction_bits
+    c = coordinates[2][i] >> fraction_bits
+    d = coordinates[3][i] >> fraction_bits
+    level = 5 * (coordinates[4][i] >> fraction_bits) - a - b - c - d
+    cells.starts[i] =
+      origin + Int(a + (b << 9) + (c << 18)) + (Int(d) << 27) + (Int(level) << level_shift)
+  }
+
+  // The walk takes the axis with the largest fraction first. The low three bits remember each
+  // fraction's axis through the sort.
+  var fractions = [[i32(0); batch]; dimensions]
   for axis in 0..dimensions {
-    scaled = features[axis] * @units[axis]
-    coordinate = earlier + (axis + 2) * scaled
-    earlier += scaled
-    key += (coordinate >> fraction_bits) * steps[axis]
-
-    // The low bits remember the axis through the sort.
-    fractions[axis] = (coordinate % whole_weight) * 8 + axis
+    for i in 0..batch {
+      fractions[axis][i] = ((coordinates[axis][i] & fraction_mask) << 3) | i32(axis)
+    }
   }
 
-  // The corners are a walk across the cube, along the axis with the largest fraction first.
-  fractions.sort()
-  var cell = Cell { corners: [key; corner_count], weights: [whole_weight; corner_count] }
+  sort_descending(edit fractions)
+
+  // The weights are the gaps between the fractions.
+  var walks = [i32(0); batch], previous = [i32(whole_weight); batch]
   for k in 0..dimensions {
-    largest = fractions[dimensions - 1 - k]
-    cell.corners[k + 1] = cell.corners[k] + steps[largest % 8]
-    cell.weights[k + 1] = largest / 8
-    cell.weights[k] -= largest / 8
+    for i in 0..batch {
+      walks[i] |= (fractions[k][i] & 7) << (3 * k)
+      cells.weights[k][i] = F64(previous[i] - (fractions[k][i] >> 3))
+      previous[i] = fractions[k][i] >> 3
+    }
   }
 
-  cell
+  for i in 0..batch { cells.weights[dimensions][i] = F64(previous[i]) }
+  cells.walks = walks
+}
+
+// Sorts each lane's five numbers, by a sorting network.
+inline fn sort_descending(edit rows: [Lanes; dimensions]) {
+  firsts = [0, 1, 0, 1, 0, 2, 1, 3, 2]
+  seconds = [3, 4, 2, 3, 1, 4, 2, 4, 3]
+  for n in 0..9 {
+    (a, b) = (firsts[n], seconds[n])
+    for i in 0..batch {
+      (rows[a][i], rows[b][i]) = (max(rows[a][i], rows[b][i]), min(rows[a][i], rows[b][i]))
+    }
+  }
 }

@@ -1,4 +1,6 @@
-type Place = Int where 0 <= it < max_side
+import random
+import ./picture { Color, color_at }
+import ./plain_grid { PlainCell, plain_cell }
 
 // A key's five coordinates.
 fn unpacked(key: Key) -> [Int; dimensions] {
@@ -8,7 +10,7 @@ fn unpacked(key: Key) -> [Int; dimensions] {
 
 // The point that a cell's corners average to, in the paper's coordinates: six that add up to 0,
 // where a step along an axis adds 5 to one of them and takes 1 from the others.
-fn center(cell: Cell) -> List<F64> {
+fn center(cell: PlainCell) -> List<F64> {
   List.filled_by(corner_count, i => {
     var total = 0
     for k, corner in cell.corners {
@@ -27,7 +29,7 @@ test "a pixel's weight is all shared out, among corners that are a step apart" (
   y: Place,
   color: Color,
 ) {
-  cell = Grid.new(radius, tolerance).cell(x, y, color)
+  cell = plain_cell(Grid.new(radius, tolerance), x, y, color)
   expect cell.weights.all(weight => weight >= 0) and cell.weights.sum() == whole_weight
 
   walk = List.filled_by(dimensions, k => cell.corners[k + 1] - cell.corners[k])
@@ -41,7 +43,7 @@ test "distances in the lattice are those in position and color" (
   b: (Place, Place, Color),
 ) {
   grid = Grid.new(radius, tolerance)
-  (from, to) = (center(grid.cell(a.0, a.1, a.2)), center(grid.cell(b.0, b.1, b.2)))
+  (from, to) = (center(plain_cell(grid, a.0, a.1, a.2)), center(plain_cell(grid, b.0, b.1, b.2)))
   var in_lattice = 0.0
   for i in 0..corner_count { in_lattice += (from[i] - to[i]).powi(2) }
 
@@ -57,9 +59,47 @@ test "distances in the lattice are those in position and color" (
 
 // The coordinates only grow with each feature, so this is the largest key there is.
 test "the farthest corner and its neighbors fit in a key" {
-  farthest = Grid.new(1, 1).cell(max_side - 1, max_side - 1, [255, 255, 255]).corners[dimensions]
+  farthest =
+    plain_cell(Grid.new(1, 1), max_side - 1, max_side - 1, [255, 255, 255]).corners[dimensions]
   expect unpacked(farthest) == [295, 403, 473, 60_117, 70_873]
   expect unpacked(farthest + steps[dimensions]) == [296, 404, 474, 60_118, 70_874]
 }
 
 test "the sixth axis is the diagonal" { expect steps[..dimensions].sum() == steps[dimensions] }
+
+fn check_batch(grid: Grid, x: Place, y: Place, samples: [u8; 3 * batch]) {
+  var cells = Cells.new()
+  grid.find_cells(x, y, samples, edit cells)
+  for i in 0..batch {
+    expected = plain_cell(grid, x + i, y, color_at(samples, i))
+    expect cells.at(i).corners() == expected.corners
+    for k in 0..corner_count { expect cells.weights[k][i] == F64(expected.weights[k]) }
+  }
+}
+
+test "a batch has the same cells as its pixels have one at a time" (
+  radius: Radius,
+  tolerance: Tolerance,
+  x: Place,
+  y: Place,
+  seed: u32,
+) {
+  var rng = random.new(seed), samples = [u8(0); 3 * batch]
+  samples.copy_from(rng.bytes(3 * batch))
+  check_batch(Grid.new(radius, tolerance), x, y, samples)
+}
+
+// Black at the origin is on a lattice point, where all five fractions tie.
+test "so has a batch at the ends of every range" {
+  grid = Grid.new(each(1, 1000), each(1, 255))
+  check_batch(grid, each(0, max_side - 1), each(0, max_side - 1), [each(u8(0), 255); 3 * batch])
+}
+
+// A network that sorts every list of zeros and ones sorts any list.
+test "the sorting network sorts" {
+  bits = each(0..32)
+  var rows = [[i32(0); batch]; dimensions]
+  for axis in 0..dimensions { rows[axis][0] = i32((bits >> axis) & 1) }
+  sort_descending(edit rows)
+  expect rows.map(row => row[0]).reversed().is_sorted()
+}

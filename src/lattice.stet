@@ -1,9 +1,8 @@
 // One pass of an edge-preserving blur. Each pixel is spread onto the corners of its cell, the
 // corners are blurred with their neighbors, and each pixel is then read back from its own corners.
 // Pixels of different colors lie far apart in the lattice, so they don't mix.
-import arrays
-import ./grid { Grid, Key, corner_count, steps }
-import ./picture { Color, Picture, color_at }
+import ./grid { Cells, Grid, Key, Place, batch, corner_count, steps }
+import ./picture { Picture, color_at }
 import ./point_table { PointTable }
 
 // The weighted sums of red, green and blue at a point, and then the sum of the weights. Splatting
@@ -30,17 +29,34 @@ fn splat(picture: Picture, grid: Grid) -> Lattice {
   lattice
 }
 
-fn Lattice.splat_row(edit self, grid: Grid, y: Int, row: [u8]) {
-  for x in 0..row.size / 3 {
-    color = color_at(row, x)
-    value = [F64(color[0]), F64(color[1]), F64(color[2]), 1.0]
-    cell = grid.cell(x, y, color)
-    for k in 0..corner_count {
-      point = @points.add(cell.corners[k])
-      if point == @sums.size { @sums.push(no_sums) }
-      add_scaled(edit @sums[point], value, F64(cell.weights[k]))
+simd fn Lattice.splat_row(edit self, grid: Grid, y: Place, row: [u8]) {
+  var cells = Cells.new()
+  for x in 0..row.size / 3 by batch {
+    pixels = row[3 * x..].first_items(3 * batch)
+    grid.find_cells(x, y, padded(pixels), edit cells)
+    for i in 0..min(batch, pixels.size / 3) {
+      color = color_at(pixels, i)
+      value = [F64(color[0]), F64(color[1]), F64(color[2]), 1.0]
+      corners = cells.at(i).corners()
+      for k in 0..corner_count {
+        point = @points.add(corners[k])
+        if point == @sums.size { @sums.push(no_sums) }
+        add_scaled(edit @sums[point], value, cells.weights[k][i])
+      }
     }
   }
+}
+
+// A row's last batch may be short. It's padded with black, and the extra cells are ignored.
+inline fn padded(pixels: [u8]) -> [u8; 3 * batch] {
+  var samples = [u8(0); 3 * batch]
+  if pixels.size == 3 * batch {
+    samples.copy_from(pixels)
+  } else {
+    samples[..pixels.size].copy_from(pixels)
+  }
+
+  samples
 }
 
 // Blurs along one axis, by 1, 2, 1. There's no need to divide by 4, as the weights grow too.
@@ -57,25 +73,35 @@ fn Lattice.blur(edit self, step: Key) {
   })
 }
 
-fn Lattice.slice_row(self, grid: Grid, y: Int, edit row: [u8]) {
-  for x in 0..row.size / 3 {
-    cell = grid.cell(x, y, color_at(row, x))
-    var total = no_sums
-    for k in 0..corner_count {
-      point = @points.find(cell.corners[k]) else panic("splatting stored each pixel's corners")
-      add_scaled(edit total, @sums[point], F64(cell.weights[k]))
-    }
+simd fn Lattice.slice_row(self, grid: Grid, y: Place, edit row: [u8]) {
+  var cells = Cells.new()
+  for x in 0..row.size / 3 by batch {
+    edit pixels = row[3 * x..].first_items(3 * batch)
+    grid.find_cells(x, y, padded(pixels), edit cells)
+    for i in 0..min(batch, pixels.size / 3) {
+      var total = no_sums
+      corners = cells.at(i).corners()
+      for k in 0..corner_count {
+        point = @points.find(corners[k]) else panic("splatting stored each pixel's corners")
+        add_scaled(edit total, @sums[point], cells.weights[k][i])
+      }
 
-    row.chunk(x, 3).copy_from(average(total))
+      color = average(total)
+      for c in 0..3 { pixels[3 * i + c] = u8(color[c]) }
+    }
   }
 }
 
 inline fn add_scaled(edit total: Sums, sums: Sums, weight: F64) {
-  for i in 0..4 { total[i] += sums[i] * weight }
+  for i in 0..4 { total[i] = sums[i].mul_add(weight, total[i]) }
 }
 
-inline fn average(total: Sums) -> Color {
-  arrays.map([total[0], total[1], total[2]], sum => {
-    u8((sum / total[3] + 0.5).to_int(0, 255) else panic("an average of samples is in their range"))
-  })
+// Rounds to the nearest color. An average of samples is in their range, so nothing is clamped.
+inline fn average(total: Sums) -> [i32; 4] {
+  var color = [i32(0); 4]
+  for i in 0..4 {
+    color[i] = i32((total[i] / total[3] + 0.5).to_int_clamped(0, 255))
+  }
+
+  color
 }

@@ -1,5 +1,8 @@
+import arrays
 import ./drawings { SmallSide, differences, draw, with_grain }
 import ./grid { Radius, Tolerance }
+import ./picture { Color }
+import ./plain_grid { plain_cell }
 
 fn smoothed(take picture: Picture, grid: Grid) -> Picture {
   smooth(edit picture, grid)
@@ -18,7 +21,7 @@ fn plain_splat(picture: Picture, grid: Grid) -> PlainLattice {
   var points = Map<Key, [i128; 4]>()
   for pixel in 0..picture.width * picture.height {
     color = color_at(picture.samples, pixel)
-    cell = grid.cell(pixel % picture.width, pixel / picture.width, color)
+    cell = plain_cell(grid, pixel % picture.width, pixel / picture.width, color)
     for k, corner in cell.corners {
       edit sums = points.get_or_insert(corner, [0; 4])
       for i in 0..3 { sums[i] += cell.weights[k] * color[i] }
@@ -43,7 +46,7 @@ fn plain_smooth(picture: Picture, grid: Grid) -> Picture {
   }
 
   draw(picture.width, picture.height, (x, y) => {
-    cell = grid.cell(x, y, color_at(picture.row(y), x))
+    cell = plain_cell(grid, x, y, color_at(picture.row(y), x))
     var total = [i128(0); 4]
     for k, corner in cell.corners {
       sums = points.get(corner) else panic("it was splatted")
