@@ -39,31 +39,17 @@ pub const steps: [Key; corner_count] = [
   1 + (1 << 9) + (1 << 18) + (1 << 27) + (1 << level_shift),
 ]
 
-// A cell's corners are a walk across a unit cube, with one step along each of the five axes. `walk`
-// lists the axes in three bits each, from the lowest bits up.
-pub data Cell { start: Key, walk: i32 }
-
-pub inline fn Cell.corners(self) -> [Key; corner_count] {
-  var corners = [@start; corner_count]
-  for k in 0..dimensions { corners[k + 1] = corners[k] + steps[(@walk >> (3 * k)) & 7] }
-  corners
-}
-
 // Cells are found for this many pixels of a row at once, one in each lane of a vector.
 pub const batch = 16
 
 type Lanes = [i32; batch]
 
-// The cells of a batch of pixels. `weights[k][i]` is the share of pixel i that its corner k gets.
-pub type Cells {
-  starts: [Key; batch] = [0; batch],
-  walks: Lanes = [0; batch],
-  pub readonly weights: [[F64; batch]; corner_count] = [[0.0; batch]; corner_count],
+// The corners around each pixel of a batch, and the share of its weight that each one gets. Both
+// are indexed by the corner, and then by the pixel.
+pub data Cells {
+  corners: [[Key; batch]; corner_count] = [[0; batch]; corner_count],
+  weights: [[F64; batch]; corner_count] = [[0.0; batch]; corner_count],
 }
-
-pub fn Cells.new() -> Cells { Cells {} }
-
-pub inline fn Cells.at(self, i: Int) -> Cell { Cell { start: @starts[i], walk: @walks[i] } }
 
 // A column or a row of a picture.
 pub type Place = Int where 0 <= it < max_side
@@ -118,12 +104,12 @@ pub simd fn Grid.find_cells(self, x: Place, y: Place, samples: [u8; 3 * batch], 
     c = coordinates[2][i] >> fraction_bits
     d = coordinates[3][i] >> fraction_bits
     level = 5 * (coordinates[4][i] >> fraction_bits) - a - b - c - d
-    cells.starts[i] =
+    cells.corners[0][i] =
       origin + Int(a + (b << 9) + (c << 18)) + (Int(d) << 27) + (Int(level) << level_shift)
   }
 
-  // The walk takes the axis with the largest fraction first. The low three bits remember each
-  // fraction's axis through the sort.
+  // The corners are a walk across the cube, along the axis with the largest fraction first. The low
+  // three bits remember each fraction's axis through the sort.
   var fractions = [[i32(0); batch]; dimensions]
   for axis in 0..dimensions {
     for i in 0..batch {
@@ -134,17 +120,24 @@ pub simd fn Grid.find_cells(self, x: Place, y: Place, samples: [u8; 3 * batch], 
   sort_descending(edit fractions)
 
   // The weights are the gaps between the fractions.
-  var walks = [i32(0); batch], previous = [i32(whole_weight); batch]
+  var previous = [i32(whole_weight); batch]
   for k in 0..dimensions {
     for i in 0..batch {
-      walks[i] |= (fractions[k][i] & 7) << (3 * k)
       cells.weights[k][i] = F64(previous[i] - (fractions[k][i] >> 3))
       previous[i] = fractions[k][i] >> 3
+    }
+
+    for i in 0..batch {
+      cells.corners[k + 1][i] = cells.corners[k][i] +% step_along(fractions[k][i] & 7)
     }
   }
 
   for i in 0..batch { cells.weights[dimensions][i] = F64(previous[i]) }
-  cells.walks = walks
+}
+
+// This is `steps[axis]` for the first five axes, without a lookup that vectors couldn't do.
+inline fn step_along(axis: i32) -> Key {
+  if axis == 4 { steps[4] } else { Int(i32(1) <<% ((9 *% axis) & 31)) - (1 << level_shift) }
 }
 
 // Sorts each lane's five numbers, by a sorting network.

@@ -68,11 +68,11 @@ test "the farthest corner and its neighbors fit in a key" {
 test "the sixth axis is the diagonal" { expect steps[..dimensions].sum() == steps[dimensions] }
 
 fn check_batch(grid: Grid, x: Place, y: Place, samples: [u8; 3 * batch]) {
-  var cells = Cells.new()
+  var cells = Cells {}
   grid.find_cells(x, y, samples, edit cells)
   for i in 0..batch {
     expected = plain_cell(grid, x + i, y, color_at(samples, i))
-    expect cells.at(i).corners() == expected.corners
+    expect cells.corners.map(row => row[i]) == expected.corners[..]
     for k in 0..corner_count { expect cells.weights[k][i] == F64(expected.weights[k]) }
   }
 }

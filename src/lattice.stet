@@ -30,16 +30,15 @@ fn splat(picture: Picture, grid: Grid) -> Lattice {
 }
 
 simd fn Lattice.splat_row(edit self, grid: Grid, y: Place, row: [u8]) {
-  var cells = Cells.new()
+  var cells = Cells {}
   for x in 0..row.size / 3 by batch {
     pixels = row[3 * x..].first_items(3 * batch)
     grid.find_cells(x, y, padded(pixels), edit cells)
     for i in 0..min(batch, pixels.size / 3) {
       color = color_at(pixels, i)
       value = [F64(color[0]), F64(color[1]), F64(color[2]), 1.0]
-      corners = cells.at(i).corners()
       for k in 0..corner_count {
-        point = @points.add(corners[k])
+        point = @points.add(cells.corners[k][i])
         if point == @sums.size { @sums.push(no_sums) }
         add_scaled(edit @sums[point], value, cells.weights[k][i])
       }
@@ -74,15 +73,15 @@ fn Lattice.blur(edit self, step: Key) {
 }
 
 simd fn Lattice.slice_row(self, grid: Grid, y: Place, edit row: [u8]) {
-  var cells = Cells.new()
+  var cells = Cells {}
   for x in 0..row.size / 3 by batch {
     edit pixels = row[3 * x..].first_items(3 * batch)
     grid.find_cells(x, y, padded(pixels), edit cells)
     for i in 0..min(batch, pixels.size / 3) {
       var total = no_sums
-      corners = cells.at(i).corners()
       for k in 0..corner_count {
-        point = @points.find(corners[k]) else panic("splatting stored each pixel's corners")
+        point =
+          @points.find(cells.corners[k][i]) else panic("splatting stored each pixel's corners")
         add_scaled(edit total, @sums[point], cells.weights[k][i])
       }
 
