@@ -39,6 +39,16 @@ pub const steps: [Key; corner_count] = [
   1 + (1 << 9) + (1 << 18) + (1 << 27) + (1 << level_shift),
 ]
 
+// A cell's corners are on six levels in a row, so none is farther than this from its pixel's level.
+const reach = 5
+
+// The lattice is cut across into strips of 16 levels, which is enough that a row of pixels touches
+// at most two of them.
+const strip_bits = 4
+
+// The strips begin `reach` above the picture, so no corner of a pixel's cell is in a negative one.
+pub inline fn strip_of(key: Key) -> Int { ((key >> level_shift) + reach) >> strip_bits }
+
 // Cells are found for this many pixels of a row at once, one in each lane of a vector.
 pub const batch = 16
 
@@ -77,6 +87,19 @@ fn unit(dimension: Int, deviation: Int) -> Unit {
   scale = (2.0 / F64(3 * (dimension + 1) * (dimension + 2))).sqrt()
   (scale * F64(whole_weight) / F64(deviation)).round().to_int() else panic("a unit is finite")
 }
+
+// The corners of row y's cells are all in this strip or the next.
+pub fn Grid.upper_strip(self, y: Place) -> Int {
+  (@levels_per_row() * y) >> (fraction_bits + strip_bits)
+}
+
+// The first row whose upper strip is this one or a later one.
+pub fn Grid.first_row(self, strip: Int) -> Int {
+  (strip << (fraction_bits + strip_bits)).ceil_div(@levels_per_row())
+}
+
+// This is fixed-point. A row adds six units to the fifth coordinate, which a level has five times.
+fn Grid.levels_per_row(self) -> Int { 5 * 6 * @units[4] }
 
 // Finds the cells of a batch of pixels, the first of which is at x and y.
 pub simd fn Grid.find_cells(self, x: Place, y: Place, samples: [u8; 3 * batch], edit cells: Cells) {

@@ -103,3 +103,16 @@ test "the sorting network sorts" {
   sort_descending(edit rows)
   expect rows.map(row => row[0]).reversed().is_sorted()
 }
+
+test "a row's corners are in its upper strip or the next" (
+  radius: Radius,
+  tolerance: Tolerance,
+  x: Place,
+  y: Place,
+  color: Color,
+) {
+  grid = Grid.new(radius, tolerance)
+  upper = grid.upper_strip(y)
+  expect plain_cell(grid, x, y, color).corners.all(key => upper <= strip_of(key) <= upper + 1)
+  expect grid.first_row(upper) <= y < grid.first_row(upper + 1)
+}

@@ -1,7 +1,7 @@
 // One pass of an edge-preserving blur. Each pixel is spread onto the corners of its cell, the
 // corners are blurred with their neighbors, and each pixel is then read back from its own corners.
 // Pixels of different colors lie far apart in the lattice, so they don't mix.
-import ./grid { Cells, Grid, Key, Place, batch, corner_count, steps }
+import ./grid { Cells, Grid, Key, Place, batch, corner_count, steps, strip_of }
 import ./picture { Picture, color_at }
 import ./point_table { PointTable }
 
@@ -12,24 +12,41 @@ type Sums = [F64; 4]
 
 const no_sums: Sums = [0.0; 4]
 
-// The sums are indexed by each point's number in the table.
-type Lattice { points: PointTable, sums: List<Sums> }
+// The lattice is a list of strips from the top of the picture down, so that cores can fill it at
+// once with no locks. A point's key decides its strip, so no two strips have the same point. The
+// sums are indexed by each point's number in the table.
+type Strip { points: PointTable, sums: List<Sums> }
 
 pub fn smooth(edit picture: Picture, grid: Grid) {
-  var lattice = splat(picture, grid)
-  for step in steps { lattice.blur(step) }
-  for y in 0..picture.height {
-    lattice.slice_row(grid, y, edit picture.samples.chunk(y, 3 * picture.width))
+  var strips = splat(picture, grid)
+  blur(edit strips)
+
+  row_size = 3 * picture.width
+  picture.samples.parallel_chunks(row_size, (start, edit row) => {
+    slice_row(strips, grid, start / row_size, edit row)
+  })
+}
+
+// The rows between two strips add to both. So the first round fills strips 0 and 1, 2 and 3 and so
+// on, and the second fills 1 and 2, 3 and 4 and so on.
+fn splat(picture: Picture, grid: Grid) -> List<Strip> {
+  count = grid.upper_strip(picture.height - 1) + 2
+  var strips = List.filled_by(count, _ => Strip { points: PointTable.new(), sums: [] })
+  for round in 0..2 {
+    strips[round..].parallel_chunks(2, (start, edit pair) => {
+      upper = round + start
+      for y in grid.first_row(upper)..min(grid.first_row(upper + 1), picture.height) {
+        splat_row(edit pair, grid, y, picture.row(y))
+      }
+    })
   }
+
+  strips
 }
 
-fn splat(picture: Picture, grid: Grid) -> Lattice {
-  var lattice = Lattice { points: PointTable.new(), sums: [] }
-  for y in 0..picture.height { lattice.splat_row(grid, y, picture.row(y)) }
-  lattice
-}
-
-simd fn Lattice.splat_row(edit self, grid: Grid, y: Place, row: [u8]) {
+// The pair begins with the row's upper strip.
+simd fn splat_row(edit pair: [Strip], grid: Grid, y: Place, row: [u8]) {
+  upper = grid.upper_strip(y)
   var cells = Cells {}
   for x in 0..row.size / 3 by batch {
     pixels = row[3 * x..].first_items(3 * batch)
@@ -38,12 +55,17 @@ simd fn Lattice.splat_row(edit self, grid: Grid, y: Place, row: [u8]) {
       color = color_at(pixels, i)
       value = [F64(color[0]), F64(color[1]), F64(color[2]), 1.0]
       for k in 0..corner_count {
-        point = @points.add(cells.corners[k][i])
-        if point == @sums.size { @sums.push(no_sums) }
-        add_scaled(edit @sums[point], value, cells.weights[k][i])
+        key = cells.corners[k][i]
+        pair[strip_of(key) - upper].add(key, value, cells.weights[k][i])
       }
     }
   }
+}
+
+inline fn Strip.add(edit self, key: Key, value: Sums, weight: F64) {
+  point = @points.add(key)
+  if point == @sums.size { @sums.push(no_sums) }
+  add_scaled(edit @sums[point], value, weight)
 }
 
 // A row's last batch may be short. It's padded with black, and the extra cells are ignored.
@@ -58,21 +80,31 @@ inline fn padded(pixels: [u8]) -> [u8; 3 * batch] {
   samples
 }
 
-// Blurs along one axis, by 1, 2, 1. There's no need to divide by 4, as the weights grow too.
-fn Lattice.blur(edit self, step: Key) {
-  @sums = List.filled_by(@sums.size, point => {
-    key = @points.keys[point]
-    var total = no_sums
-    add_scaled(edit total, @sums[point], 2.0)
-    for neighbor in [key - step, key + step] {
-      if @points.find(neighbor) is some(found) { add_scaled(edit total, @sums[found], 1.0) }
-    }
-
-    total
-  })
+fn blur(edit strips: [Strip]) {
+  var blurred = strips.map(strip => List.filled(strip.sums.size, no_sums))
+  for step in steps {
+    blurred.parallel_each((index, edit sums) => blur_strip(strips, index, step, edit sums))
+    for index in 0..strips.size { swap(edit strips[index].sums, edit blurred[index]) }
+  }
 }
 
-simd fn Lattice.slice_row(self, grid: Grid, y: Place, edit row: [u8]) {
+// Blurs along one axis, by 1, 2, 1. There's no need to divide by 4, as the weights grow too.
+simd fn blur_strip(strips: [Strip], index: Int, step: Key, edit blurred: [Sums]) {
+  own = strips[index]
+  for point, key in own.points.keys {
+    var total = no_sums
+    add_scaled(edit total, own.sums[point], 2.0)
+    for neighbor in [key - step, key + step] {
+      strip = strips.get(strip_of(neighbor)) else continue
+      found = strip.points.find(neighbor) else continue
+      add_scaled(edit total, strip.sums[found], 1.0)
+    }
+
+    blurred[point] = total
+  }
+}
+
+simd fn slice_row(strips: [Strip], grid: Grid, y: Place, edit row: [u8]) {
   var cells = Cells {}
   for x in 0..row.size / 3 by batch {
     edit pixels = row[3 * x..].first_items(3 * batch)
@@ -80,9 +112,10 @@ simd fn Lattice.slice_row(self, grid: Grid, y: Place, edit row: [u8]) {
     for i in 0..min(batch, pixels.size / 3) {
       var total = no_sums
       for k in 0..corner_count {
-        point =
-          @points.find(cells.corners[k][i]) else panic("splatting stored each pixel's corners")
-        add_scaled(edit total, @sums[point], cells.weights[k][i])
+        key = cells.corners[k][i]
+        strip = strips[strip_of(key)]
+        point = strip.points.find(key) else panic("splatting stored each pixel's corners")
+        add_scaled(edit total, strip.sums[point], cells.weights[k][i])
       }
 
       color = average(total)

@@ -102,6 +102,12 @@ test "it matches the plain lattice" (
   expect smoothed(photo, grid) == plain_smooth(photo, grid)
 }
 
+test "it matches the plain lattice on a picture of many strips" {
+  photo = with_grain(roof(19, each(57, 60)), 30)
+  grid = Grid.new(each(1, 2, 5), 20)
+  expect smoothed(photo, grid) == plain_smooth(photo, grid)
+}
+
 test "it stores just the corners that pixels touch, once each" (
   width: SmallSide,
   height: SmallSide,
@@ -111,9 +117,10 @@ test "it stores just the corners that pixels touch, once each" (
 ) {
   photo = with_grain(roof(width, height), grain)
   grid = Grid.new(radius, tolerance)
-  lattice = splat(photo, grid)
-  expect lattice.points.keys.sorted() == plain_splat(photo, grid).keys().sorted()
-  expect lattice.sums.size == lattice.points.keys.size
+  strips = splat(photo, grid)
+  stored = strips.flat_map(strip => copy strip.points.keys)
+  expect stored.sorted() == plain_splat(photo, grid).keys().sorted()
+  expect strips.all(strip => strip.sums.size == strip.points.keys.size)
 }
 
 // The last case blends across the edge. There it shows that the lattice's kernel isn't quite a
