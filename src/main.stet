@@ -12,7 +12,7 @@ import ./tones
 data Options {
   photo: cli.FileOrDash,      // an 8-bit PPM or PGM, or - for standard input
   folder: cli.File,           // where to write flat.ppm, and the layers from tone-1.pbm (darkest)
-  radius: Radius = 8,         // how far to smooth, in pixels
+  radius: Radius?,            // how far to smooth, in pixels; by default 1/150 of the longer side
   tolerance: Tolerance = 20,  // how far apart colors can be and still blend
   passes: Passes = 3,         // how many times to smooth; more is flatter
   layers: tones.Count = 4,    // how many tone layers to write
@@ -28,6 +28,9 @@ Options is cli.Cli {
   passes as "-p --passes",
   layers as "-l --layers"
 }
+
+// Texture is as many pixels wide as the camera made it, so the radius grows with the picture.
+fn default_radius(picture: Picture) -> Radius { max(max(picture.width, picture.height) / 150, 3) }
 
 fn read_photo(path: Path?) -> Picture { netpbm.decode(io.reader_or_stdin(path).read_all()) }
 
@@ -48,7 +51,7 @@ fn main() -> u8 {
     }
   }
 
-  grid = Grid.new(options.radius, options.tolerance)
+  grid = Grid.new(options.radius else default_radius(picture), options.tolerance)
   for _ in 0..options.passes { lattice.smooth(edit picture, grid) }
 
   output.save(folder, picture, tones.layers(picture, options.layers)) catch e {

@@ -1,5 +1,6 @@
 // These tests run the real main on a simulated machine.
 import server/scenarios { CommandResult, check_concurrent, read_file, read_file_bytes, run_command }
+import ./drawings { draw }
 
 const solid = "P6\n2 2\n255\nabcabcabcabc"
 
@@ -103,4 +104,10 @@ test "whatever fails, the layers are from one run, and flat.ppm has all of its o
 
     if code == 0 { expect flat is not none and layers == new_layers }
   })
+}
+
+test "the default radius follows the longer side" {
+  for (width, height, radius) in [(1, 1, 3), (1200, 2, 8), (2, 6000, 40), (65_535, 1, 436)] {
+    expect default_radius(draw(width, height, (_, _) => [0, 0, 0])) == radius
+  }
 }
