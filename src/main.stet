@@ -1,6 +1,7 @@
 // flatten PHOTO FOLDER
 import cli
 import io
+import system { Stat }
 import ./grid { Grid, Radius, Tolerance }
 import ./lattice
 import ./netpbm
@@ -32,19 +33,27 @@ Options is cli.Cli {
 // Texture is as many pixels wide as the camera made it, so the radius grows with the picture.
 fn default_radius(picture: Picture) -> Radius { max(max(picture.width, picture.height) / 150, 3) }
 
-fn read_photo(path: Path?) -> Picture { netpbm.decode(io.reader_or_stdin(path).read_all()) }
+// Also returns which file the photo was in, unless it came through a pipe.
+fn read_photo(path: Path?) -> (Picture, Stat?) {
+  if path is some(named) {
+    return (netpbm.decode(io.reader(named).read_all()), io.stat(named))
+  }
+
+  redirected = io.open_stdin() else return (netpbm.decode(io.read_stdin()), none)
+  (netpbm.decode(redirected.read_all()), redirected.stat())
+}
 
 fn main() -> u8 {
   options = cli.read<Options>("flatten") catch e { return cli.report(e) }
-  (photo, folder) = (options.photo.path(), options.folder.path())
-  var picture = read_photo(photo) catch e {
+  folder = options.folder.path()
+  var (picture, source) = read_photo(options.photo.path()) catch e {
     return match e {
       netpbm.Problem(problem) => io.report(1, "flatten: can't use the photo: {problem.message}")
       io.Error(error) => io.report(2, "flatten: {error}")
     }
   }
 
-  if photo is some(file) {
+  if source is some(file) {
     is_at_risk = output.would_destroy(folder, file) catch e { return io.report(3, "flatten: {e}") }
     if is_at_risk {
       return io.report(2, "flatten: the output would replace the photo")

@@ -1,12 +1,13 @@
 // The folder that a run writes: flat.ppm, and the layers from tone-1.pbm, which is the darkest.
 import io
+import system { Stat }
 import ./netpbm
 import ./picture { Picture }
 import ./tones { Layer }
 
 // Whether `save` would replace or remove the file.
-pub fn would_destroy(folder: Path, file: Path) -> Bool {
-  owned_paths(folder).any(path => io.is_same_file(path, file))
+pub fn would_destroy(folder: Path, file: Stat) -> Bool {
+  owned_paths(folder).any(path => io.stat(path) is some(found) and found.is_same_file(file))
 }
 
 // An earlier run's files all go first, as it may have had more layers, and flat.ppm comes last. So
