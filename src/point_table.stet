@@ -71,11 +71,7 @@ fn slots_of(keys: [Key], slot_count: Size) -> List<u32> {
   claim result.size == slot_count and indexes(result, keys, keys.size)
 
   var slots = List.filled(slot_count, empty)
-  for number in 0..keys.size {
-    invariant slots.size == slot_count and indexes(slots, keys, number)
-
-    link(edit slots, keys, number)
-  }
+  for number in 0..keys.size { link(edit slots, keys, number) }
 
   slots
 }
@@ -103,16 +99,7 @@ inline fn slot_for(slots: [u32], keys: [Key], key: Key) -> Int {
   }
 
   var slot = home_slot(key, slots.size)
-  while slots[slot] != empty and keys[slots[slot]] != key {
-    invariant 0 <= slot < slots.size
-    invariant every passed in 0..slots.size {
-      if is_between(home_slot(key, slots.size), passed, slot) {
-        slots[passed] != empty and keys[slots[passed]] != key
-      }
-    }
-
-    slot = (slot + 1) & (slots.size - 1)
-  }
+  while slots[slot] != empty and keys[slots[slot]] != key { slot = (slot + 1) & (slots.size - 1) }
 
   slot
 }

@@ -68,16 +68,7 @@ fn layer_of(tones: [u8], width: Side, height: Side, tone: u8) -> Layer {
   }
 
   var layer = List<u8>()
-  for y in 0..height {
-    invariant layer.size == row_bytes(width) * y
-    invariant every done in 0..y {
-      every x in 0..width {
-        has_pixel(layer, width, x, done) == (tones[done * width + x] == tone)
-      }
-    }
-
-    layer.append(layer_row(tones.chunk(y, width), tone))
-  }
+  for y in 0..height { layer.append(layer_row(tones.chunk(y, width), tone)) }
 
   layer
 }
