@@ -4,7 +4,8 @@
 - **What is a "plain pixel grid"?** It's taken to be an 8-bit Netpbm picture, PPM or PGM, as text or
   as raw bytes. A 16-bit one is refused, since rounding it would change a solid color.
 - **How many tone layers are "a few", and where do they part?** There are four unless the user asks
-  for another number, and they divide the range from black to white evenly.
+  for another number. They divide the range from black to white evenly, except that each cut moves
+  by up to a quarter of a tone to where there are fewest pixels, so that a flat wall stays whole.
 
 ## Rules that must always hold
 1. A picture of one solid color comes back unchanged.

@@ -63,9 +63,8 @@ fn main() -> u8 {
   grid = Grid.new(options.radius else default_radius(picture), options.tolerance)
   for _ in 0..options.passes { lattice.smooth(edit picture, grid) }
 
-  output.save(folder, picture, tones.layers(picture, options.layers)) catch e {
-    return io.report(3, "flatten: {e}")
-  }
+  layers = tones.Scale.fit(picture, options.layers).layers(picture)
+  output.save(folder, picture, layers) catch e { return io.report(3, "flatten: {e}") }
 
   0
 }

@@ -10,52 +10,97 @@ pub type Count = Int where 2 <= it <= max_count
 // A bit for each pixel, laid out as in a PBM: each row starts a new byte, from its highest bit.
 pub type Layer = List<u8>
 
+// The tone for each level of brightness.
+pub type Scale { count: Count, tones: List<u8> } where tones.size == 256
+  claim every tone in @tones { tone < @count }
+
+  // A brighter level never has a darker tone.
+  claim every light in 0..256 {
+    every dark in 0..light { @tones[dark] <= @tones[light] }
+  }
+
+pub fn Scale.fit(picture: Picture, count: Count) -> Scale {
+  claim result.count == count
+
+  cuts = choose_cuts(histogram(brightness_levels(picture.samples)), count)
+  Scale { count, tones: List.filled_by(256, level => u8(cuts.count(cut => cut <= level))) }
+}
+
 // Returns the layers, darkest first.
-pub fn layers(picture: Picture, count: Count) -> List<Layer> {
-  claim result.size == count
+pub fn Scale.layers(self, picture: Picture) -> List<Layer> {
+  claim result.size == @count
   claim every layer in result { layer.size == row_bytes(picture.width) * picture.height }
 
-  // Each pixel is in its own tone's layer, and in no other.
-  claim every tone in 0..count {
+  // Each pixel is in the layer for its brightness, and in no other.
+  claim every tone in 0..@count {
     every y in 0..picture.height {
       every x in 0..picture.width {
         has_pixel(result[tone], picture.width, x, y)
-          == (tone == tone_of(color_at(picture.samples, y * picture.width + x), count))
+          == (tone == @tones[brightness(color_at(picture.samples, y * picture.width + x))])
       }
     }
   }
 
-  tones = classify(picture.samples, count)
-  List.filled_by(count, tone => layer_of(tones, picture.width, picture.height, u8(tone)))
+  tones = brightness_levels(picture.samples).map(level => @tones[level])
+  List.filled_by(@count, tone => layer_of(tones, picture.width, picture.height, u8(tone)))
 }
 
-// Brightness by Rec. 601, from 0 to 255.
-inline fn brightness(color: Color) -> u32 {
+// Brightness by Rec. 601.
+inline fn brightness(color: Color) -> u8 {
   // A gray's brightness is its own level.
   claim if color[0] == color[1] == color[2] { result == color[0] }
 
-  (299 * u32(color[0]) + 587 * u32(color[1]) + 114 * u32(color[2]) + 500) / 1000
+  u8((299 * u32(color[0]) + 587 * u32(color[1]) + 114 * u32(color[2]) + 500) / 1000)
 }
 
-// The tones divide the 256 levels of brightness evenly.
-inline fn tone_of(color: Color, count: Count) -> u8 {
-  claim result < count
-  claim 256 * result <= brightness(color) * count < 256 * (result + 1)
-
-  u8(brightness(color) * u32(count) / 256)
-}
-
-pub proof fn lighter_is_never_in_a_darker_layer(a: Color, b: Color, count: Count) {
+pub proof fn more_light_is_never_darker(a: Color, b: Color) {
   require a[0] <= b[0], a[1] <= b[1], a[2] <= b[2]
-  claim tone_of(a, count) <= tone_of(b, count)
+  claim brightness(a) <= brightness(b)
 }
 
-// Returns each pixel's tone.
-simd fn classify(samples: [u8], count: Count) -> List<u8> {
+simd fn brightness_levels(samples: [u8]) -> List<u8> {
   claim result.size == samples.size / 3
-  claim every pixel in 0..result.size { result[pixel] == tone_of(color_at(samples, pixel), count) }
+  claim every pixel in 0..result.size { result[pixel] == brightness(color_at(samples, pixel)) }
 
-  List.filled_by(samples.size / 3, pixel => tone_of(color_at(samples, pixel), count))
+  List.filled_by(samples.size / 3, pixel => brightness(color_at(samples, pixel)))
+}
+
+fn histogram(levels: [u8]) -> [Size; 256] {
+  var counts = [Size(0); 256]
+  for done, level in levels {
+    invariant every count in counts { count <= done }
+
+    counts[level] += 1
+  }
+
+  counts
+}
+
+// Returns the brightness at which each tone after the first begins. A flat wall that lay right on a
+// cut would break into blotches. So each cut starts from an even division, and moves by up to a
+// quarter of a tone to where there are fewest pixels.
+fn choose_cuts(pixels_at: [Size; 256], count: Count) -> List<Int> {
+  claim result.size == count - 1
+
+  leeway = 64 / count
+  List.filled_by(count - 1, i => {
+    even = 256 * (i + 1) / count
+    var best = even
+    for distance in 1..=leeway {
+      for cut in [even - distance, even + distance] {
+        if crowding(pixels_at, cut) < crowding(pixels_at, best) { best = cut }
+      }
+    }
+
+    best
+  })
+}
+
+// How many pixels are within two levels of a cut.
+fn crowding(pixels_at: [Size; 256], cut: Int) -> Int {
+  require 2 <= cut <= 254
+
+  pixels_at[cut - 2] + pixels_at[cut - 1] + pixels_at[cut] + pixels_at[cut + 1]
 }
 
 fn layer_of(tones: [u8], width: Side, height: Side, tone: u8) -> Layer {

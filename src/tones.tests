@@ -1,10 +1,29 @@
 import ./drawings { SmallSide, draw, with_grain }
 
+fn layers(picture: Picture, count: Count) -> List<Layer> {
+  Scale.fit(picture, count).layers(picture)
+}
+
 fn gray(level: Int) -> Color { [u8(level); 3] }
 
-test "four tones part at 64, 128 and 192" {
-  expect [0, 63, 64, 127, 128, 191, 192, 255].map(level => tone_of(gray(level), 4))
-    == [0, 0, 1, 1, 2, 2, 3, 3]
+test "a smooth ramp is divided evenly, so four tones part at 64, 128 and 192" {
+  found = layers(draw(256, 1, (x, _) => gray(x)), 4)
+  for tone in 0..4 {
+    expect found[tone] == List.filled_by(32, at => if at / 8 == tone { u8(0xff) } else { 0 })
+  }
+}
+
+test "a wall that lies on an even cut stays in one layer" {
+  wall = draw(8, 1, (x, _) => gray(189 + x))
+  expect layers(wall, 4) == [[0], [0], [0], [0xff]]
+}
+
+test "a cut moves by at most a quarter of a tone" {
+  var rising = [Size(0); 256]
+  for level in 0..256 { rising[level] = level }
+  expect choose_cuts(rising, 4) == [48, 112, 176]
+  rising.reverse()
+  expect choose_cuts(rising, 8) == [40, 72, 104, 136, 168, 200, 232]
 }
 
 test "green is brighter than red, and red than blue" {
