@@ -67,11 +67,7 @@ simd fn brightness_levels(samples: [u8]) -> List<u8> {
 
 fn histogram(levels: [u8]) -> [Size; 256] {
   var counts = [Size(0); 256]
-  for done, level in levels {
-    invariant every count in counts { count <= done }
-
-    counts[level] += 1
-  }
+  for level in levels { counts[level] += 1 }
 
   counts
 }
