@@ -1,4 +1,3 @@
-import arrays
 import ./drawings { SmallSide, differences, draw, with_grain }
 import ./grid { Radius, Tolerance }
 import ./picture { Color }
@@ -8,6 +7,8 @@ fn smoothed(take picture: Picture, grid: Grid) -> Picture {
   smooth(edit picture, grid)
   picture
 }
+
+fn color_by(sample: fn(Int) -> u8) -> Color { [sample(0), sample(1), sample(2)] }
 
 // A dark roof against a light sky, with a slanted edge between them.
 fn roof(width: Int, height: Int) -> Picture {
@@ -53,7 +54,7 @@ fn plain_smooth(picture: Picture, grid: Grid) -> Picture {
       for i in 0..4 { total[i] += sums[i] * cell.weights[k] }
     }
 
-    arrays.map([0, 1, 2], i => u8((2 * total[i] + total[3]) / (2 * total[3])))
+    color_by(i => u8((2 * total[i] + total[3]) / (2 * total[3])))
   })
 }
 
@@ -75,7 +76,7 @@ fn bilateral(picture: Picture, radius: Int, tolerance: Int) -> Picture {
       for i in 0..3 { total[i] += weight * F64(color[i]) }
     }
 
-    arrays.map(total, sum => u8((sum / weights).round().to_int_clamped(0, 255)))
+    color_by(i => u8((total[i] / weights).round().to_int_clamped(0, 255)))
   })
 }
 
