@@ -42,24 +42,25 @@ pub const steps: [Key; corner_count] = [
 // A cell's corners are on six levels in a row, so none is farther than this from its pixel's level.
 const reach = 5
 
-// The lattice is cut across into strips of 16 levels, which is enough that a row of pixels touches
-// at most two of them.
-const strip_bits = 4
+pub inline fn level_of(key: Key) -> Int { key >> level_shift }
 
-// The strips begin `reach` above the picture, so no corner of a pixel's cell is in a negative one.
-pub inline fn strip_of(key: Key) -> Int { ((key >> level_shift) + reach) >> strip_bits }
+pub inline fn key_of(point: [i32; dimensions]) -> Key {
+  (a, b, c, d) = (Int(point[0]), Int(point[1]), Int(point[2]), Int(point[3]))
+  a + (b << 9) + (c << 18) + (d << 27) + ((5 * Int(point[4]) - a - b - c - d) << level_shift)
+}
 
 // Cells are found for this many pixels of a row at once, one in each lane of a vector.
 pub const batch = 16
 
-type Lanes = [i32; batch]
+pub type Lanes = [u32; batch]
 
-// The corners around each pixel of a batch, and the share of its weight that each one gets. Both
-// are indexed by the corner, and then by the pixel.
-pub data Cells {
-  corners: [[Key; batch]; corner_count] = [[0; batch]; corner_count],
-  weights: [[F64; batch]; corner_count] = [[0.0; batch]; corner_count],
-}
+// The reds, the greens and the blues of a batch of pixels.
+pub type Colors = [[u8; batch]; 3]
+
+// The most batches that a Column can have below one another, while their coordinates fit 32 bits.
+pub const max_rows = 128
+
+pub type Row = Int where 0 <= it < max_rows
 
 // A column or a row of a picture.
 pub type Place = Int where 0 <= it < max_side
@@ -88,89 +89,131 @@ fn unit(dimension: Int, deviation: Int) -> Unit {
   (scale * F64(whole_weight) / F64(deviation)).round().to_int() else panic("a unit is finite")
 }
 
-// The corners of row y's cells are all in this strip or the next.
-pub fn Grid.upper_strip(self, y: Place) -> Int {
-  (@levels_per_row() * y) >> (fraction_bits + strip_bits)
+// Where a value of x or y lies along its own axis, once that's been straightened. That is, for axis
+// n, n + 1 times its coordinate less the earlier ones. For y, this is the level. It's fixed-point.
+pub fn Grid.position(self, axis: Int, value: Int) -> Int {
+  (axis + 1) * (axis + 2) * @units[axis] * value
 }
 
-// The first row whose upper strip is this one or a later one.
-pub fn Grid.first_row(self, strip: Int) -> Int {
-  (strip << (fraction_bits + strip_bits)).ceil_div(@levels_per_row())
-}
+// The lowest and the highest level that the corners of row y's cells can be on.
+pub fn Grid.first_level(self, y: Int) -> Int { @position(4, y).ceil_div(whole_weight) - reach }
+pub fn Grid.last_level(self, y: Int) -> Int { @position(4, y) / whole_weight + reach }
 
-// This is fixed-point. A row adds six units to the fifth coordinate, which a level has five times.
-fn Grid.levels_per_row(self) -> Int { 5 * 6 * @units[4] }
+type Offset = u32 where it < 100 * whole_weight
 
-// Finds the cells of a batch of pixels, the first of which is at x and y.
-pub simd fn Grid.find_cells(self, x: Place, y: Place, samples: [u8; 3 * batch], edit cells: Cells) {
-  // The whole part of x and y goes straight into the key, so that what's left fits in 32 bits.
+// What x and y add to the last two coordinates, for the top batch of a column. The whole part
+// that all the lanes share is kept apart, in `origin`, so that the rest fits in 32 bits.
+pub data Column { origin: [Int; 2], across: [Offset; batch], down: [Offset; batch] }
+
+// If the picture ends before the batch does, the spare lanes repeat its last pixel.
+pub inline fn Grid.column(self, x: Place, y: Place, width: Size) -> Column {
+  require width > 0
+
   across = 5 * @units[3] * x
   down = @units[3] * x + 6 * @units[4] * y
-  origin = (across >> fraction_bits) * steps[3] + (down >> fraction_bits) * steps[4]
+  var column = Column {
+    origin: [across >> fraction_bits, down >> fraction_bits],
+    across: [0; batch],
+    down: [0; batch],
+  }
 
-  var coordinates = [[i32(0); batch]; dimensions]
   for i in 0..batch {
-    red = i32(samples[3 * i]) * i32(@units[0])
-    green = i32(samples[3 * i + 1]) * i32(@units[1])
-    blue = i32(samples[3 * i + 2]) * i32(@units[2])
-    offset = i32(i) * i32(@units[3])
+    offset = u32(min(i, width - 1) * @units[3])
+    column.across[i] = u32(across & fraction_mask) + 5 * offset
+    column.down[i] = u32(down & fraction_mask) + offset
+  }
+
+  column
+}
+
+// A batch's coordinates, measured from its column's origin.
+pub type Coordinates = [Lanes; dimensions]
+
+pub inline fn Grid.locate(self, column: Column, row: Row, colors: Colors) -> Coordinates {
+  below = u32(6 * @units[4] * row)
+  var coordinates = [[u32(0); batch]; dimensions]
+  for i in 0..batch {
+    red = u32(colors[0][i]) * u32(@units[0])
+    green = u32(colors[1][i]) * u32(@units[1])
+    blue = u32(colors[2][i]) * u32(@units[2])
+    sum = red + green + blue
     coordinates[0][i] = 2 * red
     coordinates[1][i] = red + 3 * green
-    coordinates[2][i] = red + green + 4 * blue
-    coordinates[3][i] = red + green + blue + 5 * offset + i32(across & fraction_mask)
-    coordinates[4][i] = red + green + blue + offset + i32(down & fraction_mask)
+    coordinates[2][i] = sum + 3 * blue
+    coordinates[3][i] = sum + column.across[i]
+    coordinates[4][i] = sum + column.down[i] + below
   }
 
-  for i in 0..batch {
-    a = coordinates[0][i] >> fraction_bits
-    b = coordinates[1][i] >> fraction_bits
-    c = coordinates[2][i] >> fraction_bits
-    d = coordinates[3][i] >> fraction_bits
-    level = 5 * (coordinates[4][i] >> fraction_bits) - a - b - c - d
-    cells.corners[0][i] =
-      origin + Int(a + (b << 9) + (c << 18)) + (Int(d) << 27) + (Int(level) << level_shift)
-  }
+  coordinates
+}
 
-  // The corners are a walk across the cube, along the axis with the largest fraction first. The low
-  // three bits remember each fraction's axis through the sort.
-  var fractions = [[i32(0); batch]; dimensions]
+// The corners around each pixel of a batch, and the share of its weight that each one gets. Both
+// are indexed by the corner, and then by the pixel.
+pub data Cells { corners: [Lanes; corner_count], weights: [[i32; batch]; corner_count] }
+
+// A corner is named by a tag, to which a step along each axis adds one of `strides`, wrapping.
+pub inline fn find_cells(coordinates: Coordinates, origin: u32, strides: [u32; 8]) -> Cells {
+  // The corners are a walk across the cube, along the axis with the largest fraction first. The
+  // shift drops the whole part, and the low bits remember each fraction's axis through the sort.
+  var corner = [origin; batch], fractions = [[u32(0); batch]; dimensions]
   for axis in 0..dimensions {
     for i in 0..batch {
-      fractions[axis][i] = ((coordinates[axis][i] & fraction_mask) << 3) | i32(axis)
+      corner[i] = corner[i] +% (coordinates[axis][i] >> fraction_bits) *% strides[axis]
+      fractions[axis][i] = (coordinates[axis][i] <<% (32 - fraction_bits)) | u32(axis)
     }
   }
 
   sort_descending(edit fractions)
 
   // The weights are the gaps between the fractions.
-  var previous = [i32(whole_weight); batch]
+  var cells = Cells {
+    corners: [corner; corner_count],
+    weights: [[whole_weight; batch]; corner_count],
+  }
+
   for k in 0..dimensions {
     for i in 0..batch {
-      cells.weights[k][i] = F64(previous[i] - (fractions[k][i] >> 3))
-      previous[i] = fractions[k][i] >> 3
-    }
-
-    for i in 0..batch {
-      cells.corners[k + 1][i] = cells.corners[k][i] +% step_along(fractions[k][i] & 7)
+      fraction = i32(fractions[k][i] >> (32 - fraction_bits))
+      cells.weights[k][i] -= fraction
+      cells.weights[k + 1][i] = fraction
+      cells.corners[k + 1][i] = cells.corners[k][i] +% strides[Int(fractions[k][i] & 7)]
     }
   }
 
-  for i in 0..batch { cells.weights[dimensions][i] = F64(previous[i]) }
+  cells
 }
 
-// This is `steps[axis]` for the first five axes, without a lookup that vectors couldn't do.
-inline fn step_along(axis: i32) -> Key {
-  if axis == 4 { steps[4] } else { Int(i32(1) <<% ((9 *% axis) & 31)) - (1 << level_shift) }
+// The same weights as `find_cells` gives, which an F32 holds exactly.
+pub inline fn find_weights(coordinates: Coordinates) -> [[F32; batch]; corner_count] {
+  var fractions = [[F32(0); batch]; dimensions]
+  for axis in 0..dimensions {
+    for i in 0..batch {
+      fractions[axis][i] = F32(i32(coordinates[axis][i] & fraction_mask))
+    }
+  }
+
+  sort_descending(edit fractions)
+
+  var weights = [[F32(whole_weight); batch]; corner_count]
+  for k in 0..dimensions {
+    for i in 0..batch {
+      weights[k][i] -= fractions[k][i]
+      weights[k + 1][i] = fractions[k][i]
+    }
+  }
+
+  weights
 }
 
 // Sorts each lane's five numbers, by a sorting network.
-inline fn sort_descending(edit rows: [Lanes; dimensions]) {
+inline fn sort_descending<T: Ordered + Plain>(edit rows: [[T; batch]; dimensions]) {
   firsts = [0, 1, 0, 1, 0, 2, 1, 3, 2]
   seconds = [3, 4, 2, 3, 1, 4, 2, 4, 3]
   for n in 0..9 {
     (a, b) = (firsts[n], seconds[n])
     for i in 0..batch {
-      (rows[a][i], rows[b][i]) = (max(rows[a][i], rows[b][i]), min(rows[a][i], rows[b][i]))
+      (x, y) = (rows[a][i], rows[b][i])
+      (rows[a][i], rows[b][i]) = (if x > y { x } else { y }, if x < y { x } else { y })
     }
   }
 }

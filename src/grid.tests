@@ -67,13 +67,31 @@ test "the farthest corner and its neighbors fit in a key" {
 
 test "the sixth axis is the diagonal" { expect steps[..dimensions].sum() == steps[dimensions] }
 
+// The batch is the last row of its column, unless that would begin above the picture.
 fn check_batch(grid: Grid, x: Place, y: Place, samples: [u8; 3 * batch]) {
-  var cells = Cells {}
-  grid.find_cells(x, y, samples, edit cells)
+  var colors = [[u8(0); batch]; 3]
+  for i in 0..3 * batch { colors[i % 3][i / 3] = samples[i] }
+
+  row = min(y, max_rows - 1)
+  column = grid.column(x, y - row, batch)
+  coordinates = grid.locate(column, row, colors)
+
+  // With these strides, a tag has six bits of each coordinate.
+  cells = find_cells(coordinates, 0, [1, 1 << 6, 1 << 12, 1 << 18, 1 << 24, 0, 0, 0])
+  weights = find_weights(coordinates)
   for i in 0..batch {
     expected = plain_cell(grid, x + i, y, color_at(samples, i))
-    expect cells.corners.map(row => row[i]) == expected.corners[..]
-    for k in 0..corner_count { expect cells.weights[k][i] == F64(expected.weights[k]) }
+    for k in 0..corner_count {
+      [a, b, c, d, e] = unpacked(expected.corners[k])
+      tag = a
+        + (b << 6)
+        + (c << 12)
+        + ((d - column.origin[0]) << 18)
+        + ((e - column.origin[1]) << 24)
+      expect cells.corners[k][i] == u32.wrap(tag)
+      expect cells.weights[k][i] == expected.weights[k]
+      expect weights[k][i] == F32(expected.weights[k])
+    }
   }
 }
 
@@ -104,7 +122,7 @@ test "the sorting network sorts" {
   expect rows.map(row => row[0]).reversed().is_sorted()
 }
 
-test "a row's corners are in its upper strip or the next" (
+test "a row's corners are between its first level and its last" (
   radius: Radius,
   tolerance: Tolerance,
   x: Place,
@@ -112,7 +130,7 @@ test "a row's corners are in its upper strip or the next" (
   color: Color,
 ) {
   grid = Grid.new(radius, tolerance)
-  upper = grid.upper_strip(y)
-  expect plain_cell(grid, x, y, color).corners.all(key => upper <= strip_of(key) <= upper + 1)
-  expect grid.first_row(upper) <= y < grid.first_row(upper + 1)
+  for key in plain_cell(grid, x, y, color).corners {
+    expect grid.first_level(y) <= level_of(key) <= grid.last_level(y)
+  }
 }

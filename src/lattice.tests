@@ -1,6 +1,6 @@
 import ./drawings { SmallSide, differences, draw, with_grain }
 import ./grid { Radius, Tolerance }
-import ./picture { Color }
+import ./picture { Color, color_at }
 import ./plain_grid { plain_cell }
 
 fn smoothed(take picture: Picture, grid: Grid) -> Picture {
@@ -103,10 +103,24 @@ test "it matches the plain lattice" (
   expect smoothed(photo, grid) == plain_smooth(photo, grid)
 }
 
-test "it matches the plain lattice on a picture of many strips" {
-  photo = with_grain(roof(19, each(57, 60)), 30)
+test "it matches the plain lattice on a picture of many levels" {
+  photo = with_grain(roof(19, each(57, 60, 70)), 30)
   grid = Grid.new(each(1, 2, 5), 20)
   expect smoothed(photo, grid) == plain_smooth(photo, grid)
+}
+
+test "it matches the plain lattice across tiles" {
+  photo = with_grain(roof(tile.max_width + each(1, 16), 3), 10)
+  grid = Grid.new(each(2, 40), 20)
+  expect smoothed(photo, grid) == plain_smooth(photo, grid)
+}
+
+// With a radius of 1 the tags' window is a single batch wide. With 9, the cache fills up first.
+test "it matches the plain lattice where a tile takes several patches" {
+  noise = with_grain(draw(40, 30, (_, _) => [128, 128, 128]), 127)
+  grid = Grid.new(each(1, 9), each(1, 4))
+  expect splat(noise, Tagger.new(grid, 64)).1[0].patches[0].size > 1
+  expect smoothed(noise, grid) == plain_smooth(noise, grid)
 }
 
 test "it stores just the corners that pixels touch, once each" (
@@ -118,10 +132,10 @@ test "it stores just the corners that pixels touch, once each" (
 ) {
   photo = with_grain(roof(width, height), grain)
   grid = Grid.new(radius, tolerance)
-  strips = splat(photo, grid)
-  stored = strips.flat_map(strip => copy strip.points.keys)
+  levels = splat(photo, Tagger.new(grid, 7)).0.levels
+  stored = levels.flat_map(level => copy level.points.keys)
   expect stored.sorted() == plain_splat(photo, grid).keys().sorted()
-  expect strips.all(strip => strip.sums.size == strip.points.keys.size)
+  expect levels.all(level => level.sums.size == level.points.keys.size)
 }
 
 // The last case blends across the edge. There it shows that the lattice's kernel isn't quite a

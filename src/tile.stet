@@ -1,0 +1,76 @@
+// A rectangle of the picture, which is one core's job. It's stored a column of batches at a time,
+// in the order that the smoothing visits it.
+import ./grid { Colors, Column, Grid, Place, batch, max_rows }
+import ./picture { Side }
+
+pub const max_width = 32 * batch
+
+pub data Tile {
+  x: Place,
+  y: Place,
+  width: Side,
+  height: Int where 1 <= it <= max_rows,
+  batches: List<Colors>,
+}
+
+// Copies a tile out of some whole rows of a picture, the first of which is row y.
+pub simd fn Tile.cut(rows: [u8], picture_width: Side, x: Place, y: Place) -> Tile {
+  width = min(picture_width - x, max_width)
+  height = rows.size / (3 * picture_width)
+  var batches = List<Colors>.filled(width.ceil_div(batch) * height, [[0; batch]; 3])
+  for row in 0..height {
+    samples = rows.chunk(row, 3 * picture_width)[3 * x..3 * (x + width)]
+    for column in 0..width / batch {
+      batches[column * height + row] = separated(samples.chunk(column, 3 * batch))
+    }
+
+    if width % batch > 0 {
+      batches[width / batch * height + row] = padded(samples.last_items(3 * (width % batch)))
+    }
+  }
+
+  Tile { x, y, width, height, batches }
+}
+
+inline fn separated(samples: [u8]) -> Colors {
+  require samples.size == 3 * batch
+
+  var colors = [[u8(0); batch]; 3]
+  for c in 0..3 {
+    for i in 0..batch { colors[c][i] = samples[3 * i + c] }
+  }
+
+  colors
+}
+
+// The spare lanes repeat the last pixel, so that they touch no corners of their own.
+fn padded(samples: [u8]) -> Colors {
+  var colors = [[u8(0); batch]; 3]
+  for c in 0..3 {
+    for i in 0..batch { colors[c][i] = samples[min(3 * i, samples.size - 3) + c] }
+  }
+
+  colors
+}
+
+// Copies one of the tile's rows to its place in a whole row of the picture.
+pub simd fn Tile.paste_row(self, row: Size, edit picture_row: [u8]) {
+  edit samples = picture_row[3 * @x..3 * (@x + @width)]
+  for column in 0..@width / batch {
+    colors = @batches[column * @height + row]
+    edit pixels = samples.chunk(column, 3 * batch)
+    for i in 0..batch {
+      for c in 0..3 { pixels[3 * i + c] = colors[c][i] }
+    }
+  }
+
+  for x in @width / batch * batch..@width {
+    for c in 0..3 {
+      samples[3 * x + c] = @batches[x / batch * @height + row][c][x % batch]
+    }
+  }
+}
+
+pub inline fn Tile.column(self, grid: Grid, column: Size) -> Column {
+  grid.column(@x + batch * column, @y, @width - batch * column)
+}
