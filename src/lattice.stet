@@ -1,136 +1,159 @@
 // One pass of an edge-preserving blur. Each pixel is spread onto the corners of its cell, the
 // corners are blurred with their neighbors, and each pixel is then read back from its own corners.
 // Pixels of different colors lie far apart in the lattice, so they don't mix.
+//
+// The picture goes through in bands, from the top. The blur only reaches a few levels, so a band
+// comes out soon after it went in, and the levels above it are then dropped.
 import parallel
-import ./grid { Grid, Key, level_of, steps }
-import ./patch { Patch, Sums, no_sums }
-import ./picture { Picture }
-import ./point_table { PointTable }
+import ./grid { corner_count }
+import ./level { Level, Link, Receipt, climb }
+import ./patch { Patch }
+import ./picture { Side }
 import ./slicing { Palette }
 import ./tags { Tagger }
 import ./tile { Tile }
 
-// The lattice is a list of levels from the top of the picture down, so that cores can fill it at
-// once with no locks. A point's key says its level, so no two levels have the same point. The sums
-// are indexed by each point's number in the table.
-type Level { points: PointTable, sums: List<Sums> }
+// `levels` begins with level number `first`. The levels before `blurred[n]` have been blurred along
+// n axes, so those before `blurred[0]` have all their pixels' shares.
+pub type Lattice {
+  tagger: Tagger,
+  height: Side,
+  first: Int,
+  levels: List<Level>,
+  blurred: [Int; corner_count + 1],
+  waiting: Deque<Band>,
+}
 
-type Lattice { first_level: Int, levels: List<Level> }
+// A row of tiles that has been splatted. It has patches for each tile, and a receipt for each of
+// the levels from `first_level` on.
+type Band {
+  first_level: Int,
+  tiles: List<Tile>,
+  patches: List<List<Patch>>,
+  receipts: List<Receipt>,
+}
 
-// A row of tiles that has been splatted. It has patches for each tile, and a receipt for each
-// level.
-type Band { tiles: List<Tile>, patches: List<List<Patch>>, receipts: List<Receipt> }
+// The most levels that a step climbs, and that the steps along all six axes do.
+const longest_climb = 5
+const total_climb = 10
 
-// The numbers that a level gave to a band's points, and where each tile's begin.
-type Receipt { numbers: List<u32> = [], starts: List<Int> = [] }
+// It begins with some empty levels above the picture, so that every level has neighbors.
+pub fn Lattice.new(tagger: Tagger, height: Side) -> Lattice {
+  top = tagger.grid.first_level(0)
+  var levels = List.filled_by(longest_climb, _ => Level.new())
+  for edit level in levels {
+    for n in 1..=corner_count { level.sums[n] = copy level.sums[0] }
+  }
 
-pub fn smooth(edit picture: Picture, grid: Grid) {
-  tagger = Tagger.new(grid, 64)
-  var (lattice, bands) = splat(picture, tagger)
-  lattice.blur()
-
-  row_size = 3 * picture.width
-  for number, edit band in bands {
-    lattice.slice(edit band, grid)
-    edit rows = picture.samples.chunk_up_to(number, tagger.rows * row_size)
-    tiles = band.tiles
-    rows.parallel_chunks(row_size, (start, edit row) => {
-      for tile in tiles { tile.paste_row(start / row_size, edit row) }
-    })
+  Lattice {
+    tagger,
+    height,
+    first: top - longest_climb,
+    levels,
+    blurred: [top; corner_count + 1],
+    waiting: Deque(),
   }
 }
 
-fn splat(picture: Picture, tagger: Tagger) -> (Lattice, List<Band>) {
-  first_level = tagger.grid.first_level(0)
-  count = tagger.grid.last_level(picture.height - 1) + 1 - first_level
-  levels = List.filled_by(count, _ => Level { points: PointTable.new(), sums: [] })
-  var lattice = Lattice { first_level, levels }, bands = List<Band>()
-  for rows in picture.samples.chunks(tagger.rows * 3 * picture.width) {
-    y = bands.size * tagger.rows
-    tiles = parallel.filled_by(picture.width.ceil_div(tile.max_width), n => {
-      Tile.cut(rows, picture.width, n * tile.max_width, y)
-    })
-
-    bands.push(lattice.splat(tiles, tagger))
-  }
-
-  (lattice, bands)
+// Takes the next band of the picture.
+pub fn Lattice.add(edit self, take tiles: List<Tile>) {
+  (grid, end) = (@tagger.grid, tiles[0].y + tiles[0].height)
+  @splat(tiles)
+  @blur(if end < @height { grid.first_level(end) } else { grid.last_level(end) + 1 + total_climb })
 }
 
-fn Lattice.splat(edit self, take tiles: List<Tile>, tagger: Tagger) -> Band {
+// Returns the next smoothed band, if all the levels that it touches have been blurred.
+pub fn Lattice.next(edit self) -> List<Tile>? {
+  oldest = try @waiting.first()
+  if oldest.first_level + oldest.receipts.size > @blurred[corner_count] { return none }
+
+  var band = try @waiting.pop_front()
+  @slice(edit band)
+
+  next_row = band.tiles[0].y + band.tiles[0].height
+  unused = min(@tagger.grid.first_level(next_row), @blurred[corner_count] - longest_climb) - @first
+  @levels.remove_range(0, unused)
+  @first += unused
+  take band.tiles
+}
+
+pub fn Lattice.is_done(self) -> Bool {
+  @waiting.is_empty() and @blurred[0] > @tagger.grid.last_level(@height - 1)
+}
+
+fn Lattice.level(self, number: Int) -> edit Level { @levels[number - @first] }
+
+fn Lattice.extend_to(edit self, end: Int) {
+  for _ in @first + @levels.size..end { @levels.push(Level.new()) }
+}
+
+fn Lattice.splat(edit self, take tiles: List<Tile>) {
+  tagger = @tagger
   var patches = parallel.map(tiles, tile => patch.splat(tile, tagger))
-  first = tagger.grid.first_level(tiles[0].y) - @first_level
-  var receipts = List.filled(patches[0][0].starts.size - 1, Receipt {})
-  edit levels = @levels[first..first + receipts.size]
-  parallel.each_index(receipts.size, n => { receipts[n] = levels[n].absorb(patches, n) })
+  first_level = tagger.grid.first_level(tiles[0].y)
+  count = patches[0][0].starts.size - 1
+  @extend_to(first_level + count)
+
+  var receipts = List.filled(count, Receipt {})
+  edit levels = @levels[first_level - @first..][..count]
+  parallel.each_index(count, n => { receipts[n] = levels[n].absorb(patches, n) })
 
   // The sums are the lattice's now.
   for edit of_tile in patches {
     for edit patch in of_tile { (patch.keys, patch.sums) = ([], []) }
   }
 
-  Band { tiles, patches, receipts }
+  @waiting.push_back(Band { first_level, tiles, patches, receipts })
 }
 
-// Adds the patches' points that are on this level, which is the nth that their band touches.
-simd fn Level.absorb(edit self, patches: [List<Patch>], n: Int) -> Receipt {
-  var receipt = Receipt {}
-  for of_tile in patches {
-    receipt.starts.push(receipt.numbers.size)
-    for patch in of_tile {
-      for at in patch.starts[n]..patch.starts[n + 1] {
-        point = @points.add(patch.keys[at])
-        if point == @sums.size { @sums.push(no_sums) }
-        add_scaled(edit @sums[point], patch.sums[at], 1.0)
-        receipt.numbers.push(u32(point))
-      }
-    }
-  }
+// Takes the blur as far as it can go, given that the levels before `complete` will get no more.
+fn Lattice.blur(edit self, complete: Int) {
+  @extend_to(complete)
+  @link(@blurred[0], complete)
+  @blurred[0] = complete
 
-  receipt
-}
+  for axis in 0..corner_count {
+    (start, reach) = (@blurred[axis + 1], climb(axis))
+    end = max(start, @blurred[axis] - reach)
+    results = parallel.filled_by(end - start, i => {
+      @level(start + i).blur(@level(start + i - reach), @level(start + i + reach), axis)
+    })
 
-fn Lattice.blur(edit self) {
-  var blurred = @levels.map(level => List.filled(level.sums.size, no_sums))
-  for step in steps {
-    blurred.parallel_each((index, edit sums) => @blur_level(index, step, edit sums))
-    for index in 0..@levels.size { swap(edit @levels[index].sums, edit blurred[index]) }
-  }
-}
-
-// Blurs along one axis, by 1, 2, 1. There's no need to divide by 4, as the weights grow too.
-simd fn Lattice.blur_level(self, index: Int, step: Key, edit blurred: [Sums]) {
-  own = @levels[index]
-  for point, key in own.points.keys {
-    var total = no_sums
-    add_scaled(edit total, own.sums[point], 2.0)
-    for neighbor in [key - step, key + step] {
-      level = @levels.get(level_of(neighbor) - @first_level) else continue
-      found = level.points.find(neighbor) else continue
-      add_scaled(edit total, level.sums[found], 1.0)
+    for i, sums in take results {
+      @level(start + i).sums[axis + 1] = sums
+      @level(start + i).links[axis] = Link {}
+      @level(start + i - reach).sums[axis] = []
     }
 
-    blurred[point] = total
+    @blurred[axis + 1] = end
   }
 }
 
-fn Lattice.slice(self, edit band: Band, grid: Grid) {
-  levels = @levels[grid.first_level(band.tiles[0].y) - @first_level..]
+fn Lattice.link(edit self, start: Int, end: Int) {
+  found = parallel.filled_by((end - start) * corner_count, i => {
+    (number, axis) = (start + i / corner_count, i % corner_count)
+    @level(number).link(@level(number - climb(axis)), axis)
+  })
+
+  for i, link in take found {
+    @level(start + i / corner_count).links[i % corner_count] = link
+  }
+}
+
+fn Lattice.slice(self, edit band: Band) {
+  (grid, levels) = (@tagger.grid, @levels[band.first_level - @first..])
   (patches, receipts) = (band.patches[..], band.receipts[..])
   band.tiles.parallel_each((number, edit tile) => {
     var palette = Palette.new(), cursors = receipts.map(receipt => receipt.starts[number])
     for patch in patches[number] {
       for n, receipt in receipts {
         spots = patch.spots[patch.starts[n]..patch.starts[n + 1]]
-        palette.load(spots, receipt.numbers[cursors[n]..][..spots.size], levels[n].sums)
+        entries = receipt.entries[cursors[n]..][..spots.size]
+        palette.load(spots, entries, levels[n].sums[corner_count])
         cursors[n] += spots.size
       }
 
       palette.slice(edit tile, grid, patch)
     }
   })
-}
-
-inline fn add_scaled(edit total: Sums, sums: Sums, weight: F64) {
-  for i in 0..4 { total[i] = sums[i].mul_add(weight, total[i]) }
 }

@@ -1,11 +1,18 @@
 import ./drawings { SmallSide, differences, draw, with_grain }
-import ./grid { Radius, Tolerance }
-import ./picture { Color, color_at }
+import ./grid { Grid, Key, Radius, Tolerance, steps }
+import ./picture { Color, Picture, color_at }
 import ./plain_grid { plain_cell }
+import ./smoother
 
-fn smoothed(take picture: Picture, grid: Grid) -> Picture {
-  smooth(edit picture, grid)
+fn smoothed(take picture: Picture, grid: Grid, passes: Int = 1, rows: Int = 64) -> Picture {
+  smoother.smooth(edit picture, grid, passes, rows)
   picture
+}
+
+// The picture's bands, if it's only one tile wide.
+fn bands(picture: Picture, tagger: Tagger) -> List<Tile> {
+  chunks = picture.samples.chunks(3 * picture.width * tagger.rows).list()
+  List.filled_by(chunks.size, n => Tile.cut(chunks[n], picture.width, 0, n * tagger.rows))
 }
 
 fn color_by(sample: fn(Int) -> u8) -> Color { [sample(0), sample(1), sample(2)] }
@@ -119,7 +126,8 @@ test "it matches the plain lattice across tiles" {
 test "it matches the plain lattice where a tile takes several patches" {
   noise = with_grain(draw(40, 30, (_, _) => [128, 128, 128]), 127)
   grid = Grid.new(each(1, 9), each(1, 4))
-  expect splat(noise, Tagger.new(grid, 64)).1[0].patches[0].size > 1
+  tagger = Tagger.new(grid, 64)
+  expect patch.splat(bands(noise, tagger)[0], tagger).size > 1
   expect smoothed(noise, grid) == plain_smooth(noise, grid)
 }
 
@@ -132,10 +140,39 @@ test "it stores just the corners that pixels touch, once each" (
 ) {
   photo = with_grain(roof(width, height), grain)
   grid = Grid.new(radius, tolerance)
-  levels = splat(photo, Tagger.new(grid, 7)).0.levels
-  stored = levels.flat_map(level => copy level.points.keys)
+  tagger = Tagger.new(grid, 7)
+  var lattice = Lattice.new(tagger, height)
+  for tile in bands(photo, tagger) { lattice.splat([tile]) }
+
+  stored = lattice.levels.flat_map(level => copy level.points.keys)
   expect stored.sorted() == plain_splat(photo, grid).keys().sorted()
-  expect levels.all(level => level.sums.size == level.points.keys.size)
+  expect lattice.levels.all(level => level.sums[0].size == level.points.keys.size + 1)
+}
+
+test "passes that overlap give the same as one after another" (
+  width: SmallSide,
+  height: SmallSide,
+  grain: u8,
+  radius: SmallSide,
+  rows: SmallSide,
+) {
+  photo = with_grain(roof(width / 4 + 1, 2 * height), grain)
+  grid = Grid.new(radius / 4 + 1, 20)
+  var expected = photo
+  for _ in 0..3 { expected = plain_smooth(expected, grid) }
+
+  expect smoothed(photo, grid, 3, rows) == expected
+}
+
+test "however tall the picture is, it only holds the levels near one band" {
+  photo = roof(2, 400)
+  tagger = Tagger.new(Grid.new(4, 20), 8)
+  var lattice = Lattice.new(tagger, photo.height)
+  for tile in bands(photo, tagger) {
+    lattice.add([tile])
+    expect lattice.levels.size <= 60 and lattice.waiting.size <= 4
+    _ = lattice.next()
+  }
 }
 
 // The last case blends across the edge. There it shows that the lattice's kernel isn't quite a

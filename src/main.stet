@@ -3,10 +3,10 @@ import cli
 import io
 import system { Stat }
 import ./grid { Grid, Radius, Tolerance }
-import ./lattice
 import ./netpbm
 import ./output
 import ./picture { Picture }
+import ./smoother { Passes }
 import ./tones
 
 // Smooths a photograph into flat areas with crisp edges, and divides it into tone layers.
@@ -18,8 +18,6 @@ data Options {
   passes: Passes = 3,         // how many times to smooth; more is flatter
   layers: tones.Count = 4,    // how many tone layers to write
 }
-
-type Passes = Int where it >= 1
 
 Options is cli.Cli {
   photo as "PHOTO",
@@ -61,7 +59,7 @@ fn main() -> u8 {
   }
 
   grid = Grid.new(options.radius else default_radius(picture), options.tolerance)
-  for _ in 0..options.passes { lattice.smooth(edit picture, grid) }
+  smoother.smooth(edit picture, grid, options.passes)
 
   layers = tones.Scale.fit(picture, options.layers).layers(picture)
   output.save(folder, picture, layers) catch e { return io.report(3, "flatten: {e}") }

@@ -28,12 +28,12 @@ pub type Palette {
 
 pub fn Palette.new() -> Palette { Palette {} }
 
-// Gives each spot the sums of the point whose number is beside it.
-pub simd fn Palette.load(edit self, spots: [Spot], numbers: [u32], sums: [Sums]) {
-  require spots.size == numbers.size
+// Gives each spot the sums of the point whose entry is beside it.
+pub simd fn Palette.load(edit self, spots: [Spot], entries: [u32], sums: [Sums]) {
+  require spots.size == entries.size
 
   for n, spot in spots {
-    total = sums[Int(numbers[n])]
+    total = sums[Int(entries[n])]
     @exact[Int(spot / 4)] = total
     for c in 0..4 { @rough[Int(spot) + c] = F32(total[c]) }
   }

@@ -1,0 +1,101 @@
+// One level of the lattice, which is all its points at one height in the picture. A point's key
+// says its level, so no two levels have the same point, and cores can work on several with no
+// locks.
+import ./grid { Key, corner_count, level_of, steps }
+import ./patch { Patch, Sums, no_sums }
+import ./point_table { PointTable }
+
+// One more than a point's number in its table, or 0 for a point that isn't stored. Lists of sums
+// are indexed by this and begin with zeros, so a missing neighbor needs no branch.
+pub type Entry = u32
+
+// `sums[n]` is what the points hold once they've been blurred along n axes. Each of those lists,
+// and each link, is only kept while the blur needs it.
+pub data Level {
+  points: PointTable,
+  sums: [List<Sums>; corner_count + 1],
+  links: [Link; corner_count],
+}
+
+// The neighbors along one axis, between a level and the one that's a step above it. `up` has an
+// item for each entry of the lower level, and `down` for each of the upper.
+pub data Link { up: List<Entry> = [], down: List<Entry> = [] }
+
+// The entries that a level gave to a band's points, and where each tile's begin.
+pub data Receipt { entries: List<Entry> = [], starts: List<Int> = [] }
+
+pub fn Level.new() -> Level {
+  Level {
+    points: PointTable.new(),
+    sums: [[no_sums], [], [], [], [], [], []],
+    links: [Link {}, Link {}, Link {}, Link {}, Link {}, Link {}],
+  }
+}
+
+// The step along an axis that goes up the picture, and how many levels it climbs.
+fn step_up(axis: Int) -> Key {
+  if level_of(steps[axis]) < 0 { steps[axis] } else { -steps[axis] }
+}
+
+pub fn climb(axis: Int) -> Int { level_of(steps[axis]).abs() }
+
+// Adds the patches' points that are on this level, which is the nth that their band touches.
+pub simd fn Level.absorb(edit self, patches: [List<Patch>], n: Int) -> Receipt {
+  var receipt = Receipt {}
+  edit sums = @sums[0]
+  for of_tile in patches {
+    receipt.starts.push(receipt.entries.size)
+    for patch in of_tile {
+      for at in patch.starts[n]..patch.starts[n + 1] {
+        entry = @points.add(patch.keys[at]) + 1
+        if entry == sums.size { sums.push(no_sums) }
+        for c in 0..4 { sums[entry][c] += patch.sums[at][c] }
+        receipt.entries.push(u32(entry))
+      }
+    }
+  }
+
+  receipt
+}
+
+pub fn Level.link(self, above: Level, axis: Int) -> Link {
+  step = step_up(axis)
+  var up = List.filled(@points.keys.size + 1, Entry(0))
+  var down = List.filled(above.points.keys.size + 1, Entry(0))
+  for point, key in @points.keys {
+    found = above.points.find(key + step) else continue
+    (up[point + 1], down[found + 1]) = (u32(found + 1), u32(point + 1))
+  }
+
+  Link { up, down }
+}
+
+// Blurs along one axis, by 1, 2, 1. There's no need to divide by 4, as the weights grow too.
+pub fn Level.blur(self, above: Level, below: Level, axis: Int) -> List<Sums> {
+  (up, down) = (@links[axis].up[..], below.links[axis].down[..])
+
+  // Very large sums are rounded, so the order is fixed: the step back, and then the step forward.
+  if step_up(axis) == steps[axis] {
+    blend(@sums[axis], below.sums[axis], down, above.sums[axis], up)
+  } else {
+    blend(@sums[axis], above.sums[axis], up, below.sums[axis], down)
+  }
+}
+
+simd fn blend(
+  own: [Sums],
+  behind: [Sums],
+  to_behind: [Entry],
+  ahead: [Sums],
+  to_ahead: [Entry],
+) -> List<Sums> {
+  require to_behind.size == own.size, to_ahead.size == own.size
+
+  List.filled_by(own.size, entry => {
+    (middle, first, second) =
+      (own[entry], behind[Int(to_behind[entry])], ahead[Int(to_ahead[entry])])
+    var total = no_sums
+    for c in 0..4 { total[c] = middle[c].mul_add(2.0, first[c]) + second[c] }
+    total
+  })
+}
