@@ -44,15 +44,22 @@ const reach = 5
 
 pub inline fn level_of(key: Key) -> Int { key >> level_shift }
 
-pub inline fn key_of(point: [i32; dimensions]) -> Key {
-  (a, b, c, d) = (Int(point[0]), Int(point[1]), Int(point[2]), Int(point[3]))
-  a + (b << 9) + (c << 18) + (d << 27) + ((5 * Int(point[4]) - a - b - c - d) << level_shift)
-}
-
 // Cells are found for this many pixels of a row at once, one in each lane of a vector.
 pub const batch = 16
 
 pub type Lanes = [u32; batch]
+
+// The keys of a batch of points, which have a row for each coordinate.
+pub inline fn keys_of(points: [Lanes; dimensions]) -> [Key; batch] {
+  var keys = [0; batch]
+  for i in 0..batch {
+    (a, b, c, d) = (Int(points[0][i]), Int(points[1][i]), Int(points[2][i]), Int(points[3][i]))
+    level = 5 * Int(points[4][i]) - a - b - c - d
+    keys[i] = a + (b << 9) + (c << 18) + (d << 27) + (level << level_shift)
+  }
+
+  keys
+}
 
 // The reds, the greens and the blues of a batch of pixels.
 pub type Colors = [[u8; batch]; 3]

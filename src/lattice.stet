@@ -130,13 +130,15 @@ fn Lattice.blur(edit self, complete: Int) {
 }
 
 fn Lattice.link(edit self, start: Int, end: Int) {
-  found = parallel.filled_by((end - start) * corner_count, i => {
-    (number, axis) = (start + i / corner_count, i % corner_count)
-    @level(number).link(@level(number - climb(axis)), axis)
+  found = parallel.filled_by(end - start, i => {
+    List.filled_by(
+      corner_count,
+      axis => @level(start + i).link(@level(start + i - climb(axis)), axis),
+    )
   })
 
-  for i, link in take found {
-    @level(start + i / corner_count).links[i % corner_count] = link
+  for i, links in take found {
+    for axis, link in take links { @level(start + i).links[axis] = link }
   }
 }
 

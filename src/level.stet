@@ -41,32 +41,43 @@ pub fn climb(axis: Int) -> Int { level_of(steps[axis]).abs() }
 
 // Adds the patches' points that are on this level, which is the nth that their band touches.
 pub simd fn Level.absorb(edit self, patches: [List<Patch>], n: Int) -> Receipt {
-  var receipt = Receipt {}
-  edit sums = @sums[0]
+  var keys = List<Key>(), starts = List<Int>()
+  keys.reserve(patches.sum(of_tile => of_tile.sum(patch => patch.starts[n + 1] - patch.starts[n])))
   for of_tile in patches {
-    receipt.starts.push(receipt.entries.size)
+    starts.push(keys.size)
     for patch in of_tile {
-      for at in patch.starts[n]..patch.starts[n + 1] {
-        entry = @points.add(patch.keys[at]) + 1
-        if entry == sums.size { sums.push(no_sums) }
-        for c in 0..4 { sums[entry][c] += patch.sums[at][c] }
-        receipt.entries.push(u32(entry))
-      }
+      keys.extend(patch.keys[patch.starts[n]..patch.starts[n + 1]])
     }
   }
 
-  receipt
+  var entries = @points.add_all(keys), done = 0
+  edit sums = @sums[0]
+  sums.grow_to(@points.keys.size + 1, no_sums)
+  for of_tile in patches {
+    for patch in of_tile {
+      shares = patch.sums[patch.starts[n]..patch.starts[n + 1]]
+      for i, edit entry in entries[done..][..shares.size] {
+        entry += 1
+        var total = sums[Int(entry)]
+        for c in 0..4 { total[c] += shares[i][c] }
+        sums[Int(entry)] = total
+      }
+
+      done += shares.size
+    }
+  }
+
+  Receipt { entries, starts }
 }
 
 pub fn Level.link(self, above: Level, axis: Int) -> Link {
-  step = step_up(axis)
   var up = List.filled(@points.keys.size + 1, Entry(0))
-  var down = List.filled(above.points.keys.size + 1, Entry(0))
-  for point, key in @points.keys {
-    found = above.points.find(key + step) else continue
-    (up[point + 1], down[found + 1]) = (u32(found + 1), u32(point + 1))
-  }
+  above.points.find_all(@points.keys, step_up(axis), edit up[1..])
 
+  var down = List.filled(above.points.keys.size + 1, Entry(0))
+  for entry, neighbor in up { down[Int(neighbor)] = u32(entry) }
+
+  down[0] = 0
   Link { up, down }
 }
 

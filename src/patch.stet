@@ -4,7 +4,7 @@
 import masks
 import cpu/simd
 import cpu/simd512
-import ./grid { Cells, Key, Lanes, batch, corner_count, find_cells, level_of }
+import ./grid { Colors, Column, Key, Row, batch, corner_count, find_cells, level_of, max_rows }
 import ./tags { Tag, Tagger }
 import ./tile { Tile }
 
@@ -22,8 +22,10 @@ pub const max_points = 4096
 // saves the innermost loops a shift for each corner.
 pub type Spot = u16 where it <= 4 * (max_points - 1)
 
-// The corners of a batch, by corner and then by pixel.
-pub type Spots = [[Spot; batch]; corner_count]
+// The first corner of each pixel in a batch, then the second of each, and so on.
+pub type Spots = [Spot; touches]
+
+const touches = corner_count * batch
 
 // `corners` has an item for each batch from `first` on. `spots`, `keys` and `sums` have one for
 // each point, sorted by level, and `starts` says where each of the tile's levels begins in them.
@@ -58,10 +60,17 @@ const at_home: u32 = 4 * max_points
 const displaced: u32 = 2 * at_home
 const spot_mask: u32 = 4 * (max_points - 1)
 
+// Corners are found for this many batches, and then their shares are added. Two short loops keep
+// the processor busier than one long one.
+const run = 8
+
 type Cache {
   slots: [u32; slot_count] = [0; slot_count],
   tags: [Tag; max_points] = [0; max_points],
   sums: [F64; 4 * max_points] = [0.0; 4 * max_points],
+  weights: [[[F64; batch]; corner_count]; run] = [[[0.0; batch]; corner_count]; run],
+  wanted: [Tag; touches] = [0; touches],
+  found: [u32; touches] = [0; touches],
   count: Size = 0,
 }
 
@@ -70,100 +79,130 @@ inline fn home_slot(tag: Tag) -> Int { Int(tag >> (32 - slot_bits)) }
 inline fn home_entry(tag: Tag) -> u32 { (tag <<% slot_bits) | at_home }
 
 // Adds batches from `first` on, until the cache may be full or the tags' window ends.
-simd fn Cache.splat(edit self, tile: Tile, tagger: Tagger, first: Size) -> List<Spots> {
-  simd512.enable()
-  simd.enable_gathers()
-  (grid, strides) = (tagger.grid, tagger.strides)
-  first_column = first / tile.height
-  end_column = min(first_column + tagger.columns, tile.batches.size / tile.height)
+fn Cache.splat(edit self, tile: Tile, tagger: Tagger, first: Size) -> List<Spots> {
+  end = min((first / tile.height + tagger.columns) * tile.height, tile.batches.size)
   var corners = List<Spots>()
-  corners.reserve(end_column * tile.height - first)
-  for number in first_column..end_column {
-    column = tile.column(grid, number)
-    origin = tagger.origin(column)
-    real_lanes = u32(min(tile.width - batch * number, batch))
-    batches = tile.batches.chunk(number, tile.height)
-    for row in max(first - number * tile.height, 0)..tile.height {
-      if @count > max_points - corner_count * batch { return corners }
-      colors = batches[row]
-      cells = find_cells(grid.locate(column, row, colors), origin, strides)
-      spots = @find_all(cells.corners)
-      corners.push(spots)
-
-      // A spare lane's value is all zeros, so it adds nothing.
-      var values = [u8(0); 4 * batch]
-      for i in 0..batch {
-        value = u32(colors[0][i]) | u32(colors[1][i]) << 8 | u32(colors[2][i]) << 16 | 1 << 24
-        values.store_le32(4 * i, if u32(i) < real_lanes { value } else { 0 })
-      }
-
-      @add_shares(spots, cells, values)
-    }
+  corners.reserve(end - first)
+  while first + corners.size < end and not @is_full() {
+    (at, found) = (first + corners.size, corners.size)
+    (number, row) = (at / tile.height, at % tile.height)
+    batches = tile.batches[at..at + min(run, tile.height - row)]
+    @find_run(batches, tagger, tile.column(tagger.grid, number), row, edit corners)
+    @add_run(batches, corners[found..], min(tile.width - batch * number, batch))
   }
 
   corners
 }
 
-inline fn Cache.find_all(edit self, tags: [Lanes; corner_count]) -> Spots {
-  var spots = [[Spot(0); batch]; corner_count], found = tags, worst = [u32(0); batch]
-  for k in 0..corner_count {
-    for i in 0..batch {
-      found[k][i] = @slots[home_slot(tags[k][i])] ^ home_entry(tags[k][i])
-      worst[i] |= found[k][i]
-      spots[k][i] = u16(found[k][i] & spot_mask)
+inline fn Cache.is_full(self) -> Bool { @count > max_points - touches }
+
+// Finds the corners and the weights of some batches of a column, which begin at `top`.
+simd fn Cache.find_run(
+  edit self,
+  batches: [Colors],
+  tagger: Tagger,
+  column: Column,
+  top: Row,
+  edit corners: List<Spots>,
+) {
+  require batches.size <= run, top + batches.size <= max_rows
+
+  simd512.enable()
+  simd.enable_gathers()
+  (grid, origin, strides) = (tagger.grid, tagger.origin(column), tagger.strides)
+  for n in 0..min(batches.size, run) {
+    if @is_full() { return }
+    cells = find_cells(grid.locate(column, top + n, batches[n]), origin, strides)
+    var worst = [u32(0); batch]
+    for k in 0..corner_count {
+      for i in 0..batch { @weights[n][k][i] = F64(cells.weights[k][i]) }
+      for i in 0..batch {
+        tag = cells.corners[k][i]
+        @wanted[batch * k + i] = tag
+        @found[batch * k + i] = @slots[home_slot(tag)] ^ home_entry(tag)
+        worst[i] |= @found[batch * k + i]
+      }
+    }
+
+    var spots = [Spot(0); touches]
+    for third in 0..3 {
+      for i in 0..32 {
+        spots[32 * third + i] = u16(@found[32 * third + i] & spot_mask)
+      }
+    }
+
+    corners.prefetch(corners.size + 2 * run)
+    corners.push(spots)
+    if masks.bitmask_x16(i => worst[i] >= at_home) != 0 {
+      @find_missed(edit corners[corners.size - 1])
     }
   }
+}
 
-  if masks.bitmask_x16(i => worst[i] >= at_home) == 0 { return spots }
-
+// Finds or adds the corners of the latest batch that weren't in their home slots.
+inline fn Cache.find_missed(edit self, edit spots: Spots) {
+  var count = @count
   for half in 0..2 {
     var missed: u64 = 0
     for k in 0..3 {
-      missed |= u64(masks.bitmask_x16(i => found[3 * half + k][i] >= at_home)) << (batch * k)
+      missed |= u64(masks.bitmask_x16(i => @found[batch * (3 * half + k) + i] >= at_home))
+        << (batch * k)
     }
 
     while missed != 0 {
-      bit = masks.first_set_bit(missed)
+      touch = masks.first_set_bit(missed) + 3 * batch * half
       missed = masks.clear_first_set_bit(missed)
-      (k, i) = (3 * half + bit / batch, bit % batch)
-      spots[k][i] = @find_or_add(tags[k][i])
+      tag = @wanted[touch]
+      var slot = home_slot(tag), mark = home_entry(tag)
+
+      // The tag is stored as if it were new, and an empty slot leads there. So a new point takes
+      // the same path as a known one, which saves a branch that would be hard to predict.
+      @tags[count] = tag
+      loop {
+        entry = @slots[slot]
+        spot = if entry == 0 { u32(4 * count) & spot_mask } else { entry & spot_mask }
+        if @tags[Int(spot / 4)] == tag {
+          @slots[slot] = mark | spot
+          spots[touch] = u16(spot)
+          count += Int(entry == 0)
+          break
+        }
+
+        (slot, mark) = ((slot + 1) % slot_count, displaced)
+      }
     }
   }
 
-  spots
+  @count = count
 }
 
-inline fn Cache.find_or_add(edit self, tag: Tag) -> Spot {
-  var slot = home_slot(tag), mark = home_entry(tag)
-  loop {
-    entry = @slots[slot]
-    spot = if entry == 0 { u32(4 * @count) } else { entry & spot_mask }
-    if (entry == 0) | (@tags[Int(spot / 4)] == tag) {
-      // Whether the point is new is hard to predict, so both cases do the same work.
-      @slots[slot] = mark | spot
-      @tags[Int(spot / 4)] = tag
-      @count += Int(entry == 0)
-      return u16(spot)
+// Adds the shares of the batches that `find_run` has just found corners for.
+simd fn Cache.add_run(edit self, batches: [Colors], corners: [Spots], real_lanes: Size) {
+  require corners.size <= batches.size <= run, real_lanes <= batch
+
+  for n, spots in corners {
+    var values = [u8(0); 4 * batch]
+    for i in 0..batch {
+      for c in 0..4 {
+        values[4 * i + c] = if c == 3 { 1 } else { batches[n][c][i] }
+      }
     }
 
-    (slot, mark) = ((slot + 1) % slot_count, displaced)
-  }
-}
+    for i in 0..real_lanes {
+      var value = no_sums, totals = [no_sums; corner_count], places = [0; corner_count]
+      for c in 0..4 { value[c] = F64(i32(values[4 * i + c])) }
 
-inline fn Cache.add_shares(edit self, spots: Spots, cells: Cells, values: [u8; 4 * batch]) {
-  var weights = [[0.0; batch]; corner_count]
-  for k in 0..corner_count {
-    for i in 0..batch { weights[k][i] = F64(cells.weights[k][i]) }
-  }
+      // A pixel's corners are all different. Loading them all before storing any is twice as quick.
+      for k in 0..corner_count {
+        places[k] = Int(spots[batch * k + i])
+        for c in 0..4 {
+          totals[k][c] = value[c].mul_add(@weights[n][k][i], @sums[places[k] + c])
+        }
+      }
 
-  for i in 0..batch {
-    var value = no_sums
-    for c in 0..4 { value[c] = F64(i32(values[4 * i + c])) }
-    for k in 0..corner_count {
-      (spot, weight) = (Int(spots[k][i]), weights[k][i])
-      var total = no_sums
-      for c in 0..4 { total[c] = value[c].mul_add(weight, @sums[spot + c]) }
-      for c in 0..4 { @sums[spot + c] = total[c] }
+      for k in 0..corner_count {
+        for c in 0..4 { @sums[places[k] + c] = totals[k][c] }
+      }
     }
   }
 }

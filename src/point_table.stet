@@ -1,13 +1,16 @@
 // A flat hash table of lattice points, with open addressing. It numbers the points in the order
 // they arrive, so that whatever is kept about them can go in plain lists with no gaps.
+import masks
+import cpu/simd
+import cpu/simd512
 import ./grid { Key }
 
 const empty = u32.max_value()
 const initial_slots = 16
 
-// A slot is small, so most of them can be left empty. Then a search nearly always ends at its first
-// slot, and the processor can predict that it will.
-const min_slots_per_point = 4
+// A slot is small, so most of them can be left empty. Then most searches end at their first slot.
+const min_slots_per_point = 3
+const max_slots_per_point = 8
 
 // Each slot is empty or holds a point's number, which is its index in `keys`.
 pub type PointTable { slots: List<u32>, pub readonly keys: List<Key> }
@@ -38,28 +41,89 @@ pub inline fn PointTable.find(self, key: Key) -> Int? {
   if number == empty { none } else { Int(number) }
 }
 
-// Returns the point's number, after storing it if it's new.
-pub inline fn PointTable.add(edit self, key: Key) -> Int {
-  claim @keys == if (old @keys).has(key) { old @keys } else { old @keys + [key] }
-  claim 0 <= result < @keys.size and @keys[result] == key
+// For each key, finds the point that's `step` away from it. Gives one more than its number, or 0 if
+// it isn't stored.
+pub simd fn PointTable.find_all(self, keys: [Key], step: Key, edit found: [u32]) {
+  require found.size == keys.size
+  tested claim every i in 0..keys.size { Int(found[i]) - 1 == (@find(keys[i] + step) else -1) }
 
-  @find(key) else @add_new(key)
-}
+  simd512.enable()
+  simd.enable_gathers()
+  if @keys.is_empty() { return found.fill(0) }
 
-fn PointTable.add_new(edit self, key: Key) -> Int {
-  proved require not @keys.has(key)
-  claim @keys == old @keys + [key] and result == old @keys.size
+  (slots, stored) = (@slots[..], @keys[..])
+  shift = 64 - slots.size.trailing_zeros()
+  for group in 0..keys.size / 64 {
+    some_keys = keys.chunk(group, 64)
+    edit results = found.chunk(group, 64)
+    var unsure: u64 = 0
+    for part in 0..8 {
+      var wanted = [0; 8], numbers = [u32(0); 8], others = [0; 8]
+      for i in 0..8 { wanted[i] = some_keys[8 * part + i] + step }
+      for i in 0..8 { numbers[i] = slots[Int(hash(wanted[i]) >> shift)] }
+      for i in 0..8 { others[i] = stored[min(Int(numbers[i]), stored.size - 1)] }
+      for i in 0..8 {
+        results[8 * part + i] = if others[i] == wanted[i] { numbers[i] +% 1 } else { 0 }
+      }
 
-  number = @keys.size
-  if number >= empty { panic("a table has room for 2^32 - 1 points") }
-  @keys.push(key)
-  if @keys.size * min_slots_per_point > @slots.size {
-    @slots = slots_of(@keys, 2 * @slots.size)
-  } else {
-    link(edit @slots, @keys, number)
+      var bits: u64 = 0
+      for i in 0..8 {
+        bits |= if (numbers[i] != empty) & (others[i] != wanted[i]) { u64(1) << i } else { 0 }
+      }
+
+      unsure |= bits << (8 * part)
+    }
+
+    while unsure != 0 {
+      i = masks.first_set_bit(unsure)
+      unsure = masks.clear_first_set_bit(unsure)
+      results[i] = slots[slot_for(slots, stored, some_keys[i] + step)] +% 1
+    }
   }
 
-  number
+  for i in keys.size / 64 * 64..keys.size {
+    found[i] = slots[slot_for(slots, stored, keys[i] + step)] +% 1
+  }
+}
+
+// Returns each point's number, after storing those that are new.
+pub fn PointTable.add_all(edit self, keys: [Key]) -> List<u32> {
+  tested claim @keys.starts_with(old @keys)
+  tested claim every key in @keys { (old @keys).has(key) or keys.has(key) }
+  tested claim result.size == keys.size
+  tested claim every i in 0..keys.size {
+    result[i] < @keys.size and @keys[Int(result[i])] == keys[i]
+  }
+
+  most = @keys.size + keys.size
+  if most >= empty { panic("a table has room for 2^32 - 1 points") }
+
+  // Growing once is quicker than doubling again and again, even if it has to be undone.
+  if @slots.size < min_slots_per_point * most { @slots = slots_of(@keys, slots_for(most)) }
+  @keys.reserve(keys.size)
+  var numbers = List.filled(keys.size, u32(0))
+  for i, key in keys {
+    slot = slot_for(@slots, @keys, key)
+    if @slots[slot] == empty {
+      @slots[slot] = u32(@keys.size)
+      @keys.push(key)
+    }
+
+    numbers[i] = @slots[slot]
+  }
+
+  if @slots.size > max(initial_slots, max_slots_per_point * @keys.size) {
+    @slots = slots_of(@keys, slots_for(@keys.size))
+  }
+
+  numbers
+}
+
+fn slots_for(count: Size) -> Size {
+  var slot_count = initial_slots
+  while slot_count < min_slots_per_point * count { slot_count *= 2 }
+
+  slot_count
 }
 
 fn slots_of(keys: [Key], slot_count: Size) -> List<u32> {
@@ -108,8 +172,10 @@ inline fn slot_for(slots: [u32], keys: [Key], key: Key) -> Int {
 inline fn home_slot(key: Key, slot_count: Size) -> Int {
   claim if slot_count > 0 { 0 <= result < slot_count }
 
-  Int((u64.wrap(key) *% 0x9e37_79b9_7f4a_7c15).mul_high(u64(slot_count)))
+  Int(hash(key).mul_high(u64(slot_count)))
 }
+
+inline fn hash(key: Key) -> u64 { u64.wrap(key) *% 0x9e37_79b9_7f4a_7c15 }
 
 // The slots hold the first `count` points and no others, and a search for one of those meets no
 // empty slot on its way there.

@@ -1,16 +1,26 @@
 // Adds the keys, and compares the table with a built-in Map of each key's number.
 fn check_against_map(keys: [Key], others: [Key]) {
   var table = PointTable.new(), model = Map<Key, Int>()
-  for key in keys {
-    expected = model.get(key) else model.size
-    model[key] = expected
-    expect table.add(key) == expected
-    expect table.slots.size <= max(initial_slots, 2 * min_slots_per_point * model.size)
+  for some_keys in keys.chunks(each(1 + keys.size / 40, 100)) {
+    for i, number in table.add_all(some_keys) {
+      expected = model.get(some_keys[i]) else model.size
+      model[some_keys[i]] = expected
+      expect number == expected
+    }
+
+    expect table.slots.size <= max(initial_slots, 8 * model.size)
   }
 
   expect table.keys == model.keys()
   expect table.slots.count(slot => slot != empty) == model.size
-  for key in keys + others { expect table.find(key) == model.get(key) }
+
+  wanted = keys + others
+  var found = List.filled(wanted.size, u32(7))
+  table.find_all(wanted, 0, edit found)
+  for i, key in wanted {
+    expect table.find(key) == model.get(key)
+    expect found[i] == (model.get(key) else -1) + 1
+  }
 }
 
 test "it stores each key once, and finds no others" (keys: List<Key>, others: List<Key>) {
@@ -26,7 +36,7 @@ test "a search wraps around from the last slot to the first" {
   colliding =
     List.filled_by(200, i => i).filter(key => home_slot(key, initial_slots) == initial_slots - 1)
   var table = PointTable.new()
-  for key in colliding[..3] { _ = table.add(key) }
+  _ = table.add_all(colliding[..3])
   expect table.slots[..2] == [1, 2]
   check_against_map(colliding[..3].repeat(2), colliding[3..])
 }

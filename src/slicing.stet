@@ -48,6 +48,8 @@ pub simd fn Palette.slice(self, edit tile: Tile, grid: Grid, patch: Patch) {
     top = number * height
     edit batches = tile.batches.chunk(number, height)
     for row in max(patch.first - top, 0)..min(end - top, height) {
+      patch.corners.prefetch(top + row - patch.first + 8)
+      batches.prefetch(row + 16)
       spots = patch.corners[top + row - patch.first]
       weights = find_weights(grid.locate(column, row, batches[row]))
       var unsure = round_averages(@rough_totals(spots, weights), edit batches[row])
@@ -67,7 +69,7 @@ inline fn Palette.rough_totals(self, spots: Spots, weights: Weights) -> [[F32; b
     for q in 0..4 {
       var sums = [F32(0); batch]
       for p in 0..4 {
-        spot = Int(spots[k][4 * p + q])
+        spot = Int(spots[batch * k + 4 * p + q])
         for c in 0..4 { sums[4 * p + c] = @rough[spot + c] }
       }
 
@@ -106,7 +108,7 @@ inline fn round_averages(totals: [[F32; batch]; 4], edit colors: Colors) -> u64 
 inline fn Palette.settle(self, spots: Spots, weights: Weights, pixel: Int, edit colors: Colors) {
   var total = no_sums
   for k in 0..corner_count {
-    sums = @exact[Int(spots[k][pixel] / 4)]
+    sums = @exact[Int(spots[batch * k + pixel] / 4)]
     for c in 0..4 { total[c] = sums[c].mul_add(F64(weights[k][pixel]), total[c]) }
   }
 

@@ -4,7 +4,10 @@
 // A tag has a field for each coordinate. A field keeps only the low bits, which is enough, as the
 // coordinates before it leave it a short range. The fields are then multiplied by an odd number, so
 // that the tag serves as its own hash.
-import ./grid { Column, Grid, Key, Place, batch, dimensions, key_of, max_rows, whole_weight }
+import cpu/simd512
+import ./grid {
+  Column, Grid, Key, Lanes, Place, batch, dimensions, keys_of, max_rows, whole_weight,
+}
 
 pub type Tag = u32
 
@@ -57,20 +60,40 @@ pub inline fn Tagger.origin(self, column: Column) -> Tag {
 
 // The keys of some corners in the window whose top left is at x and y.
 pub simd fn Tagger.keys(self, x: Place, y: Place, tags: [Tag]) -> List<Key> {
-  starts = [0, 0, 0, @start(3, x), @start(4, y)]
-  bits = @bits
-  tags.map(tag => {
-    var fields = tag *% unscramble, earlier = 0, point = [i32(0); dimensions]
-    for axis in 0..dimensions {
-      lowest = (starts[axis] + earlier + axis) / (axis + 1) - 1
-      coordinate = lowest + Int((fields -% u32.wrap(lowest)) & ((u32(1) << bits[axis]) - 1))
-      fields = (fields -% u32.wrap(coordinate)) >> bits[axis]
-      earlier += coordinate
-      point[axis] = i32(coordinate)
+  simd512.enable()
+  starts = [u32(0), 0, 0, u32(@start(3, x)), u32(@start(4, y))]
+  var keys = List<Key>()
+  keys.reserve(tags.size + batch)
+  for some_tags in tags.chunks(batch) {
+    var fields = [some_tags[0]; batch]
+    if some_tags.size == batch {
+      fields.copy_from(some_tags)
+    } else {
+      fields[..some_tags.size].copy_from(some_tags)
     }
 
-    key_of(point)
-  })
+    keys.extend(keys_of(@points(starts, fields)))
+  }
+
+  keys.truncate(tags.size)
+  keys
+}
+
+// Each coordinate is the first that has its field's bits, from the lowest that the window allows.
+inline fn Tagger.points(self, starts: [u32; dimensions], tags: Lanes) -> [Lanes; dimensions] {
+  var points = [tags; dimensions], fields = tags, earlier = [u32(0); batch]
+  for i in 0..batch { fields[i] = tags[i] *% unscramble }
+  for axis in 0..dimensions {
+    (width, mask) = (@bits[axis], (u32(1) << @bits[axis]) - 1)
+    for i in 0..batch {
+      lowest = (starts[axis] + earlier[i] + u32(axis)) / u32(axis + 1) -% 1
+      points[axis][i] = lowest +% ((fields[i] -% lowest) & mask)
+      fields[i] = (fields[i] -% points[axis][i]) >> width
+      earlier[i] += points[axis][i]
+    }
+  }
+
+  points
 }
 
 fn Tagger.start(self, axis: Int, value: Place) -> Int {
