@@ -61,7 +61,9 @@ fn main() -> u8 {
   grid = Grid.new(options.radius else default_radius(picture), options.tolerance)
   smoother.smooth(edit picture, grid, options.passes)
 
-  layers = tones.Scale.fit(picture, options.layers).layers(picture)
+  levels = tones.brightness_levels(picture.samples)
+  scale = tones.Scale.fit(tones.histogram(levels), options.layers)
+  layers = List.filled_by(options.layers, tone => scale.layer(levels, picture.width, u8(tone)))
   output.save(folder, picture, layers) catch e { return io.report(3, "flatten: {e}") }
 
   0

@@ -1,7 +1,9 @@
 // Divides a picture into tone layers by brightness.
 must not panic
 
-import ./picture { Color, Picture, Side, color_at }
+import masks
+import cpu/simd512
+import ./picture { Color, Side, color_at }
 
 pub const max_count = 8
 
@@ -19,30 +21,41 @@ pub type Scale { count: Count, tones: List<u8> } where tones.size == 256
     every dark in 0..light { @tones[dark] <= @tones[light] }
   }
 
-pub fn Scale.fit(picture: Picture, count: Count) -> Scale {
+// How many pixels have each level of brightness.
+pub type Histogram = [Size; 256]
+
+pub fn Scale.fit(pixels_at: Histogram, count: Count) -> Scale {
   claim result.count == count
 
-  cuts = choose_cuts(histogram(brightness_levels(picture.samples)), count)
+  cuts = choose_cuts(pixels_at, count)
   Scale { count, tones: List.filled_by(256, level => u8(cuts.count(cut => cut <= level))) }
 }
 
-// Returns the layers, darkest first.
-pub fn Scale.layers(self, picture: Picture) -> List<Layer> {
-  claim result.size == @count
-  claim every layer in result { layer.size == row_bytes(picture.width) * picture.height }
+// One tone's layer, for some whole rows that have the given levels of brightness.
+pub fn Scale.layer(self, levels: [u8], width: Side, tone: u8) -> Layer {
+  claim result.size == row_bytes(width) * (levels.size / width)
 
   // Each pixel is in the layer for its brightness, and in no other.
-  claim every tone in 0..@count {
-    every y in 0..picture.height {
-      every x in 0..picture.width {
-        has_pixel(result[tone], picture.width, x, y)
-          == (tone == @tones[brightness(color_at(picture.samples, y * picture.width + x))])
-      }
+  claim every y in 0..levels.size / width {
+    every x in 0..width {
+      has_pixel(result, width, x, y) == (tone == @tones[levels[y * width + x]])
     }
   }
 
-  tones = brightness_levels(picture.samples).map(level => @tones[level])
-  List.filled_by(@count, tone => layer_of(tones, picture.width, picture.height, u8(tone)))
+  (low, high) = (@first_level(tone), @first_level(Int(tone) + 1))
+  var layer = List<u8>()
+  for y in 0..levels.size / width { layer.append(layer_row(levels.chunk(y, width), low, high)) }
+
+  layer
+}
+
+type Cut = Int where 0 <= it <= 256
+
+// The darkest level that has this tone or a lighter one.
+fn Scale.first_level(self, tone: Int) -> Cut {
+  claim every level in 0..256 { (level < result) == (@tones[level] < tone) }
+
+  @tones.find_where(found => found >= tone) else 256
 }
 
 // Brightness by Rec. 601.
@@ -58,24 +71,68 @@ pub proof fn more_light_is_never_darker(a: Color, b: Color) {
   claim brightness(a) <= brightness(b)
 }
 
-simd fn brightness_levels(samples: [u8]) -> List<u8> {
+pub simd fn brightness_levels(samples: [u8]) -> List<u8> {
   claim result.size == samples.size / 3
   claim every pixel in 0..result.size { result[pixel] == brightness(color_at(samples, pixel)) }
 
+  simd512.enable()
   List.filled_by(samples.size / 3, pixel => brightness(color_at(samples, pixel)))
 }
 
-fn histogram(levels: [u8]) -> [Size; 256] {
+// A smoothed picture has long stretches of only a few levels. There it's quicker to count each
+// level with vectors than to add to the same few counts a pixel at a time.
+pub simd fn histogram(levels: [u8]) -> Histogram {
+  simd512.enable()
   var counts = [Size(0); 256]
-  for level in levels { counts[level] += 1 }
+  for number in 0..levels.size / 256 {
+    invariant every level in 0..256 { counts[level] <= 256 * number }
+
+    stretch = levels.chunk(number, 256)
+    var darkest: u8 = 255, lightest: u8 = 0
+    for i in 0..256 {
+      (darkest, lightest) = (min(darkest, stretch[i]), max(lightest, stretch[i]))
+    }
+
+    if Int(lightest) - darkest < 32 {
+      for level in Int(darkest)..=lightest {
+        invariant every other in 0..256 { counts[other] <= 256 * (number + Int(other < level)) }
+
+        counts[level] += count_equal(stretch, u8(level))
+      }
+    } else {
+      for i, level in stretch {
+        invariant every other in 0..256 { counts[other] <= 256 * number + i }
+
+        counts[level] += 1
+      }
+    }
+  }
+
+  for at in levels.size / 256 * 256..levels.size {
+    invariant every level in 0..256 { counts[level] <= at }
+
+    counts[levels[at]] += 1
+  }
 
   counts
+}
+
+inline fn count_equal(stretch: [u8], level: u8) -> Size {
+  require stretch.size == 256
+  claim result <= 256
+
+  var count = 0
+  for part in 0..4 {
+    count += masks.bitmask_x64(i => stretch[64 * part + i] == level).count_ones()
+  }
+
+  count
 }
 
 // Returns the brightness at which each tone after the first begins. A flat wall that lay right on a
 // cut would break into blotches. So each cut starts from an even division, and moves by up to a
 // quarter of a tone to where there are fewest pixels.
-fn choose_cuts(pixels_at: [Size; 256], count: Count) -> List<Int> {
+fn choose_cuts(pixels_at: Histogram, count: Count) -> List<Int> {
   claim result.size == count - 1
 
   leeway = 64 / count
@@ -93,42 +150,48 @@ fn choose_cuts(pixels_at: [Size; 256], count: Count) -> List<Int> {
 }
 
 // How many pixels are within two levels of a cut.
-fn crowding(pixels_at: [Size; 256], cut: Int) -> Int {
+fn crowding(pixels_at: Histogram, cut: Int) -> Int {
   require 2 <= cut <= 254
 
   pixels_at[cut - 2] + pixels_at[cut - 1] + pixels_at[cut] + pixels_at[cut + 1]
 }
 
-fn layer_of(tones: [u8], width: Side, height: Side, tone: u8) -> Layer {
-  require tones.size == width * height
-  claim result.size == row_bytes(width) * height
-  claim every y in 0..height {
-    every x in 0..width {
-      has_pixel(result, width, x, y) == (tones[y * width + x] == tone)
-    }
+// Sets the bits of the pixels whose levels are from `low` up to `high`.
+simd fn layer_row(levels: [u8], low: Cut, high: Cut) -> List<u8> {
+  claim result.size == row_bytes(levels.size)
+  tested claim every x in 0..levels.size {
+    has_bit(result[x / 8], x % 8) == (low <= levels[x] < high)
   }
 
-  var layer = List<u8>()
-  for y in 0..height { layer.append(layer_row(tones.chunk(y, width), tone)) }
+  simd512.enable()
+  var bytes = List.filled(row_bytes(levels.size), u8(0))
+  if low >= high { return bytes }
 
-  layer
+  (darkest, lightest) = (u8(low), u8(high - 1))
+  for block in 0..levels.size / 64 {
+    // A byte's first pixel is its highest bit.
+    some_levels = levels.chunk(block, 64)
+    var turned = [u8(0); 64]
+    for i in 0..64 { turned[i] = some_levels[i ^ 7] }
+    bytes.store_le64(
+      8 * block,
+      masks.bitmask_x64(i => (darkest <= turned[i]) & (turned[i] <= lightest)),
+    )
+  }
+
+  for at in levels.size / 64 * 8..bytes.size { bytes[at] = pack_eight(levels, 8 * at, low, high) }
+
+  bytes
 }
 
-fn layer_row(tones: [u8], tone: u8) -> List<u8> {
-  claim result.size == row_bytes(tones.size)
-  claim every x in 0..tones.size { has_bit(result[x / 8], x % 8) == (tones[x] == tone) }
-
-  List.filled_by(row_bytes(tones.size), at => pack_eight(tones, 8 * at, tone))
-}
-
-inline fn pack_eight(tones: [u8], start: Size, tone: u8) -> u8 {
+inline fn pack_eight(levels: [u8], start: Size, low: Cut, high: Cut) -> u8 {
   claim every k in 0..8 {
-    has_bit(result, k) == (start + k < tones.size and tones[start + k] == tone)
+    has_bit(result, k) == (start + k < levels.size and low <= levels[start + k] < high)
   }
 
   var bits: u8 = 0
   for k in 0..8 {
-    bits |= if start + k < tones.size and tones[start + k] == tone { 0x80 >> k } else { 0 }
+    bits |= if start + k < levels.size and low <= levels[start + k] < high { 0x80 >> k } else { 0 }
   }
 
   bits

@@ -1,7 +1,10 @@
 import ./drawings { SmallSide, draw, with_grain }
+import ./picture { Picture }
 
 fn layers(picture: Picture, count: Count) -> List<Layer> {
-  Scale.fit(picture, count).layers(picture)
+  levels = brightness_levels(picture.samples)
+  scale = Scale.fit(histogram(levels), count)
+  List.filled_by(count, tone => scale.layer(levels, picture.width, u8(tone)))
 }
 
 fn gray(level: Int) -> Color { [u8(level); 3] }
@@ -44,4 +47,25 @@ test "the layers have as many bits between them as there are pixels" (
 ) {
   picture = with_grain(draw(width, height, (_, _) => gray(128)), 255)
   expect layers(picture, count).flatten().sum(byte => byte.count_ones()) == width * height
+}
+
+test "wide rows are counted and divided as they would be a pixel at a time" (
+  extra: u8,
+  level: u8,
+  grain: SmallSide,
+  count: Count,
+) {
+  picture = with_grain(draw(260 + Int(extra), 1, (_, _) => gray(level)), u8(grain))
+  levels = brightness_levels(picture.samples)
+  var expected = [Size(0); 256]
+  for found in levels { expected[found] += 1 }
+
+  expect histogram(levels) == expected
+
+  scale = Scale.fit(expected, count)
+  for tone, layer in layers(picture, count) {
+    for x, found in levels {
+      expect (layer[x / 8] & (0x80 >> (x % 8)) != 0) == (scale.tones[found] == tone)
+    }
+  }
 }
