@@ -2,17 +2,23 @@ import ./drawings { SmallSide, differences, draw, with_grain }
 import ./grid { Grid, Key, Radius, Tolerance, steps }
 import ./picture { Color, Picture, color_at }
 import ./plain_grid { plain_cell }
-import ./smoother
+import ./smoother { Smoother }
 
-fn smoothed(take picture: Picture, grid: Grid, passes: Int = 1, rows: Int = 64) -> Picture {
-  smoother.smooth(edit picture, grid, passes, rows)
-  picture
+fn bands(picture: Picture, rows: Int) -> List<List<Tile>> {
+  chunks = picture.samples.chunks(3 * picture.width * rows).list()
+  List.filled_by(chunks.size, n => tile.cut_band(chunks[n], picture.width, n * rows))
 }
 
-// The picture's bands, if it's only one tile wide.
-fn bands(picture: Picture, tagger: Tagger) -> List<Tile> {
-  chunks = picture.samples.chunks(3 * picture.width * tagger.rows).list()
-  List.filled_by(chunks.size, n => Tile.cut(chunks[n], picture.width, 0, n * tagger.rows))
+fn smoothed(picture: Picture, grid: Grid, passes: Int = 1, rows: Int = 64) -> Picture {
+  var smoother = Smoother.new(picture.height, grid, passes, rows), samples = List<u8>()
+  var unread = bands(picture, smoother.band_rows()).reversed()
+  while samples.size < picture.samples.size {
+    if smoother.step(unread.pop()) is some(tiles) {
+      samples.append(tile.join_band(tiles, picture.width))
+    }
+  }
+
+  Picture { width: picture.width, height: picture.height, samples }
 }
 
 fn color_by(sample: fn(Int) -> u8) -> Color { [sample(0), sample(1), sample(2)] }
@@ -127,7 +133,7 @@ test "it matches the plain lattice where a tile takes several patches" {
   noise = with_grain(draw(40, 30, (_, _) => [128, 128, 128]), 127)
   grid = Grid.new(each(1, 9), each(1, 4))
   tagger = Tagger.new(grid, 64)
-  expect patch.splat(bands(noise, tagger)[0], tagger).size > 1
+  expect patch.splat(bands(noise, tagger.rows)[0][0], tagger).size > 1
   expect smoothed(noise, grid) == plain_smooth(noise, grid)
 }
 
@@ -142,7 +148,7 @@ test "it stores just the corners that pixels touch, once each" (
   grid = Grid.new(radius, tolerance)
   tagger = Tagger.new(grid, 7)
   var lattice = Lattice.new(tagger, height)
-  for tile in bands(photo, tagger) { lattice.splat([tile]) }
+  for tiles in bands(photo, tagger.rows) { lattice.splat(tiles) }
 
   stored = lattice.levels.flat_map(level => copy level.points.keys)
   expect stored.sorted() == plain_splat(photo, grid).keys().sorted()
@@ -168,8 +174,8 @@ test "however tall the picture is, it only holds the levels near one band" {
   photo = roof(2, 400)
   tagger = Tagger.new(Grid.new(4, 20), 8)
   var lattice = Lattice.new(tagger, photo.height)
-  for tile in bands(photo, tagger) {
-    lattice.add([tile])
+  for tiles in bands(photo, tagger.rows) {
+    lattice.add(tiles)
     expect lattice.levels.size <= 60 and lattice.waiting.size <= 4
     _ = lattice.next()
   }

@@ -1,12 +1,13 @@
 // flatten PHOTO FOLDER
 import cli
 import io
-import system { Stat }
 import ./grid { Grid, Radius, Tolerance }
 import ./netpbm
 import ./output
-import ./picture { Picture }
-import ./smoother { Passes }
+import ./photo { Photo, Unreadable }
+import ./picture { Side }
+import ./pipeline
+import ./smoother { Passes, Smoother }
 import ./tones
 
 // Smooths a photograph into flat areas with crisp edges, and divides it into tone layers.
@@ -29,42 +30,35 @@ Options is cli.Cli {
 }
 
 // Texture is as many pixels wide as the camera made it, so the radius grows with the picture.
-fn default_radius(picture: Picture) -> Radius { max(max(picture.width, picture.height) / 150, 3) }
-
-// Also returns which file the photo was in, unless it came through a pipe.
-fn read_photo(path: Path?) -> (Picture, Stat?) {
-  if path is some(named) {
-    return (netpbm.decode(io.reader(named).read_all()), io.stat(named))
-  }
-
-  redirected = io.open_stdin() else return (netpbm.decode(io.read_stdin()), none)
-  (netpbm.decode(redirected.read_all()), redirected.stat())
-}
+fn default_radius(width: Side, height: Side) -> Radius { max(max(width, height) / 150, 3) }
 
 fn main() -> u8 {
   options = cli.read<Options>("flatten") catch e { return cli.report(e) }
   folder = options.folder.path()
-  var (picture, source) = read_photo(options.photo.path()) catch e {
+  photo = Photo.open(options.photo.path()) catch e {
     return match e {
       netpbm.Problem(problem) => io.report(1, "flatten: can't use the photo: {problem.message}")
       io.Error(error) => io.report(2, "flatten: {error}")
     }
   }
 
-  if source is some(file) {
+  if photo.file is some(file) {
     is_at_risk = output.would_destroy(folder, file) catch e { return io.report(3, "flatten: {e}") }
     if is_at_risk {
       return io.report(2, "flatten: the output would replace the photo")
     }
   }
 
-  grid = Grid.new(options.radius else default_radius(picture), options.tolerance)
-  smoother.smooth(edit picture, grid, options.passes)
-
-  levels = tones.brightness_levels(picture.samples)
-  scale = tones.Scale.fit(tones.histogram(levels), options.layers)
-  layers = List.filled_by(options.layers, tone => scale.layer(levels, picture.width, u8(tone)))
-  output.save(folder, picture, layers) catch e { return io.report(3, "flatten: {e}") }
+  (width, height) = (photo.width, photo.height)
+  grid = Grid.new(options.radius else default_radius(width, height), options.tolerance)
+  output.save(folder, width, height, options.layers, (draft, edit shades) => {
+    pipeline.run(photo, Smoother.new(height, grid, options.passes), draft, edit shades)
+  }) catch e {
+    return match e {
+      Unreadable(problem) => io.report(2, "flatten: {problem.error}")
+      io.Error(error) => io.report(3, "flatten: {error}")
+    }
+  }
 
   0
 }

@@ -1,6 +1,5 @@
 // These tests run the real main on a simulated machine.
 import server/scenarios { CommandResult, check_concurrent, read_file, read_file_bytes, run_command }
-import ./drawings { draw }
 
 const solid = "P6\n2 2\n255\nabcabcabcabc"
 
@@ -70,8 +69,40 @@ test "an earlier run's extra layers are removed, and other files are kept" with 
   })
 }
 
+test "a raw photo of several bands gives the same from a file as from a pipe" with scenarios {
+  photo = "P6 2 150 255 " + "abcabdbbcacc".repeat(75) + each("", "\n")
+  scenarios.run(main, autostart: false, files: [("tall.ppm", photo)], () => {
+    expect run_command("tall.ppm named") == CommandResult {}
+    expect run_command("- piped", input: photo) == CommandResult {}
+    for name in ["flat.ppm", "tone-2.pbm"] {
+      expect read_file_bytes("named/{name}") is some(named)
+        and read_file_bytes("piped/{name}") == named
+    }
+  })
+}
+
+test "a damaged file leaves an earlier run's files alone" with scenarios {
+  scenarios.run(
+    main,
+    autostart: false,
+    files: [("short.ppm", "P6 2 2 255 abc"), ("out/flat.ppm", solid)],
+    () => {
+      expect run_command("short.ppm out").exit_code == 1
+      expect read_file("out/flat.ppm") == solid
+    },
+  )
+}
+
+test "what a killed run left unfinished is removed" with scenarios {
+  drafts = ["out/.flat.ppm.unfinished", "out/.tone-8.pbm.unfinished"]
+  scenarios.run(main, autostart: false, files: [(drafts[0], "P6"), (drafts[1], "P4")], () => {
+    expect run_command("- out", input: solid) == CommandResult {}
+    expect drafts.all(draft => read_file(draft) is none)
+  })
+}
+
 test "the photo is never replaced or removed" with scenarios {
-  name = each("out/flat.ppm", "out/tone-1.pbm", "out/tone-8.pbm")
+  name = each("out/flat.ppm", "out/tone-1.pbm", "out/tone-8.pbm", "out/.flat.ppm.unfinished")
   scenarios.run(main, autostart: false, files: [(name, halves)], () => {
     expect run_command("{name} ./out")
       == CommandResult { exit_code: 2, stderr: "flatten: the output would replace the photo\n" }
@@ -89,6 +120,7 @@ test "two runs into one folder act as if one came after the other" with scenario
 }
 
 test "whatever fails, the layers are from one run, and flat.ppm has all of its own" with scenarios {
+  set_time_limit(120s)
   with_tool(() => {
     expect run_command("halves.pgm out -l 3 -p 1 -t 255").exit_code == 0
     (old_flat, old_layers) = (read_file_bytes("out/flat.ppm"), layer_bits("out"))
@@ -108,6 +140,6 @@ test "whatever fails, the layers are from one run, and flat.ppm has all of its o
 
 test "the default radius follows the longer side" {
   for (width, height, radius) in [(1, 1, 3), (1200, 2, 8), (2, 6000, 40), (65_535, 1, 436)] {
-    expect default_radius(draw(width, height, (_, _) => [0, 0, 0])) == radius
+    expect default_radius(width, height) == radius
   }
 }

@@ -26,12 +26,7 @@ const line_ends = ascii_set("\r\n")
 // Reads a PPM or a PGM. A raw PPM's pixels stay in the memory that the file was read into.
 pub fn decode(take file: List<u8>) -> Picture {
   var words = Words { rest: file }
-  magic = words.next()
-  format = Format.all.first_where(f => f.magic.bytes == magic) else fail Problem.unknown_format
-  width = Side.of(words.header_number()) else fail Problem.bad_size
-  height = Side.of(words.header_number()) else fail Problem.bad_size
-  if words.header_number() != 255 { fail Problem.not_8_bit }
-
+  (format, width, height) = words.header()
   count = width * height * (if format.is_gray { 1 } else { 3 })
   samples = if format.is_text {
     words.text_samples(count)
@@ -44,11 +39,26 @@ pub fn decode(take file: List<u8>) -> Picture {
   Picture { width, height, samples: if format.is_gray { gray_to_color(samples) } else { samples } }
 }
 
+// Where a raw PPM's samples are in its file.
+pub data RawLayout { width: Side, height: Side, start: Size }
+
+// Given the start of a file, returns none unless it's a sound raw PPM that ends at its last pixel.
+pub fn raw_layout(prefix: [u8], file_size: Int) -> RawLayout? {
+  var words = Words { rest: prefix }
+  (format, width, height) = words.header() catch _ { return none }
+  words.skip_comment()
+
+  // If nothing's left, the header may go on beyond the prefix.
+  if format is not :raw_color or words.rest.is_empty() { return none }
+  start = try Size.of(prefix.size - words.rest.size + 1)
+  if file_size == start + 3 * width * height { RawLayout { width, height, start } } else { none }
+}
+
 // A raw PPM is this header, followed by the picture's samples.
-pub fn ppm_header(picture: Picture) -> Text { "P6\n{picture.width} {picture.height}\n255\n" }
+pub fn ppm_header(width: Side, height: Side) -> Text { "P6\n{width} {height}\n255\n" }
 
 // A raw PBM is this header, followed by a bit for each pixel, which is 1 for black.
-pub fn pbm_header(picture: Picture) -> Text { "P4\n{picture.width} {picture.height}\n" }
+pub fn pbm_header(width: Side, height: Side) -> Text { "P4\n{width} {height}\n" }
 
 // The words of a file's text, which are separated by whitespace and comments.
 type Words { rest: [u8] }
@@ -69,6 +79,16 @@ fn Words.next(edit self) -> [u8] {
 
 fn Words.skip_comment(edit self) {
   if @rest.starts_with("#") { @rest = @rest[@rest.find_in_or_end(line_ends)..] }
+}
+
+fn Words.header(edit self) -> (Format, Side, Side) {
+  magic = @next()
+  format = Format.all.first_where(f => f.magic.bytes == magic) else fail Problem.unknown_format
+  width = Side.of(@header_number()) else fail Problem.bad_size
+  height = Side.of(@header_number()) else fail Problem.bad_size
+  if @header_number() != 255 { fail Problem.not_8_bit }
+
+  (format, width, height)
 }
 
 fn Words.header_number(edit self) -> Int { @next().parse_digits(10) else fail Problem.bad_header }

@@ -44,7 +44,28 @@ test "what's written reads back the same, unless it's cut short" (
   samples = copy first[..] + others.flat_map(color => copy color[..])
   (width, height) = if is_tall { (1, others.size + 1) } else { (others.size + 1, 1) }
   original = Picture { width, height, samples }
-  file = concat([ppm_header(original), samples])
+  file = concat([ppm_header(width, height), samples])
   expect decoded(file) == original
   expect decoded(file[..Int(cut) % file.size]) fails _
+}
+
+// However much of the file is seen, a layout that's given is the one that decoding would find.
+test "only a sound raw PPM is read in place" {
+  file = each(
+    "P6 2 1 255 abcdef",
+    "P6#a\n2 1\n255#b\n abc\n#",
+    "P6 1 1 2550 ab",
+    "P6 1 1 255#abc",
+    "P5 3 1 255 abc",
+    "P6 1 1 255 ab",
+  )
+  for seen in 0..=file.size {
+    if raw_layout(file.bytes[..seen], file.size) is some(layout) {
+      samples = copy file.bytes[layout.start..]
+      expect decoded(file) == Picture { width: layout.width, height: layout.height, samples }
+    }
+  }
+
+  expect raw_layout("P6 2 1 255 ", 17)?.start == 11
+  expect raw_layout("P6 2 1 255 ", each(16, 18)) is none
 }

@@ -13,6 +13,20 @@ pub data Tile {
   batches: List<Colors>,
 }
 
+// A band is some whole rows of a picture, the first of which is row y.
+pub fn cut_band(samples: [u8], width: Side, y: Place) -> List<Tile> {
+  List.filled_by(width.ceil_div(max_width), n => Tile.cut(samples, width, n * max_width, y))
+}
+
+pub fn join_band(tiles: [Tile], width: Side) -> List<u8> {
+  var samples = List.filled(3 * width * tiles[0].height, u8(0))
+  for row in 0..tiles[0].height {
+    for tile in tiles { tile.paste_row(row, edit samples.chunk(row, 3 * width)) }
+  }
+
+  samples
+}
+
 // Copies a tile out of some whole rows of a picture, the first of which is row y.
 pub simd fn Tile.cut(rows: [u8], picture_width: Side, x: Place, y: Place) -> Tile {
   width = min(picture_width - x, max_width)
@@ -54,7 +68,7 @@ fn padded(samples: [u8]) -> Colors {
 }
 
 // Copies one of the tile's rows to its place in a whole row of the picture.
-pub simd fn Tile.paste_row(self, row: Size, edit picture_row: [u8]) {
+simd fn Tile.paste_row(self, row: Size, edit picture_row: [u8]) {
   edit samples = picture_row[3 * @x..3 * (@x + @width)]
   for column in 0..@width / batch {
     colors = @batches[column * @height + row]

@@ -1,0 +1,60 @@
+// Keeps the cores and the disk busy together. While the smoother takes a step, the band that it
+// gave last is written and the one that it takes next is read.
+import io
+import parallel
+import tasks
+import ./output { Shades }
+import ./photo { Photo }
+import ./smoother { Smoother }
+import ./tile { Tile }
+
+// The disk is asked to catch up after this many bytes, so that little is left for the final sync.
+const bytes_between_syncs = 8 << 20
+
+// `incoming` has been read and not yet smoothed, and `outgoing` smoothed and not yet written.
+type Pipeline {
+  smoother: Smoother,
+  incoming: List<Tile>? = none,
+  outgoing: List<Tile>? = none,
+  rows_read: Size = 0,
+  rows_written: Size = 0,
+}
+
+pub fn run(photo: Photo, take smoother: Smoother, draft: io.File, edit shades: Shades) {
+  rows_between_syncs = bytes_between_syncs / (3 * photo.width)
+  var pipeline = Pipeline { smoother }
+  while pipeline.rows_written < photo.height {
+    has_written = pipeline.rows_written > 0
+    end = min(pipeline.rows_written + rows_between_syncs, photo.height)
+    _ = tasks.all(
+      () => {
+        while pipeline.rows_written < end { pipeline.step(photo, draft, edit shades) }
+      },
+      () => {
+        if has_written { draft.sync() }
+      },
+    )
+  }
+}
+
+fn Pipeline.step(edit self, photo: Photo, draft: io.File, edit shades: Shades) {
+  (finished, y) = (@outgoing.take(), @rows_read)
+  rows = min(@smoother.band_rows(), photo.height - y)
+  @rows_read += rows
+  if finished is some(tiles) { @rows_written += tiles[0].height }
+
+  var incoming = @incoming.take()
+  edit smoother = @smoother
+  (@incoming, @outgoing) = parallel.both_complete(
+    () => {
+      if finished is some(tiles) {
+        samples = tile.join_band(tiles, photo.width)
+        draft.add(samples)
+        shades.add(samples)
+      }
+
+      if rows == 0 { none } else { photo.band(y, rows) }
+    },
+    () => smoother.step(incoming.take()),
+  )
+}
