@@ -148,6 +148,7 @@ fn Lattice.slice(self, edit band: Band) {
   band.tiles.parallel_each((number, edit tile) => {
     var palette = Palette.new(), cursors = receipts.map(receipt => receipt.starts[number])
     for patch in patches[number] {
+      palette.prepare(patch)
       for n, receipt in receipts {
         spots = patch.spots[patch.starts[n]..patch.starts[n + 1]]
         entries = receipt.entries[cursors[n]..][..spots.size]

@@ -6,7 +6,8 @@
 import masks
 import cpu/simd512
 import ./grid { Colors, Grid, batch, corner_count, find_weights }
-import ./patch { Patch, Spot, Spots, Sums, max_points, no_sums }
+import ./patch { Patch, Sums, no_sums }
+import ./tag_table { Spot, Spots, capacity }
 import ./tile { Tile }
 
 // Nothing that's added is negative, so each rounding is off by at most one part in 2^24 of the
@@ -21,12 +22,12 @@ const rounder: F32 = 8_388_608.0
 type Weights = [[F32; batch]; corner_count]
 
 // The blurred sums of a patch's points. `rough` goes by their spots, and `exact` by their numbers.
-pub type Palette {
-  rough: [F32; 4 * max_points] = [0.0; 4 * max_points],
-  exact: [Sums; max_points] = [no_sums; max_points],
-}
+pub type Palette { rough: [F32; 4 * capacity] = [0.0; 4 * capacity], exact: List<Sums> = [] }
 
 pub fn Palette.new() -> Palette { Palette {} }
+
+// Makes room for a patch's points.
+pub fn Palette.prepare(edit self, patch: Patch) { @exact.grow_to(patch.spots.size, no_sums) }
 
 // Gives each spot the sums of the point whose entry is beside it.
 pub simd fn Palette.load(edit self, spots: [Spot], entries: [u32], sums: [Sums]) {

@@ -5,6 +5,7 @@ fn sliced(sums: Sums) -> List<u8> {
   grid = Grid.new(5, 20)
   var tile = Tile.cut([10, 20, 30], 1, 0, 0), palette = Palette.new()
   [only] = patch.splat(tile, Tagger.new(grid, 1)) else panic("a pixel takes one patch")
+  palette.prepare(only)
   palette.load(only.spots, only.spots.map(_ => u32(0)), [sums])
   palette.slice(edit tile, grid, only)
   tile.batches[0].map(lanes => lanes[0])
