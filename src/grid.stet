@@ -64,8 +64,8 @@ pub inline fn keys_of(points: [Lanes; dimensions]) -> [Key; batch] {
 // The reds, the greens and the blues of a batch of pixels.
 pub type Colors = [[u8; batch]; 3]
 
-// The most batches that a Column can have below one another, while their coordinates fit 32 bits.
-pub const max_rows = 128
+// The most batches that a Column can have below one another.
+pub const max_rows = 64
 
 pub type Row = Int where 0 <= it < max_rows
 
@@ -158,14 +158,65 @@ pub inline fn Grid.locate(self, column: Column, row: Row, colors: Colors) -> Coo
 // are indexed by the corner, and then by the pixel.
 pub data Cells { corners: [Lanes; corner_count], weights: [[i32; batch]; corner_count] }
 
+// The 120 orders that a cell's walk can take the axes in. An order's number has a digit for each
+// axis after the first, in the factorial base, which counts the earlier axes that it comes after.
+pub const orders: List<Order> = List.filled_by(120, order_numbered)
+const factorials = [1, 1, 2, 6, 24]
+
+// Three bits for each axis, from the first that's taken.
+pub type Order = u32
+
+pub inline fn axis_at(order: Order, k: Int) -> Int { Int((order >> (3 * k)) & 7) }
+
+fn order_numbered(number: Int) -> Order {
+  var axes = List<u32>(), order: Order = 0
+  for axis in 0..dimensions {
+    axes.insert(number / factorials[axis] % (axis + 1), u32(axis))
+  }
+
+  for k, axis in axes { order |= axis << (3 * k) }
+
+  order
+}
+
 // A corner is named by a tag, to which a step along each axis adds one of `strides`, wrapping.
-pub inline fn find_cells(coordinates: Coordinates, origin: u32, strides: [u32; 8]) -> Cells {
-  // The corners are a walk across the cube, along the axis with the largest fraction first. The
-  // shift drops the whole part, and the low bits remember each fraction's axis through the sort.
-  var corner = [origin; batch], fractions = [[u32(0); batch]; dimensions]
+pub inline fn first_corners(coordinates: Coordinates, origin: u32, strides: [u32; 8]) -> Lanes {
+  var corner = [origin; batch]
   for axis in 0..dimensions {
     for i in 0..batch {
       corner[i] = corner[i] +% (coordinates[axis][i] >> fraction_bits) *% strides[axis]
+    }
+  }
+
+  corner
+}
+
+// Adds `stride` times the number of each pixel's order to its tag. A tie goes to the later axis, as
+// it does in `find_cells`.
+pub inline fn add_orders(coordinates: Coordinates, stride: u32, edit tags: Lanes) {
+  var fractions = coordinates
+  for axis in 0..dimensions {
+    for i in 0..batch { fractions[axis][i] &= fraction_mask }
+    for earlier in 0..axis {
+      digit = stride *% u32(factorials[axis])
+      for i in 0..batch {
+        tags[i] = if fractions[earlier][i] > fractions[axis][i] {
+          tags[i] +% digit
+        } else {
+          tags[i]
+        }
+      }
+    }
+  }
+}
+
+pub inline fn find_cells(coordinates: Coordinates, origin: u32, strides: [u32; 8]) -> Cells {
+  // The corners are a walk across the cube, along the axis with the largest fraction first. The
+  // shift drops the whole part, and the low bits remember each fraction's axis through the sort.
+  corner = first_corners(coordinates, origin, strides)
+  var fractions = [[u32(0); batch]; dimensions]
+  for axis in 0..dimensions {
+    for i in 0..batch {
       fractions[axis][i] = (coordinates[axis][i] <<% (32 - fraction_bits)) | u32(axis)
     }
   }

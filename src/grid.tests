@@ -134,3 +134,5 @@ test "a row's corners are between its first level and its last" (
     expect grid.first_level(y) <= level_of(key) <= grid.last_level(y)
   }
 }
+
+test "the orders are all different" { expect Set.of(orders).size == 120 }

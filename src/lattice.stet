@@ -7,9 +7,10 @@
 import parallel
 import ./grid { corner_count }
 import ./level { Level, Link, Receipt, climb }
+import ./palette { Palette }
 import ./patch { Patch }
 import ./picture { Side }
-import ./slicing { Palette }
+import ./slicer
 import ./tags { Tagger }
 import ./tile { Tile }
 
@@ -146,17 +147,24 @@ fn Lattice.slice(self, edit band: Band) {
   (grid, levels) = (@tagger.grid, @levels[band.first_level - @first..])
   (patches, receipts) = (band.patches[..], band.receipts[..])
   band.tiles.parallel_each((number, edit tile) => {
-    var palette = Palette.new(), cursors = receipts.map(receipt => receipt.starts[number])
-    for patch in patches[number] {
-      palette.prepare(patch)
-      for n, receipt in receipts {
-        spots = patch.spots[patch.starts[n]..patch.starts[n + 1]]
-        entries = receipt.entries[cursors[n]..][..spots.size]
-        palette.load(spots, entries, levels[n].sums[corner_count])
-        cursors[n] += spots.size
-      }
-
-      palette.slice(edit tile, grid, patch)
-    }
+    earlier = patches[..number].sum(of_tile => of_tile.size)
+    slicer.slice(
+      edit tile,
+      grid,
+      patches[number],
+      n => palette_of(patches[number][n], earlier + n, receipts, levels),
+    )
   })
+}
+
+// `number` counts the band's patches before this one.
+fn palette_of(patch: Patch, number: Int, receipts: [Receipt], levels: [Level]) -> Palette {
+  var palette = Palette.new(patch.spots.size)
+  for n, receipt in receipts {
+    spots = patch.spots[patch.starts[n]..patch.starts[n + 1]]
+    entries = receipt.entries[receipt.starts[number]..][..spots.size]
+    palette.load(spots, entries, levels[n].sums[corner_count])
+  }
+
+  palette
 }

@@ -137,6 +137,46 @@ test "it matches the plain lattice where a tile takes several patches" {
   expect smoothed(noise, grid) == plain_smooth(noise, grid)
 }
 
+// How each patch of a picture's first tile was splatted.
+fn ways(picture: Picture, grid: Grid) -> List<Text> {
+  tagger = Tagger.new(grid, 64)
+  patches = patch.splat(bands(picture, tagger.rows)[0][0], tagger)
+  patches.map(patch => if patch.pixels is :cells(_, _) { "by cell" } else { "by pixel" })
+}
+
+test "it matches the plain lattice where it goes by cell" (
+  width: SmallSide,
+  height: SmallSide,
+  grain: SmallSide,
+  radius: Radius,
+  tolerance: Tolerance,
+) {
+  photo = with_grain(roof(2 * width, height), u8(grain - 1))
+  grid = Grid.new(max(radius, 16), tolerance)
+  expect smoothed(photo, grid) == plain_smooth(photo, grid)
+}
+
+test "it goes by pixel through a busy stretch, and by cell on either side" {
+  noise = with_grain(draw(200, 12, (_, _) => [128, 128, 128]), 60)
+  photo = draw(200, 12, (x, y) => if 32 <= x < 64 {
+    color_at(noise.row(y), x)
+  } else {
+    [u8(x / 50), 0, u8(y / 8)]
+  })
+
+  grid = Grid.new(300, 20)
+  expect ways(photo, grid) == ["by cell", "by pixel", "by cell"]
+  expect smoothed(photo, grid) == plain_smooth(photo, grid)
+}
+
+test "it matches the plain lattice where a flat tile has too many cells for one patch" {
+  set_time_limit(120s)
+  photo = draw(500, 24, (x, y) => [u8(x / 2), 90, u8(200 + y / 6)])
+  grid = Grid.new(20, 20)
+  expect ways(photo, grid).starts_with(["by cell", "by cell"])
+  expect smoothed(photo, grid) == plain_smooth(photo, grid)
+}
+
 test "it stores just the corners that pixels touch, once each" (
   width: SmallSide,
   height: SmallSide,
@@ -145,7 +185,7 @@ test "it stores just the corners that pixels touch, once each" (
   tolerance: Tolerance,
 ) {
   photo = with_grain(roof(width, height), grain)
-  grid = Grid.new(radius, tolerance)
+  grid = Grid.new(radius * each(1, 16), tolerance)
   tagger = Tagger.new(grid, 7)
   var lattice = Lattice.new(tagger, height)
   for tiles in bands(photo, tagger.rows) { lattice.splat(tiles) }

@@ -21,7 +21,7 @@ pub data Level {
 // item for each entry of the lower level, and `down` for each of the upper.
 pub data Link { up: List<Entry> = [], down: List<Entry> = [] }
 
-// The entries that a level gave to a band's points, and where each tile's begin.
+// The entries that a level gave to a band's points, and where each patch's begin.
 pub data Receipt { entries: List<Entry> = [], starts: List<Int> = [] }
 
 pub fn Level.new() -> Level {
@@ -44,8 +44,8 @@ pub simd fn Level.absorb(edit self, patches: [List<Patch>], n: Int) -> Receipt {
   var keys = List<Key>(), starts = List<Int>()
   keys.reserve(patches.sum(of_tile => of_tile.sum(patch => patch.starts[n + 1] - patch.starts[n])))
   for of_tile in patches {
-    starts.push(keys.size)
     for patch in of_tile {
+      starts.push(keys.size)
       keys.extend(patch.keys[patch.starts[n]..patch.starts[n + 1]])
     }
   }

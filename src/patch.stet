@@ -1,8 +1,10 @@
 // What a run of a tile's batches adds to the lattice. Neighboring pixels share most of their
 // corners, so their shares are first added up in a small cache, and each corner then costs the
 // lattice one lookup. The patch remembers each pixel's corners, so slicing needs no lookups at all.
-import ./by_pixel
+import hint
+import ./cell_splat { CellSplat, CellSpots, Shares }
 import ./grid { Key, batch, level_of }
+import ./pixel_splat { PixelSplat }
 import ./tag_table { Spot, Spots, TagTable }
 import ./tags { Tag, Tagger }
 import ./tile { Tile }
@@ -14,29 +16,73 @@ pub type Sums = [F64; 4]
 
 pub const no_sums: Sums = [0.0; 4]
 
-// `corners` has an item for each batch from `first` on. `spots`, `keys` and `sums` have one for
+// `pixels` covers the batches from `first` on. `spots`, `keys` and `sums` have one for
 // each point, sorted by level, and `starts` says where each of the tile's levels begins in them.
 pub data Patch {
   first: Size,
-  corners: List<Spots>,
+  pixels: Pixels,
   starts: List<Int>,
   spots: List<Spot>,
   keys: List<Key>,
   sums: List<Sums>,
 }
 
+// Either each pixel's corners, or each pixel's cell and then each cell's corners.
+pub type Pixels = corners(List<Spots>) | cells(List<CellSpots>, corners: List<Spots>)
+
+pub fn Patch.end(self) -> Size {
+  @first + (match @pixels {
+    :corners(corners) => corners.size
+    :cells(cells, _) => cells.size
+  })
+}
+
+// It goes by cell where the tile is flat, and by pixel where it's busy.
 pub fn splat(tile: Tile, tagger: Tagger) -> List<Patch> {
-  var patches = List<Patch>(), first = 0, table = TagTable.new(), scratch = by_pixel.Scratch.new()
-  while first < tile.batches.size {
-    scratch.clear(table.count)
-    table.clear()
-    corners = scratch.splat(edit table, tile, tagger, first)
-    patch = Patch.new(tile, tagger, first, corners, table.tags(), scratch.sums)
-    first += patch.corners.size
-    patches.push(patch)
+  var patches = List<Patch>(), table = TagTable.new()
+  var is_flat = cell_splat.suits(tagger)
+  while next_batch(patches) < tile.batches.size {
+    if is_flat {
+      splat_flat(tile, tagger, edit table, edit patches)
+    } else {
+      splat_busy(tile, tagger, edit table, edit patches)
+    }
+
+    is_flat = not is_flat
   }
 
   patches
+}
+
+fn next_batch(patches: [Patch]) -> Size { patches.last()?.end() else 0 }
+
+// Adds patches until the tile ends or gets busy.
+fn splat_flat(tile: Tile, tagger: Tagger, edit table: TagTable, edit patches: List<Patch>) {
+  hint.no_inline()
+  var scratch = CellSplat.new(), is_flat = true
+  while is_flat and next_batch(patches) < tile.batches.size {
+    first = next_batch(patches)
+    table.clear()
+    cells = scratch.gather(edit table, tile, tagger, first)
+    is_flat = cell_splat.is_worthwhile(table.count, cells.size)
+    Shares { corners, sums } = scratch.spread(edit table, tile, tagger)
+    patches.push(Patch.new(tile, tagger, first, :cells(cells, corners), table.tags(), sums))
+  }
+}
+
+// Adds patches until the tile ends or gets flat.
+fn splat_busy(tile: Tile, tagger: Tagger, edit table: TagTable, edit patches: List<Patch>) {
+  hint.no_inline()
+  var scratch = PixelSplat.new(), is_flat = false
+  while not is_flat and next_batch(patches) < tile.batches.size {
+    first = next_batch(patches)
+    table.clear()
+    (corners, has_calmed) =
+      scratch.gather(edit table, tile, tagger, first, cell_splat.suits(tagger))
+    patches.push(Patch.new(tile, tagger, first, :corners(corners), table.tags(), scratch.sums))
+    is_flat = has_calmed
+    if not is_flat and next_batch(patches) < tile.batches.size { scratch.clear(table.count) }
+  }
 }
 
 // Copies the points out, by a counting sort on their levels.
@@ -44,7 +90,7 @@ simd fn Patch.new(
   tile: Tile,
   tagger: Tagger,
   first: Size,
-  take corners: List<Spots>,
+  take pixels: Pixels,
   tags: [Tag],
   totals: [F64],
 ) -> Patch {
@@ -69,5 +115,5 @@ simd fn Patch.new(
     total
   })
 
-  Patch { first, corners, starts, spots, keys, sums }
+  Patch { first, pixels, starts, spots, keys, sums }
 }

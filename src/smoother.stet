@@ -1,6 +1,6 @@
 // Sends a picture through all the passes, a band at a time. A pass starts on the top of the picture
 // while the one before it is still further down, so only a few bands of each are ever in memory.
-import ./grid { Grid }
+import ./grid { Grid, max_rows }
 import ./lattice { Lattice }
 import ./picture { Side }
 import ./tags { Tagger }
@@ -8,16 +8,13 @@ import ./tile { Tile }
 
 pub type Passes = Int where it >= 1
 
-// The height of a band, unless the grid is too fine for that.
-const usual_rows = 64
-
 // `stages` has the passes that have begun and not yet ended, and `unstarted` counts the later ones.
 pub type Smoother { tagger: Tagger, height: Side, stages: List<Stage>, unstarted: Int }
 
 // Between steps, `band` is what the pass has just given. Each step first moves it on to the next.
 type Stage { lattice: Lattice, band: List<Tile>? = none }
 
-pub fn Smoother.new(height: Side, grid: Grid, passes: Passes, rows: Int = usual_rows) -> Smoother {
+pub fn Smoother.new(height: Side, grid: Grid, passes: Passes, rows: Int = max_rows) -> Smoother {
   Smoother { tagger: Tagger.new(grid, rows), height, stages: [], unstarted: passes }
 }
 

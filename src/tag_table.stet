@@ -50,6 +50,21 @@ pub fn TagTable.clear(edit self) {
   @count = 0
 }
 
+// Finds or adds sixteen tags.
+pub inline fn TagTable.add_row(edit self, tags: Lanes) -> [Spot; batch] {
+  var found = [u32(0); batch], spots = [Spot(0); batch]
+  for i in 0..batch { found[i] = @probe(tags[i]) }
+  for i in 0..batch { spots[i] = u16(found[i] & spot_mask) }
+
+  missed = masks.bitmask_x16(i => found[i] >= at_home)
+  if missed == 0 { return spots }
+
+  for i in 0..batch { @wanted[i] = tags[i] }
+  var mended = spots
+  @add_missed(u64(missed), 0, edit mended)
+  mended
+}
+
 // Finds or adds the corners of a batch, and pushes their spots.
 pub inline fn TagTable.add_corners(edit self, tags: [Lanes; corner_count], edit all: List<Spots>) {
   var found = [u32(0); touches], worst = [u32(0); batch]

@@ -4,10 +4,15 @@
 // A tag has a field for each coordinate. A field keeps only the low bits, which is enough, as the
 // coordinates before it leave it a short range. The fields are then multiplied by an odd number, so
 // that the tag serves as its own hash.
+//
+// If there's room, the lowest field is for an order of the axes. It's 0 in a point's tag, and a
+// cell's tag is that of its first corner with the cell's order there.
 import cpu/simd512
 import ./grid {
-  Column, Grid, Key, Lanes, Place, batch, dimensions, keys_of, max_rows, whole_weight,
+  Column, Coordinates, Grid, Key, Lanes, Place, add_orders, axis_at, batch, corner_count,
+  dimensions, first_corners, keys_of, max_rows, orders, whole_weight,
 }
+import ./tile
 
 pub type Tag = u32
 
@@ -15,14 +20,18 @@ pub type Tag = u32
 const scramble: u32 = 0x9e37_79b1
 const unscramble: u32 = 0x0e8b_2f51
 
+const order_bits = 7
+
 type Bits = Int where 0 <= it < 32
 
-// Tags are unique within a window that's `rows` pixels high and `columns` batches wide.
+// Tags are unique within a window that's `rows` pixels high and `columns` batches wide. Cells only
+// have tags if that leaves the window as large as a tile.
 pub type Tagger {
   pub readonly grid: Grid,
   pub readonly rows: Int where 1 <= it <= max_rows,
   pub readonly columns: Int where it >= 1,
   pub readonly strides: [u32; 8],
+  pub readonly can_name_cells: Bool,
   bits: [Bits; dimensions],
 }
 
@@ -33,7 +42,10 @@ pub fn Tagger.new(grid: Grid, wanted_rows: Int) -> Tagger {
   var bits = [Bits(0); dimensions]
   for axis in 0..3 { bits[axis] = bits_for(grid, axis, 256) }
 
-  spare = 32 - bits.sum()
+  for_tile = bits_for(grid, 3, tile.max_width) + bits_for(grid, 4, wanted_rows)
+  can_name_cells = order_bits + bits.sum() + for_tile <= 32
+  first_bit = if can_name_cells { order_bits } else { 0 }
+  spare = 32 - first_bit - bits.sum()
   var rows = wanted_rows
   while bits_for(grid, 3, batch) + bits_for(grid, 4, rows) > spare { rows -= 1 }
 
@@ -43,9 +55,11 @@ pub fn Tagger.new(grid: Grid, wanted_rows: Int) -> Tagger {
   while bits_for(grid, 3, 2 * columns * batch) <= bits[3] { columns *= 2 }
 
   var strides = [u32(0); 8]
-  for axis in 0..dimensions { strides[axis] = scramble <<% bits[..axis].sum() }
+  for axis in 0..dimensions {
+    strides[axis] = scramble <<% (first_bit + bits[..axis].sum())
+  }
 
-  Tagger { grid, rows, columns, strides, bits }
+  Tagger { grid, rows, columns, strides, can_name_cells, bits }
 }
 
 // How wide a field has to be if its feature takes `count` values in a row. The corners reach at
@@ -61,28 +75,64 @@ pub inline fn Tagger.origin(self, column: Column) -> Tag {
 // The keys of some corners in the window whose top left is at x and y.
 pub simd fn Tagger.keys(self, x: Place, y: Place, tags: [Tag]) -> List<Key> {
   simd512.enable()
-  starts = [u32(0), 0, 0, u32(@start(3, x)), u32(@start(4, y))]
+  starts = @starts(x, y)
   var keys = List<Key>()
   keys.reserve(tags.size + batch)
-  for some_tags in tags.chunks(batch) {
-    var fields = [some_tags[0]; batch]
-    if some_tags.size == batch {
-      fields.copy_from(some_tags)
-    } else {
-      fields[..some_tags.size].copy_from(some_tags)
-    }
-
-    keys.extend(keys_of(@points(starts, fields)))
-  }
+  for some_tags in tags.chunks(batch) { keys.extend(keys_of(@points(starts, padded(some_tags)))) }
 
   keys.truncate(tags.size)
   keys
 }
 
+pub inline fn Tagger.cell_tags(self, coordinates: Coordinates, origin: Tag) -> Lanes {
+  var tags = first_corners(coordinates, origin, @strides)
+  add_orders(coordinates, scramble, edit tags)
+  tags
+}
+
+// Sixteen cells: the coordinates of each one's first corner, its order, and its corners' tags.
+pub data Walks { cube: [Lanes; dimensions], orders: Lanes, corners: [Lanes; corner_count] }
+
+pub simd fn Tagger.walks(self, x: Place, y: Place, tags: [Tag]) -> List<Walks> {
+  simd512.enable()
+  starts = @starts(x, y)
+  var all = List<Walks>()
+  all.reserve(tags.size.ceil_div(batch))
+  for some_tags in tags.chunks(batch) { all.push(@batch_walks(starts, padded(some_tags))) }
+
+  all
+}
+
+// The spare lanes repeat the first tag.
+inline fn padded(tags: [Tag]) -> Lanes {
+  var lanes = [tags[0]; batch]
+  if tags.size == batch { lanes.copy_from(tags) } else { lanes[..tags.size].copy_from(tags) }
+  lanes
+}
+
+inline fn Tagger.batch_walks(self, starts: [u32; dimensions], tags: Lanes) -> Walks {
+  var walks = Walks { cube: @points(starts, tags), orders: tags, corners: [tags; corner_count] }
+  for i in 0..batch {
+    number = (tags[i] *% unscramble) & ((1 << order_bits) - 1)
+    walks.orders[i] = orders[Int(number)]
+    walks.corners[0][i] = tags[i] -% number *% scramble
+  }
+
+  strides = @strides
+  for k in 0..dimensions {
+    for i in 0..batch {
+      walks.corners[k + 1][i] = walks.corners[k][i] +% strides[axis_at(walks.orders[i], k)]
+    }
+  }
+
+  walks
+}
+
 // Each coordinate is the first that has its field's bits, from the lowest that the window allows.
 inline fn Tagger.points(self, starts: [u32; dimensions], tags: Lanes) -> [Lanes; dimensions] {
   var points = [tags; dimensions], fields = tags, earlier = [u32(0); batch]
-  for i in 0..batch { fields[i] = tags[i] *% unscramble }
+  first_bit = if @can_name_cells { order_bits } else { 0 }
+  for i in 0..batch { fields[i] = (tags[i] *% unscramble) >> first_bit }
   for axis in 0..dimensions {
     (width, mask) = (@bits[axis], (u32(1) << @bits[axis]) - 1)
     for i in 0..batch {
@@ -96,6 +146,8 @@ inline fn Tagger.points(self, starts: [u32; dimensions], tags: Lanes) -> [Lanes;
   points
 }
 
-fn Tagger.start(self, axis: Int, value: Place) -> Int {
-  @grid.position(axis, value).ceil_div(whole_weight)
+// The lowest position that a pixel of the window has along each axis, rounded up.
+inline fn Tagger.starts(self, x: Place, y: Place) -> [u32; dimensions] {
+  (left, top) = (@grid.position(3, x), @grid.position(4, y))
+  [0, 0, 0, u32(left.ceil_div(whole_weight)), u32(top.ceil_div(whole_weight))]
 }

@@ -16,9 +16,15 @@ fn check_keys(tagger: Tagger, left: Place, top: Place, column: Int, row: Int, co
     expected = List.filled_by(batch, i => plain_cell(grid, x + i, top + row, color).corners[k])
     expect tagger.keys(left, top, cells.corners[k]) == expected
   }
+
+  if tagger.can_name_cells {
+    walks = tagger.walks(left, top, tagger.cell_tags(coordinates, tagger.origin(place)))
+    expect walks[0].corners == cells.corners
+    expect keys_of(walks[0].cube)[..] == tagger.keys(left, top, cells.corners[0])
+  }
 }
 
-test "a corner's tag leads back to its key" (
+test "a corner's tag leads back to its key, and a cell's to its corners" (
   radius: Radius,
   tolerance: Tolerance,
   corner: (Place, Place),
@@ -31,7 +37,7 @@ test "a corner's tag leads back to its key" (
 }
 
 test "so it does at the edges of the finest grids' windows" {
-  tagger = Tagger.new(Grid.new(each(1, 2, 40), each(1, 2, 20)), max_rows)
+  tagger = Tagger.new(Grid.new(each(1, 2, 40), each(1, 2, 5, 20)), max_rows)
   for at in [0, 7, 1234, 60_001] {
     for bits in 0..32 {
       color = [u8(255 * (bits & 1)), u8(255 * ((bits >> 1) & 1)), u8(255 * ((bits >> 2) & 1))]

@@ -85,6 +85,32 @@ simd fn Tile.paste_row(self, row: Size, edit picture_row: [u8]) {
   }
 }
 
-pub inline fn Tile.column(self, grid: Grid, column: Size) -> Column {
-  grid.column(@x + batch * column, @y, @width - batch * column)
+// The hot loops each do one short job for a run of batches, which keeps the processor busier than
+// one long loop would.
+pub const max_run = 16
+
+// `size` batches below one another, from number `first` on. They begin at x and y within their
+// tile, and have `width` lanes that aren't spare.
+pub data Run {
+  first: Size,
+  size: Int where 1 <= it <= max_run,
+  x: Int where 0 <= it < max_width,
+  y: Int where 0 <= it < max_rows,
+  width: Int where 1 <= it <= batch,
+} where y + size <= max_rows
+
+// The longest run that begins at batch `first`, and doesn't go beyond `end`.
+pub fn Tile.run(self, first: Size, end: Size) -> Run {
+  (x, y) = (first / @height * batch, first % @height)
+  Run {
+    first,
+    size: min(min(max_run, @height - y), end - first),
+    x,
+    y,
+    width: min(@width - x, batch),
+  }
+}
+
+pub inline fn Tile.column(self, grid: Grid, run: Run) -> Column {
+  grid.column(@x + run.x, @y, run.width)
 }

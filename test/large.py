@@ -37,6 +37,10 @@ def solid_colors_are_unchanged():
     solid = color * (4000 * 3000)
     assert flatten(4000, 3000, solid, "-r1000", "-p1") == solid
 
+    # Here a whole tile is in one cell, so its moments are as large as they can be.
+    white = b"\xff" * (3 * 4000 * 3000)
+    assert flatten(4000, 3000, white, "-r1000", "-t255", "-p1") == white
+
 
 def a_large_photo_is_flat_with_a_sharp_edge():
     width, height = 6000, 4000

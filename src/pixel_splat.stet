@@ -1,0 +1,118 @@
+// Splats each pixel straight onto its six corners.
+import cpu/simd
+import cpu/simd512
+import ./grid { Colors, Lanes, batch, corner_count, find_cells }
+import ./tag_table { Spots, TagTable, capacity, touches }
+import ./tags { Tagger }
+import ./tile { Run, Tile }
+
+// A run's weights take 6 KB, which leaves most of the processor's first cache to the sums.
+const longest_run = 8
+
+// A column counts as flat if it has this many pixels for each point that's new.
+const flat_pixels_per_point = 70
+
+// `sums` is what each spot has gathered. The tags and the weights are those of the latest run.
+pub type PixelSplat {
+  pub readonly sums: [F64; 4 * capacity] = [0.0; 4 * capacity],
+  tags: [[Lanes; corner_count]; longest_run] = [[[0; batch]; corner_count]; longest_run],
+  weights: [[[F64; batch]; corner_count]; longest_run] =
+    [[[0.0; batch]; corner_count]; longest_run],
+}
+
+pub fn PixelSplat.new() -> PixelSplat { PixelSplat {} }
+
+pub fn PixelSplat.clear(edit self, point_count: Size) { @sums[..4 * point_count].fill(0.0) }
+
+// Adds batches from `first` on, until the table may be full or the tags' window ends. Returns the
+// corners of each, and whether it stopped sooner because the picture got flat.
+pub fn PixelSplat.gather(
+  edit self,
+  edit table: TagTable,
+  tile: Tile,
+  tagger: Tagger,
+  first: Size,
+  stops_if_flat: Bool,
+) -> (List<Spots>, Bool) {
+  end = min((first / tile.height + tagger.columns) * tile.height, tile.batches.size)
+  var corners = List<Spots>(), count_before = 0
+  corners.reserve(end - first)
+  while first + corners.size < end and has_room(table) {
+    (at, found) = (first + corners.size, corners.size)
+    run = tile.run(at, min(at + longest_run, end))
+    if stops_if_flat and run.y == 0 and found >= tile.height and end - at > 3 * tile.height {
+      if (table.count - count_before) * flat_pixels_per_point < tile.height * batch {
+        return (corners, true)
+      }
+
+      count_before = table.count
+    }
+
+    @describe(tile, run, tagger)
+    @find(edit table, run.size, edit corners)
+    @add(tile.batches[at..at + run.size], corners[found..], run.width)
+  }
+
+  (corners, false)
+}
+
+inline fn has_room(table: TagTable) -> Bool { table.count <= capacity - touches }
+
+simd fn PixelSplat.describe(edit self, tile: Tile, run: Run, tagger: Tagger) {
+  require run.size <= longest_run
+
+  simd512.enable()
+  (grid, strides, batches) =
+    (tagger.grid, tagger.strides, tile.batches[run.first..run.first + run.size])
+  column = tile.column(grid, run)
+  origin = tagger.origin(column)
+  for n in 0..min(run.size, longest_run) {
+    batches.prefetch(n + 2 * longest_run)
+    cells = find_cells(grid.locate(column, run.y + n, batches[n]), origin, strides)
+    for k in 0..corner_count {
+      for i in 0..batch { @tags[n][k][i] = cells.corners[k][i] }
+      for i in 0..batch { @weights[n][k][i] = F64(cells.weights[k][i]) }
+    }
+  }
+}
+
+simd fn PixelSplat.find(self, edit table: TagTable, count: Size, edit corners: List<Spots>) {
+  require count <= longest_run
+
+  simd512.enable()
+  simd.enable_gathers()
+  for n in 0..count {
+    if not has_room(table) { return }
+    table.add_corners(@tags[n], edit corners)
+  }
+}
+
+simd fn PixelSplat.add(edit self, batches: [Colors], corners: [Spots], width: Size) {
+  require corners.size <= batches.size <= longest_run, width <= batch
+
+  for n, spots in corners {
+    var values = [u8(0); 4 * batch]
+    for i in 0..batch {
+      for c in 0..4 {
+        values[4 * i + c] = if c == 3 { 1 } else { batches[n][c][i] }
+      }
+    }
+
+    for i in 0..width {
+      var value = [0.0; 4], totals = [[0.0; 4]; corner_count], places = [0; corner_count]
+      for c in 0..4 { value[c] = F64(i32(values[4 * i + c])) }
+
+      // A pixel's corners are all different. Loading them all before storing any is twice as quick.
+      for k in 0..corner_count {
+        places[k] = Int(spots[batch * k + i])
+        for c in 0..4 {
+          totals[k][c] = value[c].mul_add(@weights[n][k][i], @sums[places[k] + c])
+        }
+      }
+
+      for k in 0..corner_count {
+        for c in 0..4 { @sums[places[k] + c] = totals[k][c] }
+      }
+    }
+  }
+}
