@@ -18,25 +18,29 @@ pub type CellSlice {
 
 pub fn CellSlice.new() -> CellSlice { CellSlice {} }
 
-// `cells` has an item for each batch from `first` on, and `corners` for each sixteen cells.
+// `columns` has an item for each batch from `first` on, and `corners` for each sixteen cells.
 pub fn CellSlice.slice(
   edit self,
   edit tile: Tile,
   grid: Grid,
   palette: Palette,
   first: Size,
-  cells: [CellSpots],
+  columns: [List<CellSpots>],
   corners: [Spots],
 ) {
   @load(palette, corners)
-  var done = 0
-  while done < cells.size {
-    run = tile.run(first + done, first + cells.size)
-    some_cells = cells[done..done + run.size]
-    @weigh(tile, run, grid)
-    @add(some_cells)
-    @finish(edit tile.batches[run.first..run.first + run.size], palette, some_cells, corners)
-    done += run.size
+  var top = first
+  for cells in columns {
+    for ahead in 0..2 * max_run by 2 { cells.prefetch(ahead) }
+    for done in 0..cells.size by max_run {
+      run = tile.run(top + done, top + cells.size)
+      some_cells = cells[done..done + run.size]
+      @weigh(tile, run, grid)
+      @add(some_cells)
+      @finish(edit tile.batches[run.first..run.first + run.size], palette, some_cells, corners)
+    }
+
+    top += cells.size
   }
 }
 

@@ -47,26 +47,32 @@ pub type CellSplat {
 
 pub fn CellSplat.new() -> CellSplat { CellSplat {} }
 
-// Adds batches from `first` on, for as long as they have few cells. Returns the cells of each.
+// Adds batches from `first` on, for as long as they have few cells. Returns the cells of each, by
+// column.
 pub fn CellSplat.gather(
   edit self,
   edit table: TagTable,
   tile: Tile,
   tagger: Tagger,
   first: Size,
-) -> List<CellSpots> {
-  var cells = List<CellSpots>()
-  cells.reserve(tile.batches.size - first)
-  while first + cells.size < tile.batches.size
-      and has_room(table)
-      and is_worthwhile(table.count, cells.size) {
-    (run, found) = (tile.run(first + cells.size, tile.batches.size), cells.size)
+) -> List<List<CellSpots>> {
+  var columns = List<List<CellSpots>>(), at = first
+  while at < tile.batches.size and has_room(table) and is_worthwhile(table.count, at - first) {
+    run = tile.run(at, tile.batches.size)
+    if columns.is_empty() or run.y == 0 {
+      columns.push([])
+      columns[columns.size - 1].reserve_exact(tile.column_end(at) - at)
+    }
+
+    edit cells = columns[columns.size - 1]
+    found = cells.size
     @describe(tile, run, tagger)
     @find(edit table, run.size, edit cells)
     @add(cells[found..], run)
+    at += cells.size - found
   }
 
-  cells
+  columns
 }
 
 inline fn has_room(table: TagTable) -> Bool { table.count <= max_cells - batch }
@@ -197,7 +203,7 @@ simd fn find_corners(edit table: TagTable, walks: [Walks]) -> List<Spots> {
   simd512.enable()
   simd.enable_gathers()
   var corners = List<Spots>()
-  corners.reserve(walks.size)
+  corners.reserve_exact(walks.size)
   for some_walks in walks { table.add_corners(some_walks.corners, edit corners) }
 
   corners

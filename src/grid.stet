@@ -65,7 +65,7 @@ pub inline fn keys_of(points: [Lanes; dimensions]) -> [Key; batch] {
 pub type Colors = [[u8; batch]; 3]
 
 // The most batches that a Column can have below one another.
-pub const max_rows = 64
+pub const max_rows = 96
 
 pub type Row = Int where 0 <= it < max_rows
 
@@ -105,6 +105,10 @@ pub fn Grid.position(self, axis: Int, value: Int) -> Int {
 // The lowest and the highest level that the corners of row y's cells can be on.
 pub fn Grid.first_level(self, y: Int) -> Int { @position(4, y).ceil_div(whole_weight) - reach }
 pub fn Grid.last_level(self, y: Int) -> Int { @position(4, y) / whole_weight + reach }
+
+// How many rows below a pixel the last one is that can change it. Splatting and slicing each reach
+// 5 levels, and the blur 10.
+pub fn Grid.rows_reached(self) -> Int { (21 * whole_weight).ceil_div(@position(4, 1)) }
 
 type Offset = u32 where it < 100 * whole_weight
 

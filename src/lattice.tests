@@ -1,5 +1,5 @@
 import ./drawings { SmallSide, differences, draw, with_grain }
-import ./grid { Grid, Key, Radius, Tolerance, steps }
+import ./grid { Grid, Key, Radius, Tolerance, max_rows, steps }
 import ./picture { Color, Picture, color_at }
 import ./plain_grid { plain_cell }
 import ./smoother { Smoother }
@@ -240,4 +240,12 @@ test "grain is smoothed away, and no pixel takes color from across an edge" {
 test "a line one pixel wide is left as it is" {
   wires = draw(30, 30, (x, y) => if x == 7 or x == y { [20, 20, 20] } else { [200, 200, 200] })
   expect smoothed(wires, Grid.new(8, 20)) == wires
+}
+
+test "a whole number of the best bands covers the rows that reach a pixel" (radius: Radius) {
+  grid = Grid.new(radius, 20)
+  rows = smoother.best_rows(grid)
+  expect 16 <= rows <= max_rows
+  expect grid.first_level(grid.rows_reached()) - total_climb > grid.last_level(0)
+  expect rows == 16 or grid.rows_reached().round_up(rows) - grid.rows_reached() < rows * 2 / 3
 }

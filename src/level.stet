@@ -42,7 +42,9 @@ pub fn climb(axis: Int) -> Int { level_of(steps[axis]).abs() }
 // Adds the patches' points that are on this level, which is the nth that their band touches.
 pub simd fn Level.absorb(edit self, patches: [List<Patch>], n: Int) -> Receipt {
   var keys = List<Key>(), starts = List<Int>()
-  keys.reserve(patches.sum(of_tile => of_tile.sum(patch => patch.starts[n + 1] - patch.starts[n])))
+  keys.reserve_exact(
+    patches.sum(of_tile => of_tile.sum(patch => patch.starts[n + 1] - patch.starts[n]))
+  )
   for of_tile in patches {
     for patch in of_tile {
       starts.push(keys.size)

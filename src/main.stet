@@ -51,8 +51,9 @@ fn main() -> u8 {
 
   (width, height) = (photo.width, photo.height)
   grid = Grid.new(options.radius else default_radius(width, height), options.tolerance)
+  passes = Smoother.new(height, grid, options.passes, smoother.best_rows(grid))
   output.save(folder, width, height, options.layers, (draft, edit shades) => {
-    pipeline.run(photo, Smoother.new(height, grid, options.passes), draft, edit shades)
+    pipeline.run(photo, passes, draft, edit shades)
   }) catch e {
     return match e {
       Unreadable(problem) => io.report(2, "flatten: {problem.error}")

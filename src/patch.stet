@@ -27,15 +27,18 @@ pub data Patch {
   sums: List<Sums>,
 }
 
-// Either each pixel's corners, or each pixel's cell and then each cell's corners.
-pub type Pixels = corners(List<Spots>) | cells(List<CellSpots>, corners: List<Spots>)
+// Either each pixel's corners, or each pixel's cell and then each cell's corners. There's a list
+// for each column, as the size of a whole patch isn't known until it's done.
+pub type Pixels = corners(List<List<Spots>>) | cells(List<List<CellSpots>>, corners: List<Spots>)
 
 pub fn Patch.end(self) -> Size {
   @first + (match @pixels {
-    :corners(corners) => corners.size
-    :cells(cells, _) => cells.size
+    :corners(columns) => batch_count(columns)
+    :cells(columns, _) => batch_count(columns)
   })
 }
+
+fn batch_count<T>(columns: [List<T>]) -> Size { columns.sum(column => column.size) }
 
 // It goes by cell where the tile is flat, and by pixel where it's busy.
 pub fn splat(tile: Tile, tagger: Tagger) -> List<Patch> {
@@ -64,7 +67,7 @@ fn splat_flat(tile: Tile, tagger: Tagger, edit table: TagTable, edit patches: Li
     first = next_batch(patches)
     table.clear()
     cells = scratch.gather(edit table, tile, tagger, first)
-    is_flat = cell_splat.is_worthwhile(table.count, cells.size)
+    is_flat = cell_splat.is_worthwhile(table.count, batch_count(cells))
     Shares { corners, sums } = scratch.spread(edit table, tile, tagger)
     patches.push(Patch.new(tile, tagger, first, :cells(cells, corners), table.tags(), sums))
   }

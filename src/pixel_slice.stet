@@ -15,24 +15,31 @@ pub type PixelSlice {
 
 pub fn PixelSlice.new() -> PixelSlice { PixelSlice {} }
 
-// `corners` has an item for each batch from `first` on.
+// `columns` has an item for each batch from `first` on.
 pub fn PixelSlice.slice(
   edit self,
   edit tile: Tile,
   grid: Grid,
   palette: Palette,
   first: Size,
-  corners: [Spots],
+  columns: [List<Spots>],
 ) {
   @load(palette)
-  var done = 0
-  while done < corners.size {
-    run = tile.run(first + done, first + corners.size)
-    some_corners = corners[done..done + run.size]
-    @weigh(tile, run, grid)
-    @add(some_corners)
-    @finish(edit tile.batches[run.first..run.first + run.size], palette, some_corners)
-    done += run.size
+  var top = first
+  for n, corners in columns {
+    for done in 0..corners.size by max_run {
+      run = tile.run(top + done, top + corners.size)
+      some_corners = corners[done..done + run.size]
+      if done + max_run >= corners.size and columns.get(n + 1) is some(next) {
+        for ahead in 0..max_run { next.prefetch(ahead) }
+      }
+
+      @weigh(tile, run, grid)
+      @add(some_corners)
+      @finish(edit tile.batches[run.first..run.first + run.size], palette, some_corners)
+    }
+
+    top += corners.size
   }
 }
 

@@ -25,7 +25,7 @@ pub fn PixelSplat.new() -> PixelSplat { PixelSplat {} }
 pub fn PixelSplat.clear(edit self, point_count: Size) { @sums[..4 * point_count].fill(0.0) }
 
 // Adds batches from `first` on, until the table may be full or the tags' window ends. Returns the
-// corners of each, and whether it stopped sooner because the picture got flat.
+// corners of each, by column, and whether it stopped sooner because the picture got flat.
 pub fn PixelSplat.gather(
   edit self,
   edit table: TagTable,
@@ -33,27 +33,41 @@ pub fn PixelSplat.gather(
   tagger: Tagger,
   first: Size,
   stops_if_flat: Bool,
-) -> (List<Spots>, Bool) {
+) -> (List<List<Spots>>, Bool) {
   end = min((first / tile.height + tagger.columns) * tile.height, tile.batches.size)
-  var corners = List<Spots>(), count_before = 0
-  corners.reserve(end - first)
+  var columns = List<List<Spots>>(), at = first
+  while at < end and has_room(table) {
+    count_before = table.count
+    corners = @gather_column(edit table, tile, tagger, at)
+    at += corners.size
+    is_flat = (table.count - count_before) * flat_pixels_per_point < corners.size * batch
+    columns.push(corners)
+    if stops_if_flat and is_flat and end - at > 3 * tile.height { return (columns, true) }
+  }
+
+  (columns, false)
+}
+
+fn PixelSplat.gather_column(
+  edit self,
+  edit table: TagTable,
+  tile: Tile,
+  tagger: Tagger,
+  first: Size,
+) -> List<Spots> {
+  end = tile.column_end(first)
+  var corners = List<Spots>()
+  corners.reserve_exact(end - first)
+  for n in 0..longest_run { corners.prefetch(n) }
   while first + corners.size < end and has_room(table) {
     (at, found) = (first + corners.size, corners.size)
     run = tile.run(at, min(at + longest_run, end))
-    if stops_if_flat and run.y == 0 and found >= tile.height and end - at > 3 * tile.height {
-      if (table.count - count_before) * flat_pixels_per_point < tile.height * batch {
-        return (corners, true)
-      }
-
-      count_before = table.count
-    }
-
     @describe(tile, run, tagger)
     @find(edit table, run.size, edit corners)
     @add(tile.batches[at..at + run.size], corners[found..], run.width)
   }
 
-  (corners, false)
+  corners
 }
 
 inline fn has_room(table: TagTable) -> Bool { table.count <= capacity - touches }

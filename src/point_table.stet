@@ -100,7 +100,7 @@ pub fn PointTable.add_all(edit self, keys: [Key]) -> List<u32> {
 
   // Growing once is quicker than doubling again and again, even if it has to be undone.
   if @slots.size < min_slots_per_point * most { @slots = slots_of(@keys, slots_for(most)) }
-  @keys.reserve(keys.size)
+  @keys.reserve_exact(keys.size)
   var numbers = List.filled(keys.size, u32(0))
   for i, key in keys {
     slot = slot_for(@slots, @keys, key)

@@ -14,8 +14,15 @@ pub type Smoother { tagger: Tagger, height: Side, stages: List<Stage>, unstarted
 // Between steps, `band` is what the pass has just given. Each step first moves it on to the next.
 type Stage { lattice: Lattice, band: List<Tile>? = none }
 
-pub fn Smoother.new(height: Side, grid: Grid, passes: Passes, rows: Int = max_rows) -> Smoother {
+pub fn Smoother.new(height: Side, grid: Grid, passes: Passes, rows: Int) -> Smoother {
   Smoother { tagger: Tagger.new(grid, rows), height, stages: [], unstarted: passes }
+}
+
+// A taller band shares fewer points with the next, so it's quicker. But each band has to wait in
+// memory for all the rows that reach it, so it's best if a whole number of bands just covers those.
+pub fn best_rows(grid: Grid) -> Int {
+  reached = grid.rows_reached()
+  max(reached.ceil_div(reached.ceil_div(max_rows)), 16)
 }
 
 // How many rows each band has to have, but for the last.

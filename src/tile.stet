@@ -31,15 +31,17 @@ pub fn join_band(tiles: [Tile], width: Side) -> List<u8> {
 pub simd fn Tile.cut(rows: [u8], picture_width: Side, x: Place, y: Place) -> Tile {
   width = min(picture_width - x, max_width)
   height = rows.size / (3 * picture_width)
-  var batches = List<Colors>.filled(width.ceil_div(batch) * height, [[0; batch]; 3])
-  for row in 0..height {
-    samples = rows.chunk(row, 3 * picture_width)[3 * x..3 * (x + width)]
-    for column in 0..width / batch {
-      batches[column * height + row] = separated(samples.chunk(column, 3 * batch))
-    }
-
-    if width % batch > 0 {
-      batches[width / batch * height + row] = padded(samples.last_items(3 * (width % batch)))
+  var batches = List<Colors>()
+  batches.reserve_exact(width.ceil_div(batch) * height)
+  for left in x..x + width by batch {
+    for row in 0..height {
+      start = 3 * (row * picture_width + left)
+      if left + batch <= picture_width {
+        rows.prefetch(start + 6 * batch)
+        batches.push(separated(rows[start..start + 3 * batch]))
+      } else {
+        batches.push(padded(rows[start..start + 3 * (picture_width - left)]))
+      }
     }
   }
 
@@ -71,6 +73,7 @@ fn padded(samples: [u8]) -> Colors {
 simd fn Tile.paste_row(self, row: Size, edit picture_row: [u8]) {
   edit samples = picture_row[3 * @x..3 * (@x + @width)]
   for column in 0..@width / batch {
+    @batches.prefetch(column * @height + row + 2)
     colors = @batches[column * @height + row]
     edit pixels = samples.chunk(column, 3 * batch)
     for i in 0..batch {
@@ -98,6 +101,9 @@ pub data Run {
   y: Int where 0 <= it < max_rows,
   width: Int where 1 <= it <= batch,
 } where y + size <= max_rows
+
+// The number of the first batch in the column after this batch's.
+pub fn Tile.column_end(self, number: Size) -> Size { (number / @height + 1) * @height }
 
 // The longest run that begins at batch `first`, and doesn't go beyond `end`.
 pub fn Tile.run(self, first: Size, end: Size) -> Run {
