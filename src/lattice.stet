@@ -38,6 +38,8 @@ type Band {
 const longest_climb = 5
 const total_climb = 10
 
+const min_shared_points = 2000
+
 // It begins with some empty levels above the picture, so that every level has neighbors.
 pub fn Lattice.new(tagger: Tagger, height: Side) -> Lattice {
   top = tagger.grid.first_level(0)
@@ -116,8 +118,8 @@ fn Lattice.blur(edit self, complete: Int) {
   for axis in 0..corner_count {
     (start, reach) = (@blurred[axis + 1], climb(axis))
     end = max(start, @blurred[axis] - reach)
-    results = parallel.filled_by(end - start, i => {
-      @level(start + i).blur(@level(start + i - reach), @level(start + i + reach), axis)
+    results = @for_levels(start, end, number => {
+      @level(number).blur(@level(number - reach), @level(number + reach), axis)
     })
 
     for i, sums in take results {
@@ -131,16 +133,21 @@ fn Lattice.blur(edit self, complete: Int) {
 }
 
 fn Lattice.link(edit self, start: Int, end: Int) {
-  found = parallel.filled_by(end - start, i => {
-    List.filled_by(
-      corner_count,
-      axis => @level(start + i).link(@level(start + i - climb(axis)), axis),
-    )
+  found = @for_levels(start, end, number => {
+    List.filled_by(corner_count, axis => @level(number).link(@level(number - climb(axis)), axis))
   })
 
   for i, links in take found {
     for axis, link in take links { @level(start + i).links[axis] = link }
   }
+}
+
+// Does a job for each of some levels, on one core if they have too few points to be worth sharing.
+fn Lattice.for_levels<T>(self, start: Int, end: Int, job: fn(Int) -> T) -> List<T> {
+  points = @levels[start - @first..end - @first].sum(level => level.points.keys.size)
+  if points < min_shared_points { return List.filled_by(end - start, i => job(start + i)) }
+
+  parallel.filled_by(end - start, i => job(start + i))
 }
 
 fn Lattice.slice(self, edit band: Band) {

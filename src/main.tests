@@ -116,6 +116,7 @@ test "an option that's out of range is refused" with scenarios {
 }
 
 test "two runs into one folder act as if one came after the other" with scenarios {
+  set_time_limit(120s)
   with_tool(() => check_concurrent("halves.pgm out -l 3 -p 1", "solid.ppm out -l 2 -p 1"))
 }
 
