@@ -49,11 +49,12 @@ pub simd fn PointTable.find_all(self, keys: [Key], step: Key, edit found: [u32])
 
   simd512.enable()
   simd.enable_gathers()
-  if @keys.is_empty() { return found.fill(0) }
 
+  // Vectors try each key's home slot, and a search settles the few that that leaves unsure.
   (slots, stored) = (@slots[..], @keys[..])
+  groups = if stored.is_empty() { 0 } else { keys.size / 64 }
   shift = 64 - slots.size.trailing_zeros()
-  for group in 0..keys.size / 64 {
+  for group in 0..groups {
     some_keys = keys.chunk(group, 64)
     edit results = found.chunk(group, 64)
     var unsure: u64 = 0
@@ -77,23 +78,19 @@ pub simd fn PointTable.find_all(self, keys: [Key], step: Key, edit found: [u32])
     while unsure != 0 {
       i = masks.first_set_bit(unsure)
       unsure = masks.clear_first_set_bit(unsure)
-      results[i] = slots[slot_for(slots, stored, some_keys[i] + step)] +% 1
+      results[i] = u32((@find(some_keys[i] + step) else -1) + 1)
     }
   }
 
-  for i in keys.size / 64 * 64..keys.size {
-    found[i] = slots[slot_for(slots, stored, keys[i] + step)] +% 1
-  }
+  for i in 64 * groups..keys.size { found[i] = u32((@find(keys[i] + step) else -1) + 1) }
 }
 
 // Returns each point's number, after storing those that are new.
 pub fn PointTable.add_all(edit self, keys: [Key]) -> List<u32> {
-  tested claim @keys.starts_with(old @keys)
-  tested claim every key in @keys { (old @keys).has(key) or keys.has(key) }
-  tested claim result.size == keys.size
-  tested claim every i in 0..keys.size {
-    result[i] < @keys.size and @keys[Int(result[i])] == keys[i]
-  }
+  claim @keys.starts_with(old @keys)
+  claim every key in @keys { (old @keys).has(key) or keys.has(key) }
+  claim result.size == keys.size
+  claim every i in 0..keys.size { result[i] < @keys.size and @keys[Int(result[i])] == keys[i] }
 
   most = @keys.size + keys.size
   if most >= empty { panic("a table has room for 2^32 - 1 points") }
@@ -103,13 +100,16 @@ pub fn PointTable.add_all(edit self, keys: [Key]) -> List<u32> {
   @keys.reserve_exact(keys.size)
   var numbers = List.filled(keys.size, u32(0))
   for i, key in keys {
-    slot = slot_for(@slots, @keys, key)
-    if @slots[slot] == empty {
-      @slots[slot] = u32(@keys.size)
-      @keys.push(key)
+    invariant @keys.size <= old @keys.size + i
+    invariant @keys.starts_with(old @keys)
+    invariant every stored in @keys { (old @keys).has(stored) or keys.has(stored) }
+    invariant every done in 0..i {
+      numbers[done] < @keys.size and @keys[Int(numbers[done])] == keys[done]
     }
 
-    numbers[i] = @slots[slot]
+    invariant are_distinct(@keys) and indexes(@slots, @keys, @keys.size)
+
+    numbers[i] = add(edit @slots, edit @keys, key)
   }
 
   if @slots.size > max(initial_slots, max_slots_per_point * @keys.size) {
@@ -119,7 +119,25 @@ pub fn PointTable.add_all(edit self, keys: [Key]) -> List<u32> {
   numbers
 }
 
+inline fn add(edit slots: [u32], edit keys: List<Key>, key: Key) -> u32 {
+  proved require slots.size.is_power_of_two(), keys.size < empty
+  proved require are_distinct(keys), indexes(slots, keys, keys.size)
+  claim keys == if (old keys).has(key) { old keys } else { old keys + [key] }
+  claim result < keys.size and keys[Int(result)] == key
+  claim are_distinct(keys) and indexes(slots, keys, keys.size)
+
+  slot = slot_for(slots, keys, key)
+  if slots[slot] == empty {
+    slots[slot] = u32(keys.size)
+    keys.push(key)
+  }
+
+  slots[slot]
+}
+
 fn slots_for(count: Size) -> Size {
+  claim result <= max(initial_slots, max_slots_per_point * count)
+
   var slot_count = initial_slots
   while slot_count < min_slots_per_point * count { slot_count *= 2 }
 
@@ -128,10 +146,7 @@ fn slots_for(count: Size) -> Size {
 
 fn slots_of(keys: [Key], slot_count: Size) -> List<u32> {
   require slot_count.is_power_of_two(), keys.size <= empty
-  proved require every a in 0..keys.size {
-    every b in 0..a { keys[a] != keys[b] }
-  }
-
+  proved require are_distinct(keys)
   claim result.size == slot_count and indexes(result, keys, keys.size)
 
   var slots = List.filled(slot_count, empty)
@@ -176,6 +191,12 @@ inline fn home_slot(key: Key, slot_count: Size) -> Int {
 }
 
 inline fn hash(key: Key) -> u64 { u64.wrap(key) *% 0x9e37_79b9_7f4a_7c15 }
+
+spec fn are_distinct(keys: [Key]) -> Bool {
+  every a in 0..keys.size {
+    every b in 0..a { keys[a] != keys[b] }
+  }
+}
 
 // The slots hold the first `count` points and no others, and a search for one of those meets no
 // empty slot on its way there.

@@ -44,7 +44,16 @@ pub fn Scale.layer(self, levels: [u8], width: Side, tone: u8) -> Layer {
 
   (low, high) = (@first_level(tone), @first_level(Int(tone) + 1))
   var layer = List<u8>()
-  for y in 0..levels.size / width { layer.append(layer_row(levels.chunk(y, width), low, high)) }
+  for y in 0..levels.size / width {
+    invariant layer.size == row_bytes(width) * y
+    invariant every above in 0..y {
+      every x in 0..width {
+        has_pixel(layer, width, x, above) == (low <= levels[above * width + x] < high)
+      }
+    }
+
+    layer.append(layer_row(levels.chunk(y, width), low, high))
+  }
 
   layer
 }
@@ -159,9 +168,7 @@ fn crowding(pixels_at: Histogram, cut: Int) -> Int {
 // Sets the bits of the pixels whose levels are from `low` up to `high`.
 simd fn layer_row(levels: [u8], low: Cut, high: Cut) -> List<u8> {
   claim result.size == row_bytes(levels.size)
-  tested claim every x in 0..levels.size {
-    has_bit(result[x / 8], x % 8) == (low <= levels[x] < high)
-  }
+  claim every x in 0..levels.size { has_bit(result[x / 8], x % 8) == (low <= levels[x] < high) }
 
   simd512.enable()
   var bytes = List.filled(row_bytes(levels.size), u8(0))
@@ -169,6 +176,8 @@ simd fn layer_row(levels: [u8], low: Cut, high: Cut) -> List<u8> {
 
   (darkest, lightest) = (u8(low), u8(high - 1))
   for block in 0..levels.size / 64 {
+    invariant every x in 0..64 * block { has_bit(bytes[x / 8], x % 8) == (low <= levels[x] < high) }
+
     // A byte's first pixel is its highest bit.
     some_levels = levels.chunk(block, 64)
     var turned = [u8(0); 64]
