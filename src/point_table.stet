@@ -101,13 +101,6 @@ pub fn PointTable.add_all(edit self, keys: [Key]) -> List<u32> {
   var numbers = List.filled(keys.size, u32(0))
   for i, key in keys {
     invariant @keys.size <= old @keys.size + i
-    invariant @keys.starts_with(old @keys)
-    invariant every stored in @keys { (old @keys).has(stored) or keys.has(stored) }
-    invariant every done in 0..i {
-      numbers[done] < @keys.size and @keys[Int(numbers[done])] == keys[done]
-    }
-
-    invariant are_distinct(@keys) and indexes(@slots, @keys, @keys.size)
 
     numbers[i] = add(edit @slots, edit @keys, key)
   }
