@@ -1,7 +1,6 @@
 // What a run of a tile's batches adds to the lattice. Neighboring pixels share most of their
 // corners, so their shares are first added up in a small cache, and each corner then costs the
 // lattice one lookup. The patch remembers each pixel's corners, so slicing needs no lookups at all.
-import hint
 import ./cell_splat { CellSplat, CellSpots, Shares }
 import ./grid { Key, batch, level_of }
 import ./pixel_splat { PixelSplat }
@@ -61,7 +60,6 @@ fn next_batch(patches: [Patch]) -> Size { patches.last()?.end() else 0 }
 
 // Adds patches until the tile ends or gets busy.
 fn splat_flat(tile: Tile, tagger: Tagger, edit table: TagTable, edit patches: List<Patch>) {
-  hint.no_inline()
   var scratch = CellSplat.new(), is_flat = true
   while is_flat and next_batch(patches) < tile.batches.size {
     first = next_batch(patches)
@@ -75,7 +73,6 @@ fn splat_flat(tile: Tile, tagger: Tagger, edit table: TagTable, edit patches: Li
 
 // Adds patches until the tile ends or gets flat.
 fn splat_busy(tile: Tile, tagger: Tagger, edit table: TagTable, edit patches: List<Patch>) {
-  hint.no_inline()
   var scratch = PixelSplat.new(), is_flat = false
   while not is_flat and next_batch(patches) < tile.batches.size {
     first = next_batch(patches)
