@@ -7,7 +7,11 @@
   for another number. They divide the range from black to white evenly, except that each cut moves
   by up to a quarter of a tone to where there are fewest pixels, so that a flat wall stays whole.
 - **Does "a flat hash table" mean just one?** It's taken to mean open addressing. There's one table
-  for each strip of the lattice, so that cores can fill them at once, and a point has only one strip.
+  for each level of the lattice, which is all its points at one height in the picture. So cores can
+  fill them at once and finished ones can be dropped, and a point has only one level.
+- **Does a cache count as storing a point twice?** It's taken not to. Each core adds up its pixels'
+  shares in a cache of a fixed size, and lists them until its band has been added to the lattice. So
+  neighboring tiles may each hold part of one corner's sum for that long.
 
 ## Rules that must always hold
 1. A picture of one solid color comes back unchanged.
@@ -24,9 +28,13 @@
 - Anything after the last pixel is refused, including a second picture. Whitespace is allowed
   there, and in a text picture so are comments.
 - A tone that no pixel has still gets its layer, which is all white.
-- The folder is made if it's missing. A run removes `flat.ppm` and `tone-1.pbm` to `tone-8.pbm` from
-  it before it writes, and leaves other files alone. `flat.ppm` comes last, so if it's missing, the
-  run didn't finish.
-- If the photo is one of those files, the run is refused with exit code 2. That can't be seen if
-  the photo comes through a pipe.
-- A run waits for another that's writing to the same folder.
+- The folder is made if it's missing. A run writes its files under hidden names, such as
+  `.flat.ppm.unfinished`. Once they're all on the disk, it removes `flat.ppm` and `tone-1.pbm` to
+  `tone-8.pbm` and renames its own, and it leaves other files alone. So the disk needs room for both
+  runs' files. `flat.ppm` comes last, so if it's missing, the run didn't finish.
+- A run that's killed may leave hidden files, and the next run into that folder removes them.
+- If the photo is one of those files, hidden or not, the run is refused with exit code 2. That can't
+  be seen if the photo comes through a pipe.
+- If a raw PPM changes while it's being read, the run is refused with exit code 2, and an earlier
+  run's files stay.
+- A run waits to start smoothing until another into the same folder has ended.
