@@ -55,9 +55,8 @@ Noise with a small tolerance as well needs far more, at worst six points for eac
   are, are only tested.
 - A level's hash table never stores a point twice or loses one, and holds just the points that were
   added. Beyond its first 16 slots, it has at most eight for each point. A search for one point
-  finds it if and only if it's there. That the blur's search for many points at once agrees with
-  that is only tested. So is that the lattice adds only the corners that pixels touch, each to a
-  single level.
+  finds it if and only if it's there. The blur's search for many points at once is only tested, and
+  so is the rule that the lattice adds just the corners that pixels touch, each to a single level.
 - No bytes can make the picture parser, src/netpbm.stet, panic. That it reads the right pixels is
   only tested, as is reading a raw PPM from its file a band at a time.
 
