@@ -40,9 +40,9 @@ On four cores with AVX-512, a raw 24-megapixel street scene takes about:
 
 | Options | Time | Memory |
 |-|-|-|
-| The defaults | 0.55 s | 100 MB |
-| `-r 10 -t 10` | 1.5 s | 150 MB |
-| `-r 80 -t 35 -p 5 -l 6` | 0.55 s | 110 MB |
+| The defaults | 0.5 s | 110 MB |
+| `-r 10 -t 10` | 1.7 s | 165 MB |
+| `-r 80 -t 35 -p 5 -l 6` | 0.6 s | 120 MB |
 
 A raw PPM in a file is read as it's needed. Any other photo is held whole, at three bytes a pixel. A
 large radius needs more memory, as more rows are in reach at once: `-r 1000 -t 10` takes 420 MB.
