@@ -45,44 +45,102 @@ pub inline fn PointTable.find(self, key: Key) -> Int? {
 // it isn't stored.
 pub simd fn PointTable.find_all(self, keys: [Key], step: Key, edit found: [u32]) {
   require found.size == keys.size
-  tested claim every i in 0..keys.size { Int(found[i]) - 1 == (@find(keys[i] + step) else -1) }
+  claim every i in 0..keys.size { is_entry(@keys, keys[i] + step, found[i]) }
 
   simd512.enable()
   simd.enable_gathers()
-
-  // Vectors try each key's home slot, and a search settles the few that that leaves unsure.
-  (slots, stored) = (@slots[..], @keys[..])
-  groups = if stored.is_empty() { 0 } else { keys.size / 64 }
-  shift = 64 - slots.size.trailing_zeros()
+  groups = if @keys.is_empty() { 0 } else { keys.size / 64 }
   for group in 0..groups {
-    some_keys = keys.chunk(group, 64)
-    edit results = found.chunk(group, 64)
-    var unsure: u64 = 0
-    for part in 0..8 {
-      var wanted = [0; 8], numbers = [u32(0); 8], others = [0; 8]
-      for i in 0..8 { wanted[i] = some_keys[8 * part + i] + step }
-      for i in 0..8 { numbers[i] = slots[Int(hash(wanted[i]) >> shift)] }
-      for i in 0..8 { others[i] = stored[min(Int(numbers[i]), stored.size - 1)] }
-      for i in 0..8 {
-        results[8 * part + i] = if others[i] == wanted[i] { numbers[i] +% 1 } else { 0 }
-      }
+    invariant every i in 0..64 * group { is_entry(@keys, keys[i] + step, found[i]) }
 
-      var bits: u64 = 0
-      for i in 0..8 {
-        bits |= if (numbers[i] != empty) & (others[i] != wanted[i]) { u64(1) << i } else { 0 }
-      }
-
-      unsure |= bits << (8 * part)
-    }
-
-    while unsure != 0 {
-      i = masks.first_set_bit(unsure)
-      unsure = masks.clear_first_set_bit(unsure)
-      results[i] = u32((@find(some_keys[i] + step) else -1) + 1)
-    }
+    @find_group(keys.chunk(group, 64), step, edit found.chunk(group, 64))
   }
 
-  for i in 64 * groups..keys.size { found[i] = u32((@find(keys[i] + step) else -1) + 1) }
+  for at in 64 * groups..keys.size {
+    invariant every i in 0..at { is_entry(@keys, keys[i] + step, found[i]) }
+
+    found[at] = @entry(keys[at] + step)
+  }
+}
+
+// Whether `entry` is one more than the key's index, or else is 0 and the key isn't there.
+pub spec fn is_entry(keys: [Key], key: Int, entry: Int) -> Bool {
+  if entry == 0 {
+    every stored in keys { stored != key }
+  } else {
+    0 < entry <= keys.size and keys[entry - 1] == key
+  }
+}
+
+inline fn PointTable.entry(self, key: Key) -> u32 {
+  claim is_entry(@keys, key, result)
+
+  u32((@find(key) else -1) + 1)
+}
+
+// Vectors try each key's home slot, and a search settles the few that that leaves unsure.
+inline fn PointTable.find_group(self, keys: [Key], step: Key, edit found: [u32]) {
+  require keys.size == 64, found.size == 64, @keys.size > 0
+  claim every i in 0..64 { is_entry(@keys, keys[i] + step, found[i]) }
+
+  var unsure: u64 = 0
+  for part in 0..8 {
+    invariant every i in 0..8 * part {
+      has_bit(unsure, i) or is_entry(@keys, keys[i] + step, found[i])
+    }
+
+    unsure |= @try_home_slots(keys.chunk(part, 8), step, edit found.chunk(part, 8)) << (8 * part)
+  }
+
+  while unsure != 0 {
+    invariant every i in 0..64 {
+      has_bit(unsure, i) or is_entry(@keys, keys[i] + step, found[i])
+    }
+
+    lane = masks.first_set_bit(unsure)
+    unsure = masks.clear_first_set_bit(unsure)
+    found[lane] = @entry(keys[lane] + step)
+  }
+}
+
+// Returns a bit for each key whose home slot has some other point.
+inline fn PointTable.try_home_slots(self, keys: [Key], step: Key, edit found: [u32]) -> u64 {
+  require keys.size == 8, found.size == 8, @keys.size > 0
+  claim result < 256
+  claim every i in 0..8 {
+    has_bit(result, i) or is_entry(@keys, keys[i] + step, found[i])
+  }
+
+  (slots, stored) = (@slots[..], @keys[..])
+  shift = 64 - slots.size.trailing_zeros()
+  var wanted = [0; 8], numbers = [u32(0); 8], others = [0; 8]
+  for i in 0..8 { wanted[i] = keys[i] + step }
+  for i in 0..8 { numbers[i] = slots[Int(hash(wanted[i]) >> shift)] }
+  for i in 0..8 { others[i] = stored[min(Int(numbers[i]), stored.size - 1)] }
+  for i in 0..8 {
+    found[i] = if others[i] == wanted[i] { numbers[i] +% 1 } else { 0 }
+  }
+
+  prove every i in 0..8 { numbers[i] == slots[home_slot(wanted[i], slots.size)] } by {
+    top_bits_are_home(wanted[i], slots.size)
+  }
+
+  prove every i in 0..8 {
+    if numbers[i] == empty { is_entry(@keys, wanted[i], 0) }
+  } by {
+    empty_home_means_missing(slots, stored, wanted[i])
+  }
+
+  prove every i in 0..8 {
+    (numbers[i] != empty and others[i] != wanted[i]) or is_entry(@keys, keys[i] + step, found[i])
+  }
+
+  var bits: u64 = 0
+  for i in 0..8 {
+    bits |= if (numbers[i] != empty) & (others[i] != wanted[i]) { u64(1) << i } else { 0 }
+  }
+
+  bits
 }
 
 // Returns each point's number, after storing those that are new.
@@ -184,6 +242,17 @@ inline fn home_slot(key: Key, slot_count: Size) -> Int {
 }
 
 inline fn hash(key: Key) -> u64 { u64.wrap(key) *% 0x9e37_79b9_7f4a_7c15 }
+
+proof fn top_bits_are_home(key: Key, slot_count: Size) {
+  require slot_count.is_power_of_two(), slot_count > 1
+  claim Int(hash(key) >> (64 - slot_count.trailing_zeros())) == home_slot(key, slot_count)
+}
+
+proof fn empty_home_means_missing(slots: [u32], keys: [Key], key: Key) {
+  require slots.size > 0, keys.size <= empty, indexes(slots, keys, keys.size)
+  require slots[home_slot(key, slots.size)] == empty
+  claim is_entry(keys, key, 0)
+}
 
 spec fn are_distinct(keys: [Key]) -> Bool {
   every a in 0..keys.size {

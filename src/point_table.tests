@@ -15,12 +15,28 @@ fn check_against_map(keys: [Key], others: [Key]) {
   expect table.slots.count(slot => slot != empty) == model.size
 
   wanted = keys + others
-  var found = List.filled(wanted.size, u32(7))
-  table.find_all(wanted, 0, edit found)
-  for i, key in wanted {
-    expect table.find(key) == model.get(key)
-    expect found[i] == (model.get(key) else -1) + 1
-  }
+  for key in wanted { expect table.find(key) == model.get(key) }
+
+  check_find_all(table, model, wanted, 0)
+}
+
+fn check_find_all(table: PointTable, model: Map<Key, Int>, keys: [Key], step: Key) {
+  var found = List.filled(keys.size, u32(7))
+  table.find_all(keys, step, edit found)
+  for i, key in keys { expect found[i] == (model.get(key + step) else -1) + 1 }
+}
+
+// The sizes lie on both sides of the 64 keys that vectors take at once.
+test "it finds the neighbors that are there, a step either way along each axis" {
+  step = grid.steps[each(0..grid.corner_count)] * each(1, -1)
+  keys = List.filled_by(each(63, 64, 65, 200), i => (i + i / 3) * step)
+  var table = PointTable.new(), model = Map<Key, Int>()
+  check_find_all(table, model, keys, step)
+
+  _ = table.add_all(keys)
+  for number, key in keys { model[key] = number }
+
+  check_find_all(table, model, keys, step)
 }
 
 test "it stores each key once, and finds no others" (keys: List<Key>, others: List<Key>) {
