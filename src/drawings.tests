@@ -13,6 +13,13 @@ pub fn draw(width: Int, height: Int, color: fn(Int, Int) -> Color) -> Picture {
   Picture { width, height, samples }
 }
 
+pub fn color_by(sample: fn(Int) -> u8) -> Color { [sample(0), sample(1), sample(2)] }
+
+// A dark roof against a light sky, with a slanted edge between them.
+pub fn roof(width: Int, height: Int) -> Picture {
+  draw(width, height, (x, y) => if 2 * y > x + 5 { [90, 50, 40] } else { [170, 200, 230] })
+}
+
 // Moves each sample up or down by at most `amount`, as film grain does.
 pub fn with_grain(take picture: Picture, amount: u8, seed: Int = 0) -> Picture {
   var rng = random.new(seed)

@@ -1,6 +1,6 @@
 import random
 import ./picture { Color, color_at }
-import ./plain_grid { PlainCell, plain_cell }
+import ./plain_grid { PlainCell, PlainGrid, moved, plain_axes, plain_key }
 
 // A key's five coordinates.
 fn unpacked(key: Key) -> [Int; dimensions] {
@@ -14,8 +14,7 @@ fn center(cell: PlainCell) -> List<F64> {
   List.filled_by(corner_count, i => {
     var total = 0
     for k, corner in cell.corners {
-      coordinates = unpacked(corner)
-      total += cell.weights[k] * (6 * (coordinates.get(i) else 0) - coordinates.sum())
+      total += cell.weights[k] * (6 * (corner.get(i) else 0) - corner.sum())
     }
 
     F64(total) / F64(whole_weight)
@@ -29,10 +28,11 @@ test "a pixel's weight is all shared out, among corners that are a step apart" (
   y: Place,
   color: Color,
 ) {
-  cell = plain_cell(Grid.new(radius, tolerance), x, y, color)
+  cell = PlainGrid.new(radius, tolerance).cell(x, y, color)
   expect cell.weights.all(weight => weight >= 0) and cell.weights.sum() == whole_weight
 
-  walk = List.filled_by(dimensions, k => cell.corners[k + 1] - cell.corners[k])
+  walk =
+    List.filled_by(dimensions, k => plain_key(cell.corners[k + 1]) - plain_key(cell.corners[k]))
   expect walk.sorted() == steps[..dimensions].sorted()
 }
 
@@ -42,8 +42,8 @@ test "distances in the lattice are those in position and color" (
   a: (Place, Place, Color),
   b: (Place, Place, Color),
 ) {
-  grid = Grid.new(radius, tolerance)
-  (from, to) = (center(plain_cell(grid, a.0, a.1, a.2)), center(plain_cell(grid, b.0, b.1, b.2)))
+  grid = PlainGrid.new(radius, tolerance)
+  (from, to) = (center(grid.cell(a.0, a.1, a.2)), center(grid.cell(b.0, b.1, b.2)))
   var in_lattice = 0.0
   for i in 0..corner_count { in_lattice += (from[i] - to[i]).powi(2) }
 
@@ -60,15 +60,34 @@ test "distances in the lattice are those in position and color" (
 // The coordinates only grow with each feature, so this is the largest key there is.
 test "the farthest corner and its neighbors fit in a key" {
   farthest =
-    plain_cell(Grid.new(1, 1), max_side - 1, max_side - 1, [255, 255, 255]).corners[dimensions]
+    plain_key(PlainGrid.new(1, 1).cell(max_side - 1, max_side - 1, [255, 255, 255]).corners[5])
   expect unpacked(farthest) == [295, 403, 473, 60_117, 70_873]
   expect unpacked(farthest + steps[dimensions]) == [296, 404, 474, 60_118, 70_874]
 }
 
 test "the sixth axis is the diagonal" { expect steps[..dimensions].sum() == steps[dimensions] }
 
+test "each step moves a key along its own axis" {
+  point = [7, 11, 13, 17, 19]
+  for axis, step in steps {
+    expect plain_key(point) + step == plain_key(moved(point, plain_axes[axis], 1))
+  }
+}
+
+test "the units are the paper's, for every radius and tolerance" {
+  for radius in 1..=1000 {
+    tolerance = radius % 255 + 1
+    expect Grid.new(radius, tolerance).units.map(unit => Int(unit))
+      == PlainGrid.new(radius, tolerance).units[..]
+  }
+
+  // These were worked out separately, in decimal.
+  expect PlainGrid.new(1, 1).units == [605_396, 349_525, 247_152, 191_443, 156_312]
+}
+
 // The batch is the last row of its column, unless that would begin above the picture.
-fn check_batch(grid: Grid, x: Place, y: Place, samples: [u8; 3 * batch]) {
+fn check_batch(radius: Radius, tolerance: Tolerance, x: Place, y: Place, samples: [u8; 3 * batch]) {
+  (grid, plain) = (Grid.new(radius, tolerance), PlainGrid.new(radius, tolerance))
   var colors = [[u8(0); batch]; 3]
   for i in 0..3 * batch { colors[i % 3][i / 3] = samples[i] }
 
@@ -80,9 +99,9 @@ fn check_batch(grid: Grid, x: Place, y: Place, samples: [u8; 3 * batch]) {
   cells = find_cells(coordinates, 0, [1, 1 << 6, 1 << 12, 1 << 18, 1 << 24, 0, 0, 0])
   weights = find_weights(coordinates)
   for i in 0..batch {
-    expected = plain_cell(grid, x + i, y, color_at(samples, i))
+    expected = plain.cell(x + i, y, color_at(samples, i))
     for k in 0..corner_count {
-      [a, b, c, d, e] = unpacked(expected.corners[k])
+      [a, b, c, d, e] = expected.corners[k]
       tag = a
         + (b << 6)
         + (c << 12)
@@ -104,13 +123,13 @@ test "a batch has the same cells as its pixels have one at a time" (
 ) {
   var rng = random.new(seed), samples = [u8(0); 3 * batch]
   samples.copy_from(rng.bytes(3 * batch))
-  check_batch(Grid.new(radius, tolerance), x, y, samples)
+  check_batch(radius, tolerance, x, y, samples)
 }
 
 // Black at the origin is on a lattice point, where all five fractions tie.
 test "so has a batch at the ends of every range" {
-  grid = Grid.new(each(1, 1000), each(1, 255))
-  check_batch(grid, each(0, max_side - 1), each(0, max_side - 1), [each(u8(0), 255); 3 * batch])
+  (x, y) = (each(0, max_side - 1), each(0, max_side - 1))
+  check_batch(each(1, 1000), each(1, 255), x, y, [each(u8(0), 255); 3 * batch])
 }
 
 // A network that sorts every list of zeros and ones sorts any list.
@@ -130,8 +149,8 @@ test "a row's corners are between its first level and its last" (
   color: Color,
 ) {
   grid = Grid.new(radius, tolerance)
-  for key in plain_cell(grid, x, y, color).corners {
-    expect grid.first_level(y) <= level_of(key) <= grid.last_level(y)
+  for corner in PlainGrid.new(radius, tolerance).cell(x, y, color).corners {
+    expect grid.first_level(y) <= level_of(plain_key(corner)) <= grid.last_level(y)
   }
 }
 

@@ -1,7 +1,8 @@
-import ./drawings { SmallSide, differences, draw, with_grain }
-import ./grid { Grid, Key, Radius, Tolerance, max_rows, steps }
+import ./drawings { SmallSide, color_by, differences, draw, roof, with_grain }
+import ./grid { Grid, Radius, Tolerance, max_rows }
 import ./picture { Color, Picture, color_at }
-import ./plain_grid { plain_cell }
+import ./plain_grid { PlainGrid, plain_key }
+import ./plain_lattice { plain_smooth, plain_splat }
 import ./smoother { Smoother }
 
 fn bands(picture: Picture, rows: Int) -> List<List<Tile>> {
@@ -21,54 +22,8 @@ fn smoothed(picture: Picture, grid: Grid, passes: Int = 1, rows: Int = 64) -> Pi
   Picture { width: picture.width, height: picture.height, samples }
 }
 
-fn color_by(sample: fn(Int) -> u8) -> Color { [sample(0), sample(1), sample(2)] }
-
-// A dark roof against a light sky, with a slanted edge between them.
-fn roof(width: Int, height: Int) -> Picture {
-  draw(width, height, (x, y) => if 2 * y > x + 5 { [90, 50, 40] } else { [170, 200, 230] })
-}
-
-// The plain lattice, in a Map and with exact arithmetic.
-type PlainLattice = Map<Key, [i128; 4]>
-
-fn plain_splat(picture: Picture, grid: Grid) -> PlainLattice {
-  var points = Map<Key, [i128; 4]>()
-  for pixel in 0..picture.width * picture.height {
-    color = color_at(picture.samples, pixel)
-    cell = plain_cell(grid, pixel % picture.width, pixel / picture.width, color)
-    for k, corner in cell.corners {
-      edit sums = points.get_or_insert(corner, [0; 4])
-      for i in 0..3 { sums[i] += cell.weights[k] * color[i] }
-      sums[3] += cell.weights[k]
-    }
-  }
-
-  points
-}
-
-fn plain_smooth(picture: Picture, grid: Grid) -> Picture {
-  var points = plain_splat(picture, grid)
-  for step in steps {
-    before = copy points
-    for key, _ in before {
-      for neighbor in [key - step, key, key + step] {
-        sums = before.get(neighbor) else continue
-        edit total = points.get(key) else panic("it's a copy")
-        for i in 0..4 { total[i] += sums[i] }
-      }
-    }
-  }
-
-  draw(picture.width, picture.height, (x, y) => {
-    cell = plain_cell(grid, x, y, color_at(picture.row(y), x))
-    var total = [i128(0); 4]
-    for k, corner in cell.corners {
-      sums = points.get(corner) else panic("it was splatted")
-      for i in 0..4 { total[i] += sums[i] * cell.weights[k] }
-    }
-
-    color_by(i => u8((2 * total[i] + total[3]) / (2 * total[3])))
-  })
+fn check_against_plain(photo: Picture, radius: Radius, tolerance: Tolerance) {
+  expect smoothed(photo, Grid.new(radius, tolerance)) == plain_smooth(photo, radius, tolerance)
 }
 
 // The filter that the lattice approximates: every pixel weighs every other by a Gaussian.
@@ -112,29 +67,26 @@ test "it matches the plain lattice" (
   tolerance: Tolerance,
 ) {
   photo = with_grain(roof(width, height), grain)
-  grid = Grid.new(radius, tolerance)
-  expect smoothed(photo, grid) == plain_smooth(photo, grid)
+  check_against_plain(photo, radius, tolerance)
 }
 
 test "it matches the plain lattice on a picture of many levels" {
   photo = with_grain(roof(19, each(57, 60, 70)), 30)
-  grid = Grid.new(each(1, 2, 5), 20)
-  expect smoothed(photo, grid) == plain_smooth(photo, grid)
+  check_against_plain(photo, each(1, 2, 5), 20)
 }
 
 test "it matches the plain lattice across tiles" {
   photo = with_grain(roof(tile.max_width + each(1, 16), 3), 10)
-  grid = Grid.new(each(2, 40), 20)
-  expect smoothed(photo, grid) == plain_smooth(photo, grid)
+  check_against_plain(photo, each(2, 40), 20)
 }
 
 // With a radius of 1 the tags' window is a single batch wide. With 9, the cache fills up first.
 test "it matches the plain lattice where a tile takes several patches" {
   noise = with_grain(draw(40, 30, (_, _) => [128, 128, 128]), 127)
-  grid = Grid.new(each(1, 9), each(1, 4))
-  tagger = Tagger.new(grid, 64)
+  (radius, tolerance) = (each(1, 9), each(1, 4))
+  tagger = Tagger.new(Grid.new(radius, tolerance), 64)
   expect patch.splat(bands(noise, tagger.rows)[0][0], tagger).size > 1
-  expect smoothed(noise, grid) == plain_smooth(noise, grid)
+  check_against_plain(noise, radius, tolerance)
 }
 
 // How each patch of a picture's first tile was splatted.
@@ -152,8 +104,7 @@ test "it matches the plain lattice where it goes by cell" (
   tolerance: Tolerance,
 ) {
   photo = with_grain(roof(2 * width, height), u8(grain - 1))
-  grid = Grid.new(max(radius, 16), tolerance)
-  expect smoothed(photo, grid) == plain_smooth(photo, grid)
+  check_against_plain(photo, max(radius, 16), tolerance)
 }
 
 test "it goes by pixel through a busy stretch, and by cell on either side" {
@@ -164,17 +115,15 @@ test "it goes by pixel through a busy stretch, and by cell on either side" {
     [u8(x / 50), 0, u8(y / 8)]
   })
 
-  grid = Grid.new(300, 20)
-  expect ways(photo, grid) == ["by cell", "by pixel", "by cell"]
-  expect smoothed(photo, grid) == plain_smooth(photo, grid)
+  expect ways(photo, Grid.new(300, 20)) == ["by cell", "by pixel", "by cell"]
+  check_against_plain(photo, 300, 20)
 }
 
 test "it matches the plain lattice where a flat tile has too many cells for one patch" {
   set_time_limit(120s)
   photo = draw(500, 24, (x, y) => [u8(x / 2), 90, u8(200 + y / 6)])
-  grid = Grid.new(20, 20)
-  expect ways(photo, grid).starts_with(["by cell", "by cell"])
-  expect smoothed(photo, grid) == plain_smooth(photo, grid)
+  expect ways(photo, Grid.new(20, 20)).starts_with(["by cell", "by cell"])
+  check_against_plain(photo, 20, 20)
 }
 
 test "it stores just the corners that pixels touch, once each" (
@@ -185,13 +134,14 @@ test "it stores just the corners that pixels touch, once each" (
   tolerance: Tolerance,
 ) {
   photo = with_grain(roof(width, height), grain)
-  grid = Grid.new(radius * each(1, 16), tolerance)
-  tagger = Tagger.new(grid, 7)
+  scaled = radius * each(1, 16)
+  tagger = Tagger.new(Grid.new(scaled, tolerance), 7)
   var lattice = Lattice.new(tagger, height)
   for tiles in bands(photo, tagger.rows) { lattice.splat(tiles) }
 
   stored = lattice.levels.flat_map(level => copy level.points.keys)
-  expect stored.sorted() == plain_splat(photo, grid).keys().sorted()
+  touched = plain_splat(photo, PlainGrid.new(scaled, tolerance)).keys()
+  expect stored.sorted() == touched.map(plain_key).sorted()
   expect lattice.levels.all(level => level.sums[0].size == level.points.keys.size + 1)
 }
 
@@ -203,11 +153,8 @@ test "passes that overlap give the same as one after another" (
   rows: SmallSide,
 ) {
   photo = with_grain(roof(width / 4 + 1, 2 * height), grain)
-  grid = Grid.new(radius / 4 + 1, 20)
-  var expected = photo
-  for _ in 0..3 { expected = plain_smooth(expected, grid) }
-
-  expect smoothed(photo, grid, 3, rows) == expected
+  expect smoothed(photo, Grid.new(radius / 4 + 1, 20), 3, rows)
+    == plain_smooth(photo, radius / 4 + 1, 20, 3)
 }
 
 test "however tall the picture is, it only holds the levels near one band" {
