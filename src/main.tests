@@ -1,5 +1,10 @@
 // These tests run the real main on a simulated machine.
-import server/scenarios { CommandResult, check_concurrent, read_file, read_file_bytes, run_command }
+import server/scenarios {
+  CommandResult, check_concurrent, read_file, read_file_bytes, run_command, write_file,
+}
+import ./drawings { draw, roof, with_grain }
+import ./picture { Picture, color_at }
+import ./plain_lattice { plain_smooth }
 
 const solid = "P6\n2 2\n255\nabcabcabcabc"
 
@@ -56,6 +61,99 @@ test "a pixel's layer goes by its smoothed brightness" with scenarios {
     // This is too low a tolerance to blend the 66 with its neighbors.
     expect run_command("halves.pgm out --tolerance 1") == CommandResult {}
     expect layer_bits("out") == [0xb0, 0x40, 0, 0x0f]
+  })
+}
+
+fn as_ppm(picture: Picture) -> List<u8> {
+  concat(["P6\n{picture.width} {picture.height}\n255\n", picture.samples])
+}
+
+// Runs the command on a photo that's in a file.
+fn flatten(photo: Picture, options: Str) {
+  write_file("photo.ppm", as_ppm(photo))
+  expect run_command("photo.ppm out {options}".trim()) == CommandResult {}
+}
+
+test "each option reaches the lattice, and has its default otherwise" with scenarios {
+  (options, radius, tolerance, passes) = each(
+    ("", 3, 20, 3),
+    ("--radius 7", 7, 20, 3),
+    ("--tolerance 9", 3, 9, 3),
+    ("--passes 1", 3, 20, 1),
+    ("--passes 4", 3, 20, 4),
+    ("-r 1 -t 45 -p 2", 1, 45, 2),
+  )
+  photo = with_grain(roof(7, 40), 30)
+  expected = plain_smooth(photo, radius, tolerance, passes)
+
+  // Otherwise this would pass even if the option were ignored.
+  expect options.is_empty() or expected != plain_smooth(photo, 3, 20, 3)
+
+  with_tool(() => {
+    flatten(photo, options)
+    expect read_file_bytes("out/flat.ppm") == as_ppm(expected)
+  })
+}
+
+test "a long photo gets a larger radius by default, whichever way up it is" with scenarios {
+  (width, height) = each((600, 1), (1, 600))
+  photo = with_grain(draw(width, height, (_, _) => [120, 120, 120]), 20)
+  expected = plain_smooth(photo, 4, 20)
+  expect expected != plain_smooth(photo, 3, 20)
+
+  with_tool(() => {
+    flatten(photo, "-p 1")
+    expect read_file_bytes("out/flat.ppm") == as_ppm(expected)
+  })
+}
+
+// The tone of each pixel, by the masks in the folder.
+fn saved_tones(width: Int, height: Int, count: Int) -> List<Int> {
+  (header, row_size) = ("P4\n{width} {height}\n", (width + 7) / 8)
+  masks = List.filled_by(count, tone => read_file_bytes("out/tone-{tone + 1}.pbm") else [])
+  expect masks.all(
+    mask => mask.starts_with(header) and mask.size == header.size + row_size * height
+  )
+
+  List.filled_by(width * height, pixel => {
+    (x, y) = (pixel % width, pixel / width)
+    bits = masks.map(mask => (mask[header.size + y * row_size + x / 8] >> (7 - x % 8)) & 1)
+    expect bits.count(bit => bit == 1) == 1
+    bits.find(1) else panic("there's one")
+  })
+}
+
+test "over several bands, the saved masks go by the saved picture's brightness" with scenarios {
+  (width, height, count) = (each(5, 67), 60, each(2, 5))
+  photo = with_grain(draw(width, height, (x, y) => [u8(4 * y), u8(4 * y), u8(3 * x)]), 20)
+  with_tool(() => {
+    flatten(photo, "-p 1 -l {count}")
+    flat = (read_file_bytes("out/flat.ppm") else []).last_items(photo.samples.size)
+    var shades = List<(Int, Int)>()
+    for pixel, tone in saved_tones(width, height, count) {
+      [red, green, blue] = color_at(flat, pixel)
+      level = (299 * Int(red) + 587 * Int(green) + 114 * Int(blue) + 500) / 1000
+      expect 256 * tone - 64 <= level * count + count and level * count < 256 * tone + 256 + 64
+      shades.push((level, tone))
+    }
+
+    shades.sort()
+    shades.dedup()
+    expect shades.map(shade => shade.1).is_sorted()
+    expect shades.size == Set.of(shades.map(shade => shade.0)).size
+  })
+}
+
+// The wall's two shades lie on both sides of an even cut, and the other bands are all black.
+test "a wall stays in one layer, whichever band it's in" with scenarios {
+  top = each(0, 40, 98)
+  photo = draw(1, 100, (_, y) => [u8(if top <= y < top + 2 { 126 + 3 * (y - top) } else { 0 }); 3])
+  with_tool(() => {
+    flatten(photo, "-r 1 -t 1 -p 1 -l 2")
+    expect read_file_bytes("out/flat.ppm") == as_ppm(photo)
+
+    found = saved_tones(1, 100, 2)
+    expect found[top] == found[top + 1]
   })
 }
 
