@@ -9,6 +9,7 @@ import ./picture { Side }
 import ./pipeline
 import ./smoother { Passes, Smoother }
 import ./tones
+import ./transcript
 
 // Smooths a photograph into flat areas with crisp edges, and divides it into tone layers.
 data Options {
@@ -28,6 +29,18 @@ Options is cli.Cli {
   passes as "-p --passes",
   layers as "-l --layers"
 }
+
+// Files are only written through a transcript, and only `publish` gives them their names.
+claim never uses files except [
+  files.read,
+  io.make_folders,
+  io.lock,
+  io.File.sync,
+  transcript.create,
+  transcript.Transcript.add,
+  output.publish,
+  output.remove_drafts,
+]
 
 // Texture is as many pixels wide as the camera made it, so the radius grows with the picture.
 fn default_radius(width: Side, height: Side) -> Radius { max(max(width, height) / 150, 3) }

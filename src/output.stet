@@ -3,9 +3,10 @@ import cores
 import io
 import system { Stat }
 import tasks
-import ./netpbm
 import ./picture { Side }
-import ./tones { Count, Histogram, Scale }
+import ./shades { Shades, is_mask }
+import ./tones { Count, Scale }
+import ./transcript { Finished }
 
 // Whether a run would replace or remove the file.
 pub fn would_destroy(folder: Path, file: Stat) -> Bool {
@@ -13,18 +14,7 @@ pub fn would_destroy(folder: Path, file: Stat) -> Bool {
   paths.any(path => io.stat(path) is some(found) and found.is_same_file(file))
 }
 
-// The layers can't be made until the whole picture has been seen, so this keeps the brightness of
-// each band that has been written, and a count of its levels.
-pub type Shades { bands: List<List<u8>> = [], pixels_at: Histogram = [0; 256] }
-
-pub fn Shades.add(edit self, samples: [u8]) {
-  levels = tones.brightness_levels(samples)
-  for level, count in tones.histogram(levels) { @pixels_at[level] += count }
-
-  @bands.push(levels)
-}
-
-// `fill` adds the smoothed picture's samples to the file and to the shades that it's given.
+// `fill` adds the smoothed picture's rows to the shades, which write them to the file.
 //
 // Each file is written under a hidden name. Once they're all on the disk, an earlier run's files
 // all go, as it may have had more layers, and flat.ppm is the last to get its name. So even after a
@@ -36,16 +26,19 @@ pub fn save<E>(
   count: Count,
   fill: fn(io.File, edit Shades) fails E | io.Error,
 ) {
+  claim if succeeds {
+    any publish(into, _, layers, _, _, _) returned _ { into == folder and layers.size == count }
+  }
+
   io.make_folders(folder)
   _lock = io.lock("{folder}/")
   remove_drafts(folder)
   {
-    var shades = Shades {}
-    flat = io.create_new(draft_path(folder, flat_name), replacing: none)
-    flat.add(netpbm.ppm_header(width, height))
+    var (flat, shades) = Shades.create(draft_path(folder, flat_name), width, height)
     fill(flat, edit shades)
-    _ = tasks.all(() => draft_layers(folder, width, height, count, shades), () => flat.sync())
-    publish(folder, count)
+    scale = shades.scale(count)
+    (layers, _) = tasks.all(() => draft_layers(folder, shades, scale), () => flat.sync())
+    publish(folder, shades.finish(flat), layers, width, height, scale)
   } catch e {
     // If this fails too, the next run removes them.
     remove_drafts(folder) catch _ {}
@@ -53,22 +46,83 @@ pub fn save<E>(
   }
 }
 
-fn draft_layers(folder: Path, width: Side, height: Side, count: Count, shades: Shades) {
-  scale = Scale.fit(shades.pixels_at, count)
-  _ = cores.map(List.filled_by(count, tone => tone), tone => {
-    file = io.create_new(draft_path(folder, layer_name(tone)), replacing: none)
-    file.add(netpbm.pbm_header(width, height))
-    for levels in shades.bands { file.add(scale.layer(levels, width, u8(tone))) }
+fn draft_layers(folder: Path, shades: Shades, scale: Scale) -> List<Finished> {
+  claim if succeeds {
+    are_layers(folder, result, shades.flat.bytes, shades.width, shades.height, scale)
+  }
 
-    file.sync()
+  cores.map(List.filled_by(scale.count, tone => tone), tone => {
+    shades.write_layer(draft_path(folder, layer_name(tone)), scale, u8(tone))
   })
 }
 
-fn publish(folder: Path, count: Count) {
-  for name in all_names() { io.remove(final_path(folder, name)) }
-  for name in List.filled_by(count, layer_name) + [flat_name] {
-    io.rename(draft_path(folder, name), final_path(folder, name))
+// There's a draft for each of the scale's tones, which is that tone's mask of the picture.
+spec fn are_layers(
+  folder: Path,
+  layers: [Finished],
+  flat: [u8],
+  width: Side,
+  height: Side,
+  scale: Scale,
+) -> Bool {
+  layers.size == scale.count and every tone, layer in layers {
+    layer.name == draft_path(folder, layer_name(tone)).display()
+      and is_mask(layer.bytes, flat, width, height, scale, tone)
   }
+}
+
+fn publish(
+  folder: Path,
+  flat: Finished,
+  layers: [Finished],
+  width: Side,
+  height: Side,
+  scale: Scale,
+) {
+  // Each pixel of flat.ppm is black in the mask of its brightness's tone, and in no other.
+  proved require flat.name == draft_path(folder, flat_name).display()
+  proved require are_layers(folder, layers, flat.bytes, width, height, scale)
+
+  // Those are the files that get their names, and the picture is the last.
+  claim before io.rename(from, to, _) {
+    (is_move(folder, flat_name, from, to) and are_layers_named(folder, layers.size))
+      or any tone in 0..layers.size { is_move(folder, layer_name(tone), from, to) }
+  }
+
+  claim if succeeds {
+    is_named(folder, flat_name) and are_layers_named(folder, layers.size)
+  }
+
+  // By then, all of an earlier run's files have gone.
+  claim before io.rename(_, _, _) {
+    is_removed(folder, flat_name)
+      and every tone in 0..tones.max_count { is_removed(folder, layer_name(tone)) }
+  }
+
+  io.remove(final_path(folder, flat_name))
+  for tone in 0..tones.max_count { io.remove(final_path(folder, layer_name(tone))) }
+  for tone in 0..layers.size { put_in_place(folder, layer_name(tone)) }
+  put_in_place(folder, flat_name)
+}
+
+fn put_in_place(folder: Path, name: Str) {
+  io.rename(draft_path(folder, name), final_path(folder, name))
+}
+
+spec fn is_move(folder: Path, name: Str, from: Path, to: Path) -> Bool {
+  from == draft_path(folder, name) and to == final_path(folder, name)
+}
+
+spec fn is_named(folder: Path, name: Str) -> Bool {
+  any io.rename(from, to, _) returned _ { is_move(folder, name, from, to) }
+}
+
+spec fn are_layers_named(folder: Path, count: Int) -> Bool {
+  every tone in 0..count { is_named(folder, layer_name(tone)) }
+}
+
+spec fn is_removed(folder: Path, name: Str) -> Bool {
+  any io.remove(path, _) returned _ { path == final_path(folder, name) }
 }
 
 fn remove_drafts(folder: Path) {

@@ -3,8 +3,8 @@
 import io
 import parallel
 import tasks
-import ./output { Shades }
 import ./photo { Photo }
+import ./shades { Shades }
 import ./smoother { Smoother }
 import ./tile { Tile }
 
@@ -21,6 +21,8 @@ type Pipeline {
 }
 
 pub fn run(photo: Photo, take smoother: Smoother, draft: io.File, edit shades: Shades) {
+  proved require draft.name == shades.flat.name
+
   rows_between_syncs = bytes_between_syncs / (3 * photo.width)
   var pipeline = Pipeline { smoother }
   while pipeline.rows_written < photo.height {
@@ -38,6 +40,8 @@ pub fn run(photo: Photo, take smoother: Smoother, draft: io.File, edit shades: S
 }
 
 fn Pipeline.step(edit self, photo: Photo, draft: io.File, edit shades: Shades) {
+  proved require draft.name == shades.flat.name
+
   (finished, y) = (@outgoing.take(), @rows_read)
   rows = min(@smoother.band_rows(), photo.height - y)
   @rows_read += rows
@@ -47,11 +51,7 @@ fn Pipeline.step(edit self, photo: Photo, draft: io.File, edit shades: Shades) {
   edit smoother = @smoother
   (@incoming, @outgoing) = parallel.both_complete(
     () => {
-      if finished is some(tiles) {
-        samples = tile.join_band(tiles, photo.width)
-        draft.add(samples)
-        shades.add(samples)
-      }
+      if finished is some(tiles) { shades.add(draft, tile.join_band(tiles, photo.width)) }
 
       if rows == 0 { none } else { photo.band(y, rows) }
     },

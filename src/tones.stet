@@ -13,7 +13,7 @@ pub type Count = Int where 2 <= it <= max_count
 pub type Layer = List<u8>
 
 // The tone for each level of brightness.
-pub type Scale { count: Count, tones: List<u8> } where tones.size == 256
+pub type Scale { pub readonly count: Count, pub readonly tones: List<u8> } where tones.size == 256
   claim every tone in @tones { tone < @count }
 
   // A brighter level never has a darker tone.
@@ -33,7 +33,7 @@ pub fn Scale.fit(pixels_at: Histogram, count: Count) -> Scale {
 
 // One tone's layer, for some whole rows that have the given levels of brightness.
 pub fn Scale.layer(self, levels: [u8], width: Side, tone: u8) -> Layer {
-  claim result.size == row_bytes(width) * (levels.size / width)
+  claim result.size == (width + 7) / 8 * (levels.size / width)
 
   // Each pixel is in the layer for its brightness, and in no other.
   claim every y in 0..levels.size / width {
@@ -82,7 +82,7 @@ pub proof fn more_light_is_never_darker(a: Color, b: Color) {
 
 pub simd fn brightness_levels(samples: [u8]) -> List<u8> {
   claim result.size == samples.size / 3
-  claim every pixel in 0..result.size { result[pixel] == brightness(color_at(samples, pixel)) }
+  claim every pixel in 0..result.size { result[pixel] == rec_601(samples, pixel) }
 
   simd512.enable()
   List.filled_by(samples.size / 3, pixel => brightness(color_at(samples, pixel)))
@@ -210,6 +210,14 @@ fn row_bytes(width: Size) -> Size { width.ceil_div(8) }
 
 spec fn has_bit(byte: u8, k: Int) -> Bool { 0 <= k < 8 and (byte >> (7 - k)) & 1 == 1 }
 
-spec fn has_pixel(layer: [u8], width: Int, x: Int, y: Int) -> Bool {
+// A pixel's brightness, to the nearest level.
+pub spec fn rec_601(samples: [u8], pixel: Int) -> Int {
+  red = samples.get(3 * pixel) else 0
+  green = samples.get(3 * pixel + 1) else 0
+  blue = samples.get(3 * pixel + 2) else 0
+  (299 * Int(red) + 587 * Int(green) + 114 * Int(blue) + 500) / 1000
+}
+
+pub spec fn has_pixel(layer: [u8], width: Int, x: Int, y: Int) -> Bool {
   layer.get(y * ((width + 7) / 8) + x / 8) is some(byte) and has_bit(byte, x % 8)
 }

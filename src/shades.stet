@@ -1,0 +1,234 @@
+// Writes the smoothed picture, and then its layers. Those can't be made until the whole picture has
+// been seen, so this keeps the brightness of each band that has been written.
+import io
+import ./netpbm
+import ./picture { Side }
+import ./tones { Count, Histogram, Scale, has_pixel, rec_601 }
+import ./transcript { Finished, Transcript }
+
+// `samples` is the picture so far, and `pixels_at` is a count of its levels.
+pub unique type Shades {
+  pub readonly width: Side,
+  pub readonly height: Side,
+  pub readonly flat: Transcript,
+  pub readonly samples: ProofOnly<List<u8>> = proof_only([]),
+  rows: Size = 0,
+  bands: List<List<u8>> = [],
+  pixels_at: Histogram = [0; 256],
+}
+  // What's kept is the brightness of what's in the file.
+  claim @flat.bytes == ppm_start(@width, @height) + @samples
+  claim are_levels(@bands.flat_map(band => band), @samples)
+  claim @samples.size == 3 * (@rows * @width)
+  claim every band in @bands { band.size % @width == 0 }
+
+pub fn Shades.create(path: Path, width: Side, height: Side) -> (io.File, Shades) {
+  claim if succeeds {
+    (file, shades) = result
+    file.name == path.display()
+      and shades.flat.name == file.name
+      and shades.width == width
+      and shades.height == height
+      and shades.samples.is_empty()
+  }
+
+  var (file, flat) = transcript.create(path)
+  flat.add(file, netpbm.ppm_header(width, height))
+  (file, Shades { width, height, flat })
+}
+
+// Writes some whole rows to the file.
+pub fn Shades.add(edit self, file: io.File, samples: [u8]) {
+  require samples.size % (3 * @width) == 0
+  proved require file.name == @flat.name
+  claim @flat.name == old @flat.name and @width == old @width and @height == old @height
+  claim if succeeds { @samples == old @samples + samples }
+
+  @flat.add(file, samples)
+  levels = tones.brightness_levels(samples)
+  for level, count in tones.histogram(levels) { @pixels_at[level] += count }
+
+  proof levels_join(@bands.flat_map(band => band), @samples, levels, samples)
+  @rows += samples.size / (3 * @width)
+  @bands.push(levels)
+  @samples = proof_only(@samples + samples)
+}
+
+pub fn Shades.scale(self, count: Count) -> Scale {
+  claim result.count == count
+
+  Scale.fit(@pixels_at, count)
+}
+
+pub fn Shades.write_layer(self, path: Path, scale: Scale, tone: u8) -> Finished {
+  require @rows == @height
+  claim if succeeds {
+    result.name == path.display()
+      and is_mask(result.bytes, @flat.bytes, @width, @height, scale, tone)
+  }
+
+  var (file, mask) = transcript.create(path)
+  mask.add(file, netpbm.pbm_header(@width, @height))
+  spec header = pbm_start(@width, @height)
+  spec var bits: [u8] = []
+  spec var rows = 0
+  for done, levels in @bands {
+    invariant mask.name == file.name and mask.bytes == header + bits
+    invariant is_layer(bits, @bands[..done].flat_map(band => band), @width, rows, scale, tone)
+
+    layer = scale.layer(levels, @width, tone)
+    mask.add(file, layer)
+    proof layers_join(
+      bits,
+      @bands[..done].flat_map(band => band),
+      rows,
+      layer,
+      levels,
+      levels.size / @width,
+      @width,
+      scale,
+      tone,
+    )
+    spec bits = bits + layer
+    spec rows += levels.size / @width
+  }
+
+  proof layer_makes_mask(
+    bits,
+    @bands.flat_map(band => band),
+    @samples,
+    @width,
+    @height,
+    scale,
+    tone,
+  )
+  mask.finish(file)
+}
+
+pub fn Shades.finish(take self, file: io.File) -> Finished {
+  proved require file.name == @flat.name
+  claim if succeeds {
+    result.name == old @flat.name and result.bytes == old @flat.bytes
+  }
+
+  Shades { flat, .. } = take self
+  flat.finish(file)
+}
+
+// Whether `flat` is a whole PPM file, and `mask` a whole PBM file of the same size that's black at
+// just those pixels whose brightness has this tone.
+pub spec fn is_mask(
+  mask: [u8],
+  flat: [u8],
+  width: Side,
+  height: Side,
+  scale: Scale,
+  tone: Int,
+) -> Bool {
+  opaque
+  (ppm, pbm) = (ppm_start(width, height), pbm_start(width, height))
+  flat.size == ppm.size + 3 * (height * width)
+    and mask.size == pbm.size + (width + 7) / 8 * height
+    and flat[..ppm.size] == ppm
+    and mask[..pbm.size] == pbm
+    and every y in 0..height {
+      every x in 0..width {
+        has_pixel(mask[pbm.size..], width, x, y)
+          == (tone == scale.tones[rec_601(flat[ppm.size..], y * width + x)])
+      }
+    }
+}
+
+pub spec fn ppm_start(width: Side, height: Side) -> [u8] { "P6\n{width} {height}\n255\n".bytes }
+
+spec fn pbm_start(width: Side, height: Side) -> [u8] { "P4\n{width} {height}\n".bytes }
+
+spec fn are_levels(levels: [u8], samples: [u8]) -> Bool {
+  samples.size == 3 * levels.size
+    and every pixel in 0..levels.size { levels[pixel] == rec_601(samples, pixel) }
+}
+
+spec fn is_layer(
+  bits: [u8],
+  levels: [u8],
+  width: Side,
+  rows: Int,
+  scale: Scale,
+  tone: Int,
+) -> Bool {
+  rows >= 0
+    and levels.size == rows * width
+    and bits.size == (width + 7) / 8 * rows
+    and every y in 0..rows {
+      every x in 0..width {
+        has_pixel(bits, width, x, y) == (tone == scale.tones[levels[y * width + x]])
+      }
+    }
+}
+
+proof fn levels_join(levels: [u8], samples: [u8], more_levels: [u8], more_samples: [u8]) {
+  require are_levels(levels, samples), are_levels(more_levels, more_samples)
+  claim are_levels(levels + more_levels, samples + more_samples)
+
+  prove every pixel in 0..levels.size {
+    rec_601(samples + more_samples, pixel) == rec_601(samples, pixel)
+  }
+
+  prove every pixel in levels.size..levels.size + more_levels.size {
+    rec_601(samples + more_samples, pixel) == rec_601(more_samples, pixel - levels.size)
+  }
+}
+
+proof fn layers_join(
+  bits: [u8],
+  levels: [u8],
+  rows: Int,
+  more_bits: [u8],
+  more_levels: [u8],
+  more_rows: Int,
+  width: Side,
+  scale: Scale,
+  tone: Int,
+) {
+  require is_layer(bits, levels, width, rows, scale, tone)
+  require is_layer(more_bits, more_levels, width, more_rows, scale, tone)
+  claim is_layer(bits + more_bits, levels + more_levels, width, rows + more_rows, scale, tone)
+
+  prove every y in 0..rows {
+    every x in 0..width {
+      has_pixel(bits + more_bits, width, x, y) == has_pixel(bits, width, x, y)
+        and (levels + more_levels)[y * width + x] == levels[y * width + x]
+    }
+  }
+
+  prove every y in rows..rows + more_rows {
+    every x in 0..width {
+      has_pixel(bits + more_bits, width, x, y) == has_pixel(more_bits, width, x, y - rows)
+        and (levels + more_levels)[y * width + x] == more_levels[(y - rows) * width + x]
+    }
+  }
+}
+
+proof fn layer_makes_mask(
+  bits: [u8],
+  levels: [u8],
+  samples: [u8],
+  width: Side,
+  height: Side,
+  scale: Scale,
+  tone: Int,
+) {
+  require is_layer(bits, levels, width, height, scale, tone), are_levels(levels, samples)
+  claim is_mask(
+    pbm_start(width, height) + bits,
+    ppm_start(width, height) + samples,
+    width,
+    height,
+    scale,
+    tone,
+  )
+
+  (ppm, pbm) = (ppm_start(width, height), pbm_start(width, height))
+  prove (ppm + samples)[ppm.size..] == samples and (pbm + bits)[pbm.size..] == bits
+  unfold is_mask(pbm + bits, ppm + samples, width, height, scale, tone)
+}
