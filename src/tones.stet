@@ -21,6 +21,14 @@ pub type Scale { pub readonly count: Count, pub readonly tones: List<u8> } where
     every dark in 0..light { @tones[dark] <= @tones[light] }
   }
 
+  // Each tone begins within a quarter of a tone of where an even division would have it.
+  claim every level in 0..256 {
+    every tone in 1..@count {
+      (if level < 256 * tone / @count - 64 / @count { @tones[level] < tone })
+        and (if level >= 256 * tone / @count + 64 / @count { @tones[level] >= tone })
+    }
+  }
+
 // How many pixels have each level of brightness.
 pub type Histogram = [Size; 256]
 
@@ -28,6 +36,14 @@ pub fn Scale.fit(pixels_at: Histogram, count: Count) -> Scale {
   claim result.count == count
 
   cuts = choose_cuts(pixels_at, count)
+  prove every level in 0..256 {
+    every tone in 1..count {
+      (cuts.count(cut => cut <= level) >= tone) == (cuts[tone - 1] <= level)
+    }
+  } by {
+    count_in_sorted(cuts, level, tone)
+  }
+
   Scale { count, tones: List.filled_by(256, level => u8(cuts.count(cut => cut <= level))) }
 }
 
@@ -143,6 +159,10 @@ inline fn count_equal(stretch: [u8], level: u8) -> Size {
 // quarter of a tone to where there are fewest pixels.
 fn choose_cuts(pixels_at: Histogram, count: Count) -> List<Int> {
   claim result.size == count - 1
+  claim every i, cut in result { (cut - 256 * (i + 1) / count).abs() <= 64 / count }
+  claim every later in 0..result.size {
+    every earlier in 0..later { result[earlier] <= result[later] }
+  }
 
   leeway = 64 / count
   List.filled_by(count - 1, i => {
@@ -156,6 +176,19 @@ fn choose_cuts(pixels_at: Histogram, count: Count) -> List<Int> {
 
     best
   })
+}
+
+proof fn count_in_sorted(cuts: [Int], level: Int, tone: Int) {
+  require 1 <= tone <= cuts.size
+  require every later in 0..cuts.size {
+    every earlier in 0..later { cuts[earlier] <= cuts[later] }
+  }
+
+  claim (cuts.count(cut => cut <= level) >= tone) == (cuts[tone - 1] <= level)
+
+  at = if cuts[tone - 1] <= level { tone } else { tone - 1 }
+  prove cuts == cuts[..at] + cuts[at..]
+  count_join(cuts[..at], cuts[at..], cut => cut <= level)
 }
 
 // How many pixels are within two levels of a cut.
