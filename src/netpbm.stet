@@ -1,6 +1,11 @@
 // Reads and writes Netpbm pictures. Such a file has a header of text, and then the bare pixels.
 must not panic
 
+import ./netpbm_format {
+  after_comment, after_header, after_word, after_words, are_raw_samples, are_text_samples,
+  from_word, has_same_header, has_sound_header, header_is_in_prefix, height_of, is_gray, is_sound,
+  is_text, number, sample_of, width_of, word,
+}
 import ./picture { Picture, Side }
 
 pub table Problem | message: LogLine {
@@ -25,6 +30,14 @@ const line_ends = ascii_set("\r\n")
 
 // Reads a PPM or a PGM. A raw PPM's pixels stay in the memory that the file was read into.
 pub fn decode(take file: List<u8>) -> Picture {
+  // A file is refused if and only if it's damaged, and otherwise every sample is the file's.
+  claim succeeds == is_sound(old file)
+  claim if succeeds {
+    result.width == width_of(old file)
+      and result.height == height_of(old file)
+      and every i, sample in result.samples { sample == sample_of(old file, i) }
+  }
+
   var words = Words { rest: file }
   (format, width, height) = words.header()
   count = width * height * (if format.is_gray { 1 } else { 3 })
@@ -42,14 +55,34 @@ pub fn decode(take file: List<u8>) -> Picture {
 // Where a raw PPM's samples are in its file.
 pub data RawLayout { width: Side, height: Side, start: Size }
 
+pub spec fn RawLayout.describes(self, file: [u8]) -> Bool {
+  is_sound(file)
+    and @width == width_of(file)
+    and @height == height_of(file)
+    and file.size == @start + 3 * @width * @height
+    and every i in 0..3 * @width * @height { file[@start + i] == sample_of(file, i) }
+}
+
 // Given the start of a file, returns none unless it's a sound raw PPM that ends at its last pixel.
 pub fn raw_layout(prefix: [u8], file_size: Int) -> RawLayout? {
+  claim every file: List<u8> {
+    if result is some(layout) and prefix.is_prefix_of(file) and file.size == file_size {
+      layout.describes(file)
+    }
+  }
+
   var words = Words { rest: prefix }
   (format, width, height) = words.header() catch _ { return none }
   words.skip_comment()
 
   // If nothing's left, the header may go on beyond the prefix.
   if format is not :raw_color or words.rest.is_empty() { return none }
+  prove every file: List<u8> {
+    if prefix.is_prefix_of(file) { has_same_header(prefix, file) }
+  } by {
+    header_is_in_prefix(prefix, file)
+  }
+
   start = try Size.of(prefix.size - words.rest.size + 1)
   if file_size == start + 3 * width * height { RawLayout { width, height, start } } else { none }
 }
@@ -65,23 +98,43 @@ type Words { rest: [u8] }
 
 // Returns an empty word at the end of the file.
 fn Words.next(edit self) -> [u8] {
+  claim result == word(old @rest) and @rest == after_word(old @rest)
+
   loop {
-    @rest = @rest[@rest.skip(0, whitespace)..]
+    invariant from_word(@rest) == from_word(old @rest)
+
+    blanks = @rest.skip(0, whitespace)
+    prove every at in 0..blanks + 1 { from_word(@rest[at..]) == from_word(@rest) }
+
+    @rest = @rest[blanks..]
     if not @rest.starts_with("#") { break }
     @skip_comment()
   }
 
   size = @rest.find_where(byte => byte == '#' or whitespace.has(byte)) else @rest.size
-  word = @rest[..size]
+  found = @rest[..size]
   @rest = @rest[size..]
-  word
+  found
 }
 
 fn Words.skip_comment(edit self) {
+  claim @rest == after_comment(old @rest)
+
   if @rest.starts_with("#") { @rest = @rest[@rest.find_in_or_end(line_ends)..] }
 }
 
 fn Words.header(edit self) -> (Format, Side, Side) {
+  spec file = old @rest
+  claim succeeds == has_sound_header(file)
+  claim if succeeds {
+    (format, width, height) = result
+    format.is_gray == is_gray(file)
+      and format.is_text == is_text(file)
+      and width == width_of(file)
+      and height == height_of(file)
+      and @rest == after_header(file)
+  }
+
   magic = @next()
   format = Format.all.first_where(f => f.magic.bytes == magic) else fail Problem.unknown_format
   width = Side.of(@header_number()) else fail Problem.bad_size
@@ -91,18 +144,31 @@ fn Words.header(edit self) -> (Format, Side, Side) {
   (format, width, height)
 }
 
-fn Words.header_number(edit self) -> Int { @next().parse_digits(10) else fail Problem.bad_header }
+fn Words.header_number(edit self) -> Int {
+  claim succeeds == (number(old @rest) >= 0)
+  claim if succeeds {
+    result == number(old @rest) and @rest == after_word(old @rest)
+  }
+
+  @next().parse_digits(10) else fail Problem.bad_header
+}
 
 // The list grows as samples are found, so a header can't make it larger than the file.
 fn Words.text_samples(edit self, count: Size) -> List<u8> {
-  claim if succeeds { result.size == count }
+  claim succeeds == are_text_samples(old @rest, count)
+  claim if succeeds {
+    result.size == count and every i in 0..count { result[i] == number(after_words(old @rest, i)) }
+  }
 
   var samples = List<u8>()
-  for _ in 0..count {
-    word = @next()
-    if word.is_empty() { fail Problem.too_few_pixels }
-    number = word.parse_digits(10) else fail Problem.bad_sample
-    samples.push(u8.of(number) else fail Problem.bad_sample)
+  for done in 0..count {
+    invariant @rest == after_words(old @rest, done) and samples.size == done
+    invariant every i in 0..done { samples[i] == number(after_words(old @rest, i)) }
+
+    digits = @next()
+    if digits.is_empty() { fail Problem.too_few_pixels }
+    sample = digits.parse_digits(10) else fail Problem.bad_sample
+    samples.push(u8.of(sample) else fail Problem.bad_sample)
   }
 
   if not @next().is_empty() { fail Problem.too_many_pixels }
@@ -112,7 +178,9 @@ fn Words.text_samples(edit self, count: Size) -> List<u8> {
 // Just one byte of whitespace follows the header, since a sample may look like whitespace too.
 fn raw_samples(take file: List<u8>, size_after_header: Size, count: Size) -> List<u8> {
   require size_after_header <= file.size
-  claim if succeeds { result.size == count }
+  spec rest = (old file)[(old file).size - size_after_header..]
+  claim succeeds == are_raw_samples(rest, count)
+  claim if succeeds { result == rest[1..1 + count] }
 
   if size_after_header <= count { fail Problem.too_few_pixels }
   start = file.size - size_after_header + 1
@@ -124,6 +192,7 @@ fn raw_samples(take file: List<u8>, size_after_header: Size, count: Size) -> Lis
 
 fn gray_to_color(grays: [u8]) -> List<u8> {
   claim result.size == 3 * grays.size
+  claim every i, sample in result { sample == grays[i / 3] }
 
   List.filled_by(3 * grays.size, i => grays[i / 3])
 }

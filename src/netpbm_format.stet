@@ -1,0 +1,134 @@
+// What a Netpbm file means, for claims. None of this is built, and it shares nothing with the
+// reader.
+
+// Whether the file is one whole 8-bit PPM or PGM, with nothing after it but blanks.
+pub spec fn is_sound(file: [u8]) -> Bool {
+  count = width_of(file) * height_of(file) * (if is_gray(file) { 1 } else { 3 })
+  has_sound_header(file)
+    and if is_text(file) {
+      are_text_samples(after_header(file), count)
+    } else {
+      are_raw_samples(after_comment(after_header(file)), count)
+    }
+}
+
+// The picture's samples go red, green, blue, row by row. This is number i.
+pub spec fn sample_of(file: [u8], i: Int) -> Int {
+  stored = if is_gray(file) { i / 3 } else { i }
+  if is_text(file) {
+    number(after_words(after_header(file), stored))
+  } else {
+    after_comment(after_header(file)).get(1 + stored) else 0
+  }
+}
+
+pub spec fn has_sound_header(file: [u8]) -> Bool {
+  (word(file) == "P2" or word(file) == "P3" or word(file) == "P5" or word(file) == "P6")
+    and 1 <= width_of(file) <= 65_535
+    and 1 <= height_of(file) <= 65_535
+    and number(after_word(after_word(after_word(file)))) == 255
+}
+
+pub spec fn is_gray(file: [u8]) -> Bool { word(file) == "P2" or word(file) == "P5" }
+pub spec fn is_text(file: [u8]) -> Bool { word(file) == "P2" or word(file) == "P3" }
+pub spec fn width_of(file: [u8]) -> Int { number(after_word(file)) }
+pub spec fn height_of(file: [u8]) -> Int { number(after_word(after_word(file))) }
+
+pub spec fn after_header(file: [u8]) -> [u8] {
+  after_word(after_word(after_word(after_word(file))))
+}
+
+pub spec fn are_text_samples(text: [u8], count: Int) -> Bool {
+  (every i in 0..count { 0 <= number(after_words(text, i)) <= 255 })
+    and word(after_words(text, count)).is_empty()
+}
+
+// The first byte is the blank that ends the header.
+pub spec fn are_raw_samples(bytes: [u8], count: Int) -> Bool {
+  0 <= count < bytes.size and every at in 1 + count..bytes.size { is_blank(bytes[at]) }
+}
+
+// The first word as a decimal number, or -1 if it isn't one.
+pub spec fn number(text: [u8]) -> Int { word(text).parse_digits(10) else -1 }
+
+// The first word, which is empty if there's none.
+pub spec fn word(text: [u8]) -> [u8] { from_word(text)[..word_size(from_word(text))] }
+
+pub spec fn after_word(text: [u8]) -> [u8] { from_word(text)[word_size(from_word(text))..] }
+
+pub spec fn after_words(text: [u8], count: Int) -> [u8] {
+  if count <= 0 { text } else { after_word(after_words(text, count - 1)) }
+}
+
+// Leaves out the blanks and comments that the text begins with.
+pub spec fn from_word(text: [u8]) -> [u8] {
+  decreases text.size
+  claim result.size <= text.size and result == text[text.size - result.size..]
+
+  first = text.first() else return text
+  if is_blank(first) { return from_word(text[1..]) }
+  if first == '#' { from_word(after_comment(text)) } else { text }
+}
+
+pub spec fn word_size(text: [u8]) -> Int {
+  text.find_where(byte => byte == '#' or is_blank(byte)) else text.size
+}
+
+// A comment goes from a # to the end of its line.
+pub spec fn after_comment(text: [u8]) -> [u8] {
+  if text.size == 0 or text[0] != '#' { return text }
+  text[text.find_where(byte => byte == '\n' or byte == '\r') else text.size..]
+}
+
+pub spec fn is_blank(byte: u8) -> Bool { byte == ' ' or 9 <= byte <= 13 }
+
+pub spec fn has_same_header(prefix: [u8], file: [u8]) -> Bool {
+  word(file) == word(prefix)
+    and width_of(file) == width_of(prefix)
+    and height_of(file) == height_of(prefix)
+    and has_sound_header(file) == has_sound_header(prefix)
+    and file.size >= prefix.size
+    and after_comment(after_header(file))
+      == after_comment(after_header(prefix)) + file[prefix.size..]
+}
+
+// If a file's start goes on beyond the header, the rest of the file can't change that header.
+pub proof fn header_is_in_prefix(prefix: [u8], file: [u8]) {
+  require prefix.is_prefix_of(file), after_comment(after_header(prefix)).size > 0
+  claim has_same_header(prefix, file)
+
+  more = file[prefix.size..]
+  prove file == prefix + more
+  word_is_in_prefix(prefix, more)
+  word_is_in_prefix(after_word(prefix), more)
+  word_is_in_prefix(after_word(after_word(prefix)), more)
+  word_is_in_prefix(after_word(after_word(after_word(prefix))), more)
+  comment_is_in_prefix(after_header(prefix), more)
+}
+
+proof fn word_is_in_prefix(text: [u8], more: [u8]) {
+  require after_word(text).size > 0
+  claim word(text + more) == word(text) and after_word(text + more) == after_word(text) + more
+
+  blanks_are_in_prefix(text, more)
+  prove word_size(from_word(text) + more) == word_size(from_word(text))
+}
+
+proof fn blanks_are_in_prefix(text: [u8], more: [u8]) {
+  require from_word(text).size > 0
+  decreases text.size
+  claim from_word(text + more) == from_word(text) + more
+
+  if is_blank(text[0]) {
+    blanks_are_in_prefix(text[1..], more)
+    prove (text + more)[1..] == text[1..] + more
+  } else if text[0] == '#' {
+    comment_is_in_prefix(text, more)
+    blanks_are_in_prefix(after_comment(text), more)
+  }
+}
+
+proof fn comment_is_in_prefix(text: [u8], more: [u8]) {
+  require after_comment(text).size > 0
+  claim after_comment(text + more) == after_comment(text) + more
+}
