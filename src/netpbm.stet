@@ -65,6 +65,7 @@ pub spec fn RawLayout.describes(self, file: [u8]) -> Bool {
 
 // Given the start of a file, returns none unless it's a sound raw PPM that ends at its last pixel.
 pub fn raw_layout(prefix: [u8], file_size: Int) -> RawLayout? {
+  claim if result is some(layout) { layout.start <= prefix.size }
   claim every file: List<u8> {
     if result is some(layout) and prefix.is_prefix_of(file) and file.size == file_size {
       layout.describes(file)

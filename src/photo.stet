@@ -2,10 +2,11 @@
 // they're needed. Anything else is read whole, since it can't be known to be sound until its end.
 import io
 import system { Stat }
-import ./grid { Place }
-import ./netpbm
+import ./grid { Place, max_rows }
+import ./netpbm { RawLayout }
+import ./netpbm_format { height_of, is_sound, sample_of, width_of }
 import ./picture { Picture, Side }
-import ./tile { Tile }
+import ./tile { Tile, is_band }
 
 // `file` says which file it's in, unless it came through a pipe.
 pub type Photo {
@@ -14,8 +15,28 @@ pub type Photo {
   pub readonly file: Stat?,
   pixels: Pixels,
 }
+  where match pixels {
+    :loaded(samples) => samples.size == 3 * width * height
+    :stored(_, start) => start <= usual_header_size
+  }
 
 type Pixels = loaded(List<u8>) | stored(file: io.File, start: Size)
+
+// Whether a file with these contents is sound, and is this photo.
+pub spec fn Photo.is_from(self, contents: [u8]) -> Bool {
+  match @pixels {
+    :loaded(samples) => is_sound(contents)
+      and @width == width_of(contents)
+      and @height == height_of(contents)
+      and every i, sample in samples { sample == sample_of(contents, i) }
+    :stored(_, start) => RawLayout { width: @width, height: @height, start }.describes(contents)
+  }
+}
+
+// Whether what has been read of the photo's rows so far agrees with these contents.
+pub spec fn Photo.still_holds(self, contents: [u8]) -> Bool {
+  @pixels is not :stored(file, _) or io.holds(file.name, contents)
+}
 
 // This tells a failure to read the photo's rows from a failure to write the output.
 pub data Unreadable { error: io.Error }
@@ -25,38 +46,62 @@ const usual_header_size = 4096
 
 // Opens standard input if there's no path. A damaged picture is refused here, and not later.
 pub fn Photo.open(path: Path?) -> Photo {
+  claim never panics
+
   if path is some(named) {
     if io.stat(named)?.kind == :file { return from_file(io.open(named)) }
-    return loaded(netpbm.decode(io.reader(named).read_all()), io.stat(named))
+    return loaded(io.reader(named).read_all(), io.stat(named))
   }
 
-  redirected = io.open_stdin() else return loaded(netpbm.decode(io.read_stdin()), none)
+  redirected = io.open_stdin() else return loaded(io.read_stdin(), none)
   from_file(redirected)
 }
 
 fn from_file(take file: io.File) -> Photo {
+  spec name = (old file).name
+  claim never uses files except [files.read]
+  claim every contents: List<u8> {
+    if succeeds and io.holds(name, contents) { result.is_from(contents) }
+  }
+
+  claim every contents: List<u8> {
+    if io.holds(name, contents) and is_sound(contents) { succeeds or fails io.Error }
+  }
+
   stat = file.stat()
   var start = [u8(0); usual_header_size]
   size = file.read_at(0, edit start)
-  if netpbm.raw_layout(start[..size], stat.size) is some(layout) {
+  if netpbm.raw_layout(start[..size], file.size()) is some(layout) {
     pixels = Pixels.stored(file, layout.start)
     return Photo { width: layout.width, height: layout.height, file: stat, pixels }
   }
 
-  loaded(netpbm.decode(file.read_all()), stat)
+  loaded(file.read_all(), stat)
 }
 
-fn loaded(take picture: Picture, file: Stat?) -> Photo {
-  Photo {
-    width: picture.width,
-    height: picture.height,
-    file,
-    pixels: :loaded(take picture.samples),
-  }
+fn loaded(take contents: List<u8>, file: Stat?) -> Photo {
+  claim succeeds == is_sound(old contents)
+  claim if succeeds { result.is_from(old contents) }
+
+  Picture { width, height, samples } = netpbm.decode(contents)
+  Photo { width, height, file, pixels: :loaded(samples) }
 }
 
 // Returns some whole rows, from row y on.
 pub fn Photo.band(self, y: Place, rows: Size) -> List<Tile> {
+  proved require 1 <= rows <= max_rows, y + rows <= @height
+  claim never panics
+  claim never uses files except [files.read]
+  claim every contents: List<u8> {
+    if succeeds and @is_from(contents) and @still_holds(contents) {
+      any samples: List<u8> {
+        samples.size == 3 * @width * rows
+          and is_band(result, samples, @width, y)
+          and every i, sample in samples { sample == sample_of(contents, 3 * @width * y + i) }
+      }
+    }
+  }
+
   (offset, size) = (3 * @width * y, 3 * @width * rows)
   match @pixels {
     :loaded(samples) => tile.cut_band(samples[offset..offset + size], @width, y)

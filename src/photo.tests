@@ -1,6 +1,23 @@
+import random
 import system { FakeDisk }
 
 with Fs, Disk, FileInfo, FileControl = FakeDisk.new()
+
+// The widths lie on both sides of a batch and of a tile.
+test "any rows that are read from a raw file are the file's" (y: u8, rows: u8, seed: u32) {
+  (width, height) = (each(1, 15, 16, 17, 512, 513), 5)
+  var rng = random.new(seed)
+  samples = rng.bytes(3 * width * height)
+  comment = "x".repeat(each(0, usual_header_size))
+  io.save("photo.ppm", concat(["P6 #{comment}\n{width} {height} 255\n", samples]))
+  photo = from_file(io.open("photo.ppm"))
+  expect (photo.pixels is :stored(_, _)) == comment.is_empty()
+
+  top = Int(y) % height
+  count = Int(rows) % (height - top) + 1
+  expect tile.join_band(photo.band(top, count), width)
+    == samples[3 * width * top..3 * width * (top + count)]
+}
 
 test "a photo that changes while it's being read is refused" {
   io.save("photo.ppm", "P6 1 2 255 abcdef")

@@ -40,7 +40,8 @@ pub fn run(photo: Photo, take smoother: Smoother, draft: io.File, edit shades: S
 }
 
 fn Pipeline.step(edit self, photo: Photo, draft: io.File, edit shades: Shades) {
-  proved require draft.name == shades.flat.name
+  proved require draft.name == shades.flat.name, @rows_read <= photo.height
+  claim @rows_read <= photo.height
 
   (finished, y) = (@outgoing.take(), @rows_read)
   rows = min(@smoother.band_rows(), photo.height - y)

@@ -11,10 +11,45 @@ pub data Tile {
   width: Side,
   height: Int where 1 <= it <= max_rows,
   batches: List<Colors>,
+} where width <= max_width, batches.size == (width + batch - 1) / batch * height
+
+// Whether the tiles lie side by side across the picture from row y down, and have just these
+// samples.
+pub spec fn is_band(tiles: [Tile], samples: [u8], width: Side, y: Int) -> Bool {
+  tiles.size == (width + max_width - 1) / max_width and every n, tile in tiles {
+    tile.x == n * max_width
+      and tile.y == y
+      and tile.width == min(width - tile.x, max_width)
+      and samples.size == 3 * width * tile.height
+      and tile.is_cut_from(samples, width)
+  }
+}
+
+// Whether the tile has the pixels of some whole rows of a picture, from its own x on.
+spec fn Tile.is_cut_from(self, rows: [u8], picture_width: Int) -> Bool {
+  every column in 0..(@width + batch - 1) / batch {
+    every row in 0..@height {
+      @batches.get(column * @height + row) is some(colors)
+        and is_batch(colors, rows, picture_width, @x + batch * column, row)
+    }
+  }
+}
+
+// Lanes that are beyond the picture have its last pixel.
+spec fn is_batch(colors: Colors, rows: [u8], picture_width: Int, left: Int, row: Int) -> Bool {
+  every i in 0..batch {
+    every c in 0..3 {
+      rows.get(3 * (row * picture_width + min(left + i, picture_width - 1)) + c) == colors[c][i]
+    }
+  }
 }
 
 // A band is some whole rows of a picture, the first of which is row y.
 pub fn cut_band(samples: [u8], width: Side, y: Place) -> List<Tile> {
+  require samples.size % (3 * width) == 0, 1 <= samples.size / (3 * width) <= max_rows
+  claim never panics
+  claim is_band(result, samples, width, y)
+
   List.filled_by(width.ceil_div(max_width), n => Tile.cut(samples, width, n * max_width, y))
 }
 
@@ -28,13 +63,33 @@ pub fn join_band(tiles: [Tile], width: Side) -> List<u8> {
 }
 
 // Copies a tile out of some whole rows of a picture, the first of which is row y.
-pub simd fn Tile.cut(rows: [u8], picture_width: Side, x: Place, y: Place) -> Tile {
+simd fn Tile.cut(rows: [u8], picture_width: Side, x: Place, y: Place) -> Tile {
+  require x < picture_width, 1 <= rows.size / (3 * picture_width) <= max_rows
+  claim never panics
+  claim result.x == x and result.y == y and result.width == min(picture_width - x, max_width)
+  claim result.height == rows.size / (3 * picture_width)
+  claim result.is_cut_from(rows, picture_width)
+
   width = min(picture_width - x, max_width)
   height = rows.size / (3 * picture_width)
   var batches = List<Colors>()
   batches.reserve_exact(width.ceil_div(batch) * height)
-  for left in x..x + width by batch {
+  for column in 0..width.ceil_div(batch) {
+    invariant batches.size == column * height
+    invariant every done in 0..column {
+      every row in 0..height {
+        is_batch(batches[done * height + row], rows, picture_width, x + batch * done, row)
+      }
+    }
+
+    left = x + batch * column
+    spec before = batches
     for row in 0..height {
+      invariant batches.size == column * height + row and before.is_prefix_of(batches)
+      invariant every above in 0..row {
+        is_batch(batches[column * height + above], rows, picture_width, left, above)
+      }
+
       start = 3 * (row * picture_width + left)
       if left + batch <= picture_width {
         rows.prefetch(start + 6 * batch)
@@ -50,6 +105,9 @@ pub simd fn Tile.cut(rows: [u8], picture_width: Side, x: Place, y: Place) -> Til
 
 inline fn separated(samples: [u8]) -> Colors {
   require samples.size == 3 * batch
+  claim every i in 0..batch {
+    every c in 0..3 { result[c][i] == samples[3 * i + c] }
+  }
 
   var colors = [[u8(0); batch]; 3]
   for c in 0..3 {
@@ -61,6 +119,11 @@ inline fn separated(samples: [u8]) -> Colors {
 
 // The spare lanes repeat the last pixel, so that they touch no corners of their own.
 fn padded(samples: [u8]) -> Colors {
+  require samples.size >= 3
+  claim every i in 0..batch {
+    every c in 0..3 { result[c][i] == samples[min(3 * i, samples.size - 3) + c] }
+  }
+
   var colors = [[u8(0); batch]; 3]
   for c in 0..3 {
     for i in 0..batch { colors[c][i] = samples[min(3 * i, samples.size - 3) + c] }
