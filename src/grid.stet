@@ -6,7 +6,9 @@
 // the whole numbers, and each unit cube is cut into 120 cells, one for each order that the five
 // fractions can come in. So finding a cell only takes a sort of five numbers. The coordinates are
 // fixed-point, which makes a pixel's weights add up exactly.
-import ./picture { max_side }
+part corners
+
+import ./picture { Color, max_side }
 
 // The standard deviation of the blur across the picture, in pixels.
 pub type Radius = Int where 1 <= it <= 1000
@@ -51,6 +53,8 @@ pub type Lanes = [u32; batch]
 
 // The keys of a batch of points, which have a row for each coordinate.
 pub inline fn keys_of(points: [Lanes; dimensions]) -> [Key; batch] {
+  claim every i in 0..batch { result[i] == key_of(lane(points, i)) }
+
   var keys = [0; batch]
   for i in 0..batch {
     (a, b, c, d) = (Int(points[0][i]), Int(points[1][i]), Int(points[2][i]), Int(points[3][i]))
@@ -76,6 +80,10 @@ type Unit = Int where 0 < it < whole_weight
 
 // The units say how far one level of red, green or blue, or one pixel of x or y, moves a point.
 pub type Grid { pub readonly units: [Unit; dimensions] }
+  claim every axis in 0..dimensions { @units[axis] <= largest_units[axis] }
+
+// A little over the units of the finest grid.
+const largest_units = [605_400, 349_530, 247_160, 191_450, 156_320]
 
 pub fn Grid.new(radius: Radius, tolerance: Tolerance) -> Grid {
   Grid {
@@ -92,6 +100,9 @@ pub fn Grid.new(radius: Radius, tolerance: Tolerance) -> Grid {
 // This is the paper's scale, at which splatting, blurring and slicing together approximate a
 // Gaussian with the given standard deviation.
 fn unit(dimension: Int, deviation: Int) -> Unit {
+  require 0 <= dimension < dimensions, 1 <= deviation <= 1000
+  claim result <= largest_units[dimension] by { cases dimension }
+
   scale = (2.0 / F64(3 * (dimension + 1) * (dimension + 2))).sqrt()
   (scale * F64(whole_weight) / F64(deviation)).round().to_int() else panic("a unit is finite")
 }
@@ -119,6 +130,12 @@ pub data Column { origin: [Int; 2], across: [Offset; batch], down: [Offset; batc
 // If the picture ends before the batch does, the spare lanes repeat its last pixel.
 pub inline fn Grid.column(self, x: Place, y: Place, width: Size) -> Column {
   require width > 0
+  claim result.origin[0] >= 0 and result.origin[1] >= 0
+  claim every i in 0..batch {
+    at = x + min(i, width - 1)
+    whole_weight * result.origin[0] + result.across[i] == 5 * (@units[3] * at)
+      and whole_weight * result.origin[1] + result.down[i] == @units[3] * at + 6 * (@units[4] * y)
+  }
 
   across = 5 * @units[3] * x
   down = @units[3] * x + 6 * @units[4] * y
@@ -185,6 +202,10 @@ fn order_numbered(number: Int) -> Order {
 
 // A corner is named by a tag, to which a step along each axis adds one of `strides`, wrapping.
 pub inline fn first_corners(coordinates: Coordinates, origin: u32, strides: [u32; 8]) -> Lanes {
+  claim every i in 0..batch {
+    result[i] == tag_of(corner_of(lane(coordinates, i), 0), origin, strides)
+  }
+
   var corner = [origin; batch]
   for axis in 0..dimensions {
     for i in 0..batch {
@@ -215,9 +236,44 @@ pub inline fn add_orders(coordinates: Coordinates, stride: u32, edit tags: Lanes
 }
 
 pub inline fn find_cells(coordinates: Coordinates, origin: u32, strides: [u32; 8]) -> Cells {
-  // The corners are a walk across the cube, along the axis with the largest fraction first. The
-  // shift drops the whole part, and the low bits remember each fraction's axis through the sort.
-  corner = first_corners(coordinates, origin, strides)
+  claim every i in 0..batch {
+    every k in 0..corner_count {
+      result.corners[k][i] == tag_of(corner_of(lane(coordinates, i), k), origin, strides)
+    }
+  }
+
+  // All of a pixel's weight is shared out, and no share is negative.
+  claim every i in 0..batch {
+    shares = result.weights
+    (every k in 0..corner_count { shares[k][i] >= 0 })
+      and shares[0][i] + shares[1][i] + shares[2][i] + shares[3][i] + shares[4][i] + shares[5][i]
+        == whole_weight
+  }
+
+  // The corners are a walk across the cube, along the axis with the largest fraction first.
+  fractions = sorted_fractions(coordinates)
+  cells = walk(first_corners(coordinates, origin, strides), fractions, strides)
+  prove every i in 0..batch {
+    every k in 0..corner_count {
+      cells.corners[k][i] == tag_of(corner_of(lane(coordinates, i), k), origin, strides)
+    }
+  } by {
+    prove every n in 0..corner_count {
+      cells.corners[n][i] == tag_of(corner_of(lane(coordinates, i), n), origin, strides)
+    } by {
+      if n > 0 {
+        walk_step(lane(coordinates, i), lane(fractions, i), n - 1, origin, strides)
+      }
+    }
+  }
+
+  cells
+}
+
+// The shift drops the whole part, and the low bits remember each fraction's axis through the sort.
+inline fn sorted_fractions(coordinates: Coordinates) -> [Lanes; dimensions] {
+  claim every i in 0..batch { are_sorted(lane(result, i), lane(coordinates, i)) }
+
   var fractions = [[u32(0); batch]; dimensions]
   for axis in 0..dimensions {
     for i in 0..batch {
@@ -225,11 +281,38 @@ pub inline fn find_cells(coordinates: Coordinates, origin: u32, strides: [u32; 8
     }
   }
 
-  sort_descending(edit fractions)
+  prove every i in 0..batch {
+    every axis in 0..dimensions { fractions[axis][i] == marked(lane(coordinates, i), axis) }
+  }
 
-  // The weights are the gaps between the fractions.
+  spec unsorted = fractions
+  sort_descending(edit fractions)
+  prove every i in 0..batch { are_sorted(lane(fractions, i), lane(coordinates, i)) } by {
+    network_sorts(lane(unsorted, i), lane(coordinates, i))
+  }
+
+  fractions
+}
+
+// The weights are the gaps between the fractions.
+inline fn walk(first: Lanes, fractions: [Lanes; dimensions], strides: [u32; 8]) -> Cells {
+  claim result.corners[0] == first
+  claim every i in 0..batch {
+    every k in 0..dimensions {
+      result.corners[k + 1][i] == result.corners[k][i] +% strides[Int(fractions[k][i] & 7)]
+    }
+  }
+
+  claim every i in 0..batch {
+    every k in 0..corner_count {
+      result.weights[k][i]
+        == (if k == 0 { whole_weight } else { Int(fractions[k - 1][i]) / 4096 })
+          - (if k == dimensions { 0 } else { Int(fractions[k][i]) / 4096 })
+    }
+  }
+
   var cells = Cells {
-    corners: [corner; corner_count],
+    corners: [first; corner_count],
     weights: [[whole_weight; batch]; corner_count],
   }
 
@@ -269,13 +352,28 @@ pub inline fn find_weights(coordinates: Coordinates) -> [[F32; batch]; corner_co
 
 // Sorts each lane's five numbers, by a sorting network.
 inline fn sort_descending<T: Ordered + Plain>(edit rows: [[T; batch]; dimensions]) {
-  firsts = [0, 1, 0, 1, 0, 2, 1, 3, 2]
-  seconds = [3, 4, 2, 3, 1, 4, 2, 4, 3]
-  for n in 0..9 {
-    (a, b) = (firsts[n], seconds[n])
-    for i in 0..batch {
-      (x, y) = (rows[a][i], rows[b][i])
-      (rows[a][i], rows[b][i]) = (if x > y { x } else { y }, if x < y { x } else { y })
-    }
+  claim every i in 0..batch { identical(lane(rows, i), through_network(lane(old rows, i))) }
+
+  order_pair(edit rows, 0, 3)
+  order_pair(edit rows, 1, 4)
+  order_pair(edit rows, 0, 2)
+  order_pair(edit rows, 1, 3)
+  order_pair(edit rows, 0, 1)
+  order_pair(edit rows, 2, 4)
+  order_pair(edit rows, 1, 2)
+  order_pair(edit rows, 3, 4)
+  order_pair(edit rows, 2, 3)
+}
+
+inline fn order_pair<T: Ordered + Plain>(edit rows: [[T; batch]; dimensions], a: Int, b: Int) {
+  require 0 <= a < b < dimensions
+  claim every i in 0..batch { identical(lane(rows, i), ordered(lane(old rows, i), a, b)) }
+
+  for i in 0..batch {
+    invariant every j in 0..i { identical(lane(rows, j), ordered(lane(old rows, j), a, b)) }
+    invariant every j in i..batch { identical(lane(rows, j), lane(old rows, j)) }
+
+    (x, y) = (rows[a][i], rows[b][i])
+    (rows[a][i], rows[b][i]) = (if x > y { x } else { y }, if x < y { x } else { y })
   }
 }
