@@ -85,6 +85,77 @@ pub proof fn corner_fits(grid: Grid, point: Point, pixel: Pixel) {
   prove grid.units[4] * pixel.y <= largest_units[4] * max_side
 }
 
+// Whether the pixel is the one in lane i of a batch, some rows down its column.
+pub spec fn Grid.is_in_lane(
+  self,
+  pixel: Pixel,
+  column: Column,
+  row: Int,
+  colors: Colors,
+  i: Int,
+) -> Bool {
+  require 0 <= i < batch
+
+  column.origin[0] >= 0
+    and column.origin[1] >= 0
+    and pixel.color == [colors[0][i], colors[1][i], colors[2][i]]
+    and whole_weight * column.origin[0] + column.across[i] == 5 * (@units[3] * pixel.x)
+    and whole_weight * column.origin[1] + column.down[i] + 6 * (@units[4] * row)
+      == @units[3] * pixel.x + 6 * (@units[4] * pixel.y)
+}
+
+// Whether these are the pixel's coordinates, measured from the column's origin.
+pub spec fn Grid.is_located(self, pixel: Pixel, column: Column, coordinates: Point) -> Bool {
+  column.origin[0] >= 0 and column.origin[1] >= 0 and every axis in 0..dimensions {
+    coordinates[axis] + (if axis < 3 { 0 } else { whole_weight * column.origin[axis - 3] })
+      == @coordinate(pixel, axis)
+  }
+}
+
+pub spec fn from_origin(point: Point, column: Column) -> Point {
+  [
+    point[0],
+    point[1],
+    point[2],
+    point[3] +% u32.wrap(column.origin[0]),
+    point[4] +% u32.wrap(column.origin[1]),
+  ]
+}
+
+pub proof fn walk_is_around_pixel(
+  grid: Grid,
+  pixel: Pixel,
+  column: Column,
+  coordinates: Point,
+  k: Int,
+) {
+  require grid.is_located(pixel, column, coordinates), 0 <= k < corner_count
+  claim column.origin[0] < 1 << 20, column.origin[1] < 1 << 20
+  claim grid.is_corner(from_origin(corner_of(coordinates, k), column), pixel)
+
+  prove grid.units[0] * Int(pixel.color[0]) <= largest_units[0] * 255
+  prove grid.units[1] * Int(pixel.color[1]) <= largest_units[1] * 255
+  prove grid.units[2] * Int(pixel.color[2]) <= largest_units[2] * 255
+  prove grid.units[3] * pixel.x <= largest_units[3] * max_side
+  prove grid.units[4] * pixel.y <= largest_units[4] * max_side
+
+  point = from_origin(corner_of(coordinates, k), column)
+  prove every axis in 0..dimensions {
+    whole_weight * Int(point[axis]) - grid.coordinate(pixel, axis)
+      == whole_weight * Int(rank(coordinates, axis) < k) - Int(coordinates[axis]) % whole_weight
+  } by {
+    cases axis
+  }
+
+  prove every a in 0..dimensions {
+    every b in 0..dimensions {
+      if marked(coordinates, a) > marked(coordinates, b) {
+        rank(coordinates, a) <= rank(coordinates, b)
+      }
+    }
+  }
+}
+
 // The kth corner of the cell around some coordinates is a step along each of the k axes whose
 // fractions are largest. A tie goes to the later axis.
 pub spec fn corner_of(coordinates: Point, k: Int) -> Point {

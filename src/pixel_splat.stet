@@ -1,7 +1,7 @@
 // Splats each pixel straight onto its six corners.
 import cpu/simd
 import cpu/simd512
-import ./grid { Colors, Lanes, batch, corner_count, find_cells }
+import ./grid { Colors, Lanes, Pixel, batch, corner_count }
 import ./tag_table { Spots, TagTable, capacity, touches }
 import ./tags { Tagger }
 import ./tile { Run, Tile }
@@ -74,18 +74,39 @@ inline fn has_room(table: TagTable) -> Bool { table.count <= capacity - touches 
 
 simd fn PixelSplat.describe(edit self, tile: Tile, run: Run, tagger: Tagger) {
   require run.size <= longest_run
+  claim every n in 0..run.size { are_corner_tags(@tags[n], tile, run, n, tagger) }
 
   simd512.enable()
-  (grid, strides, batches) =
-    (tagger.grid, tagger.strides, tile.batches[run.first..run.first + run.size])
-  column = tile.column(grid, run)
-  origin = tagger.origin(column)
+  (column, batches) = (tile.column(tagger.grid, run), tile.batches[run.first..run.first + run.size])
   for n in 0..min(run.size, longest_run) {
+    invariant every done in 0..n { are_corner_tags(@tags[done], tile, run, done, tagger) }
+
     batches.prefetch(n + 2 * longest_run)
-    cells = find_cells(grid.locate(column, run.y + n, batches[n]), origin, strides)
+    cells = tagger.cells(column, run.y + n, batches[n])
+    prove are_corner_tags(cells.corners, tile, run, n, tagger)
+
+    @tags[n] = cells.corners
     for k in 0..corner_count {
-      for i in 0..batch { @tags[n][k][i] = cells.corners[k][i] }
       for i in 0..batch { @weights[n][k][i] = F64(cells.weights[k][i]) }
+    }
+  }
+}
+
+// Whether each tag is that of a corner of its own pixel, in a run's nth batch.
+spec fn are_corner_tags(
+  tags: [Lanes; corner_count],
+  tile: Tile,
+  run: Run,
+  n: Int,
+  tagger: Tagger,
+) -> Bool {
+  tile.batches.get(run.first + n) is some(colors) and every i in 0..batch {
+    every pixel: Pixel {
+      if pixel.x == tile.x + run.x + min(i, run.width - 1)
+          and pixel.y == tile.y + run.y + n
+          and pixel.color == [colors[0][i], colors[1][i], colors[2][i]] {
+        every k in 0..corner_count { tagger.is_corner_tag(tags[k][i], pixel) }
+      }
     }
   }
 }

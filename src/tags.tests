@@ -1,4 +1,4 @@
-import ./grid { Radius, Tolerance, corner_count, find_cells }
+import ./grid { Radius, Tolerance, corner_count }
 import ./picture { Color, max_side }
 import ./plain_grid { PlainGrid, plain_key }
 
@@ -18,8 +18,9 @@ fn check_keys(
 
   grid = tagger.grid
   place = grid.column(x, top, batch)
-  coordinates = grid.locate(place, row, [[color[0]; batch], [color[1]; batch], [color[2]; batch]])
-  cells = find_cells(coordinates, tagger.origin(place), tagger.strides)
+  colors = [[color[0]; batch], [color[1]; batch], [color[2]; batch]]
+  coordinates = grid.locate(place, row, colors)
+  cells = tagger.cells(place, row, colors)
   for k in 0..corner_count {
     expected = List.filled_by(batch, i => plain_key(plain.cell(x + i, top + row, color).corners[k]))
     expect tagger.keys(left, top, cells.corners[k]) == expected
