@@ -24,6 +24,8 @@ pub type Lattice {
   blurred: [Int; corner_count + 1],
   waiting: Deque<Band>,
 }
+  // No two levels have the same number, and a level only has points of its own number.
+  claim every i, level in @levels { level.number == @first + i }
 
 // A row of tiles that has been splatted. It has patches for each tile, and a receipt for each of
 // the levels from `first_level` on.
@@ -43,7 +45,7 @@ const min_shared_points = 2000
 // It begins with some empty levels above the picture, so that every level has neighbors.
 pub fn Lattice.new(tagger: Tagger, height: Side) -> Lattice {
   top = tagger.grid.first_level(0)
-  var levels = List.filled_by(longest_climb, _ => Level.new())
+  var levels = List.filled_by(longest_climb, i => Level.new(top - longest_climb + i))
   for edit level in levels {
     for n in 1..=corner_count { level.sums[n] = copy level.sums[0] }
   }
@@ -84,13 +86,22 @@ pub fn Lattice.is_done(self) -> Bool {
   @waiting.is_empty() and @blurred[0] > @tagger.grid.last_level(@height - 1)
 }
 
+// No point is stored twice, on one level or on two.
+pub proof fn each_point_is_stored_once(lattice: Lattice, a: (Size, Size), b: (Size, Size)) {
+  require a.0 < lattice.levels.size, a.1 < lattice.levels[a.0].points.keys.size
+  require b.0 < lattice.levels.size, b.1 < lattice.levels[b.0].points.keys.size
+  claim a == b or lattice.levels[a.0].points.keys[a.1] != lattice.levels[b.0].points.keys[b.1]
+}
+
 fn Lattice.level(self, number: Int) -> edit Level { @levels[number - @first] }
 
 fn Lattice.extend_to(edit self, end: Int) {
-  for _ in @first + @levels.size..end { @levels.push(Level.new()) }
+  for number in @first + @levels.size..end { @levels.push(Level.new(number)) }
 }
 
 fn Lattice.splat(edit self, take tiles: List<Tile>) {
+  require tiles.all(tile => tile.y == tiles[0].y)
+
   tagger = @tagger
   var patches = parallel.map(tiles, tile => patch.splat(tile, tagger))
   first_level = tagger.grid.first_level(tiles[0].y)

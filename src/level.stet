@@ -2,7 +2,7 @@
 // says its level, so no two levels have the same point, and cores can work on several with no
 // locks.
 import ./grid { Key, corner_count, level_of, steps }
-import ./patch { Patch, Sums, no_sums }
+import ./patch { Patch, Sums, are_sorted, no_sums }
 import ./point_table { PointTable }
 
 // One more than a point's number in its table, or 0 for a point that isn't stored. Lists of sums
@@ -11,11 +11,13 @@ pub type Entry = u32
 
 // `sums[n]` is what the points hold once they've been blurred along n axes. Each of those lists,
 // and each link, is only kept while the blur needs it.
-pub data Level {
-  points: PointTable,
-  sums: [List<Sums>; corner_count + 1],
-  links: [Link; corner_count],
+pub type Level {
+  pub readonly number: Int,
+  pub readonly points: PointTable,
+  pub sums: [List<Sums>; corner_count + 1],
+  pub links: [Link; corner_count],
 }
+  claim every key in @points.keys { level_of(key) == @number }
 
 // The neighbors along one axis, between a level and the one that's a step above it. `up` has an
 // item for each entry of the lower level, and `down` for each of the upper.
@@ -24,8 +26,11 @@ pub data Link { up: List<Entry> = [], down: List<Entry> = [] }
 // The entries that a level gave to a band's points, and where each patch's begin.
 pub data Receipt { entries: List<Entry> = [], starts: List<Int> = [] }
 
-pub fn Level.new() -> Level {
+pub fn Level.new(number: Int) -> Level {
+  claim result.number == number and result.points.keys.is_empty()
+
   Level {
+    number,
     points: PointTable.new(),
     sums: [[no_sums], [], [], [], [], [], []],
     links: [Link {}, Link {}, Link {}, Link {}, Link {}, Link {}],
@@ -41,12 +46,19 @@ pub fn climb(axis: Int) -> Int { level_of(steps[axis]).abs() }
 
 // Adds the patches' points that are on this level, which is the nth that their band touches.
 pub simd fn Level.absorb(edit self, patches: [List<Patch>], n: Int) -> Receipt {
+  proved require every of_tile in patches { are_sorted(of_tile, @number - n) }
+  claim @number == old @number
+
   var keys = List<Key>(), starts = List<Int>()
   keys.reserve_exact(
     patches.sum(of_tile => of_tile.sum(patch => patch.starts[n + 1] - patch.starts[n]))
   )
   for of_tile in patches {
+    invariant every key in keys { level_of(key) == @number }
+
     for patch in of_tile {
+      invariant every key in keys { level_of(key) == @number }
+
       starts.push(keys.size)
       keys.extend(patch.keys[patch.starts[n]..patch.starts[n + 1]])
     }

@@ -30,6 +30,19 @@ pub data Patch {
 // for each column, as the size of a whole patch isn't known until it's done.
 pub type Pixels = corners(List<List<Spots>>) | cells(List<List<CellSpots>>, corners: List<Spots>)
 
+// Whether the keys from `starts[n]` on are on the nth level from this one, for each n.
+pub spec fn Patch.is_sorted_from(self, first_level: Int) -> Bool {
+  every n in 0..@starts.size - 1 {
+    every at, key in @keys {
+      if @starts[n] <= at < @starts[n + 1] { level_of(key) == first_level + n }
+    }
+  }
+}
+
+pub spec fn are_sorted(patches: [Patch], first_level: Int) -> Bool {
+  every patch in patches { patch.is_sorted_from(first_level) }
+}
+
 pub fn Patch.end(self) -> Size {
   @first + (match @pixels {
     :corners(columns) => batch_count(columns)
@@ -41,9 +54,13 @@ fn batch_count<T>(columns: [List<T>]) -> Size { columns.sum(column => column.siz
 
 // It goes by cell where the tile is flat, and by pixel where it's busy.
 pub fn splat(tile: Tile, tagger: Tagger) -> List<Patch> {
+  claim are_sorted(result, tagger.grid.first_level(tile.y))
+
   var patches = List<Patch>(), table = TagTable.new()
   var is_flat = cell_splat.suits(tagger)
   while next_batch(patches) < tile.batches.size {
+    invariant are_sorted(patches, tagger.grid.first_level(tile.y))
+
     if is_flat {
       splat_flat(tile, tagger, edit table, edit patches)
     } else {
@@ -60,6 +77,9 @@ fn next_batch(patches: [Patch]) -> Size { patches.last()?.end() else 0 }
 
 // Adds patches until the tile ends or gets busy.
 fn splat_flat(tile: Tile, tagger: Tagger, edit table: TagTable, edit patches: List<Patch>) {
+  proved require are_sorted(patches, tagger.grid.first_level(tile.y))
+  claim are_sorted(patches, tagger.grid.first_level(tile.y))
+
   var scratch = CellSplat.new(), is_flat = true
   while is_flat and next_batch(patches) < tile.batches.size {
     first = next_batch(patches)
@@ -73,6 +93,9 @@ fn splat_flat(tile: Tile, tagger: Tagger, edit table: TagTable, edit patches: Li
 
 // Adds patches until the tile ends or gets flat.
 fn splat_busy(tile: Tile, tagger: Tagger, edit table: TagTable, edit patches: List<Patch>) {
+  proved require are_sorted(patches, tagger.grid.first_level(tile.y))
+  claim are_sorted(patches, tagger.grid.first_level(tile.y))
+
   var scratch = PixelSplat.new(), is_flat = false
   while not is_flat and next_batch(patches) < tile.batches.size {
     first = next_batch(patches)
@@ -85,7 +108,7 @@ fn splat_busy(tile: Tile, tagger: Tagger, edit table: TagTable, edit patches: Li
   }
 }
 
-// Copies the points out, by a counting sort on their levels.
+// Copies the points out, sorted by level.
 simd fn Patch.new(
   tile: Tile,
   tagger: Tagger,
@@ -94,20 +117,12 @@ simd fn Patch.new(
   tags: [Tag],
   totals: [F64],
 ) -> Patch {
+  claim result.is_sorted_from(tagger.grid.first_level(tile.y))
+
   unsorted = tagger.keys(tile.x + first / tile.height * batch, tile.y, tags)
   first_level = tagger.grid.first_level(tile.y)
   level_count = tagger.grid.last_level(tile.y + tile.height - 1) + 1 - first_level
-  var starts = List.filled(level_count + 1, 0)
-  for key in unsorted { starts[level_of(key) - first_level] += 1 }
-  for level in 0..level_count { starts[level + 1] += starts[level] }
-
-  var spots = List.filled(tags.size, Spot(0))
-  for point, key in reverse unsorted {
-    edit start = starts[level_of(key) - first_level]
-    start -= 1
-    spots[start] = u16(4 * point)
-  }
-
+  (starts, spots) = sort_by_level(unsorted, first_level, level_count)
   keys = spots.map(spot => unsorted[Int(spot / 4)])
   sums = spots.map(spot => {
     var total = no_sums
@@ -116,4 +131,83 @@ simd fn Patch.new(
   })
 
   Patch { first, pixels, starts, spots, keys, sums }
+}
+
+// A counting sort. Returns where each level begins, and the points' spots.
+inline fn sort_by_level(
+  keys: [Key],
+  first_level: Int,
+  level_count: Size,
+) -> (List<Int>, List<Spot>) {
+  claim result.0.size == level_count + 1 and result.1.size == keys.size
+  claim every n in 0..level_count {
+    every at, spot in result.1 {
+      if result.0[n] <= at < result.0[n + 1] { is_on_level(keys, spot, first_level + n) }
+    }
+  }
+
+  var starts = List.filled(level_count + 1, 0)
+  for done, key in keys {
+    invariant every n, start in starts { start == count_on(keys[..done], first_level + n) }
+    invariant count_before(keys[..done], first_level) == 0
+
+    starts[level_of(key) - first_level] += 1
+  }
+
+  for level in 0..level_count {
+    invariant every n, start in starts {
+      start
+        == if n <= level {
+          count_before(keys, first_level + n + 1)
+        } else {
+          count_on(keys, first_level + n)
+        }
+    }
+
+    starts[level + 1] += starts[level]
+  }
+
+  var spots = List.filled(keys.size, Spot(0))
+  for point, key in reverse keys {
+    invariant every n, start in starts {
+      start == count_before(keys, first_level + n) + count_on(keys[..point], first_level + n)
+    }
+
+    invariant every n, start in starts {
+      every at, spot in spots {
+        if start <= at < count_before(keys, first_level + n + 1) {
+          is_on_level(keys, spot, first_level + n)
+        }
+      }
+    }
+
+    prove count_on(keys[..point + 1], level_of(key)) <= count_on(keys, level_of(key))
+    prove every n in 0..starts.size {
+      if first_level + n < level_of(key) {
+        count_before(keys, first_level + n + 1) <= count_before(keys, level_of(key))
+      } else {
+        first_level + n == level_of(key)
+          or count_before(keys, level_of(key) + 1) <= count_before(keys, first_level + n)
+      }
+    }
+
+    edit start = starts[level_of(key) - first_level]
+    start -= 1
+    spots[start] = u16(4 * point)
+  }
+
+  (starts, spots)
+}
+
+spec fn is_on_level(keys: [Key], spot: Int, level: Int) -> Bool {
+  keys.get(spot / 4) is some(key) and level_of(key) == level
+}
+
+spec fn count_on(keys: [Key], level: Int) -> Int { keys.count(key => level_of(key) == level) }
+
+spec fn count_before(keys: [Key], level: Int) -> Int { keys.count(key => level_of(key) < level) }
+
+proof fn counts_add_up(keys: [Key], level: Int) {
+  about count_on(keys, level)
+  claim count_before(keys, level + 1) == count_before(keys, level) + count_on(keys, level)
 }
