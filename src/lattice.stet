@@ -5,7 +5,7 @@
 // The picture goes through in bands, from the top. The blur only reaches a few levels, so a band
 // comes out soon after it went in, and the levels above it are then dropped.
 import parallel
-import ./grid { corner_count }
+import ./grid { Grid, corner_count }
 import ./level { Level, Link, Receipt, climb }
 import ./palette { Palette }
 import ./patch { Patch }
@@ -15,10 +15,12 @@ import ./tags { Tagger }
 import ./tile { Tile }
 
 // `levels` begins with level number `first`. The levels before `blurred[n]` have been blurred along
-// n axes, so those before `blurred[0]` have all their pixels' shares.
+// n axes, so those before `blurred[0]` have all their pixels' shares. The rows before
+// `next_row` have been splatted.
 pub type Lattice {
   tagger: Tagger,
   height: Side,
+  next_row: Size,
   first: Int,
   levels: List<Level>,
   blurred: [Int; corner_count + 1],
@@ -27,13 +29,32 @@ pub type Lattice {
   // No two levels have the same number, and a level only has points of its own number.
   claim every i, level in @levels { level.number == @first + i }
 
+  // No level that has been dropped is within reach of the blur, of a waiting band or of a later
+  // row.
+  claim every done in @blurred { @first + longest_climb <= @blurred[corner_count] <= done }
+  claim every axis in 0..corner_count { @blurred[axis + 1] <= @blurred[axis] }
+  claim every band in @waiting { @first <= band.first_level }
+  claim @first <= @tagger.grid.first_level(@next_row)
+  claim are_in_order(@waiting.items(), @tagger.grid, @next_row)
+
+  // The blur hasn't begun on any level that a later row adds to.
+  claim @next_row >= @height or @blurred[0] <= @tagger.grid.first_level(@next_row)
+
 // A row of tiles that has been splatted. It has patches for each tile, and a receipt for each of
 // the levels from `first_level` on.
 type Band {
   first_level: Int,
+  end_row: Size,
   tiles: List<Tile>,
   patches: List<List<Patch>>,
   receipts: List<Receipt>,
+}
+
+spec fn are_in_order(bands: [Band], grid: Grid, next_row: Int) -> Bool {
+  every later, band in bands {
+    band.end_row <= next_row
+      and every earlier in 0..later { grid.first_level(bands[earlier].end_row) <= band.first_level }
+  }
 }
 
 // The most levels that a step climbs, and that the steps along all six axes do.
@@ -53,6 +74,7 @@ pub fn Lattice.new(tagger: Tagger, height: Side) -> Lattice {
   Lattice {
     tagger,
     height,
+    next_row: 0,
     first: top - longest_climb,
     levels,
     blurred: [top; corner_count + 1],
@@ -62,8 +84,8 @@ pub fn Lattice.new(tagger: Tagger, height: Side) -> Lattice {
 
 // Takes the next band of the picture.
 pub fn Lattice.add(edit self, take tiles: List<Tile>) {
-  (grid, end) = (@tagger.grid, tiles[0].y + tiles[0].height)
   @splat(tiles)
+  (grid, end) = (@tagger.grid, @next_row)
   @blur(if end < @height { grid.first_level(end) } else { grid.last_level(end) + 1 + total_climb })
 }
 
@@ -75,8 +97,8 @@ pub fn Lattice.next(edit self) -> List<Tile>? {
   var band = try @waiting.pop_front()
   @slice(edit band)
 
-  next_row = band.tiles[0].y + band.tiles[0].height
-  unused = min(@tagger.grid.first_level(next_row), @blurred[corner_count] - longest_climb) - @first
+  unused =
+    min(@tagger.grid.first_level(band.end_row), @blurred[corner_count] - longest_climb) - @first
   @levels.remove_range(0, unused)
   @first += unused
   take band.tiles
@@ -93,23 +115,32 @@ pub proof fn each_point_is_stored_once(lattice: Lattice, a: (Size, Size), b: (Si
   claim a == b or lattice.levels[a.0].points.keys[a.1] != lattice.levels[b.0].points.keys[b.1]
 }
 
-fn Lattice.level(self, number: Int) -> edit Level { @levels[number - @first] }
+// Where a level is in `levels`. All the code finds its levels by this.
+inline fn Lattice.index(self, number: Int) -> Int {
+  // A level that has been dropped is never needed again.
+  proved require number >= @first
+
+  number - @first
+}
+
+fn Lattice.level(self, number: Int) -> edit Level { @levels[@index(number)] }
 
 fn Lattice.extend_to(edit self, end: Int) {
   for number in @first + @levels.size..end { @levels.push(Level.new(number)) }
 }
 
 fn Lattice.splat(edit self, take tiles: List<Tile>) {
-  require tiles.all(tile => tile.y == tiles[0].y)
+  require @next_row < @height, tiles.all(tile => tile.y == @next_row)
 
   tagger = @tagger
   var patches = parallel.map(tiles, tile => patch.splat(tile, tagger))
-  first_level = tagger.grid.first_level(tiles[0].y)
+  first_level = tagger.grid.first_level(@next_row)
   count = patches[0][0].starts.size - 1
   @extend_to(first_level + count)
+  start = @index(first_level)
 
   var receipts = List.filled(count, Receipt {})
-  edit levels = @levels[first_level - @first..][..count]
+  edit levels = @levels[start..][..count]
   parallel.each_index(count, n => { receipts[n] = levels[n].absorb(patches, n) })
 
   // The sums are the lattice's now.
@@ -117,11 +148,15 @@ fn Lattice.splat(edit self, take tiles: List<Tile>) {
     for edit patch in of_tile { (patch.keys, patch.sums) = ([], []) }
   }
 
-  @waiting.push_back(Band { first_level, tiles, patches, receipts })
+  @next_row += tiles[0].height
+  @waiting.push_back(Band { first_level, end_row: @next_row, tiles, patches, receipts })
 }
 
 // Takes the blur as far as it can go, given that the levels before `complete` will get no more.
 fn Lattice.blur(edit self, complete: Int) {
+  proved require @blurred[0] <= complete
+  proved require @next_row >= @height or complete <= @tagger.grid.first_level(@next_row)
+
   @extend_to(complete)
   @link(@blurred[0], complete)
   @blurred[0] = complete
@@ -144,6 +179,8 @@ fn Lattice.blur(edit self, complete: Int) {
 }
 
 fn Lattice.link(edit self, start: Int, end: Int) {
+  proved require @first + longest_climb <= start <= end
+
   found = @for_levels(start, end, number => {
     List.filled_by(corner_count, axis => @level(number).link(@level(number - climb(axis)), axis))
   })
@@ -155,14 +192,18 @@ fn Lattice.link(edit self, start: Int, end: Int) {
 
 // Does a job for each of some levels, on one core if they have too few points to be worth sharing.
 fn Lattice.for_levels<T>(self, start: Int, end: Int, job: fn(Int) -> T) -> List<T> {
-  points = @levels[start - @first..end - @first].sum(level => level.points.keys.size)
+  proved require @first <= start <= end
+
+  points = @levels[@index(start)..@index(end)].sum(level => level.points.keys.size)
   if points < min_shared_points { return List.filled_by(end - start, i => job(start + i)) }
 
   parallel.filled_by(end - start, i => job(start + i))
 }
 
 fn Lattice.slice(self, edit band: Band) {
-  (grid, levels) = (@tagger.grid, @levels[band.first_level - @first..])
+  proved require @first <= band.first_level
+
+  (grid, levels) = (@tagger.grid, @levels[@index(band.first_level)..])
   (patches, receipts) = (band.patches[..], band.receipts[..])
   band.tiles.parallel_each((number, edit tile) => {
     earlier = patches[..number].sum(of_tile => of_tile.size)

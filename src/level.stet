@@ -42,7 +42,11 @@ fn step_up(axis: Int) -> Key {
   if level_of(steps[axis]) < 0 { steps[axis] } else { -steps[axis] }
 }
 
-pub fn climb(axis: Int) -> Int { level_of(steps[axis]).abs() }
+pub fn climb(axis: Int) -> Int {
+  claim 1 <= result <= 5
+
+  level_of(steps[axis]).abs()
+}
 
 // Adds the patches' points that are on this level, which is the nth that their band touches.
 pub simd fn Level.absorb(edit self, patches: [List<Patch>], n: Int) -> Receipt {
