@@ -1,10 +1,13 @@
 // Splats a flat area a cell at a time. Inside one cell, a pixel's weights are linear in its color
 // and position. So the shares of all the cell's pixels follow exactly from a few sums of products,
 // their moments, and a pixel costs one addition to those in place of six to its corners.
-import masks
+part moment_limits
+
 import cpu/simd
 import cpu/simd512
-import ./grid { Grid, Lanes, axis_at, batch, corner_count, dimensions, whole_weight }
+import ./grid {
+  Colors, Grid, Lanes, axis_at, batch, corner_count, dimensions, max_rows, whole_weight,
+}
 import ./tag_table { Spots, TagTable, capacity, touches }
 import ./tags { Tagger, Walks }
 import ./tile { Run, Tile, max_run }
@@ -14,7 +17,7 @@ pub const max_cells = capacity / touches * batch
 
 // Four times the number of each pixel's cell.
 pub type CellSpots = [CellSpot; batch]
-type CellSpot = u16 where it <= 4 * (max_cells - 1)
+type CellSpot = u16 where it <= 4 * (max_cells - 1), it % 4 == 0
 
 // A cell costs about as much as this way saves on so many pixels. A patch gets some cells for free,
 // since its first pixels have none to share yet.
@@ -45,7 +48,11 @@ pub type CellSplat {
   features: [[u16; 8 * batch]; max_run] = [[0; 8 * batch]; max_run],
 }
 
-pub fn CellSplat.new() -> CellSplat { CellSplat {} }
+pub fn CellSplat.new() -> CellSplat {
+  claim result.is_under(0)
+
+  CellSplat {}
+}
 
 // Adds batches from `first` on, for as long as they have few cells. Returns the cells of each, by
 // column.
@@ -56,8 +63,15 @@ pub fn CellSplat.gather(
   tagger: Tagger,
   first: Size,
 ) -> List<List<CellSpots>> {
+  proved require first <= tile.batches.size, @is_under(moment_limit(tile, first))
+  spec end = first + result.sum(column => column.size)
+  claim end <= tile.batches.size and @is_under(moment_limit(tile, end))
+
   var columns = List<List<CellSpots>>(), at = first
   while at < tile.batches.size and has_room(table) and is_worthwhile(table.count, at - first) {
+    invariant at == first + columns.sum(column => column.size) and at <= tile.batches.size
+    invariant @is_under(moment_limit(tile, at))
+
     run = tile.run(at, tile.batches.size)
     if columns.is_empty() or run.y == 0 {
       columns.push([])
@@ -68,7 +82,9 @@ pub fn CellSplat.gather(
     found = cells.size
     @describe(tile, run, tagger)
     @find(edit table, run.size, edit cells)
-    @add(cells[found..], run)
+    proof limit_after(tile, at, cells.size - found)
+    proof moments_fit_in_31_bits(tile, at + cells.size - found)
+    @add(cells[found..], run, proof_only(moment_limit(tile, at)))
     at += cells.size - found
   }
 
@@ -88,36 +104,50 @@ fn make_lane_features() -> [u16; 8 * batch] {
 }
 
 simd fn CellSplat.describe(edit self, tile: Tile, run: Run, tagger: Tagger) {
+  require run.x % batch == 0
+  claim @moments == old @moments and @places == old @places
+  claim every n in 0..run.size { are_small(@features[n], run.x) }
+
   simd512.enable()
   (grid, batches) = (tagger.grid, tile.batches[run.first..run.first + run.size])
   column = tile.column(grid, run)
   origin = tagger.origin(column)
   for n in 0..run.size {
+    invariant every done in 0..n { are_small(@features[done], run.x) }
+
     batches.prefetch(n + max_run)
     colors = batches[n]
     @tags[n] = tagger.cell_tags(grid.locate(column, run.y + n, colors), origin)
 
-    var place = [u16(0); 32]
+    set_features(edit @features[n], colors, u16(run.x), u16(run.y + n))
+  }
+}
+
+inline fn set_features(edit features: [u16; 8 * batch], colors: Colors, x: u16, y: u16) {
+  proved require x % batch == 0, y <= 255
+  claim are_small(features, x)
+
+  var place = [u16(0); 32]
+  for j in 0..32 {
+    place[j] = if j % 8 == 4 { x } else if j % 8 == 5 { y } else { 0 }
+  }
+
+  for quarter in 0..4 {
+    var color = [u16(0); 32]
     for j in 0..32 {
-      place[j] = if j % 8 == 4 { u16(run.x) } else if j % 8 == 5 { u16(run.y + n) } else { 0 }
+      color[j] = if j % 8 < 3 { u16(colors[j % 8][4 * quarter + j / 8]) } else { 0 }
     }
 
-    for quarter in 0..4 {
-      var color = [u16(0); 32]
-      for j in 0..32 {
-        color[j] = if j % 8 < 3 { u16(colors[j % 8][4 * quarter + j / 8]) } else { 0 }
-      }
-
-      // A batch begins at a multiple of 16, so this adds the lane to x.
-      for j in 0..32 {
-        @features[n][32 * quarter + j] = color[j] | place[j] | lane_features[32 * quarter + j]
-      }
+    // A batch begins at a multiple of 16, so this adds the lane to x.
+    for j in 0..32 {
+      features[32 * quarter + j] = color[j] | place[j] | lane_features[32 * quarter + j]
     }
   }
 }
 
 simd fn CellSplat.find(self, edit table: TagTable, count: Size, edit cells: List<CellSpots>) {
   require count <= max_run
+  claim (old cells).size <= cells.size <= (old cells).size + count
 
   simd512.enable()
   simd.enable_gathers()
@@ -132,50 +162,102 @@ simd fn CellSplat.find(self, edit table: TagTable, count: Size, edit cells: List
   }
 }
 
-simd fn CellSplat.add(edit self, cells: [CellSpots], run: Run) {
+simd fn CellSplat.add(edit self, cells: [CellSpots], run: Run, limit: ProofOnly<Int>) {
+  spec each_pixel = 255 * largest_feature(run.x)
   require cells.size <= max_run
+  proved require @is_under(limit), limit + cells.size * (8 * each_pixel) < 1 << 31
+  proved require every n in 0..cells.size { are_small(@features[n], run.x) }
+  claim @is_under(limit + cells.size * (8 * each_pixel))
 
   simd512.enable()
-  var seen = [u32(0); 16]
   for n in 0..cells.size {
-    place = run.x + ((run.y + n) << 32)
-    if run.width == batch {
-      for i in 0..batch { @add_pixel(cells[n][i], n, i, place, edit seen) }
-    } else {
-      for i in 0..run.width { @add_pixel(cells[n][i], n, i, place, edit seen) }
-    }
-  }
+    invariant @is_under(limit + n * (8 * each_pixel))
 
-  // This is the overflow check for all of those additions. A product is under 2^17, so a moment
-  // would have to set its top bit before it could wrap.
-  if masks.bitmask_x16(m => seen[m] >= 1 << 31) != 0 {
-    panic("half a tile's moments fit in 31 bits")
+    spec before = limit + n * (8 * each_pixel)
+    prove before + 8 * each_pixel <= limit + cells.size * (8 * each_pixel)
+
+    if run.width == batch {
+      @add_batch(cells[n], n, run, batch, proof_only(before))
+    } else {
+      @add_batch(cells[n], n, run, run.width, proof_only(before))
+    }
   }
 }
 
-inline fn CellSplat.add_pixel(
+inline fn CellSplat.add_batch(
   edit self,
-  spot: CellSpot,
+  cells: CellSpots,
   n: Size,
-  i: Size,
-  place: Size,
-  edit seen: [u32; 16],
+  run: Run,
+  width: Size,
+  limit: ProofOnly<Int>,
 ) {
-  require n < max_run, i < batch
+  spec each_pixel = 255 * largest_feature(run.x)
+  require n < max_run, width <= batch
+  proved require @is_under(limit), limit + 8 * each_pixel < 1 << 31, are_small(@features[n], run.x)
+  claim @is_under(limit + 8 * each_pixel) and @features == old @features
+
+  place = run.x + ((run.y + n) << 32)
+  for i in 0..width {
+    invariant every at, moment in @moments {
+      moment <= limit + (i + 1 - at / 16 % 2) / 2 * each_pixel
+    }
+
+    invariant every at, sum in @places {
+      sum % (1 << 32) <= limit + (i + 1 - at % 2) / 2 * each_pixel
+    }
+
+    add_products(
+      edit @moments,
+      8 * Int(cells[i]) + 16 * (i % 2),
+      @features[n],
+      i,
+      proof_only(run.x),
+    )
+    @places[Int(cells[i]) + i % 2] += u64(place + i)
+  }
+}
+
+// Adds pixel i's products to the set of moments that begins at `at`.
+inline fn add_products(
+  edit moments: [u32; 32 * max_cells],
+  at: Size,
+  of_batch: [u16; 8 * batch],
+  i: Size,
+  x: ProofOnly<Int>,
+) {
+  require at <= 32 * max_cells - 16, i < batch
+  proved require are_small(of_batch, x), x < 512
+  proved require every m in at..at + 16 { moments[m] < 1 << 31 }
+
+  // No moment overflows: each of those grows by exactly its product.
+  claim every m in 0..16 {
+    moments[at + m]
+      == (old moments)[at + m] + Int(of_batch[8 * i + firsts[m]]) * of_batch[8 * i + seconds[m]]
+  }
+
+  claim every m, moment in moments {
+    if at <= m < at + 16 {
+      moment <= (old moments)[m] + 255 * largest_feature(x)
+    } else {
+      moment == (old moments)[m]
+    }
+  }
 
   var features = [u16(0); 8], totals = [u32(0); 16]
-  for f in 0..8 { features[f] = @features[n][8 * i + f] }
+  for f in 0..8 { features[f] = of_batch[8 * i + f] }
 
-  at = 8 * Int(spot) + 16 * (i % 2)
-  for m in 0..16 {
-    totals[m] = @moments[at + m] +% u32(features[firsts[m]]) * u32(features[seconds[m]])
+  prove every m in 0..16 {
+    Int(features[firsts[m]]) * features[seconds[m]] <= 255 * largest_feature(x)
+  } by {
+    prove features[firsts[m]] <= 255 and features[seconds[m]] <= largest_feature(x)
   }
 
   for m in 0..16 {
-    (@moments[at + m], seen[m]) = (totals[m], seen[m] | totals[m])
+    totals[m] = moments[at + m] +% u32(features[firsts[m]]) * u32(features[seconds[m]])
   }
 
-  @places[Int(spot) + i % 2] += u64(place + i)
+  for m in 0..16 { moments[at + m] = totals[m] }
 }
 
 // The corners of the cells, sixteen cells to an item, and the sums that those corners get.
@@ -183,6 +265,10 @@ pub data Shares { corners: List<Spots>, sums: List<F64> }
 
 // Turns the moments of the table's cells into shares, and leaves their corners in the table.
 pub fn CellSplat.spread(edit self, edit table: TagTable, tile: Tile, tagger: Tagger) -> Shares {
+  claim every limit: Int {
+    if (old self).is_under(limit) { @is_under(limit) }
+  }
+
   count = table.count
   walks = tagger.walks(tile.x, tile.y, table.tags())
   table.clear()
@@ -222,6 +308,9 @@ simd fn CellSplat.spread_batch(
   edit sums: [F64],
 ) {
   require count <= batch, number < max_cells / batch
+  claim every limit: Int {
+    if (old self).is_under(limit) { @is_under(limit) }
+  }
 
   simd512.enable()
   var offsets = [[0.0; batch]; dimensions]
@@ -257,6 +346,9 @@ type Moments = [[F64; 4]; 6]
 // Returns a cell's moments, and leaves zeros for the next patch.
 inline fn CellSplat.take_moments(edit self, cell: Size) -> Moments {
   require cell < max_cells
+  claim every limit: Int {
+    if (old self).is_under(limit) { @is_under(limit) }
+  }
 
   var m = [0.0; 16]
   for j in 0..16 {

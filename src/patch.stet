@@ -1,7 +1,7 @@
 // What a run of a tile's batches adds to the lattice. Neighboring pixels share most of their
 // corners, so their shares are first added up in a small cache, and each corner then costs the
 // lattice one lookup. The patch remembers each pixel's corners, so slicing needs no lookups at all.
-import ./cell_splat { CellSplat, CellSpots, Shares }
+import ./cell_splat { CellSplat, CellSpots, Shares, moment_limit }
 import ./grid { Key, batch, level_of }
 import ./pixel_splat { PixelSplat }
 import ./tag_table { Spot, Spots, TagTable }
@@ -81,7 +81,14 @@ fn splat_flat(tile: Tile, tagger: Tagger, edit table: TagTable, edit patches: Li
   claim are_sorted(patches, tagger.grid.first_level(tile.y))
 
   var scratch = CellSplat.new(), is_flat = true
+  proof if next_batch(patches) <= tile.batches.size {
+    cell_splat.moments_fit_in_31_bits(tile, next_batch(patches))
+  }
+
   while is_flat and next_batch(patches) < tile.batches.size {
+    invariant next_batch(patches) > tile.batches.size
+      or scratch.is_under(moment_limit(tile, next_batch(patches)))
+
     first = next_batch(patches)
     table.clear()
     cells = scratch.gather(edit table, tile, tagger, first)
@@ -117,6 +124,7 @@ simd fn Patch.new(
   tags: [Tag],
   totals: [F64],
 ) -> Patch {
+  claim result.first == first and identical(result.pixels, old pixels)
   claim result.is_sorted_from(tagger.grid.first_level(tile.y))
 
   unsorted = tagger.keys(tile.x + first / tile.height * batch, tile.y, tags)

@@ -8,7 +8,7 @@ pub const capacity = 4096
 
 // Four times a tag's number, which is where a point's sums begin in a flat list. That saves the
 // innermost loops a shift for each corner.
-pub type Spot = u16 where it <= 4 * (capacity - 1)
+pub type Spot = u16 where it <= 4 * (capacity - 1), it % 4 == 0
 
 // The first corner of each cell in a batch, then the second of each, and so on.
 pub type Spots = [Spot; touches]
