@@ -204,10 +204,11 @@ spec fn ordered<T: Ordered + Plain>(items: [T; dimensions], a: Int, b: Int) -> [
   after
 }
 
-spec fn through_network<T: Ordered + Plain>(items: [T; dimensions]) -> [T; dimensions] {
-  opaque
-  early = ordered(ordered(ordered(ordered(items, 0, 3), 1, 4), 0, 2), 1, 3)
-  ordered(ordered(ordered(ordered(ordered(early, 0, 1), 2, 4), 1, 2), 3, 4), 2, 3)
+spec fn through_network<T: Ordered + Plain>(items: [T; dimensions], count: Int) -> [T; dimensions] {
+  require 0 <= count <= 9
+
+  if count == 0 { return items }
+  ordered(through_network(items, count - 1), firsts[count - 1], seconds[count - 1])
 }
 
 spec fn are_sorted(fractions: [u32; dimensions], coordinates: Point) -> Bool {
@@ -218,9 +219,9 @@ spec fn are_sorted(fractions: [u32; dimensions], coordinates: Point) -> Bool {
 
 proof fn network_sorts(unsorted: [u32; dimensions], coordinates: Point) {
   require every axis in 0..dimensions { unsorted[axis] == marked(coordinates, axis) }
-  claim are_sorted(through_network(unsorted), coordinates)
+  claim are_sorted(through_network(unsorted, 9), coordinates)
 
-  unfold through_network(unsorted)
+  unfold through_network(unsorted, 9) 10
 }
 
 proof fn walk_step(

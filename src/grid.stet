@@ -350,30 +350,29 @@ pub inline fn find_weights(coordinates: Coordinates) -> [[F32; batch]; corner_co
   weights
 }
 
+// The pairs that the sorting network compares.
+const firsts = [0, 1, 0, 1, 0, 2, 1, 3, 2]
+const seconds = [3, 4, 2, 3, 1, 4, 2, 4, 3]
+
 // Sorts each lane's five numbers, by a sorting network.
 inline fn sort_descending<T: Ordered + Plain>(edit rows: [[T; batch]; dimensions]) {
-  claim every i in 0..batch { identical(lane(rows, i), through_network(lane(old rows, i))) }
+  claim every i in 0..batch {
+    identical(lane(rows, i), through_network(lane(old rows, i), 9))
+  }
 
-  order_pair(edit rows, 0, 3)
-  order_pair(edit rows, 1, 4)
-  order_pair(edit rows, 0, 2)
-  order_pair(edit rows, 1, 3)
-  order_pair(edit rows, 0, 1)
-  order_pair(edit rows, 2, 4)
-  order_pair(edit rows, 1, 2)
-  order_pair(edit rows, 3, 4)
-  order_pair(edit rows, 2, 3)
-}
+  for n in 0..9 {
+    invariant every i in 0..batch {
+      identical(lane(rows, i), through_network(lane(old rows, i), n))
+    }
 
-inline fn order_pair<T: Ordered + Plain>(edit rows: [[T; batch]; dimensions], a: Int, b: Int) {
-  require 0 <= a < b < dimensions
-  claim every i in 0..batch { identical(lane(rows, i), ordered(lane(old rows, i), a, b)) }
+    (a, b) = (firsts[n], seconds[n])
+    spec before = rows
+    for i in 0..batch {
+      invariant every j in 0..i { identical(lane(rows, j), ordered(lane(before, j), a, b)) }
+      invariant every j in i..batch { identical(lane(rows, j), lane(before, j)) }
 
-  for i in 0..batch {
-    invariant every j in 0..i { identical(lane(rows, j), ordered(lane(old rows, j), a, b)) }
-    invariant every j in i..batch { identical(lane(rows, j), lane(old rows, j)) }
-
-    (x, y) = (rows[a][i], rows[b][i])
-    (rows[a][i], rows[b][i]) = (if x > y { x } else { y }, if x < y { x } else { y })
+      (x, y) = (rows[a][i], rows[b][i])
+      (rows[a][i], rows[b][i]) = (if x > y { x } else { y }, if x < y { x } else { y })
+    }
   }
 }
