@@ -107,6 +107,16 @@ test "a long photo gets a larger radius by default, whichever way up it is" with
   })
 }
 
+// The check on solid colors mustn't refuse rows that a later color has reached.
+test "a photo may be of one color for many bands, and then of another" with scenarios {
+  edge = each(47, 48, 49, 60)
+  photo = draw(2, 64, (_, y) => if y < edge { [100, 100, 100] } else { [110, 120, 100] })
+  with_tool(() => {
+    flatten(photo, "")
+    expect read_file_bytes("out/flat.ppm") == as_ppm(plain_smooth(photo, 3, 20, 3))
+  })
+}
+
 // The tone of each pixel, by the masks in the folder.
 fn saved_tones(width: Int, height: Int, count: Int) -> List<Int> {
   (header, row_size) = ("P4\n{width} {height}\n", (width + 7) / 8)

@@ -6,6 +6,7 @@ import tasks
 import ./photo { Photo }
 import ./shades { Shades }
 import ./smoother { Smoother }
+import ./solid { Seen }
 import ./tile { Tile }
 
 // The disk is asked to catch up after this many bytes, so that little is left for the final sync.
@@ -18,6 +19,7 @@ type Pipeline {
   outgoing: List<Tile>? = none,
   rows_read: Size = 0,
   rows_written: Size = 0,
+  seen: Seen = :nothing,
 }
 
 pub fn run(photo: Photo, take smoother: Smoother, draft: io.File, edit shades: Shades) {
@@ -50,11 +52,19 @@ fn Pipeline.step(edit self, photo: Photo, draft: io.File, edit shades: Shades) {
 
   var incoming = @incoming.take()
   edit smoother = @smoother
+  edit seen = @seen
   (@incoming, @outgoing) = parallel.both_complete(
     () => {
-      if finished is some(tiles) { shades.add(draft, tile.join_band(tiles, photo.width)) }
+      if finished is some(tiles) {
+        samples = tile.join_band(tiles, photo.width)
+        if not seen.allows(samples) { panic("a solid color comes back unchanged") }
+        shades.add(draft, samples)
+      }
 
-      if rows == 0 { none } else { photo.band(y, rows) }
+      if rows == 0 { return none }
+      band = photo.band(y, rows)
+      seen.add(band)
+      band
     },
     () => smoother.step(incoming.take()),
   )
