@@ -42,6 +42,15 @@ def solid_colors_are_unchanged():
     assert flatten(4000, 3000, white, "-r1000", "-t255", "-p1") == white
 
 
+def solid_colors_are_unchanged_on_any_grid():
+    """The picture spans two tiles and several bands, and the radii lie around each change of way."""
+    for radius in [1, 2, 3, 8, 15, 16, 17, 40, 200, 1000]:
+        for tolerance in [1, 2, 5, 20, 255]:
+            solid = random.choice([b"\xff" * 3, bytes(3), *[random.randbytes(3)] * 4]) * (531 * 197)
+            options = f"-r{radius}", f"-t{tolerance}"
+            assert flatten(531, 197, solid, *options) == solid, (solid[:3], options)
+
+
 def a_large_photo_is_flat_with_a_sharp_edge():
     width, height = 6000, 4000
     clean = bytes([60, 30, 25]) * 2800 + bytes([190, 215, 240]) * 3200
@@ -63,5 +72,6 @@ def any_number_of_cores_gives_the_same_picture():
 
 
 solid_colors_are_unchanged()
+solid_colors_are_unchanged_on_any_grid()
 a_large_photo_is_flat_with_a_sharp_edge()
 any_number_of_cores_gives_the_same_picture()
