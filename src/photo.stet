@@ -53,8 +53,14 @@ pub fn Photo.open(path: Path?) -> Photo {
     return loaded(io.reader(named).read_all(), io.stat(named))
   }
 
-  redirected = io.open_stdin() else return loaded(io.read_stdin(), none)
+  redirected = io.open_stdin() else return loaded(io.read_stdin(), stat_of_stream())
   from_file(redirected)
+}
+
+// Standard input that has to be read in order may still be a file, if that's open for writing too
+// or has been partly read. Where the system can't say, it counts as a pipe.
+fn stat_of_stream() -> Stat? {
+  io.stat("/dev/stdin") catch _ { none }
 }
 
 fn from_file(take file: io.File) -> Photo {

@@ -24,4 +24,5 @@ expect_refusal() {
 ln -s named/flat.ppm link.ppm
 expect_refusal link.ppm named
 expect_refusal - named < named/flat.ppm
+expect_refusal - named <> named/flat.ppm
 diff -r named piped
