@@ -42,10 +42,26 @@ claim never uses files except [
   output.remove_drafts,
 ]
 
+claim never uses output.publish except [output.save]
+claim never uses output.remove_drafts except [output.save]
+claim never uses transcript.create except [output.save]
+
 // Texture is as many pixels wide as the camera made it, so the radius grows with the picture.
 fn default_radius(width: Side, height: Side) -> Radius { max(max(width, height) / 150, 3) }
 
 fn main() -> u8 {
+  // Nothing is saved until the photo's file has been found to be out of harm's way.
+  claim before output.save(into, _, _, _, _) {
+    any Photo.open(_) returned photo {
+      photo.file is not some(file) or any output.would_destroy(folder, checked) returned false {
+        folder == into and checked == file
+      }
+    }
+  }
+
+  // A run that reports success has put its files in place, unless it only printed help.
+  claim if result == 0 { output.publish returned _ or cli.read<Options> failed _ }
+
   options = cli.read<Options>("flatten") catch e { return cli.report(e) }
   folder = options.folder.path()
   photo = Photo.open(options.photo.path()) catch e {
