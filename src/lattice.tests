@@ -176,6 +176,15 @@ test "however tall the picture is, it only holds the levels near one band" {
   for tiles in bands(photo, tagger.rows) {
     lattice.add(tiles)
     expect lattice.levels.size <= 60 and lattice.waiting.size <= 4
+
+    // Once the blur has gone by, a level keeps only its last sums.
+    for level in lattice.levels {
+      if lattice.tagger.grid.first_level(0) <= level.number < lattice.blurred[corner_count] - 5 {
+        expect level.sums[..corner_count].all(sums => sums.is_empty())
+        expect level.links.all(link => link.up.is_empty() and link.down.is_empty())
+      }
+    }
+
     _ = lattice.next()
   }
 }

@@ -1,4 +1,5 @@
 // These tests run the real main on a simulated machine.
+import sim
 import server/scenarios {
   CommandResult, check_concurrent, read_file, read_file_bytes, run_command, write_file,
 }
@@ -199,6 +200,38 @@ test "a damaged file leaves an earlier run's files alone" with scenarios {
       expect read_file("out/flat.ppm") == solid
     },
   )
+}
+
+test "a photo that's rewritten during a run is refused, and nothing is left of that run"
+    with scenarios {
+  set_time_limit(120s)
+  (before, after) = ("P6\n1 20\n255\n" + "abc".repeat(20), "P6\n1 20\n255\n" + "xyz".repeat(20))
+  scenarios.run(main, autostart: false, () => {
+    var refusals = 0
+    for operation in 1..200 {
+      write_file("photo.ppm", before)
+      write_file("out/flat.ppm", solid)
+      (run, change) = sim.pause_at_file_operation(
+        operation,
+        1m,
+        () => run_command("photo.ppm out -r 1 -p 1 -l 2"),
+        _ => write_file("photo.ppm", after),
+      )
+
+      if change is none { break }
+      flat = read_file("out/flat.ppm")
+      if run.exit_code == 0 {
+        expect flat == before or flat == after
+      } else {
+        expect run.exit_code == 2 and run.stderr.contains("changed") and flat == solid
+        refusals += 1
+      }
+
+      expect read_file("out/.flat.ppm.unfinished") is none
+    }
+
+    expect refusals > 0
+  })
 }
 
 test "what a killed run left unfinished is removed" with scenarios {

@@ -28,3 +28,18 @@ test "each tag gets one number, however they collide, and clearing forgets them 
   expect table.slots[..64].all(entry => entry == 0)
     and table.slots.last_items(4).all(entry => entry == 0)
 }
+
+test "clearing leaves no slot in use, whether it picks them out or wipes them all" {
+  var table = TagTable.new()
+  count = batch * each(43, 44, capacity / batch - 1)
+  for first in 0..count by batch {
+    // These go from the first slot to the last.
+    var tags = [u32(0); batch]
+    for i in 0..batch { tags[i] = u32((first + i) * u32.max_value() / (count - 1)) }
+    _ = table.add_row(tags)
+  }
+
+  expect table.count == count and table.slots[0] != 0 and table.slots[slot_count - 1] != 0
+  table.clear()
+  expect table.count == 0 and table.slots.all(entry => entry == 0)
+}
