@@ -70,6 +70,8 @@ pub fn CellSplat.gather(
   var columns = List<List<CellSpots>>(), at = first
   while at < tile.batches.size and has_room(table) and is_worthwhile(table.count, at - first) {
     invariant at == first + columns.sum(column => column.size) and at <= tile.batches.size
+
+    // The limit counts all the tile's batches so far, so it doesn't rest on moments being cleared.
     invariant @is_under(moment_limit(tile, at))
 
     run = tile.run(at, tile.batches.size)
@@ -113,8 +115,6 @@ simd fn CellSplat.describe(edit self, tile: Tile, run: Run, tagger: Tagger) {
   column = tile.column(grid, run)
   origin = tagger.origin(column)
   for n in 0..run.size {
-    invariant every done in 0..n { are_small(@features[done], run.x) }
-
     batches.prefetch(n + max_run)
     colors = batches[n]
     @tags[n] = tagger.cell_tags(grid.locate(column, run.y + n, colors), origin)
@@ -171,10 +171,7 @@ simd fn CellSplat.add(edit self, cells: [CellSpots], run: Run, limit: ProofOnly<
 
   simd512.enable()
   for n in 0..cells.size {
-    invariant @is_under(limit + n * (8 * each_pixel))
-
     spec before = limit + n * (8 * each_pixel)
-    prove before + 8 * each_pixel <= limit + cells.size * (8 * each_pixel)
 
     if run.width == batch {
       @add_batch(cells[n], n, run, batch, proof_only(before))
@@ -249,8 +246,6 @@ inline fn add_products(
 
   prove every m in 0..16 {
     Int(features[firsts[m]]) * features[seconds[m]] <= 255 * largest_feature(x)
-  } by {
-    prove features[firsts[m]] <= 255 and features[seconds[m]] <= largest_feature(x)
   }
 
   for m in 0..16 {

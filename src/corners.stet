@@ -56,8 +56,6 @@ pub proof fn keys_are_unique(grid: Grid, a: Point, of_a: Pixel, b: Point, of_b: 
     (key_of(a) + steps[step] == key_of(b)) == every axis in 0..dimensions {
       b[axis] == a[axis] + Int(axis == step or step == dimensions)
     }
-  } by {
-    cases step
   }
 
   corner_fits(grid, a, of_a)
@@ -69,20 +67,12 @@ pub proof fn corner_is_in_reach(grid: Grid, point: Point, pixel: Pixel) {
   require grid.is_corner(point, pixel)
   claim grid.first_level(pixel.y) <= level_of(key_of(point)) <= grid.last_level(pixel.y)
 
-  corner_fits(grid, point, pixel)
   prove level_of(key_of(point)) == height_of(point)
-  prove (whole_weight * height_of(point) - 30 * (grid.units[4] * pixel.y)).abs() <= 5 * whole_weight
 }
 
 pub proof fn corner_fits(grid: Grid, point: Point, pixel: Pixel) {
   require grid.is_corner(point, pixel)
   claim point[0] < 500, point[1] < 500, point[2] < 500, point[3] < 65_000, point[4] < 75_000
-
-  prove grid.units[0] * Int(pixel.color[0]) <= largest_units[0] * 255
-  prove grid.units[1] * Int(pixel.color[1]) <= largest_units[1] * 255
-  prove grid.units[2] * Int(pixel.color[2]) <= largest_units[2] * 255
-  prove grid.units[3] * pixel.x <= largest_units[3] * max_side
-  prove grid.units[4] * pixel.y <= largest_units[4] * max_side
 }
 
 // Whether the pixel is the one in lane i of a batch, some rows down its column.
@@ -132,28 +122,6 @@ pub proof fn walk_is_around_pixel(
   require grid.is_located(pixel, column, coordinates), 0 <= k < corner_count
   claim column.origin[0] < 1 << 20, column.origin[1] < 1 << 20
   claim grid.is_corner(from_origin(corner_of(coordinates, k), column), pixel)
-
-  prove grid.units[0] * Int(pixel.color[0]) <= largest_units[0] * 255
-  prove grid.units[1] * Int(pixel.color[1]) <= largest_units[1] * 255
-  prove grid.units[2] * Int(pixel.color[2]) <= largest_units[2] * 255
-  prove grid.units[3] * pixel.x <= largest_units[3] * max_side
-  prove grid.units[4] * pixel.y <= largest_units[4] * max_side
-
-  point = from_origin(corner_of(coordinates, k), column)
-  prove every axis in 0..dimensions {
-    whole_weight * Int(point[axis]) - grid.coordinate(pixel, axis)
-      == whole_weight * Int(rank(coordinates, axis) < k) - Int(coordinates[axis]) % whole_weight
-  } by {
-    cases axis
-  }
-
-  prove every a in 0..dimensions {
-    every b in 0..dimensions {
-      if marked(coordinates, a) > marked(coordinates, b) {
-        rank(coordinates, a) <= rank(coordinates, b)
-      }
-    }
-  }
 }
 
 // The kth corner of the cell around some coordinates is a step along each of the k axes whose
@@ -220,8 +188,6 @@ spec fn are_sorted(fractions: [u32; dimensions], coordinates: Point) -> Bool {
 proof fn network_sorts(unsorted: [u32; dimensions], coordinates: Point) {
   require every axis in 0..dimensions { unsorted[axis] == marked(coordinates, axis) }
   claim are_sorted(through_network(unsorted, 9), coordinates)
-
-  unfold through_network(unsorted, 9) 10
 }
 
 proof fn walk_step(

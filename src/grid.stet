@@ -101,7 +101,7 @@ pub fn Grid.new(radius: Radius, tolerance: Tolerance) -> Grid {
 // Gaussian with the given standard deviation.
 fn unit(dimension: Int, deviation: Int) -> Unit {
   require 0 <= dimension < dimensions, 1 <= deviation <= 1000
-  claim result <= largest_units[dimension] by { cases dimension }
+  claim result <= largest_units[dimension]
 
   scale = (2.0 / F64(3 * (dimension + 1) * (dimension + 2))).sqrt()
   (scale * F64(whole_weight) / F64(deviation)).round().to_int() else panic("a unit is finite")
@@ -361,10 +361,6 @@ inline fn sort_descending<T: Ordered + Plain>(edit rows: [[T; batch]; dimensions
   }
 
   for n in 0..9 {
-    invariant every i in 0..batch {
-      identical(lane(rows, i), through_network(lane(old rows, i), n))
-    }
-
     (a, b) = (firsts[n], seconds[n])
     spec before = rows
     for i in 0..batch {

@@ -61,8 +61,6 @@ pub simd fn Level.absorb(edit self, patches: [List<Patch>], n: Int) -> Receipt {
     invariant every key in keys { level_of(key) == @number }
 
     for patch in of_tile {
-      invariant every key in keys { level_of(key) == @number }
-
       starts.push(keys.size)
       keys.extend(patch.keys[patch.starts[n]..patch.starts[n + 1]])
     }

@@ -27,14 +27,6 @@ spec fn largest_feature(x: Int) -> Int { max(255, x + batch - 1) }
 pub proof fn moments_fit_in_31_bits(tile: Tile, number: Int) {
   require 0 <= number <= tile.batches.size
   claim 0 <= moment_limit(tile, number) < 1 << 31
-
-  unfold moment_limit(tile, number)
-  column = number / tile.height
-  prove column < 32 or (column == 32 and number % tile.height == 0)
-  prove features_before(column) + (if column < 32 { largest_feature(batch * column) } else { 0 })
-      <= 10_336 by {
-    cases column
-  }
 }
 
 proof fn limit_after(tile: Tile, first: Int, count: Int) {
@@ -43,14 +35,8 @@ proof fn limit_after(tile: Tile, first: Int, count: Int) {
     <= moment_limit(tile, first + count)
 
   unfold moment_limit(tile, first)
-  unfold moment_limit(tile, first + count)
   (column, row) = (first / tile.height, first % tile.height)
   prove features_before(column + 1) == features_before(column) + largest_feature(batch * column)
-  if row + count == tile.height {
-    prove (first + count) / tile.height == column + 1 and (first + count) % tile.height == 0
-  } else {
-    prove (first + count) / tile.height == column and (first + count) % tile.height == row + count
-  }
 }
 
 spec fn are_small(features: [u16; 8 * batch], x: Int) -> Bool {

@@ -98,7 +98,6 @@ pub proof fn header_is_in_prefix(prefix: [u8], file: [u8]) {
   claim has_same_header(prefix, file)
 
   more = file[prefix.size..]
-  prove file == prefix + more
   word_is_in_prefix(prefix, more)
   word_is_in_prefix(after_word(prefix), more)
   word_is_in_prefix(after_word(after_word(prefix)), more)
@@ -111,7 +110,6 @@ proof fn word_is_in_prefix(text: [u8], more: [u8]) {
   claim word(text + more) == word(text) and after_word(text + more) == after_word(text) + more
 
   blanks_are_in_prefix(text, more)
-  prove word_size(from_word(text) + more) == word_size(from_word(text))
 }
 
 proof fn blanks_are_in_prefix(text: [u8], more: [u8]) {
@@ -121,9 +119,7 @@ proof fn blanks_are_in_prefix(text: [u8], more: [u8]) {
 
   if is_blank(text[0]) {
     blanks_are_in_prefix(text[1..], more)
-    prove (text + more)[1..] == text[1..] + more
   } else if text[0] == '#' {
-    comment_is_in_prefix(text, more)
     blanks_are_in_prefix(after_comment(text), more)
   }
 }

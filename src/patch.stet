@@ -59,8 +59,6 @@ pub fn splat(tile: Tile, tagger: Tagger) -> List<Patch> {
   var patches = List<Patch>(), table = TagTable.new()
   var is_flat = cell_splat.suits(tagger)
   while next_batch(patches) < tile.batches.size {
-    invariant are_sorted(patches, tagger.grid.first_level(tile.y))
-
     if is_flat {
       splat_flat(tile, tagger, edit table, edit patches)
     } else {
@@ -81,14 +79,7 @@ fn splat_flat(tile: Tile, tagger: Tagger, edit table: TagTable, edit patches: Li
   claim are_sorted(patches, tagger.grid.first_level(tile.y))
 
   var scratch = CellSplat.new(), is_flat = true
-  proof if next_batch(patches) <= tile.batches.size {
-    cell_splat.moments_fit_in_31_bits(tile, next_batch(patches))
-  }
-
   while is_flat and next_batch(patches) < tile.batches.size {
-    invariant next_batch(patches) > tile.batches.size
-      or scratch.is_under(moment_limit(tile, next_batch(patches)))
-
     first = next_batch(patches)
     table.clear()
     cells = scratch.gather(edit table, tile, tagger, first)

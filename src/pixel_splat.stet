@@ -79,8 +79,6 @@ simd fn PixelSplat.describe(edit self, tile: Tile, run: Run, tagger: Tagger) {
   simd512.enable()
   (column, batches) = (tile.column(tagger.grid, run), tile.batches[run.first..run.first + run.size])
   for n in 0..min(run.size, longest_run) {
-    invariant every done in 0..n { are_corner_tags(@tags[done], tile, run, done, tagger) }
-
     batches.prefetch(n + 2 * longest_run)
     cells = tagger.cells(column, run.y + n, batches[n])
     prove are_corner_tags(cells.corners, tile, run, n, tagger)

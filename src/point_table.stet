@@ -51,8 +51,6 @@ pub simd fn PointTable.find_all(self, keys: [Key], step: Key, edit found: [u32])
   simd.enable_gathers()
   groups = if @keys.is_empty() { 0 } else { keys.size / 64 }
   for group in 0..groups {
-    invariant every i in 0..64 * group { is_entry(@keys, keys[i] + step, found[i]) }
-
     @find_group(keys.chunk(group, 64), step, edit found.chunk(group, 64))
   }
 
@@ -129,10 +127,6 @@ inline fn PointTable.try_home_slots(self, keys: [Key], step: Key, edit found: [u
     if numbers[i] == empty { is_entry(@keys, wanted[i], 0) }
   } by {
     empty_home_means_missing(slots, stored, wanted[i])
-  }
-
-  prove every i in 0..8 {
-    (numbers[i] != empty and others[i] != wanted[i]) or is_entry(@keys, keys[i] + step, found[i])
   }
 
   var bits: u64 = 0

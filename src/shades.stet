@@ -74,6 +74,8 @@ pub fn Shades.write_layer(self, path: Path, scale: Scale, tone: u8) -> Finished 
   spec var rows = 0
   for done, levels in @bands {
     invariant mask.name == file.name and mask.bytes == header + bits
+
+    // The bits so far are the layer of the bands so far.
     invariant is_layer(bits, @bands[..done].flat_map(band => band), @width, rows, scale, tone)
 
     layer = scale.layer(levels, @width, tone)
@@ -169,14 +171,6 @@ spec fn is_layer(
 proof fn levels_join(levels: [u8], samples: [u8], more_levels: [u8], more_samples: [u8]) {
   require are_levels(levels, samples), are_levels(more_levels, more_samples)
   claim are_levels(levels + more_levels, samples + more_samples)
-
-  prove every pixel in 0..levels.size {
-    rec_601(samples + more_samples, pixel) == rec_601(samples, pixel)
-  }
-
-  prove every pixel in levels.size..levels.size + more_levels.size {
-    rec_601(samples + more_samples, pixel) == rec_601(more_samples, pixel - levels.size)
-  }
 }
 
 proof fn layers_join(
@@ -193,13 +187,6 @@ proof fn layers_join(
   require is_layer(bits, levels, width, rows, scale, tone)
   require is_layer(more_bits, more_levels, width, more_rows, scale, tone)
   claim is_layer(bits + more_bits, levels + more_levels, width, rows + more_rows, scale, tone)
-
-  prove every y in 0..rows {
-    every x in 0..width {
-      has_pixel(bits + more_bits, width, x, y) == has_pixel(bits, width, x, y)
-        and (levels + more_levels)[y * width + x] == levels[y * width + x]
-    }
-  }
 
   prove every y in rows..rows + more_rows {
     every x in 0..width {
@@ -227,8 +214,4 @@ proof fn layer_makes_mask(
     scale,
     tone,
   )
-
-  (ppm, pbm) = (ppm_start(width, height), pbm_start(width, height))
-  prove (ppm + samples)[ppm.size..] == samples and (pbm + bits)[pbm.size..] == bits
-  unfold is_mask(pbm + bits, ppm + samples, width, height, scale, tone)
 }

@@ -112,13 +112,7 @@ proof fn found_corner_has_its_tag(
   grid.walk_is_around_pixel(tagger.grid, pixel, column, coordinates, k)
   near = corner_of(coordinates, k)
   point = grid.from_origin(near, column)
-  product_adds(near[3], u32(column.origin[0]), tagger.strides[3])
-  product_adds(near[4], u32(column.origin[1]), tagger.strides[4])
   prove tag_of(near, tagger.origin(column), tagger.strides) == tag_of(point, 0, tagger.strides)
-}
-
-proof fn product_adds(a: u32, b: u32, factor: u32) {
-  claim (a +% b) *% factor == a *% factor +% b *% factor
 }
 
 proof fn window_is_in_fields(
@@ -153,7 +147,6 @@ proof fn window_is_in_fields(
     prove 0 <= point[2] - least(point, starts, 2) < 1 << tagger.bits[2]
     prove 0 <= point[3] - least(point, starts, 3) < 1 << tagger.bits[3]
     prove 0 <= point[4] - least(point, starts, 4) < 1 << tagger.bits[4]
-    unfold tagger.is_in_fields(point, starts)
   }
 }
 
@@ -162,21 +155,11 @@ proof fn unscrambling_gives_fields(tagger: Tagger, point: Point) {
   claim tagger.has_fields((tag_of(point, 0, tagger.strides) *% unscramble) >> first_bit, point, 0)
 
   (bits, strides, has_orders) = (tagger.bits, tagger.strides, tagger.can_name_cells)
-  rest_4 = point[4] *% strides[4]
-  rest_3 = point[3] *% strides[3] +% rest_4
-  rest_2 = point[2] *% strides[2] +% rest_3
-  rest_1 = point[1] *% strides[1] +% rest_2
-  rest_0 = point[0] *% strides[0] +% rest_1
-  prove tag_of(point, 0, strides) == rest_0
   product_is_shift(point[4], field_start(bits, has_orders, 4))
-  prove tagger.packed(point, 4) == point[4]
   field_is_added(point[3], tagger.packed(point, 4), field_start(bits, has_orders, 3), bits[3])
   field_is_added(point[2], tagger.packed(point, 3), field_start(bits, has_orders, 2), bits[2])
   field_is_added(point[1], tagger.packed(point, 2), field_start(bits, has_orders, 1), bits[1])
   field_is_added(point[0], tagger.packed(point, 1), first_bit, bits[0])
-  prove rest_0 == (tagger.packed(point, 0) <<% first_bit) *% scramble
-  scrambling_is_undone(tagger.packed(point, 0) <<% first_bit)
-  unfold tagger.has_fields((rest_0 *% unscramble) >> first_bit, point, 0)
 }
 
 proof fn product_is_shift(value: u32, start: Int) {
@@ -192,10 +175,7 @@ proof fn field_is_added(value: u32, rest: u32, start: Int, width: Int) {
   product_is_shift(value, start)
   prove (value +% (rest <<% width)) <<% start
     == (value <<% start) +% (rest <<% (start + width)) by bits
-  product_adds(value <<% start, rest <<% (start + width), scramble)
 }
-
-proof fn scrambling_is_undone(value: u32) { claim value *% scramble *% unscramble == value }
 
 proof fn field_is_taken(
   tagger: Tagger,
@@ -212,10 +192,8 @@ proof fn field_is_taken(
   claim axis + 1 == dimensions
     or tagger.has_fields((fields -% point[axis]) >> tagger.bits[axis], point, axis + 1)
 
-  unfold tagger.is_in_fields(point, starts)
   unfold tagger.has_fields(fields, point, axis)
   start = field_start(tagger.bits, tagger.can_name_cells, axis)
-  prove point[axis] -% lowest == point[axis] - least(point, starts, axis)
   low_bits_are_enough(
     fields,
     point[axis],
@@ -248,6 +226,8 @@ pub proof fn tags_are_unique(tagger: Tagger, x: Place, y: Place, a: Point, b: Po
   claim if tag_of(a, 0, tagger.strides) == tag_of(b, 0, tagger.strides) { a == b }
 
   starts = [0, 0, 0, u32(tagger.start(3, x, y)), u32(tagger.start(4, x, y))]
+
+  // The one tag leads back to both.
   window_is_in_fields(tagger, a, x, y, starts)
   window_is_in_fields(tagger, b, x, y, starts)
   if tag_of(a, 0, tagger.strides) == tag_of(b, 0, tagger.strides) {
@@ -274,8 +254,6 @@ proof fn same_fields(
 
   field_is_taken(tagger, a, axis, starts, fields)
   field_is_taken(tagger, b, axis, starts, fields)
-  prove sum_before(a, axis) == sum_before(b, axis)
-  prove a[axis] == b[axis]
   if axis + 1 < dimensions {
     same_fields(tagger, a, b, axis + 1, starts, (fields -% a[axis]) >> tagger.bits[axis])
   }

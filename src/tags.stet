@@ -105,7 +105,6 @@ pub inline fn Tagger.cells(self, column: Column, row: Row, colors: Colors) -> Ce
       }
     }
   } by {
-    prove @grid.is_located(pixel, column, lane(@grid.locate(column, row, colors), i))
     found_corner_has_its_tag(self, pixel, column, lane(@grid.locate(column, row, colors), i), k)
   }
 
@@ -128,7 +127,6 @@ pub simd fn Tagger.keys(self, x: Place, y: Place, tags: [Tag]) -> List<Key> {
   var keys = List<Key>()
   keys.reserve(tags.size + batch)
   for number in 0..tags.size.ceil_div(batch) {
-    invariant keys.size == batch * number
     invariant every i in 0..min(keys.size, tags.size) {
       every point: Point {
         if tags[i] == tag_of(point, 0, @strides) and @is_in_fields(point, starts) {

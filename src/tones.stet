@@ -185,10 +185,6 @@ proof fn count_in_sorted(cuts: [Int], level: Int, tone: Int) {
   }
 
   claim (cuts.count(cut => cut <= level) >= tone) == (cuts[tone - 1] <= level)
-
-  at = if cuts[tone - 1] <= level { tone } else { tone - 1 }
-  prove cuts == cuts[..at] + cuts[at..]
-  count_join(cuts[..at], cuts[at..], cut => cut <= level)
 }
 
 // How many pixels are within two levels of a cut.
