@@ -34,7 +34,7 @@
   runs' files. `flat.ppm` comes last, so if it's missing, the run didn't finish.
 - A run that's killed may leave hidden files, and the next run into that folder removes them.
 - If the photo is one of those files, hidden or not, the run is refused with exit code 2. That can't
-  be seen if the photo comes through a pipe.
+  be seen if the photo comes through a pipe, but it can if standard input is the file itself.
 - If a raw PPM changes while it's being read, the run is refused with exit code 2, and an earlier
   run's files stay.
 - A run waits to start smoothing until another into the same folder has ended.

@@ -34,7 +34,9 @@ onto the corners of their cells, blurs those, and reads the pixels back.
 | src/tile.stet, src/patch.stet | A core's share of a band. Its pixels are added up in a small cache, src/tag_table.stet, so that a corner costs the lattice one lookup |
 | src/pixel_splat.stet, src/pixel_slice.stet | The loops for busy areas, sixteen pixels at a time |
 | src/cell_splat.stet, src/cell_slice.stet | The loops for flat areas, which give the same answer with less work for each pixel |
-| src/tones.stet, src/output.stet | Make the layers, and put the files in place |
+| src/tones.stet, src/shades.stet | Make the layers from the picture as it's written |
+| src/transcript.stet, src/output.stet | Write the files, and put them in place |
+| src/netpbm_format.stet, src/corners.stet, src/tag_proofs.stet, src/moment_limits.stet | Definitions and lemmas for the proofs, which aren't built |
 
 On four cores with AVX-512, a raw 24-megapixel street scene takes about:
 
@@ -49,22 +51,58 @@ large radius needs more memory, as more rows are in reach at once: `-r 1000 -t 1
 Noise with a small tolerance as well needs far more, at worst six points for each pixel.
 
 ## What's proved
-- Given rows of brightness levels, each pixel is in exactly one tone layer, which goes by its level,
-  and a brighter pixel is never in a darker layer. Where the layers part, the formula for
-  brightness, and that the levels come from the smoothed picture and the layers are saved as they
-  are, are only tested.
-- A level's hash table never stores a point twice or loses one, and holds just the points that were
-  added. Beyond its first 16 slots, it has at most eight for each point. A search for one point
-  finds it if and only if it's there. The blur's search for many points at once is only tested, and
-  so is the rule that the lattice adds just the corners that pixels touch, each to a single level.
-- No bytes can make the picture parser, src/netpbm.stet, panic. That it reads the right pixels is
-  only tested, as is reading a raw PPM from its file a band at a time.
+**The layers**
+- In the bytes that the command writes, each pixel of `flat.ppm` is black in exactly one mask. That
+  mask goes by the pixel's Rec. 601 brightness, and a brighter pixel is never in a darker one. The
+  files have the right headers, and are all of one size.
+- Each tone begins within a quarter of a tone of an even division. That it begins where there are
+  fewest pixels is only tested.
+- The proof ends at the calls that write, sync and rename the files. It trusts the disk, and that no
+  other program changes them.
+
+**The photo**
+- A photo is accepted if and only if it's sound, as src/netpbm_format.stet defines that, unless it
+  can't be read. Each band that's read has the file's own pixels, whether the photo is held whole or
+  read a band at a time, provided that the file doesn't change.
+- No bytes can make opening the photo or reading a band panic.
+- Which file or stream is read, that the bands are asked for in order, and that smoothed tiles are
+  joined into the right rows, are only tested. So is noticing that the file has changed.
+
+**The lattice**
+- No point is stored twice in a pass, on one level or on two. A level's table never loses a point,
+  and holds just those that were added. Beyond its first 16 slots, it has at most eight for each.
+- A search finds a point if and only if it's there, and so does the blur's search for many at once.
+- For every radius, tolerance, place and color, two corners never share a key, and a step from a
+  corner's key leads to no corner but its neighbor.
+- Two corners never share a tag within one of the tags' windows, and a corner's tag leads back to
+  its key. Each tag that the loop for busy areas makes is that of a corner of its own pixel.
+- A level that has been dropped is never asked for again, and no level is blurred while a later row
+  could still add to it.
+- The six shares that are worked out to splat a pixel of a busy area add up to its whole weight, and
+  none is negative. In flat areas, no moment overflows.
+- That the stored points are just the corners that pixels touch is only tested as a whole. The
+  proofs leave out the cache between tags and keys, that a patch stays in its window, and how the
+  loop for flat areas names a cell and finds its corners.
+
+**The folder**
+- Nothing is saved until the check that the photo isn't among the output's files has passed. That
+  the check recognizes the photo is only tested.
+- No file gets its name until it's synced and an earlier run's files have all been removed.
+  `flat.ppm` gets its name last, and a run that exits with 0 has named them all, unless it only
+  printed its help.
+
+## What's checked on every run
+If one of these failed, the run would stop before it replaced any file.
+- A picture of one solid color comes back unchanged. This isn't proved, since the prover can't
+  follow the exact sums in F64 or the rounding from F32. It's also tested at every level, in both
+  ways of splatting and slicing, and from the finest grid to the coarsest.
+- Each pass gets its bands in order, and `flat.ppm` gets as many rows as its header says.
 
 ## What's only tested
-- A picture of one solid color comes back unchanged.
-- Grain is smoothed away, while strong edges and thin lines stay. The result equals that of a plain
-  lattice in exact arithmetic, in flat areas and busy ones, is close to a true bilateral filter, and
-  is the same on one core as on four.
+- Grain is smoothed away, while strong edges and thin lines stay. The result is close to a true
+  bilateral filter, and is the same on one core as on four.
+- The result equals that of a plain lattice in exact arithmetic, in flat areas and busy ones. That
+  lattice has its own axes and units. The whole command is compared with it too, which shows that
+  `--radius`, `--tolerance`, `--passes` and their defaults take effect.
 - However tall the picture is, a pass holds only the levels near one band.
-- The photo is never overwritten, and a crash, a failing disk or two runs at once never leave
-  layers of different runs in one folder.
+- A crash, a failing disk or two runs at once never leave layers of different runs in one folder.

@@ -43,7 +43,7 @@ def solid_colors_are_unchanged():
 
 
 def solid_colors_are_unchanged_on_any_grid():
-    """The picture spans two tiles and several bands, and the radii lie around each change of way."""
+    """The picture spans two tiles and several bands. Cells take over near a radius of 16."""
     for radius in [1, 2, 3, 8, 15, 16, 17, 40, 200, 1000]:
         for tolerance in [1, 2, 5, 20, 255]:
             solid = random.choice([b"\xff" * 3, bytes(3), *[random.randbytes(3)] * 4]) * (531 * 197)
