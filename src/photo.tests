@@ -4,19 +4,21 @@ import system { FakeDisk }
 with Fs, Disk, FileInfo, FileControl = FakeDisk.new()
 
 // The widths lie on both sides of a batch and of a tile.
-test "any rows that are read from a raw file are the file's" (y: u8, rows: u8, seed: u32) {
+test "any rows that are read from a raw file are the file's" {
   (width, height) = (each(1, 15, 16, 17, 512, 513), 5)
-  var rng = random.new(seed)
+  var rng = random.new(width)
   samples = rng.bytes(3 * width * height)
   comment = "x".repeat(each(0, usual_header_size))
   io.save("photo.ppm", concat(["P6 #{comment}\n{width} {height} 255\n", samples]))
   photo = from_file(io.open("photo.ppm"))
   expect (photo.pixels is :stored(_, _)) == comment.is_empty()
 
-  top = Int(y) % height
-  count = Int(rows) % (height - top) + 1
-  expect tile.join_band(photo.band(top, count), width)
-    == samples[3 * width * top..3 * width * (top + count)]
+  for top in 0..height {
+    for end in top + 1..=height {
+      expect tile.join_band(photo.band(top, end - top), width)
+        == samples[3 * width * top..3 * width * end]
+    }
+  }
 }
 
 test "a photo that changes while it's being read is refused" {
