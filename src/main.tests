@@ -1,7 +1,8 @@
 // These tests run the real main on a simulated machine.
+import io
 import sim
 import server/scenarios {
-  CommandResult, check_concurrent, read_file, read_file_bytes, run_command, write_file,
+  CommandResult, check_concurrent, main_host, read_file, read_file_bytes, run_command, write_file,
 }
 import ./drawings { draw, roof, with_grain }
 import ./picture { Picture, color_at }
@@ -259,6 +260,33 @@ test "an option that's out of range is refused" with scenarios {
 test "two runs into one folder act as if one came after the other" with scenarios {
   set_time_limit(120s)
   with_tool(() => check_concurrent("halves.pgm out -l 3 -p 1", "solid.ppm out -l 2 -p 1"))
+}
+
+fn move_folder(from: Path, to: Path) { main_host().run_function(() => io.rename(from, to)) }
+
+test "a run doesn't publish the picture of another, whose folder has taken its own's place"
+    with scenarios {
+  with_tool(() => {
+    for operation in 1..200 {
+      (run, was_moved) = sim.pause_at_file_operation(
+        operation,
+        1m,
+        () => run_command("solid.ppm out -p 1 -l 2"),
+        _ => {
+          if read_file("out/.flat.ppm.unfinished") is none { return false }
+          move_folder("out", "kept")
+          write_file("out/.flat.ppm.unfinished", "half of another picture")
+          true
+        },
+      )
+
+      if was_moved else panic("a run has a draft at some point") {
+        expect read_file("out/flat.ppm") is none
+        expect run.exit_code == 3
+        break
+      }
+    }
+  })
 }
 
 test "whatever fails, the layers are from one run, and flat.ppm has all of its own" with scenarios {
