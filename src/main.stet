@@ -42,6 +42,18 @@ claim never uses files except [
   output.remove_drafts,
 ]
 
+// A folder's name may come to mean another, so files are only changed in a folder that's open.
+claim never uses files except [
+  files.read,
+  io.Folder.open_or_create,
+  io.Folder.lock,
+  io.Folder.create_new,
+  io.Folder.remove,
+  io.Folder.rename,
+  io.File.add,
+  io.File.sync,
+]
+
 claim never uses output.publish except [output.save]
 claim never uses output.remove_drafts except [output.save]
 claim never uses transcript.create except [output.save]
@@ -58,6 +70,9 @@ fn main() -> u8 {
       }
     }
   }
+
+  // It opens just one folder.
+  claim io.Folder.open_or_create.calls.size <= 1
 
   // A run that reports success has put its files in place, unless it only printed help.
   claim if result == 0 { output.publish returned _ or cli.read<Options> failed _ }

@@ -289,6 +289,65 @@ test "a run doesn't publish the picture of another, whose folder has taken its o
   })
 }
 
+// The name and the contents of each file in a folder, hidden or not.
+fn files_in(folder: Path) -> List<(Text, List<u8>)> {
+  main_host().run_function(() => {
+    if not io.exists(folder) { return [] }
+    io.list_names(folder).map(name => (name, io.read("{folder}/{name}")))
+  })
+}
+
+fn remove_folder(folder: Path) { main_host().run_function(() => io.remove_tree(folder)) }
+
+test "whenever its folder is replaced, a run keeps to one folder" with scenarios {
+  set_time_limit(120s)
+  (is_kept, is_finished) = (each(true, false), each(true, false))
+  command = "solid.ppm out -p 1 -l 2"
+  with_tool(() => {
+    expect run_command(command).exit_code == 0
+    own = files_in("out")
+    for operation in 1..200 {
+      remove_folder("kept")
+      remove_folder("out")
+      write_file("out/flat.ppm", "earlier")
+      for name in ["flat.ppm", "tone-1.pbm", "tone-3.pbm"] {
+        write_file(if is_finished { "other/{name}" } else { "other/.{name}.unfinished" }, "other")
+      }
+
+      (earlier, others) = (files_in("out"), files_in("other"))
+      (run, at_swap) = sim.pause_at_file_operation(
+        operation,
+        1m,
+        () => run_command(command),
+        _ => {
+          found = files_in("out")
+          if is_kept { move_folder("out", "kept") } else { remove_folder("out") }
+          move_folder("other", "out")
+          found
+        },
+      )
+
+      swapped = at_swap else return
+      (now, kept) = (files_in("out"), files_in("kept"))
+      if now == own {
+        // The run hadn't begun on the first folder.
+        expect run.exit_code == 0 and swapped == earlier and (kept == earlier or not is_kept)
+      } else {
+        expect now == others and run.exit_code is 0 | 3
+        if is_kept {
+          expect kept == if run.exit_code == 0 { own } else { earlier }
+        }
+
+        // The earlier files may have been moved to keep them safe.
+        is_too_late = swapped.any(file => file.0.contains("tone-2.pbm"))
+        expect run.exit_code == 3 or is_too_late
+      }
+    }
+
+    panic("a run has fewer operations than that")
+  })
+}
+
 test "whatever fails, the layers are from one run, and flat.ppm has all of its own" with scenarios {
   set_time_limit(120s)
   with_tool(() => {
