@@ -32,6 +32,9 @@
   `.flat.ppm.unfinished`. Once they're all on the disk, it removes `flat.ppm` and `tone-1.pbm` to
   `tone-8.pbm` and renames its own, and it leaves other files alone. So the disk needs room for both
   runs' files. `flat.ppm` comes last, so if it's missing, the run didn't finish.
+- If one of those names is a link, the link is replaced, and what it leads to is left alone.
+- If the folder is moved or removed before a run's files are all written, the run fails with exit
+  code 3, and an earlier run's files stay. A run never touches a folder that has taken its own's place.
 - A run that's killed may leave hidden files, and the next run into that folder removes them.
 - If the photo is one of those files, hidden or not, the run is refused with exit code 2. That can't
   be seen if the photo comes through a pipe, but it can if standard input is the file itself.

@@ -85,6 +85,8 @@ Noise with a small tolerance as well needs far more, at worst six points for eac
   loop for flat areas names a cell and finds its corners.
 
 **The folder**
+- A run opens one folder, and changes files only there, even if another takes its name meanwhile.
+  That it notices its folder has been moved is only tested.
 - Nothing is saved until the check that the photo isn't among the output's files has passed. That
   the check recognizes the photo is only tested.
 - No file gets its name until it's synced and an earlier run's files have all been removed.

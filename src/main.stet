@@ -33,8 +33,8 @@ Options is cli.Cli {
 // Files are only written through a transcript, and only `publish` gives them their names.
 claim never uses files except [
   files.read,
-  io.make_folders,
-  io.lock,
+  io.Folder.open_or_create,
+  io.Folder.lock,
   io.File.sync,
   transcript.create,
   transcript.Transcript.add,
@@ -63,10 +63,10 @@ fn default_radius(width: Side, height: Side) -> Radius { max(max(width, height) 
 
 fn main() -> u8 {
   // Nothing is saved until the photo's file has been found to be out of harm's way.
-  claim before output.save(into, _, _, _, _) {
+  claim before output.save(into, _, _, _, _, _) {
     any Photo.open(_) returned photo {
       photo.file is not some(file) or any output.would_destroy(folder, checked) returned false {
-        folder == into and checked == file
+        folder.name == into.name and checked == file
       }
     }
   }
@@ -78,7 +78,6 @@ fn main() -> u8 {
   claim if result == 0 { output.publish returned _ or cli.read<Options> failed _ }
 
   options = cli.read<Options>("flatten") catch e { return cli.report(e) }
-  folder = options.folder.path()
   photo = Photo.open(options.photo.path()) catch e {
     return match e {
       netpbm.Problem(problem) => io.report(1, "flatten: can't use the photo: {problem.message}")
@@ -86,6 +85,8 @@ fn main() -> u8 {
     }
   }
 
+  path = options.folder.path()
+  folder = io.Folder.open_or_create(path) catch e { return io.report(3, "flatten: {e}") }
   if photo.file is some(file) {
     is_at_risk = output.would_destroy(folder, file) catch e { return io.report(3, "flatten: {e}") }
     if is_at_risk {
@@ -96,7 +97,7 @@ fn main() -> u8 {
   (width, height) = (photo.width, photo.height)
   grid = Grid.new(options.radius else default_radius(width, height), options.tolerance)
   passes = Smoother.new(height, grid, options.passes, smoother.best_rows(grid))
-  output.save(folder, width, height, options.layers, (draft, edit shades) => {
+  output.save(folder, path, width, height, options.layers, (draft, edit shades) => {
     pipeline.run(photo, passes, draft, edit shades)
   }) catch e {
     return match e {

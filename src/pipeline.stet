@@ -23,7 +23,7 @@ type Pipeline {
 }
 
 pub fn run(photo: Photo, take smoother: Smoother, draft: io.File, edit shades: Shades) {
-  proved require draft.name == shades.flat.name
+  proved require draft.name == shades.flat.path
 
   rows_between_syncs = bytes_between_syncs / (3 * photo.width)
   var pipeline = Pipeline { smoother }
@@ -42,7 +42,7 @@ pub fn run(photo: Photo, take smoother: Smoother, draft: io.File, edit shades: S
 }
 
 fn Pipeline.step(edit self, photo: Photo, draft: io.File, edit shades: Shades) {
-  proved require draft.name == shades.flat.name, @rows_read <= photo.height
+  proved require draft.name == shades.flat.path, @rows_read <= photo.height
   claim @rows_read <= photo.height
 
   (finished, y) = (@outgoing.take(), @rows_read)

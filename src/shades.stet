@@ -22,17 +22,17 @@ pub unique type Shades {
   claim @samples.size == 3 * (@rows * @width)
   claim every band in @bands { band.size % @width == 0 }
 
-pub fn Shades.create(path: Path, width: Side, height: Side) -> (io.File, Shades) {
+pub fn Shades.create(folder: io.Folder, name: Str, width: Side, height: Side) -> (io.File, Shades) {
   claim if succeeds {
     (file, shades) = result
-    file.name == path.display()
-      and shades.flat.name == file.name
+    shades.flat.path == file.name
+      and shades.flat.name == name
       and shades.width == width
       and shades.height == height
       and shades.samples.is_empty()
   }
 
-  var (file, flat) = transcript.create(path)
+  var (file, flat) = transcript.create(folder, name)
   flat.add(file, netpbm.ppm_header(width, height))
   (file, Shades { width, height, flat })
 }
@@ -40,8 +40,9 @@ pub fn Shades.create(path: Path, width: Side, height: Side) -> (io.File, Shades)
 // Writes some whole rows to the file.
 pub fn Shades.add(edit self, file: io.File, samples: [u8]) {
   require samples.size % (3 * @width) == 0
-  proved require file.name == @flat.name
-  claim @flat.name == old @flat.name and @width == old @width and @height == old @height
+  proved require file.name == @flat.path
+  claim @flat.path == old @flat.path and @flat.name == old @flat.name
+  claim @width == old @width and @height == old @height
   claim if succeeds { @samples == old @samples + samples }
 
   @flat.add(file, samples)
@@ -60,20 +61,19 @@ pub fn Shades.scale(self, count: Count) -> Scale {
   Scale.fit(@pixels_at, count)
 }
 
-pub fn Shades.write_layer(self, path: Path, scale: Scale, tone: u8) -> Finished {
+pub fn Shades.write_layer(self, folder: io.Folder, name: Str, scale: Scale, tone: u8) -> Finished {
   require @rows == @height
   claim if succeeds {
-    result.name == path.display()
-      and is_mask(result.bytes, @flat.bytes, @width, @height, scale, tone)
+    result.name == name and is_mask(result.bytes, @flat.bytes, @width, @height, scale, tone)
   }
 
-  var (file, mask) = transcript.create(path)
+  var (file, mask) = transcript.create(folder, name)
   mask.add(file, netpbm.pbm_header(@width, @height))
   spec header = pbm_start(@width, @height)
   spec var bits: [u8] = []
   spec var rows = 0
   for done, levels in @bands {
-    invariant mask.name == file.name and mask.bytes == header + bits
+    invariant mask.path == file.name and mask.name == name and mask.bytes == header + bits
 
     // The bits so far are the layer of the bands so far.
     invariant is_layer(bits, @bands[..done].flat_map(band => band), @width, rows, scale, tone)
@@ -108,7 +108,7 @@ pub fn Shades.write_layer(self, path: Path, scale: Scale, tone: u8) -> Finished 
 }
 
 pub fn Shades.finish(take self, file: io.File) -> Finished {
-  proved require file.name == @flat.name
+  proved require file.name == @flat.path
   claim if succeeds {
     result.name == old @flat.name and result.bytes == old @flat.bytes
   }

@@ -2,31 +2,38 @@
 // and all that has been written to it. It takes no memory.
 import io
 
+// `path` is what the open file calls itself, and `name` is its name in the output's folder.
 pub unique type Transcript {
+  pub readonly path: ProofOnly<Text>,
   pub readonly name: ProofOnly<Text>,
   pub readonly bytes: ProofOnly<List<u8>>,
 }
 
-pub fn create(path: Path) -> (io.File, Transcript) {
-  claim io.create_new.calls.size <= 1
+pub fn create(folder: io.Folder, name: Str) -> (io.File, Transcript) {
+  claim io.Folder.create_new.calls.size <= 1
   claim if succeeds {
-    any io.create_new(made, _) returned _ { made == path }
+    any io.Folder.create_new(within, made, _, _, _) returned _ {
+      within.name == folder.name and made == name
+    }
   }
 
   claim if succeeds {
-    result.0.name == path.display()
-      and result.1.name == path.display()
-      and result.1.bytes.is_empty()
+    result.1.path == result.0.name and result.1.name == name and result.1.bytes.is_empty()
   }
 
-  file = io.create_new(path, replacing: none)
-  written = Transcript { name: proof_only(file.name), bytes: proof_only([]) }
+  file = folder.create_new(name, replacing: none)
+  written = Transcript {
+    path: proof_only(file.name),
+    name: proof_only(name),
+    bytes: proof_only([]),
+  }
+
   (file, written)
 }
 
 pub fn Transcript.add(edit self, file: io.File, bytes: [u8]) {
-  proved require file.name == @name
-  claim @name == old @name
+  proved require file.name == @path
+  claim @path == old @path and @name == old @name
   claim @bytes == if succeeds { old @bytes + bytes } else { old @bytes }
 
   // The file gets just those bytes, once.
@@ -42,7 +49,7 @@ pub fn Transcript.add(edit self, file: io.File, bytes: [u8]) {
 pub type Finished { pub readonly name: ProofOnly<Text>, pub readonly bytes: ProofOnly<List<u8>> }
 
 pub fn Transcript.finish(take self, file: io.File) -> Finished {
-  proved require file.name == @name
+  proved require file.name == @path
   claim if succeeds { result.name == old @name and result.bytes == old @bytes }
   claim if succeeds {
     any io.File.sync(synced) returned _ { synced.name == file.name }

@@ -26,3 +26,12 @@ expect_refusal link.ppm named
 expect_refusal - named < named/flat.ppm
 expect_refusal - named <> named/flat.ppm
 diff -r named piped
+
+# The folder may be a link. A link in it is replaced, and what that leads to is left alone.
+mkdir real
+ln -s real linked
+ln -s ../solid.ppm real/tone-1.pbm
+"$PROGRAM" solid.ppm linked
+diff -r named real
+cmp solid.ppm named/flat.ppm
+expect_refusal real/flat.ppm linked
