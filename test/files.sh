@@ -35,3 +35,12 @@ ln -s ../solid.ppm real/tone-1.pbm
 diff -r named real
 cmp solid.ppm named/flat.ppm
 expect_refusal real/flat.ppm linked
+
+# This file has no blocks on the disk, and is far larger than memory.
+printf 'not a picture' > video.mov
+truncate -s 1T video.mov
+code=0
+"$PROGRAM" video.mov named 2> err || code=$?
+rm video.mov
+test "$code" = 1
+grep -q "isn't a PPM or PGM picture" err
