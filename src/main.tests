@@ -2,9 +2,10 @@
 import io
 import sim
 import server/scenarios {
-  CommandResult, check_concurrent, main_host, read_file, read_file_bytes, run_command, write_file,
+  CommandResult, check_concurrent, main_host, read_file, read_file_bytes, run_command,
+  start_command, write_file,
 }
-import ./drawings { draw, roof, with_grain }
+import ./drawings { SmallSide, draw, roof, with_grain }
 import ./picture { Picture, color_at }
 import ./plain_lattice { plain_smooth }
 
@@ -201,6 +202,37 @@ test "a damaged file leaves an earlier run's files alone" with scenarios {
       expect read_file("out/flat.ppm") == solid
     },
   )
+}
+
+// A sound photo with no comments, in the format that has this number.
+fn gray_photo(format: Int, width: Int, height: Int) -> List<u8> {
+  sample = if format is 2 | 3 { "200 " } else { "a" }
+  count = width * height * (if format is 3 | 6 { 3 } else { 1 })
+  "P{format} {width} {height} 255\n{sample.repeat(count)}".into_bytes()
+}
+
+test "wherever a stream goes wrong, it's refused without waiting for its end" (
+  height: SmallSide,
+  cut: u16,
+  filler: List<u8>,
+) with scenarios {
+  photo = gray_photo(each(2, 3, 5, 6), 100, height)
+  junk = concat(["x", filler])
+  var input = copy photo[..Int(cut) % (photo.size + 1)]
+  while input.size < 4 * photo.size + 4096 + 4 * junk.size { input.extend(junk) }
+
+  _ = netpbm.decode(copy input) catch problem {
+    scenarios.run(main, autostart: false, () => {
+      run = start_command("- out")
+      run.type_bytes(input)
+      expect run.wait_for_exit(1m) == 1
+      expect run.stderr() == "flatten: can't use the photo: {problem.message}\n"
+    })
+
+    return
+  }
+
+  panic("the junk damages it")
 }
 
 test "a photo that's rewritten during a run is refused, and nothing is left of that run"

@@ -36,11 +36,25 @@ diff -r named real
 cmp solid.ppm named/flat.ppm
 expect_refusal real/flat.ppm linked
 
-# This file has no blocks on the disk, and is far larger than memory.
-printf 'not a picture' > video.mov
-truncate -s 1T video.mov
-code=0
-"$PROGRAM" video.mov named 2> err || code=$?
-rm video.mov
-test "$code" = 1
-grep -q "isn't a PPM or PGM picture" err
+# These files have no blocks on the disk after their start, and are far larger than memory.
+expect_damage() {
+  printf "$1" > huge
+  truncate -s 1T huge
+  for photo in huge -; do
+    code=0
+    "$PROGRAM" "$photo" named < huge 2> err || code=$?
+    test "$code" = 1
+    grep -q "$2" err
+  done
+  rm huge
+}
+
+expect_damage '' "isn't a PPM or PGM picture"
+expect_damage 'not a picture' "isn't a PPM or PGM picture"
+expect_damage 'P6 2 ' 'its header needs'
+expect_damage 'P6 70000 2 255 ' 'from 1 to 65535'
+expect_damage 'P6 2 2 65535 ' 'has to be 255'
+expect_damage 'P6 900 900 255 ' 'more after its last pixel'
+expect_damage 'P5 900 900 255 ' 'more after its last pixel'
+expect_damage 'P3 65535 65535 255 1 2 3 ' "a sample isn't a number"
+expect_damage 'P2 1 1 255 7 ' 'more after its last pixel'
