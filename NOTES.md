@@ -27,6 +27,8 @@
 - Colors are compared and averaged as they're stored, with no gamma. Brightness is Rec. 601's.
 - Anything after the last pixel is refused, including a second picture. Whitespace is allowed
   there, and in a text picture so are comments.
+- A damaged photo is read at most about four times as far as its first damage, so a huge wrong file
+  or an endless stream is refused at once. One that's only cut short is read to its end.
 - A tone that no pixel has still gets its layer, which is all white.
 - The folder is made if it's missing. A run writes its files under hidden names, such as
   `.flat.ppm.unfinished`. Once they're all on the disk, it removes `flat.ppm` and `tone-1.pbm` to

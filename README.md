@@ -64,7 +64,9 @@ Noise with a small tolerance as well needs far more, at worst six points for eac
 - A photo is accepted if and only if it's sound, as src/netpbm_format.stet defines that, unless it
   can't be read. Each band that's read has the file's own pixels, whether the photo is held whole or
   read a band at a time, provided that the file doesn't change.
-- No bytes can make opening the photo or reading a band panic.
+- No bytes can make opening the photo or reading a band panic. Running out of memory isn't counted.
+- Reading only stops early if the photo is damaged. That it does stop soon after any damage, however
+  much follows, is only tested.
 - Which file or stream is read, that the bands are asked for in order, and that smoothed tiles are
   joined into the right rows, are only tested. So is noticing that the file has changed.
 

@@ -4,7 +4,7 @@ must not panic
 import ./netpbm_format {
   after_comment, after_header, after_word, after_words, are_raw_samples, are_text_samples,
   from_word, has_same_header, has_sound_header, header_is_in_prefix, height_of, is_gray, is_sound,
-  is_text, number, sample_of, width_of, word,
+  is_text, could_be_text_samples, start_could_be_sound, number, sample_of, width_of, word,
 }
 import ./picture { Picture, Side }
 
@@ -86,6 +86,34 @@ pub fn raw_layout(prefix: [u8], file_size: Int) -> RawLayout? {
 
   start = try Size.of(prefix.size - words.rest.size + 1)
   if file_size == start + 3 * width * height { RawLayout { width, height, start } } else { none }
+}
+
+// Whether a file that begins like this is damaged, whatever comes next.
+pub fn is_damaged_start(start: [u8]) -> Bool {
+  claim every file: List<u8> {
+    if result and start.is_prefix_of(file) { not is_sound(file) }
+  } by {
+    if is_sound(file) { start_could_be_sound(start, file) }
+  }
+
+  // The last word may go on, but more of it can't mend a word that's too long or isn't a number.
+  var words = Words { rest: start }
+  if words.next().size > 2 { return true }
+  for _ in 0..3 {
+    digits = words.next()
+    if not digits.is_empty() and digits.parse_digits(10) is none { return true }
+  }
+
+  words.skip_comment()
+  if words.rest.is_empty() { return false }
+
+  var whole = Words { rest: start }
+  (format, width, height) = whole.header() catch _ { return true }
+  count = width * height * (if format.is_gray { 1 } else { 3 })
+  if format.is_text { return whole.has_bad_text_samples(count) }
+
+  rest = words.rest
+  rest.size > 1 + count and rest.skip(1 + count, whitespace) < rest.size
 }
 
 // A raw PPM is this header, followed by the picture's samples.
@@ -174,6 +202,21 @@ fn Words.text_samples(edit self, count: Size) -> List<u8> {
 
   if not @next().is_empty() { fail Problem.too_many_pixels }
   samples
+}
+
+// Whether a word isn't a sample, or there are too many. Too few don't count.
+fn Words.has_bad_text_samples(edit self, count: Size) -> Bool {
+  claim if result { not could_be_text_samples(old @rest, count) }
+
+  for done in 0..count {
+    invariant @rest == after_words(old @rest, done)
+
+    digits = @next()
+    if digits.is_empty() { return false }
+    if not (digits.parse_digits(10) is some(sample) and sample <= 255) { return true }
+  }
+
+  not @next().is_empty()
 }
 
 // Just one byte of whitespace follows the header, since a sample may look like whitespace too.

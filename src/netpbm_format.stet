@@ -3,13 +3,17 @@
 
 // Whether the file is one whole 8-bit PPM or PGM, with nothing after it but blanks.
 pub spec fn is_sound(file: [u8]) -> Bool {
-  count = width_of(file) * height_of(file) * (if is_gray(file) { 1 } else { 3 })
+  count = sample_count(file)
   has_sound_header(file)
     and if is_text(file) {
       are_text_samples(after_header(file), count)
     } else {
       are_raw_samples(after_comment(after_header(file)), count)
     }
+}
+
+spec fn sample_count(file: [u8]) -> Int {
+  width_of(file) * height_of(file) * (if is_gray(file) { 1 } else { 3 })
 }
 
 // The picture's samples go red, green, blue, row by row. This is number i.
@@ -103,6 +107,84 @@ pub proof fn header_is_in_prefix(prefix: [u8], file: [u8]) {
   word_is_in_prefix(after_word(after_word(prefix)), more)
   word_is_in_prefix(after_word(after_word(after_word(prefix))), more)
   comment_is_in_prefix(after_header(prefix), more)
+}
+
+// Whether each word of a text that may be cut anywhere is a sample, with none too many.
+pub spec fn could_be_text_samples(text: [u8], count: Int) -> Bool {
+  (every i in 0..count {
+    word(after_words(text, i)).is_empty() or 0 <= number(after_words(text, i)) <= 255
+  }) and word(after_words(text, count)).is_empty()
+}
+
+spec fn could_be_number(text: [u8]) -> Bool { word(text).is_empty() or number(text) >= 0 }
+
+// What any start of a sound file is like, wherever it's cut.
+pub proof fn start_could_be_sound(start: [u8], file: [u8]) {
+  require start.is_prefix_of(file), is_sound(file)
+  claim word(start).size <= 2
+  claim could_be_number(after_word(start))
+  claim could_be_number(after_word(after_word(start)))
+  claim could_be_number(after_word(after_word(after_word(start))))
+  claim if after_comment(after_header(start)).size > 0 { has_same_header(start, file) }
+  claim if after_comment(after_header(start)).size > 0 and is_text(file) {
+    could_be_text_samples(after_header(start), sample_count(file))
+  }
+
+  more = file[start.size..]
+  prove file == start + more
+  word_may_go_on(start, more)
+  word_may_go_on(after_word(start), more)
+  word_may_go_on(after_word(after_word(start)), more)
+  word_may_go_on(after_word(after_word(after_word(start))), more)
+  if after_comment(after_header(start)).size > 0 {
+    header_is_in_prefix(start, file)
+    prove after_header(file) == after_header(start) + more
+    if is_text(file) {
+      samples_may_go_on(after_header(start), more, sample_count(file))
+    }
+  }
+}
+
+proof fn samples_may_go_on(text: [u8], more: [u8], count: Int) {
+  require count >= 0, are_text_samples(text + more, count)
+  claim could_be_text_samples(text, count)
+
+  prove every i in 0..count + 1 {
+    word(after_words(text, i)).is_empty()
+      or begins_word(after_words(text, i), after_words(text + more, i))
+  } by {
+    words_are_in_prefix(text, more, i)
+    word_may_go_on(after_words(text, i), more)
+  }
+}
+
+proof fn words_are_in_prefix(text: [u8], more: [u8], count: Int) {
+  require count >= 0
+  decreases count
+  claim after_words(text, count).is_empty()
+    or after_words(text + more, count) == after_words(text, count) + more
+
+  if count > 0 {
+    words_are_in_prefix(text, more, count - 1)
+    word_may_go_on(after_words(text, count - 1), more)
+  }
+}
+
+// Whether the first word of `cut` could be the start of that of `whole`.
+spec fn begins_word(cut: [u8], whole: [u8]) -> Bool {
+  word(cut).size <= word(whole).size and if number(whole) >= 0 { 0 <= number(cut) <= number(whole) }
+}
+
+proof fn word_may_go_on(text: [u8], more: [u8]) {
+  claim word(text).is_empty() or begins_word(text, text + more)
+  claim after_word(text).is_empty() or after_word(text + more) == after_word(text) + more
+
+  if after_word(text).size > 0 { word_is_in_prefix(text, more) }
+  if word(text).size > 0 {
+    blanks_are_in_prefix(text, more)
+    prove word(text + more)[..word(text).size] == word(text)
+    valued_on(word(text + more), 10, word(text).size)
+  }
 }
 
 proof fn word_is_in_prefix(text: [u8], more: [u8]) {

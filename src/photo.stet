@@ -1,5 +1,6 @@
 // The photograph that's being flattened. A raw PPM in a file is read a few rows at a time, as
 // they're needed. Anything else is read whole, since it can't be known to be sound until its end.
+// But reading stops soon after any damage, as a wrong file may be far larger than memory.
 import io
 import system { Stat }
 import ./grid { Place, max_rows }
@@ -44,16 +45,20 @@ pub data Unreadable { error: io.Error }
 // A header with longer comments than this is still read, along with the whole file.
 const usual_header_size = 4096
 
+// Each look for damage starts from the top, so it waits until this many times as much has been
+// read.
+const growth_between_looks = 4
+
 // Opens standard input if there's no path. A damaged picture is refused here, and not later.
 pub fn Photo.open(path: Path?) -> Photo {
   claim never panics
 
   if path is some(named) {
     if io.stat(named)?.kind == :file { return from_file(io.open(named)) }
-    return loaded(io.reader(named).read_all(), io.stat(named))
+    return loaded(read_stream(io.reader(named)), io.stat(named))
   }
 
-  redirected = io.open_stdin() else return loaded(io.read_stdin(), stat_of_stream())
+  redirected = io.open_stdin() else return loaded(read_stream(io.stdin()), stat_of_stream())
   from_file(redirected)
 }
 
@@ -82,7 +87,58 @@ fn from_file(take file: io.File) -> Photo {
     return Photo { width: layout.width, height: layout.height, file: stat, pixels }
   }
 
-  loaded(file.read_all(), stat)
+  loaded(read_file(file), stat)
+}
+
+// Returns the whole file, or else a start of it that's damaged.
+fn read_file(file: io.File) -> List<u8> {
+  claim never uses files except [files.read]
+  claim every contents: List<u8> {
+    if succeeds and io.holds(file.name, contents) { stands_for(result, contents) }
+  }
+
+  var size = usual_header_size
+  while size < file.size() {
+    start = file.read_exact(0, size) else break
+    if netpbm.is_damaged_start(start) { return start }
+    size = size.checked_mul(growth_between_looks) else break
+  }
+
+  file.read_all()
+}
+
+// Returns the whole stream, or else a start of it that's damaged.
+fn read_stream(take input: io.Reader) -> List<u8> {
+  spec name = (old input).name
+  proved require input.position() == 0, input.end == system.no_limit
+  claim never uses files except [files.read]
+  claim every contents: List<u8> {
+    if succeeds and io.holds(name, contents) { stands_for(result, contents) }
+  }
+
+  var start = List<u8>(), next_look: Size = usual_header_size
+  while input.fill(1) > 0 {
+    invariant input.name == name and input.end == system.no_limit
+    invariant every contents: List<u8> {
+      if io.holds(name, contents) {
+        start.is_prefix_of(contents) and start.size == input.position()
+      }
+    }
+
+    start.extend(input.buffered())
+    input.skip(input.buffered().size)
+    if start.size >= next_look {
+      if netpbm.is_damaged_start(start) { break }
+      next_look *= growth_between_looks
+    }
+  }
+
+  start
+}
+
+// Reading only stops early if what has been read is damaged, and so is the whole.
+spec fn stands_for(bytes: [u8], contents: [u8]) -> Bool {
+  bytes == contents or (not is_sound(bytes) and not is_sound(contents))
 }
 
 fn loaded(take contents: List<u8>, file: Stat?) -> Photo {
