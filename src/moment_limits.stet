@@ -34,7 +34,6 @@ proof fn limit_after(tile: Tile, first: Int, count: Int) {
   claim moment_limit(tile, first) + count * (8 * 255 * largest_feature(first / tile.height * batch))
     <= moment_limit(tile, first + count)
 
-  unfold moment_limit(tile, first)
   (column, row) = (first / tile.height, first % tile.height)
   prove features_before(column + 1) == features_before(column) + largest_feature(batch * column)
 }

@@ -106,7 +106,6 @@ pub proof fn header_is_in_prefix(prefix: [u8], file: [u8]) {
   word_is_in_prefix(after_word(prefix), more)
   word_is_in_prefix(after_word(after_word(prefix)), more)
   word_is_in_prefix(after_word(after_word(after_word(prefix))), more)
-  comment_is_in_prefix(after_header(prefix), more)
 }
 
 // Whether each word of a text that may be cut anywhere is a sample, with none too many.
@@ -138,7 +137,6 @@ pub proof fn start_could_be_sound(start: [u8], file: [u8]) {
   word_may_go_on(after_word(after_word(after_word(start))), more)
   if after_comment(after_header(start)).size > 0 {
     header_is_in_prefix(start, file)
-    prove after_header(file) == after_header(start) + more
     if is_text(file) {
       samples_may_go_on(after_header(start), more, sample_count(file))
     }
@@ -179,10 +177,8 @@ proof fn word_may_go_on(text: [u8], more: [u8]) {
   claim word(text).is_empty() or begins_word(text, text + more)
   claim after_word(text).is_empty() or after_word(text + more) == after_word(text) + more
 
-  if after_word(text).size > 0 { word_is_in_prefix(text, more) }
   if word(text).size > 0 {
     blanks_are_in_prefix(text, more)
-    prove word(text + more)[..word(text).size] == word(text)
     valued_on(word(text + more), 10, word(text).size)
   }
 }
@@ -204,9 +200,4 @@ proof fn blanks_are_in_prefix(text: [u8], more: [u8]) {
   } else if text[0] == '#' {
     blanks_are_in_prefix(after_comment(text), more)
   }
-}
-
-proof fn comment_is_in_prefix(text: [u8], more: [u8]) {
-  require after_comment(text).size > 0
-  claim after_comment(text + more) == after_comment(text) + more
 }

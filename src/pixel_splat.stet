@@ -83,9 +83,7 @@ simd fn PixelSplat.describe(edit self, tile: Tile, run: Run, tagger: Tagger) {
     cells = tagger.cells(column, run.y + n, batches[n])
     prove are_corner_tags(cells.corners, tile, run, n, tagger)
 
-    spec before = @tags
     for k in 0..corner_count {
-      invariant every other in 0..n { @tags[other] == before[other] }
       invariant every done in 0..k { @tags[n][done] == cells.corners[done] }
 
       for i in 0..batch { @tags[n][k][i] = cells.corners[k][i] }
