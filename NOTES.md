@@ -12,6 +12,14 @@
 - **Does a cache count as storing a point twice?** It's taken not to. Each core adds up its pixels'
   shares in a cache of a fixed size, and lists them until its band has been added to the lattice. So
   neighboring tiles may each hold part of one corner's sum for that long.
+- **Should a raw photo whose header ends in CR LF be refused?** As in Netpbm, the CR ends the header
+  and the LF is the first sample. That leaves a byte over, so such a photo is usually refused. But
+  if its last byte is 9 to 13 or 32, that passes as whitespace, and the colors come out in the wrong
+  channels. Refusing them all would also refuse a few sound files.
+- **Should a text photo have to end in whitespace?** It needn't, so one that's cut inside its very
+  last number is accepted, with that sample wrong.
+- **May the photo be a link in the output's folder that leads out of it?** It's refused with exit
+  code 2, and has to be named by its real path. Allowing it means letting the command read any file.
 
 ## Rules that must always hold
 1. A picture of one solid color comes back unchanged.
@@ -36,10 +44,10 @@
   runs' files. `flat.ppm` comes last, so if it's missing, the run didn't finish.
 - If one of those names is a link, the link is replaced, and what it leads to is left alone.
 - If the folder is moved or removed before a run's files are all written, the run fails with exit
-  code 3, and an earlier run's files stay. A run never touches a folder that has taken its own's place.
+  code 3, and an earlier run's files stay. Another folder that has taken its name is left alone.
 - A run that's killed may leave hidden files, and the next run into that folder removes them.
 - If the photo is one of those files, hidden or not, the run is refused with exit code 2. That can't
   be seen if the photo comes through a pipe, but it can if standard input is the file itself.
 - If a raw PPM changes while it's being read, the run is refused with exit code 2, and an earlier
-  run's files stay.
+  run's files stay. That goes by its size and time, so it can miss a write through a memory mapping.
 - A run waits to start smoothing until another into the same folder has ended.

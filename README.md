@@ -46,8 +46,9 @@ On four cores with AVX-512, a raw 24-megapixel street scene takes about:
 | `-r 10 -t 10` | 1.7 s | 165 MB |
 | `-r 80 -t 35 -p 5 -l 6` | 0.6 s | 120 MB |
 
-A raw PPM in a file is read as it's needed. Any other photo is held whole, at three bytes a pixel. A
-large radius needs more memory, as more rows are in reach at once: `-r 1000 -t 10` takes 420 MB.
+A raw PPM in a file is read as it's needed, if the file ends at its last pixel. Any other photo is
+held whole, at three bytes a pixel, and while a gray or text one is read, so is its file. A large
+radius needs more memory, as more rows are in reach at once: `-r 1000 -t 10` takes 420 MB.
 Noise with a small tolerance as well needs far more, at worst six points for each pixel.
 
 ## What's proved
