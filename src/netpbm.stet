@@ -4,7 +4,8 @@ must not panic
 import ./netpbm_format {
   after_comment, after_header, after_word, after_words, are_raw_samples, are_text_samples,
   from_word, has_same_header, has_sound_header, header_is_in_prefix, height_of, is_gray, is_sound,
-  is_text, could_be_text_samples, start_could_be_sound, number, sample_of, width_of, word,
+  is_text, could_be_text_samples, start_could_be_sound, whole_words_stay, number, sample_of,
+  width_of, word,
 }
 import ./picture { Picture, Side }
 
@@ -96,7 +97,29 @@ pub fn is_damaged_start(start: [u8]) -> Bool {
     if is_sound(file) { start_could_be_sound(start, file) }
   }
 
-  // The last word may go on, but more of it can't mend a word that's too long or isn't a number.
+  var words = Words { rest: start }
+  (format, width, height) = words.header() catch _ {
+    return not words.rest.is_empty() or has_hopeless_header_word(start)
+  }
+
+  // If nothing's left, the header may go on.
+  if words.rest.is_empty() { return false }
+
+  count = width * height * (if format.is_gray { 1 } else { 3 })
+  if format.is_text { return words.has_bad_text_samples(count) }
+
+  words.skip_comment()
+  words.rest.size > 1 + count and words.rest.skip(1 + count, whitespace) < words.rest.size
+}
+
+// The last word may go on, but more of it can't mend one that's too long or isn't a number.
+fn has_hopeless_header_word(start: [u8]) -> Bool {
+  claim every file: List<u8> {
+    if result and start.is_prefix_of(file) { not is_sound(file) }
+  } by {
+    if is_sound(file) { start_could_be_sound(start, file) }
+  }
+
   var words = Words { rest: start }
   if words.next().size > 2 { return true }
   for _ in 0..3 {
@@ -104,16 +127,7 @@ pub fn is_damaged_start(start: [u8]) -> Bool {
     if not digits.is_empty() and digits.parse_digits(10) is none { return true }
   }
 
-  words.skip_comment()
-  if words.rest.is_empty() { return false }
-
-  var whole = Words { rest: start }
-  (format, width, height) = whole.header() catch _ { return true }
-  count = width * height * (if format.is_gray { 1 } else { 3 })
-  if format.is_text { return whole.has_bad_text_samples(count) }
-
-  rest = words.rest
-  rest.size > 1 + count and rest.skip(1 + count, whitespace) < rest.size
+  false
 }
 
 // A raw PPM is this header, followed by the picture's samples.
@@ -162,6 +176,14 @@ fn Words.header(edit self) -> (Format, Side, Side) {
       and width == width_of(file)
       and height == height_of(file)
       and @rest == after_header(file)
+  }
+
+  // If the word that it fails on isn't the last, nothing that's added can mend it.
+  claim every longer: List<u8> {
+    if fails and @rest.size > 0 and file.is_prefix_of(longer) { not has_sound_header(longer) }
+  } by {
+    prove longer == file + longer[file.size..]
+    whole_words_stay(file, longer[file.size..])
   }
 
   magic = @next()

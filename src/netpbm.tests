@@ -69,3 +69,12 @@ test "only a sound raw PPM is read in place" {
   expect raw_layout("P6 2 1 255 ", 17)?.start == 11
   expect raw_layout("P6 2 1 255 ", each(16, 18)) is none
 }
+
+test "a wrong word in the header is damage, even if the header never ends" {
+  start = each("x", "P", "P6 0", "P6 70000", "P6 1 0", "P6 1 1 25")
+  expect is_damaged_start(start + each("#x#x#x", "    "))
+}
+
+test "a word that may go on isn't damage yet" {
+  expect not is_damaged_start(each("", "P", "P6 0", "P6 1 1 25", "P6 1 1 255#x", "P2 2 1 255 2"))
+}

@@ -125,7 +125,11 @@ pub proof fn start_could_be_sound(start: [u8], file: [u8]) {
   claim could_be_number(after_word(after_word(start)))
   claim could_be_number(after_word(after_word(after_word(start))))
   claim if after_comment(after_header(start)).size > 0 { has_same_header(start, file) }
-  claim if after_comment(after_header(start)).size > 0 and is_text(file) {
+  claim if after_header(start).size > 0 {
+    is_text(start) == is_text(file) and sample_count(start) == sample_count(file)
+  }
+
+  claim if after_header(start).size > 0 and is_text(file) {
     could_be_text_samples(after_header(start), sample_count(file))
   }
 
@@ -135,12 +139,32 @@ pub proof fn start_could_be_sound(start: [u8], file: [u8]) {
   word_may_go_on(after_word(start), more)
   word_may_go_on(after_word(after_word(start)), more)
   word_may_go_on(after_word(after_word(after_word(start))), more)
-  if after_comment(after_header(start)).size > 0 {
-    header_is_in_prefix(start, file)
-    if is_text(file) {
-      samples_may_go_on(after_header(start), more, sample_count(file))
-    }
+  whole_words_stay(start, more)
+  if after_comment(after_header(start)).size > 0 { header_is_in_prefix(start, file) }
+  if after_header(start).size > 0 and is_text(file) {
+    samples_may_go_on(after_header(start), more, sample_count(file))
   }
+}
+
+// Adding to a text changes no word of its header that something already follows.
+pub proof fn whole_words_stay(text: [u8], more: [u8]) {
+  claim is_same_if_whole(text, text + more)
+  claim is_same_if_whole(after_word(text), after_word(text + more))
+  claim is_same_if_whole(after_word(after_word(text)), after_word(after_word(text + more)))
+  claim is_same_if_whole(
+    after_word(after_word(after_word(text))),
+    after_word(after_word(after_word(text + more))),
+  )
+
+  (second, third) = (after_word(text), after_word(after_word(text)))
+  if second.size > 0 { word_is_in_prefix(text, more) }
+  if third.size > 0 { word_is_in_prefix(second, more) }
+  if after_word(third).size > 0 { word_is_in_prefix(third, more) }
+  if after_header(text).size > 0 { word_is_in_prefix(after_word(third), more) }
+}
+
+spec fn is_same_if_whole(cut: [u8], whole: [u8]) -> Bool {
+  after_word(cut).is_empty() or word(cut) == word(whole)
 }
 
 proof fn samples_may_go_on(text: [u8], more: [u8], count: Int) {
