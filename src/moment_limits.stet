@@ -34,7 +34,8 @@ proof fn limit_after(tile: Tile, first: Int, count: Int) {
   claim moment_limit(tile, first) + count * (8 * 255 * largest_feature(first / tile.height * batch))
     <= moment_limit(tile, first + count)
 
-  (column, row) = (first / tile.height, first % tile.height)
+  // The batches may finish a column, which then counts among those before.
+  column = first / tile.height
   prove features_before(column + 1) == features_before(column) + largest_feature(batch * column)
 }
 

@@ -156,6 +156,7 @@ pub proof fn whole_words_stay(text: [u8], more: [u8]) {
     after_word(after_word(after_word(text + more))),
   )
 
+  // There's a step for each of the four words.
   (second, third) = (after_word(text), after_word(after_word(text)))
   if second.size > 0 { word_is_in_prefix(text, more) }
   if third.size > 0 { word_is_in_prefix(second, more) }
