@@ -204,6 +204,46 @@ test "a damaged file leaves an earlier run's files alone" with scenarios {
   )
 }
 
+fn cr_lf_refusal() -> CommandResult {
+  reason = "its header ends in CR LF, so it's unclear where its pixels begin"
+  CommandResult { exit_code: 1, stderr: "flatten: can't use the photo: {reason}\n" }
+}
+
+test "a raw photo whose header ends in CR LF is refused, and no folder is made" with scenarios {
+  photo = each(
+    "P6\r\n2 1\r\n255\r\nzA zA ",
+    "P5\r\n2 1\r\n255\r\nAz",
+    "P6\n1 1\n255\r\nAz",
+    "P5 2 1 255# scan\r\nA\n",
+  )
+  scenarios.run(main, autostart: false, files: [("photo", photo)], () => {
+    expect run_command("photo out") == cr_lf_refusal()
+    expect run_command("- out", input: photo) == cr_lf_refusal()
+    expect not main_host().run_function(() => io.exists("out"))
+  })
+}
+
+test "a header that's wrong in another way too is refused for that" with scenarios {
+  scenarios.run(main, autostart: false, files: [("photo", "P5\r\n1 1\r\n65535\r\nAz")], () => {
+    reason = "its maximum value has to be 255, which is 8 bits for each sample"
+    expect run_command("photo out")
+      == CommandResult { exit_code: 1, stderr: "flatten: can't use the photo: {reason}\n" }
+  })
+}
+
+test "a photo with CR LF anywhere else gives the same files as one without" with scenarios {
+  (photo, plain) = each(
+    ("P6\r\n2 1\r\n255\rz\r\nz\r\n", "P3 2 1 255 122 13 10 122 13 10"),
+    ("P5 2 1 255\n\r\n", "P2 2 1 255 13 10"),
+    ("P2\r\n2 1\r\n255\r\n200 20", "P2 2 1 255 200 20"),
+  )
+  scenarios.run(main, autostart: false, files: [("photo", photo)], () => {
+    expect run_command("photo out") == CommandResult {}
+    expect run_command("- plain", input: plain) == CommandResult {}
+    expect files_in("out") == files_in("plain")
+  })
+}
+
 // A sound photo with no comments, in the format that has this number.
 fn gray_photo(format: Int, width: Int, height: Int) -> List<u8> {
   sample = if format is 2 | 3 { "200 " } else { "a" }
