@@ -71,6 +71,10 @@ fn main() -> u8 {
     }
   }
 
+  // A damaged photo ends the run before any folder is opened or made.
+  claim before io.Folder.open_or_create(_) { Photo.open returned _ }
+  claim if Photo.open failed netpbm.Problem(_) { result == 1 }
+
   // It opens just one folder.
   claim io.Folder.open_or_create.calls.size <= 1
 

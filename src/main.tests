@@ -223,6 +223,35 @@ test "a raw photo whose header ends in CR LF is refused, and no folder is made" 
   })
 }
 
+// The reader looks at the first 4,096 bytes, and then at four times as many.
+test "CR LF is noticed wherever the header ends, and earlier files stay" with scenarios {
+  (magic, cut) = (each("P5 3", "P6 1"), each(4096, 16_384))
+  with_tool(() => {
+    expect run_command("solid.ppm out -p 1") == CommandResult {}
+    earlier = files_in("out")
+    for cr_at in cut - 2..=cut + 1 {
+      for pixels in ["", "ab", "abc", "abcd"] {
+        photo = "{magic} 1 255#".pad_end(cr_at) + "\r\n{pixels}"
+        write_file("photo", photo)
+        expect run_command("photo out") == cr_lf_refusal()
+        expect run_command("- out", input: photo) == cr_lf_refusal()
+      }
+    }
+
+    expect files_in("out") == earlier
+  })
+}
+
+test "a stream whose header ends in CR LF is refused without waiting for its pixels"
+    with scenarios {
+  scenarios.run(main, autostart: false, () => {
+    run = start_command("- out")
+    run.type_bytes("P{each(5, 6)} 65535 65535 255\r\n".pad_end(4096))
+    expect run.wait_for_exit(1m) == 1
+    expect run.stderr() == cr_lf_refusal().stderr
+  })
+}
+
 test "a header that's wrong in another way too is refused for that" with scenarios {
   scenarios.run(main, autostart: false, files: [("photo", "P5\r\n1 1\r\n65535\r\nAz")], () => {
     reason = "its maximum value has to be 255, which is 8 bits for each sample"

@@ -49,6 +49,21 @@ test "what's written reads back the same, unless it's cut short" (
   expect decoded(file[..Int(cut) % file.size]) fails _
 }
 
+test "whatever its line ends and pixels, a raw picture never reads back as another" (
+  first: u8,
+  last: u8,
+) {
+  (magic, width, repeats) = each(("P6", 1, 1), ("P5", 3, 3))
+  (end, comment) = (each("\n", "\r", "\r\n"), each("", "#a"))
+  samples: List<u8> = [each(first, '\n', '\r'), '\n', each(last, ' ')]
+  file = concat(["{magic}{end}{width} 1{end}255{comment}{end}", samples, each("", end)])
+  if end == "\r\n" or (end == "\r" and samples[0] == '\n') {
+    expect decoded(file) fails :cr_lf_header
+  } else {
+    expect decoded(file).samples == samples.flat_map(sample => List.filled(repeats, sample))
+  }
+}
+
 // However much of the file is seen, a layout that's given is the one that decoding would find.
 test "only a sound raw PPM is read in place" {
   file = each(
@@ -58,6 +73,9 @@ test "only a sound raw PPM is read in place" {
     "P6 1 1 255#abc",
     "P5 3 1 255 abc",
     "P6 1 1 255 ab",
+    "P6 1 1 255\rabc",
+    "P6 1 1 255\r\nab",
+    "P6 1 1 255#a\r\nab",
   )
   for seen in 0..=file.size {
     if raw_layout(file.bytes[..seen], file.size) is some(layout) {

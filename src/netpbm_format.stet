@@ -8,8 +8,15 @@ pub spec fn is_sound(file: [u8]) -> Bool {
     and if is_text(file) {
       are_text_samples(after_header(file), count)
     } else {
-      are_raw_samples(after_comment(after_header(file)), count)
+      not has_cr_lf_header(file) and are_raw_samples(after_comment(after_header(file)), count)
     }
+}
+
+// Whether a raw picture's header is otherwise sound, but the blank that ends it is a CR, and an LF
+// comes next. Nothing can tell whether that LF is a sample.
+pub spec fn has_cr_lf_header(file: [u8]) -> Bool {
+  rest = after_comment(after_header(file))
+  has_sound_header(file) and not is_text(file) and rest.get(0) == '\r' and rest.get(1) == '\n'
 }
 
 spec fn sample_count(file: [u8]) -> Int {

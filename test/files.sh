@@ -36,6 +36,22 @@ diff -r named real
 cmp solid.ppm named/flat.ppm
 expect_refusal real/flat.ppm linked
 
+# With a comment of 4,084 spaces, the CR is the last byte of the first 4,096.
+expect_cr_lf() {
+  code=0
+  "$PROGRAM" "$1" named 2> err || code=$?
+  test "$code" = 1
+  grep -q 'its header ends in CR LF' err
+}
+
+for spaces in 1 4083 4084 4085 100000; do
+  printf "P6 1 1 255#%${spaces}s\r\nab" '' > windows.ppm
+  expect_cr_lf windows.ppm
+  expect_cr_lf - < windows.ppm
+  cat windows.ppm | expect_cr_lf -
+done
+diff -r named piped
+
 # These files have no blocks on the disk after their start, and are far larger than memory.
 expect_damage() {
   printf "$1" > huge
@@ -54,6 +70,7 @@ expect_damage 'not a picture' "isn't a PPM or PGM picture"
 expect_damage 'P6 2 ' 'its header needs'
 expect_damage 'P6 70000 2 255 ' 'from 1 to 65535'
 expect_damage 'P6 2 2 65535 ' 'has to be 255'
+expect_damage 'P6 65535 65535 255\r\n' 'ends in CR LF'
 expect_damage 'P6 900 900 255 ' 'more after its last pixel'
 expect_damage 'P5 900 900 255 ' 'more after its last pixel'
 expect_damage 'P3 65535 65535 255 1 2 3 ' "a sample isn't a number"
