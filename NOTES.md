@@ -12,10 +12,6 @@
 - **Does a cache count as storing a point twice?** It's taken not to. Each core adds up its pixels'
   shares in a cache of a fixed size, and lists them until its band has been added to the lattice. So
   neighboring tiles may each hold part of one corner's sum for that long.
-- **Should a raw photo whose header ends in CR LF be refused?** As in Netpbm, the CR ends the header
-  and the LF is the first sample. That leaves a byte over, so such a photo is usually refused. But
-  if its last byte is 9 to 13 or 32, that passes as whitespace, and the colors come out in the wrong
-  channels. Refusing them all would also refuse a few sound files.
 - **Should a text photo have to end in whitespace?** It needn't, so one that's cut inside its very
   last number is accepted, with that sample wrong.
 - **May the photo be a link in the output's folder that leads out of it?** It's refused with exit
@@ -28,11 +24,15 @@
 4. Fine texture is smoothed away, but a strong edge stays sharp and stays where it was.
 5. A damaged picture is refused with a reason. It never crashes the command.
 6. My photograph is never overwritten, and I never get layers of two different runs mixed together.
+7. A raw photo whose header ends in CR LF is always refused, and my earlier files stay as they were.
 
 ## Other rules
 - The smoothed picture is always a raw color PPM, even if the photo was gray or text. The header's
   comments aren't kept.
 - Colors are compared and averaged as they're stored, with no gamma. Brightness is Rec. 601's.
+- A raw header ends in CR LF if the one blank that ends it is a CR and the next byte is an LF, even
+  if that CR ends a comment straight after the 255. That's the reason that's given however many
+  bytes follow, unless the header is wrong in another way too.
 - Anything after the last pixel is refused, including a second picture. Whitespace is allowed
   there, and in a text picture so are comments.
 - A damaged photo is read at most about four times as far as its first damage, so a huge wrong file

@@ -48,6 +48,7 @@ pub fn decode(take file: List<u8>) -> Picture {
     words.text_samples(count)
   } else {
     words.skip_comment()
+    if words.is_at_cr_lf() { fail Problem.cr_lf_header }
     rest_size = words.rest.size
     raw_samples(file, rest_size, count)
   }
@@ -68,7 +69,7 @@ pub spec fn RawLayout.describes(self, file: [u8]) -> Bool {
 
 // Given the start of a file, returns none unless it's a sound raw PPM that ends at its last pixel.
 pub fn raw_layout(prefix: [u8], file_size: Int) -> RawLayout? {
-  claim if result is some(layout) { layout.start <= prefix.size }
+  claim if result is some(layout) { layout.start < prefix.size }
   claim every file: List<u8> {
     if result is some(layout) and prefix.is_prefix_of(file) and file.size == file_size {
       layout.describes(file)
@@ -79,8 +80,8 @@ pub fn raw_layout(prefix: [u8], file_size: Int) -> RawLayout? {
   (format, width, height) = words.header() catch _ { return none }
   words.skip_comment()
 
-  // If nothing's left, the header may go on beyond the prefix.
-  if format is not :raw_color or words.rest.is_empty() { return none }
+  // How the header ends isn't known until its last blank and the next byte are both in the prefix.
+  if format is not :raw_color or words.rest.size < 2 or words.is_at_cr_lf() { return none }
   prove every file: List<u8> {
     if prefix.is_prefix_of(file) { has_same_header(prefix, file) }
   } by {
@@ -111,6 +112,7 @@ pub fn is_damaged_start(start: [u8]) -> Bool {
   if format.is_text { return words.has_bad_text_samples(count) }
 
   words.skip_comment()
+  if words.is_at_cr_lf() { return true }
   words.rest.size > 1 + count and words.rest.skip(1 + count, whitespace) < words.rest.size
 }
 
@@ -167,6 +169,8 @@ fn Words.skip_comment(edit self) {
 
   if @rest.starts_with("#") { @rest = @rest[@rest.find_in_or_end(line_ends)..] }
 }
+
+fn Words.is_at_cr_lf(self) -> Bool { @rest.starts_with("\r\n") }
 
 fn Words.header(edit self) -> (Format, Side, Side) {
   spec file = old @rest

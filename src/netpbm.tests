@@ -84,8 +84,8 @@ test "only a sound raw PPM is read in place" {
     }
   }
 
-  expect raw_layout("P6 2 1 255 ", 17)?.start == 11
-  expect raw_layout("P6 2 1 255 ", each(16, 18)) is none
+  expect raw_layout("P6 2 1 255 a", 17)?.start == 11
+  expect raw_layout("P6 2 1 255 a", each(16, 18)) is none
 }
 
 test "a wrong word in the header is damage, even if the header never ends" {

@@ -80,7 +80,7 @@ fn from_file(take file: io.File) -> Photo {
   }
 
   stat = file.stat()
-  var start = [u8(0); usual_header_size]
+  var start = [u8(0); usual_header_size + 1]  // The layout depends on the byte after the header.
   size = file.read_at(0, edit start)
   if netpbm.raw_layout(start[..size], file.size()) is some(layout) {
     pixels = Pixels.stored(file, layout.start)

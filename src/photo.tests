@@ -21,6 +21,13 @@ test "any rows that are read from a raw file are the file's" {
   }
 }
 
+test "a raw file with the longest usual header is read in place, even if that ends in a CR" {
+  io.save("photo.ppm", "P6 1 1 255#".pad_end(usual_header_size - 1) + each("\nabc", "\rabc"))
+  photo = from_file(io.open("photo.ppm"))
+  expect photo.pixels is :stored(_, _)
+  expect tile.join_band(photo.band(0, 1), 1) == "abc".bytes
+}
+
 test "a photo that changes while it's being read is refused" {
   io.save("photo.ppm", "P6 1 2 255 abcdef")
   photo = from_file(io.open("photo.ppm"))
