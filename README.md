@@ -22,6 +22,17 @@ layer, from `tone-1.pbm`, the darkest. A mask is black where the picture has tha
 It exits with 1 if the photo is damaged or in another format, with 2 for a bad command line or a
 file that can't be read, and with 3 if the output can't be written.
 
+## Limits
+- A raw photo whose header ends in CR LF, a Windows line end, is refused, since the LF could be its
+  first sample. Save it with just an LF after the 255, or as text.
+- A text photo that's cut inside its last number is accepted, with that one sample wrong.
+- A photo that's a link in the output's folder, and leads out of it, is refused with exit code 2.
+  Name it by its real path.
+- A photo that comes through a pipe can't be recognized as one of the output's files, so
+  `cat out/flat.ppm | flatten - out` replaces it. Named, or redirected with `<`, it's refused.
+- Don't change the photo during a run. A raw PPM that changes while it's being read is refused, but
+  that goes by its size and time, so a write through a memory mapping may give a mixed picture.
+
 ## How it works
 Each pass is a bilateral filter on a permutohedral lattice in five dimensions. It spreads the pixels
 onto the corners of their cells, blurs those, and reads the pixels back.
@@ -65,6 +76,9 @@ Noise with a small tolerance as well needs far more, at worst six points for eac
 - A photo is accepted if and only if it's sound, as src/netpbm_format.stet defines that, unless it
   can't be read. Each band that's read has the file's own pixels, whether the photo is held whole or
   read a band at a time, provided that the file doesn't change.
+- A raw photo whose header ends in CR LF is never accepted. Of the photos that are read to their
+  end, just those get that reason. That it's the same when reading stops early is only tested.
+- If the photo is refused as damaged, the run exits with 1, and hasn't opened or made its folder.
 - No bytes can make opening the photo or reading a band panic. Running out of memory isn't counted.
 - Reading only stops early if the photo is damaged. That it does stop soon after any damage, however
   much follows, is only tested.
