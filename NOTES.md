@@ -1,21 +1,7 @@
 # Notes
 
 ## Open questions
-- **What is a "plain pixel grid"?** It's taken to be an 8-bit Netpbm picture, PPM or PGM, as text or
-  as raw bytes. A 16-bit one is refused, since rounding it would change a solid color.
-- **How many tone layers are "a few", and where do they part?** There are four unless the user asks
-  for another number. They divide the range from black to white evenly, except that each cut moves
-  by up to a quarter of a tone to where there are fewest pixels, so that a flat wall stays whole.
-- **Does "a flat hash table" mean just one?** It's taken to mean open addressing. There's one table
-  for each level of the lattice, which is all its points at one height in the picture. So cores can
-  fill them at once and finished ones can be dropped, and a point has only one level.
-- **Does a cache count as storing a point twice?** It's taken not to. Each core adds up its pixels'
-  shares in a cache of a fixed size, and lists them until its band has been added to the lattice. So
-  neighboring tiles may each hold part of one corner's sum for that long.
-- **Should a text photo have to end in whitespace?** It needn't, so one that's cut inside its very
-  last number is accepted, with that sample wrong.
-- **May the photo be a link in the output's folder that leads out of it?** It's refused with exit
-  code 2, and has to be named by its real path. Allowing it means letting the command read any file.
+None.
 
 ## Rules that must always hold
 1. A picture of one solid color comes back unchanged.
@@ -26,7 +12,14 @@
 6. My photograph is never overwritten, and I never get layers of two different runs mixed together.
 7. A raw photo whose header ends in CR LF is always refused, and my earlier files stay as they were.
 
+The owner accepts the exceptions to 5 and 6 that README.md lists under Limits.
+
 ## Other rules
+- The photo is 8-bit Netpbm. A 16-bit one is refused, since rounding it would change a solid color.
+- The layers, four by default, divide the range from black to white evenly, except that each cut
+  moves by up to a quarter of a tone to where there are fewest pixels, so a flat wall stays whole.
+- There's one flat hash table for each level of the lattice, which is all its points at one height
+  in the picture. A core's cache of its pixels' shares doesn't count as storing a point twice.
 - The smoothed picture is always a raw color PPM, even if the photo was gray or text. The header's
   comments aren't kept.
 - Colors are compared and averaged as they're stored, with no gamma. Brightness is Rec. 601's.
@@ -34,7 +27,7 @@
   if that CR ends a comment straight after the 255. That's the reason that's given however many
   bytes follow, unless the header is wrong in another way too.
 - Anything after the last pixel is refused, including a second picture. Whitespace is allowed
-  there, and in a text picture so are comments.
+  there, and in a text picture so are comments. A text picture needn't end in whitespace.
 - A damaged photo is read at most about four times as far as its first damage, so a huge wrong file
   or an endless stream is refused at once. One that's only cut short is read to its end.
 - A tone that no pixel has still gets its layer, which is all white.
@@ -43,6 +36,8 @@
   `tone-8.pbm` and renames its own, and it leaves other files alone. So the disk needs room for both
   runs' files. `flat.ppm` comes last, so if it's missing, the run didn't finish.
 - If one of those names is a link, the link is replaced, and what it leads to is left alone.
+- A photo that's a link leading out of the folder is refused, so that the command needn't be allowed
+  to read any file.
 - If the folder is moved or removed before a run's files are all written, the run fails with exit
   code 3, and an earlier run's files stay. Another folder that has taken its name is left alone.
 - A run that's killed may leave hidden files, and the next run into that folder removes them.
