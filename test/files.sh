@@ -36,7 +36,13 @@ diff -r named real
 cmp solid.ppm named/flat.ppm
 expect_refusal real/flat.ppm linked
 
-# With a comment of 4,084 spaces, the CR is the last byte of the first 4,096.
+# The photo can't be a link that leads out of the folder.
+ln -s ../solid.ppm real/photo.ppm
+code=0
+"$PROGRAM" real/photo.ppm real 2> err || code=$?
+test "$code" = 2
+grep -q 'access is denied' err
+
 expect_cr_lf() {
   code=0
   "$PROGRAM" "$1" named 2> err || code=$?
@@ -44,6 +50,7 @@ expect_cr_lf() {
   grep -q 'its header ends in CR LF' err
 }
 
+# With a comment of 4,084 spaces, the CR is the last byte of the first 4,096.
 for spaces in 1 4083 4084 4085 100000; do
   printf "P6 1 1 255#%${spaces}s\r\nab" '' > windows.ppm
   expect_cr_lf windows.ppm
