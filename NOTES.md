@@ -11,6 +11,10 @@ None.
 5. A damaged picture is refused with a reason. It never crashes the command.
 6. My photograph is never overwritten, and I never get layers of two different runs mixed together.
 7. A raw photo whose header ends in CR LF is always refused, and my earlier files stay as they were.
+8. A stroke is drawn whole or not at all, and there's no ink but the kept strokes'. A solid color has
+   no lines.
+9. Asking for lines never changes the smoothed picture or a tone layer.
+10. The lines and preview in a folder always belong to the layers beside them.
 
 The owner accepts the exceptions to 5 and 6 that README.md lists under Limits.
 
@@ -31,10 +35,16 @@ The owner accepts the exceptions to 5 and 6 that README.md lists under Limits.
 - A damaged photo is read at most about four times as far as its first damage, so a huge wrong file
   or an endless stream is refused at once. One that's only cut short is read to its end.
 - A tone that no pixel has still gets its layer, which is all white.
+- A stroke's length is measured before the pen widens it. Two strokes whose ink runs together are
+  still two.
+- `--edge`, `--shortest` or `--pen` without `--lines` is refused even if it has its default value.
 - The folder is made if it's missing. A run writes its files under hidden names, such as
-  `.flat.ppm.unfinished`. Once they're all on the disk, it removes `flat.ppm` and `tone-1.pbm` to
-  `tone-8.pbm` and renames its own, and it leaves other files alone. So the disk needs room for both
-  runs' files. `flat.ppm` comes last, so if it's missing, the run didn't finish.
+  `.flat.ppm.unfinished`. Once they're all on the disk, it removes `flat.ppm`, `lines.pbm`,
+  `preview.pgm` and `tone-1.pbm` to `tone-8.pbm`, with or without `--lines`, and renames its own. It
+  leaves other files alone. So the disk needs room for both runs' files. `flat.ppm` comes last, so
+  if it's missing, the run didn't finish.
+- The lines and preview are removed before the layers and named after them, so even after a crash
+  they're never there without all their layers.
 - If one of those names is a link, the link is replaced, and what it leads to is left alone.
 - A photo that's a link leading out of the folder is refused, so that the command needn't be allowed
   to read any file.
