@@ -180,6 +180,15 @@ test "an earlier run's extra layers are removed, and other files are kept" with 
   })
 }
 
+test "an earlier run's lines and preview are removed" with scenarios {
+  scenarios.run(main, autostart: false, () => {
+    write_file("out/lines.pbm", "P4")
+    write_file("out/preview.pgm", "P5")
+    expect run_command("- out -l 2", input: solid) == CommandResult {}
+    expect files_in("out").map(file => file.0) == ["flat.ppm", "tone-1.pbm", "tone-2.pbm"]
+  })
+}
+
 test "a raw photo of several bands gives the same from a file as from a pipe" with scenarios {
   photo = "P6 2 150 255 " + "abcabdbbcacc".repeat(75) + each("", "\n")
   scenarios.run(main, autostart: false, files: [("tall.ppm", photo)], () => {
@@ -337,15 +346,27 @@ test "a photo that's rewritten during a run is refused, and nothing is left of t
 }
 
 test "what a killed run left unfinished is removed" with scenarios {
-  drafts = ["out/.flat.ppm.unfinished", "out/.tone-8.pbm.unfinished"]
-  scenarios.run(main, autostart: false, files: [(drafts[0], "P6"), (drafts[1], "P4")], () => {
+  names = ["flat.ppm", "tone-8.pbm", "lines.pbm", "preview.pgm"]
+  drafts = names.map(name => "out/.{name}.unfinished")
+  scenarios.run(main, autostart: false, () => {
+    for draft in drafts { write_file(draft, "P") }
+
     expect run_command("- out", input: solid) == CommandResult {}
     expect drafts.all(draft => read_file(draft) is none)
   })
 }
 
 test "the photo is never replaced or removed" with scenarios {
-  name = each("out/flat.ppm", "out/tone-1.pbm", "out/tone-8.pbm", "out/.flat.ppm.unfinished")
+  name = each(
+    "out/flat.ppm",
+    "out/tone-1.pbm",
+    "out/tone-8.pbm",
+    "out/lines.pbm",
+    "out/preview.pgm",
+    "out/.flat.ppm.unfinished",
+    "out/.lines.pbm.unfinished",
+    "out/.preview.pgm.unfinished",
+  )
   scenarios.run(main, autostart: false, files: [(name, halves)], () => {
     expect run_command("{name} ./out")
       == CommandResult { exit_code: 2, stderr: "flatten: the output would replace the photo\n" }

@@ -110,10 +110,14 @@ fn publish(
   // By then, all of an earlier run's files have gone.
   claim before io.Folder.rename(_, _, _, _, _) {
     is_removed(folder, flat_name)
+      and is_removed(folder, lines_name)
+      and is_removed(folder, preview_name)
       and every tone in 0..tones.max_count { is_removed(folder, layer_name(tone)) }
   }
 
   folder.remove(flat_name)
+  folder.remove(preview_name)
+  folder.remove(lines_name)
   for tone in 0..tones.max_count { folder.remove(layer_name(tone)) }
   for tone in 0..layers.size { put_in_place(folder, layer_name(tone)) }
   put_in_place(folder, flat_name)
@@ -142,12 +146,14 @@ fn remove_drafts(folder: io.Folder) {
 }
 
 const flat_name = "flat.ppm"
+const lines_name = "lines.pbm"
+const preview_name = "preview.pgm"
 
 fn layer_name(tone: Int) -> Text { "tone-{tone + 1}.pbm" }
 
 // Every file that any run may write, with flat.ppm first.
 fn all_names() -> List<Text> {
-  var names: List<Text> = [flat_name]
+  var names: List<Text> = [flat_name, lines_name, preview_name]
   for tone in 0..tones.max_count { names.push(layer_name(tone)) }
   names
 }
