@@ -8,7 +8,8 @@ import ./tones
 // How large a step has to be to make a strong mark. Half as much makes a weak one.
 pub type Edge = Int where 1 <= it <= 255
 
-pub type Mark = blank | weak | strong
+// A mark only becomes `kept` later, once its whole stroke has been seen.
+pub type Mark = blank | weak | strong | kept
 
 // A row's marks depend on this many rows above it, and as many below.
 pub const reach = 2

@@ -1,14 +1,7 @@
 import ./drawings { SmallSide, draw, with_grain }
+import ./mark_letters { spell }
 import ./picture { Color }
 import ./plain_lines { Place, plain_marks }
-
-fn letter(mark: Mark) -> Str {
-  match mark {
-    :blank => "."
-    :weak => "w"
-    :strong => "S"
-  }
-}
 
 // The marks for a line of pixels, which have to be the same whether it's a row or a column.
 fn marks_along(colors: [Color], edge: Edge) -> Text {
@@ -16,7 +9,7 @@ fn marks_along(colors: [Color], edge: Edge) -> Text {
     (draw(colors.size, 1, (x, _) => colors[x]), draw(1, colors.size, (_, y) => colors[y]))
   found = mark_row(row, 0, edge)
   expect List.filled_by(colors.size, y => mark_row(column, y, edge)[0]) == found
-  found.map(mark => letter(mark)).join("")
+  spell(found)
 }
 
 fn marks_of_grays(levels: [u8], edge: Edge) -> Text {

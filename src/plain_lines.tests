@@ -42,3 +42,30 @@ pub fn plain_marks(picture: Picture, edge: Int) -> Map<Place, Bool> {
 
   marks
 }
+
+// The pixels of the strokes that are kept. Each mark starts as a stroke of its own, and two that
+// touch take the lower of their numbers, until none changes.
+pub fn plain_kept(marks: Map<Place, Bool>, shortest: Int) -> Set<Place> {
+  places = marks.keys()
+  var numbers = Map.of_pairs(List.filled_by(places.size, i => (places[i], i))), has_changed = true
+  while has_changed {
+    has_changed = false
+    for (x, y) in places {
+      for near in 0..9 {
+        other = numbers.get((x + near % 3 - 1, y + near / 3 - 1)) else continue
+        edit own = numbers.get((x, y)) else panic("each mark has a number")
+        if other < own { (own, has_changed) = (other, true) }
+      }
+    }
+  }
+
+  var kept = Set<Place>()
+  for _, stroke in places.group_by(place => numbers.get(place) else panic("it has one")) {
+    columns = Set.of(stroke.map(place => place.0))
+    rows = Set.of(stroke.map(place => place.1))
+    is_strong = stroke.any(place => marks.get(place) == true)
+    if is_strong and max(columns.size, rows.size) >= shortest { kept.extend(stroke) }
+  }
+
+  kept
+}
