@@ -69,3 +69,19 @@ pub fn plain_kept(marks: Map<Place, Bool>, shortest: Int) -> Set<Place> {
 
   kept
 }
+
+// The bits of a raw PBM in which each of these pixels has blackened its square.
+pub fn plain_ink(kept: Set<Place>, width: Int, height: Int, pen: Int) -> List<u8> {
+  row_size = (width + 7) / 8
+  var bits = List.filled(row_size * height, u8(0))
+  for (column, row) in kept {
+    (left, top) = (column - (pen - 1) / 2, row - (pen - 1) / 2)
+    for y in max(top, 0)..min(top + pen, height) {
+      for x in max(left, 0)..min(left + pen, width) {
+        bits[y * row_size + x / 8] |= 0x80 >> (x % 8)
+      }
+    }
+  }
+
+  bits
+}

@@ -74,7 +74,7 @@ pub fn Scale.layer(self, levels: [u8], width: Side, tone: u8) -> Layer {
   layer
 }
 
-type Cut = Int where 0 <= it <= 256
+pub type Cut = Int where 0 <= it <= 256
 
 // The darkest level that has this tone or a lighter one.
 fn Scale.first_level(self, tone: Int) -> Cut {
@@ -195,7 +195,7 @@ fn crowding(pixels_at: Histogram, cut: Int) -> Int {
 }
 
 // Sets the bits of the pixels whose levels are from `low` up to `high`.
-simd fn layer_row(levels: [u8], low: Cut, high: Cut) -> List<u8> {
+pub simd fn layer_row(levels: [u8], low: Cut, high: Cut) -> List<u8> {
   claim result.size == row_bytes(levels.size)
   claim every x in 0..levels.size { has_bit(result[x / 8], x % 8) == (low <= levels[x] < high) }
 
