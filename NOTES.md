@@ -38,6 +38,7 @@ The owner accepts the exceptions to 5 and 6 that README.md lists under Limits.
 - A stroke's length is measured before the pen widens it. Two strokes whose ink runs together are
   still two.
 - `--edge`, `--shortest` or `--pen` without `--lines` is refused even if it has its default value.
+  If its value is out of range as well, that's the reason that's given.
 - The folder is made if it's missing. A run writes its files under hidden names, such as
   `.flat.ppm.unfinished`. Once they're all on the disk, it removes `flat.ppm`, `lines.pbm`,
   `preview.pgm` and `tone-1.pbm` to `tone-8.pbm`, with or without `--lines`, and renames its own. It

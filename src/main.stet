@@ -2,12 +2,16 @@
 import cli
 import io
 import ./grid { Grid, Radius, Tolerance }
+import ./lines { Style }
+import ./marks { Edge }
 import ./netpbm
 import ./output
+import ./pen { Pen }
 import ./photo { Photo, Unreadable }
 import ./picture { Side }
 import ./pipeline
 import ./smoother { Passes, Smoother }
+import ./strokes { Length }
 import ./tones
 import ./transcript
 
@@ -19,7 +23,13 @@ data Options {
   tolerance: Tolerance = 20,  // how far apart colors can be and still blend
   passes: Passes = 3,         // how many times to smooth; more is flatter
   layers: tones.Count = 4,    // how many tone layers to write
+  lines: Bool,                // also write lines.pbm, the lines to trace
+  edge: Edge?,                // the contrast that a line needs; by default the tolerance
+  shortest: Length?,          // the shortest line; by default 1/75 of the longer side
+  pen: Pen?,                  // how wide a line is; by default 1/1500 of the longer side
 }
+  where lines or (edge is none and shortest is none and pen is none),
+    "--edge, --shortest and --pen need --lines"
 
 Options is cli.Cli {
   photo as "PHOTO",
@@ -61,9 +71,23 @@ claim never uses transcript.create except [output.save]
 // Texture is as many pixels wide as the camera made it, so the radius grows with the picture.
 fn default_radius(width: Side, height: Side) -> Radius { max(max(width, height) / 150, 3) }
 
+fn default_shortest(width: Side, height: Side) -> Length { max(max(width, height) / 75, 4) }
+
+fn default_pen(width: Side, height: Side) -> Pen { max(max(width, height) / 1500, 1) }
+
+// Returns none unless lines are asked for.
+fn Options.style(self, width: Side, height: Side) -> Style? {
+  if not @lines { return none }
+  Style {
+    edge: @edge else @tolerance,
+    shortest: @shortest else default_shortest(width, height),
+    pen: @pen else default_pen(width, height),
+  }
+}
+
 fn main() -> u8 {
   // Nothing is saved until the photo's file has been found to be out of harm's way.
-  claim before output.save(into, _, _, _, _, _) {
+  claim before output.save(into, _, _, _, _, _, _) {
     any Photo.open(_) returned photo {
       photo.file is not some(file) or any output.would_destroy(folder, checked) returned false {
         folder.name == into.name and checked == file
@@ -101,7 +125,8 @@ fn main() -> u8 {
   (width, height) = (photo.width, photo.height)
   grid = Grid.new(options.radius else default_radius(width, height), options.tolerance)
   passes = Smoother.new(height, grid, options.passes, smoother.best_rows(grid))
-  output.save(folder, path, width, height, options.layers, (draft, edit shades) => {
+  style = options.style(width, height)
+  output.save(folder, path, width, height, options.layers, style, (draft, edit shades) => {
     pipeline.run(photo, passes, draft, edit shades)
   }) catch e {
     return match e {

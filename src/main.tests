@@ -8,6 +8,7 @@ import server/scenarios {
 import ./drawings { SmallSide, draw, roof, with_grain }
 import ./picture { Picture, color_at }
 import ./plain_lattice { plain_smooth }
+import ./plain_lines { plain_lines }
 
 const solid = "P6\n2 2\n255\nabcabcabcabc"
 
@@ -493,4 +494,121 @@ test "the default radius follows the longer side" {
   for (width, height, radius) in [(1, 1, 3), (1200, 2, 8), (2, 6000, 40), (65_535, 1, 436)] {
     expect default_radius(width, height) == radius
   }
+}
+
+test "the shortest stroke and the pen follow the longer side by default" {
+  for (side, shortest, pen) in [
+    (1, 4, 1),
+    (374, 4, 1),
+    (375, 5, 1),
+    (2999, 39, 1),
+    (3000, 40, 2),
+    (65_535, 873, 43),
+  ] {
+    (width, height) = each((side, 1), (1, side))
+    expect default_shortest(width, height) == shortest and default_pen(width, height) == pen
+  }
+}
+
+// A dark wall, and a light one with a speck on it.
+const walls = """
+  P2 8 5 255
+  40 40 40 220 220 220 220 220
+  40 40 40 220 220 220 220 220
+  40 40 40 220 220 220 40 220
+  40 40 40 220 220 220 220 220
+  40 40 40 220 220 220 220 220
+  """
+
+fn with_walls(scene: fn()) {
+  scenarios.run(main, autostart: false, files: [("photo", walls)], scene)
+}
+
+test "an outline is drawn on its darker side, and a speck isn't" with scenarios {
+  with_walls(() => {
+    expect run_command("photo out --lines") == CommandResult {}
+    expect read_file_bytes("out/lines.pbm") == concat(["P4\n8 5\n", [0x20; 5]])
+  })
+}
+
+test "a speck can be kept, and the pen widened" with scenarios {
+  with_walls(() => {
+    expect run_command("photo out --lines --shortest 1 --pen 2") == CommandResult {}
+    expect read_file_bytes("out/lines.pbm") == concat(["P4\n8 5\n", [0x30, 0x30, 0x33, 0x33, 0x30]])
+  })
+}
+
+test "a soft edge gets one line" with scenarios {
+  scenarios.run(
+    main,
+    autostart: false,
+    files: [("photo", "P2 6 1 255\n10 10 40 100 160 190\n")],
+    () => {
+      expect run_command("photo out -t 1 --lines --edge 60 --shortest 1") == CommandResult {}
+      expect read_file_bytes("out/lines.pbm") == concat(["P4\n6 1\n", [0x20]])
+    },
+  )
+}
+
+test "a solid color has no lines" (color: [u8; 3]) with scenarios {
+  with_tool(() => {
+    flatten(draw(3, 2, (_, _) => color), "-p 1 --lines --edge 1 --shortest 1 --pen 64")
+    expect read_file_bytes("out/lines.pbm") == concat(["P4\n3 2\n", [0, 0]])
+  })
+}
+
+test "an option of the lines is refused out of range or without --lines, and no folder is made"
+    with scenarios {
+  (options, named) = each(
+    ("--edge 20", "--lines"),
+    ("--shortest 4", "--lines"),
+    ("--pen 2", "--lines"),
+    ("--lines --edge 0", "--edge"),
+    ("--lines --edge 256", "--edge"),
+    ("--lines --shortest 0", "--shortest"),
+    ("--lines --shortest 65536", "--shortest"),
+    ("--lines --pen 0", "--pen"),
+    ("--lines --pen 65", "--pen"),
+  )
+  with_walls(() => {
+    run = run_command("photo out {options}")
+    expect run.exit_code == 2 and run.stderr.contains(named)
+    expect not main_host().run_function(() => io.exists("out"))
+  })
+}
+
+fn saved_flat(photo: Picture) -> Picture {
+  file = read_file_bytes("out/flat.ppm") else panic("the run wrote it")
+  Picture { ..photo, samples: file.last_items(photo.samples.size) }
+}
+
+// The picture is read back in three bands, and the grain puts marks on both sides of each join.
+test "the lines are the plain version's, of the smoothed picture, with each option" with scenarios {
+  (options, edge, shortest, pen) = each(
+    ("", 20, 4, 1),
+    ("-t 45", 45, 4, 1),
+    ("-t 5 --edge 50 --shortest 1", 50, 1, 1),
+    ("--edge 1 --shortest 1", 1, 1, 1),
+    ("--edge 35 --shortest 9 --pen 4", 35, 9, 4),
+  )
+  photo = with_grain(roof(11, 131), 30)
+  with_tool(() => {
+    flatten(photo, "-p 1 --lines {options}")
+    expected = plain_lines(saved_flat(photo), edge, shortest, pen)
+    expect read_file_bytes("out/lines.pbm") == expected
+
+    // Otherwise this would pass even if the lines went by the photo, or the options were ignored.
+    expect expected != plain_lines(photo, edge, shortest, pen)
+    expect options.is_empty() or expected != plain_lines(saved_flat(photo), 20, 4, 1)
+  })
+}
+
+test "asking for lines changes no other file" with scenarios {
+  photo = with_grain(roof(9, 70), 30)
+  with_tool(() => {
+    flatten(photo, "-l 3")
+    without = files_in("out")
+    flatten(photo, "-l 3 --lines {each("", "--edge 255 --shortest 65535", "--edge 1 --pen 64")}")
+    expect files_in("out").filter(file => file.0 != "lines.pbm") == without
+  })
 }

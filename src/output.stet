@@ -1,8 +1,10 @@
-// The folder that a run writes: flat.ppm, and the layers from tone-1.pbm, which is the darkest.
+// The folder that a run writes: flat.ppm, the layers from tone-1.pbm, which is the darkest, and the
+// lines if they're asked for.
 import cores
 import io
 import system { Stat }
 import tasks
+import ./lines { Style }
 import ./picture { Side }
 import ./shades { Shades, is_mask }
 import ./tones { Count, Scale }
@@ -15,21 +17,22 @@ pub fn would_destroy(folder: io.Folder, file: Stat) -> Bool {
 }
 
 // `fill` adds the smoothed picture's rows to the shades, which write them to the file. `path` is
-// where the folder was when it was opened.
+// where the folder was when it was opened. With no `style`, there are no lines.
 //
 // Each file is written under a hidden name. Once they're all on the disk, an earlier run's files
 // all go, as it may have had more layers, and flat.ppm is the last to get its name. So even after a
-// crash the files are from one run, and if flat.ppm is there, so are all its layers.
+// crash the files are from one run, and if flat.ppm is there, so are all its run's files.
 pub fn save<E>(
   folder: io.Folder,
   path: Path,
   width: Side,
   height: Side,
   count: Count,
+  style: Style?,
   fill: fn(io.File, edit Shades) fails E | io.Error,
 ) {
   claim if succeeds {
-    any publish(into, _, layers, _, _, _) returned _ {
+    any publish(into, _, layers, _, _, _, _) returned _ {
       into.name == folder.name and layers.size == count
     }
   }
@@ -40,10 +43,13 @@ pub fn save<E>(
     var (flat, shades) = Shades.create(folder, draft_name(flat_name), width, height)
     fill(flat, edit shades)
     scale = shades.scale(count)
-    (layers, _) = tasks.all(() => draft_layers(folder, shades, scale), () => flat.sync())
+    ((layers, drawing), _) = tasks.all(
+      () => (draft_layers(folder, shades, scale), draft_drawing(folder, flat, shades, style)),
+      () => flat.sync(),
+    )
     finished = shades.finish(flat)
     check_not_moved(folder, path)
-    publish(folder, finished, layers, width, height, scale)
+    publish(folder, finished, layers, drawing, width, height, scale)
   } catch e {
     // If this fails too, the next run removes them.
     remove_drafts(folder) catch _ {}
@@ -82,10 +88,18 @@ spec fn are_layers(
   }
 }
 
+fn draft_drawing(folder: io.Folder, flat: io.File, shades: Shades, style: Style?) -> Finished? {
+  proved require flat.name == shades.flat.path
+
+  ink = lines.draw(flat, shades, try style)
+  lines.write(folder, draft_name(lines_name), ink, shades.width, shades.height)
+}
+
 fn publish(
   folder: io.Folder,
   flat: Finished,
   layers: [Finished],
+  drawing: Finished?,
   width: Side,
   height: Side,
   scale: Scale,
@@ -99,7 +113,10 @@ fn publish(
     within.name == folder.name
       and into is none
       and from == draft_name(to)
-      and ((to == flat_name and are_layers_named(folder, layers.size))
+      and ((to == flat_name
+          and are_layers_named(folder, layers.size)
+          and (drawing is none or is_named(folder, lines_name)))
+        or (to == lines_name and drawing is not none and are_layers_named(folder, layers.size))
         or any tone in 0..layers.size { to == layer_name(tone) })
   }
 
@@ -120,6 +137,7 @@ fn publish(
   folder.remove(lines_name)
   for tone in 0..tones.max_count { folder.remove(layer_name(tone)) }
   for tone in 0..layers.size { put_in_place(folder, layer_name(tone)) }
+  if drawing is not none { put_in_place(folder, lines_name) }
   put_in_place(folder, flat_name)
 }
 

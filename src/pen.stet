@@ -1,7 +1,6 @@
 // Inks the strokes that are kept. Each of their pixels blackens a square that's centered on it. An
 // even width has its extra column on the right, and its extra row below.
 import parallel
-import cpu/simd512
 import ./marks { Mark }
 import ./picture { Side }
 import ./tones { Layer }
@@ -21,8 +20,6 @@ pub fn ink(marks: [List<Mark>], width: Side, pen: Pen) -> Layer {
 // The marks are spread up and down, and then sideways, so that the work grows with the pen's width
 // and not with its area.
 simd fn ink_row(marks: [List<Mark>], width: Side, y: Int, pen: Pen) -> Layer {
-  simd512.enable()
-
   // This is how far from a pixel a mark can be, on either side, and still ink it.
   (before, after) = (pen / 2, (pen - 1) / 2)
   var columns = List.filled(before + width + after, u8(0))

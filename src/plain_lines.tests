@@ -85,3 +85,9 @@ pub fn plain_ink(kept: Set<Place>, width: Int, height: Int, pen: Int) -> List<u8
 
   bits
 }
+
+// The whole of lines.pbm.
+pub fn plain_lines(flat: Picture, edge: Int, shortest: Int, pen: Int) -> List<u8> {
+  kept = plain_kept(plain_marks(flat, edge), shortest)
+  concat(["P4\n{flat.width} {flat.height}\n", plain_ink(kept, flat.width, flat.height, pen)])
+}

@@ -2,7 +2,7 @@
 // been seen, so this keeps the brightness of each band that has been written.
 import io
 import ./netpbm
-import ./picture { Side }
+import ./picture { Picture, Side }
 import ./tones { Count, Histogram, Scale, has_pixel, rec_601 }
 import ./transcript { Finished, Transcript }
 
@@ -53,6 +53,16 @@ pub fn Shades.add(edit self, file: io.File, samples: [u8]) {
   @rows += samples.size / (3 * @width)
   @bands.push(levels)
   @samples = proof_only(@samples + samples)
+}
+
+// Reads back the rows from `top` up to `end`.
+pub fn Shades.read_rows(self, file: io.File, top: Int, end: Int) -> Picture {
+  require 0 <= top < end <= @rows
+  proved require file.name == @flat.path
+
+  start = netpbm.ppm_header(@width, @height).size + 3 * @width * top
+  samples = @flat.read(file, start, 3 * @width * (end - top))
+  Picture { width: @width, height: end - top, samples }
 }
 
 pub fn Shades.scale(self, count: Count) -> Scale {

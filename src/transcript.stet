@@ -45,6 +45,13 @@ pub fn Transcript.add(edit self, file: io.File, bytes: [u8]) {
   @bytes = proof_only(@bytes + bytes)
 }
 
+// Reads back some of what has been added.
+pub fn Transcript.read(self, file: io.File, at: Size, size: Size) -> List<u8> {
+  proved require file.name == @path
+
+  file.read_exact(at, size) else fail file.error(:changed)
+}
+
 // A file that's all on the disk, and that nothing more can be added to.
 pub type Finished { pub readonly name: ProofOnly<Text>, pub readonly bytes: ProofOnly<List<u8>> }
 
