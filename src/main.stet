@@ -23,7 +23,7 @@ data Options {
   tolerance: Tolerance = 20,  // how far apart colors can be and still blend
   passes: Passes = 3,         // how many times to smooth; more is flatter
   layers: tones.Count = 4,    // how many tone layers to write
-  lines: Bool,                // also write lines.pbm, the lines to trace
+  lines: Bool,                // also write lines.pbm, the lines to trace, and preview.pgm
   edge: Edge?,                // the contrast that a line needs; by default the tolerance
   shortest: Length?,          // the shortest line; by default 1/75 of the longer side
   pen: Pen?,                  // how wide a line is; by default 1/1500 of the longer side

@@ -528,6 +528,11 @@ test "an outline is drawn on its darker side, and a speck isn't" with scenarios 
   with_walls(() => {
     expect run_command("photo out --lines") == CommandResult {}
     expect read_file_bytes("out/lines.pbm") == concat(["P4\n8 5\n", [0x20; 5]])
+
+    row: List<u8> = [64, 64, 0, 255, 255, 255, 255, 255]
+    with_speck: List<u8> = [64, 64, 0, 255, 255, 255, 64, 255]
+    expect read_file_bytes("out/preview.pgm")
+      == concat(["P5\n8 5\n255\n", row, row, with_speck, row, row])
   })
 }
 
@@ -603,12 +608,49 @@ test "the lines are the plain version's, of the smoothed picture, with each opti
   })
 }
 
+test "the preview is black on the lines, and elsewhere has the gray of the pixel's layer"
+    with scenarios {
+  grays: List<u8> = each([64, 255], [64, 127, 191, 255], [64, 91, 118, 145, 173, 200, 227, 255])
+  (width, height) = (each(8, 67), 70)
+  photo =
+    draw(width, height, (x, y) => [u8(if x == y % 9 { 255 - 7 * y / 2 } else { 7 * y / 2 }); 3])
+  with_tool(() => {
+    flatten(photo, "-p 1 -l {grays.size} --lines")
+    row_size = (width + 7) / 8
+    ink = (read_file_bytes("out/lines.pbm") else []).last_items(row_size * height)
+    var expected = "P5\n{width} {height}\n255\n".into_bytes()
+    for pixel, tone in saved_tones(width, height, grays.size) {
+      (x, y) = (pixel % width, pixel / width)
+      is_line = (ink[y * row_size + x / 8] >> (7 - x % 8)) & 1 == 1
+      expected.push(if is_line { 0 } else { grays[tone] })
+    }
+
+    expect read_file_bytes("out/preview.pgm") == expected
+    expect expected.has(0) and grays.all(gray => expected.has(gray))
+  })
+}
+
+test "a preview can't be the photo of its own folder, and a run without lines removes it"
+    with scenarios {
+  with_walls(() => {
+    expect run_command("photo out --lines") == CommandResult {}
+    earlier = files_in("out")
+    expect run_command("out/preview.pgm out")
+      == CommandResult { exit_code: 2, stderr: "flatten: the output would replace the photo\n" }
+    expect files_in("out") == earlier
+
+    expect run_command("photo out") == CommandResult {}
+    run = run_command("out/preview.pgm other")
+    expect run.exit_code == 2 and run.stderr.contains("preview.pgm")
+  })
+}
+
 test "asking for lines changes no other file" with scenarios {
   photo = with_grain(roof(9, 70), 30)
   with_tool(() => {
     flatten(photo, "-l 3")
     without = files_in("out")
     flatten(photo, "-l 3 --lines {each("", "--edge 255 --shortest 65535", "--edge 1 --pen 64")}")
-    expect files_in("out").filter(file => file.0 != "lines.pbm") == without
+    expect files_in("out").filter(file => file.0 is not "lines.pbm" | "preview.pgm") == without
   })
 }

@@ -137,6 +137,9 @@ fn has_hopeless_header_word(start: [u8]) -> Bool {
 // A raw PPM is this header, followed by the picture's samples.
 pub fn ppm_header(width: Side, height: Side) -> Text { "P6\n{width} {height}\n255\n" }
 
+// A raw PGM is this header, followed by each pixel's gray.
+pub fn pgm_header(width: Side, height: Side) -> Text { "P5\n{width} {height}\n255\n" }
+
 // A raw PBM is this header, followed by a bit for each pixel, which is 1 for black.
 pub fn pbm_header(width: Side, height: Side) -> Text { "P4\n{width} {height}\n" }
 

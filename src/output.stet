@@ -1,11 +1,12 @@
 // The folder that a run writes: flat.ppm, the layers from tone-1.pbm, which is the darkest, and the
-// lines if they're asked for.
+// lines and their preview if they're asked for.
 import cores
 import io
 import system { Stat }
 import tasks
 import ./lines { Style }
 import ./picture { Side }
+import ./preview
 import ./shades { Shades, is_mask }
 import ./tones { Count, Scale }
 import ./transcript { Finished }
@@ -44,7 +45,10 @@ pub fn save<E>(
     fill(flat, edit shades)
     scale = shades.scale(count)
     ((layers, drawing), _) = tasks.all(
-      () => (draft_layers(folder, shades, scale), draft_drawing(folder, flat, shades, style)),
+      () => (
+        draft_layers(folder, shades, scale),
+        draft_drawing(folder, flat, shades, scale, style),
+      ),
       () => flat.sync(),
     )
     finished = shades.finish(flat)
@@ -88,18 +92,30 @@ spec fn are_layers(
   }
 }
 
-fn draft_drawing(folder: io.Folder, flat: io.File, shades: Shades, style: Style?) -> Finished? {
+// The drafts that only a run with lines has.
+data Drawing { lines: Finished, preview: Finished }
+
+fn draft_drawing(
+  folder: io.Folder,
+  flat: io.File,
+  shades: Shades,
+  scale: Scale,
+  style: Style?,
+) -> Drawing? {
   proved require flat.name == shades.flat.path
 
   ink = lines.draw(flat, shades, try style)
-  lines.write(folder, draft_name(lines_name), ink, shades.width, shades.height)
+  Drawing {
+    lines: lines.write(folder, draft_name(lines_name), ink, shades.width, shades.height),
+    preview: preview.write(folder, draft_name(preview_name), shades, scale, ink),
+  }
 }
 
 fn publish(
   folder: io.Folder,
   flat: Finished,
   layers: [Finished],
-  drawing: Finished?,
+  drawing: Drawing?,
   width: Side,
   height: Side,
   scale: Scale,
@@ -108,20 +124,24 @@ fn publish(
   proved require flat.name == draft_name(flat_name)
   proved require are_layers(layers, flat.bytes, width, height, scale)
 
-  // Those are the files that get their names, and the picture is the last.
+  // Those are the files that get their names: the layers, then any drawing, and the picture last.
   claim before io.Folder.rename(within, from, to, _, into) {
     within.name == folder.name
       and into is none
       and from == draft_name(to)
       and ((to == flat_name
           and are_layers_named(folder, layers.size)
-          and (drawing is none or is_named(folder, lines_name)))
-        or (to == lines_name and drawing is not none and are_layers_named(folder, layers.size))
+          and (drawing is none or is_drawing_named(folder)))
+        or ((to == lines_name or to == preview_name)
+          and drawing is not none
+          and are_layers_named(folder, layers.size))
         or any tone in 0..layers.size { to == layer_name(tone) })
   }
 
   claim if succeeds {
-    is_named(folder, flat_name) and are_layers_named(folder, layers.size)
+    is_named(folder, flat_name)
+      and are_layers_named(folder, layers.size)
+      and (drawing is none or is_drawing_named(folder))
   }
 
   // By then, all of an earlier run's files have gone.
@@ -137,7 +157,11 @@ fn publish(
   folder.remove(lines_name)
   for tone in 0..tones.max_count { folder.remove(layer_name(tone)) }
   for tone in 0..layers.size { put_in_place(folder, layer_name(tone)) }
-  if drawing is not none { put_in_place(folder, lines_name) }
+  if drawing is not none {
+    put_in_place(folder, lines_name)
+    put_in_place(folder, preview_name)
+  }
+
   put_in_place(folder, flat_name)
 }
 
@@ -151,6 +175,10 @@ spec fn is_named(folder: io.Folder, name: Str) -> Bool {
 
 spec fn are_layers_named(folder: io.Folder, count: Int) -> Bool {
   every tone in 0..count { is_named(folder, layer_name(tone)) }
+}
+
+spec fn is_drawing_named(folder: io.Folder) -> Bool {
+  is_named(folder, lines_name) and is_named(folder, preview_name)
 }
 
 spec fn is_removed(folder: io.Folder, name: Str) -> Bool {

@@ -12,8 +12,8 @@ pub unique type Shades {
   pub readonly height: Side,
   pub readonly flat: Transcript,
   pub readonly samples: ProofOnly<List<u8>> = proof_only([]),
+  pub readonly bands: List<List<u8>> = [],
   rows: Size = 0,
-  bands: List<List<u8>> = [],
   pixels_at: Histogram = [0; 256],
 }
   // What's kept is the brightness of what's in the file.
