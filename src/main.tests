@@ -385,6 +385,12 @@ test "two runs into one folder act as if one came after the other" with scenario
   with_tool(() => check_concurrent("halves.pgm out -l 3 -p 1", "solid.ppm out -l 2 -p 1"))
 }
 
+test "two runs at once never leave one's lines with the other's layers" with scenarios {
+  set_time_limit(120s)
+  other = each("solid.ppm out -l 2 -p 1", "solid.ppm out -l 2 -p 1 --lines")
+  with_tool(() => check_concurrent("halves.pgm out -l 2 -p 1 --lines --shortest 1", other))
+}
+
 fn move_folder(from: Path, to: Path) { main_host().run_function(() => io.rename(from, to)) }
 
 test "a run doesn't publish the picture of another, whose folder has taken its own's place"
@@ -487,6 +493,60 @@ test "whatever fails, the layers are from one run, and flat.ppm has all of its o
     }
 
     if code == 0 { expect flat is not none and layers == new_layers }
+  })
+}
+
+// A drawing has to have all its layers beside it, and flat.ppm all its run's files.
+fn expect_one_run(found: [(Text, List<u8>)], runs: [List<(Text, List<u8>)>]) {
+  named = found.filter(file => not file.0.starts_with("."))
+  whole = runs.first_where(run => named.all(file => run.has(file))) else panic("runs are mixed")
+  if named.any(file => file.0 is "lines.pbm" | "preview.pgm") {
+    expect whole.all(file => named.has(file) or not file.0.starts_with("tone-"))
+  }
+
+  if named.any(file => file.0 == "flat.ppm") { expect named == whole }
+}
+
+// The two runs have no file alike, whichever of them draws lines.
+fn two_runs() -> (Text, Text) {
+  (earlier, later) = each((" --lines", " --lines"), (" --lines", ""), ("", " --lines"))
+  ("solid.ppm out -l 3 -p 1{earlier}", "halves.pgm out -l 2 -p 1{later}")
+}
+
+test "at every moment of a run, the lines and preview belong to the layers beside them"
+    with scenarios {
+  set_time_limit(120s)
+  (earlier, later) = two_runs()
+  with_tool(() => {
+    runs = [earlier, later].map(command => {
+      expect run_command(command) == CommandResult {}
+      files_in("out")
+    })
+
+    for operation in 1..300 {
+      expect run_command(earlier) == CommandResult {}
+      (run, found) =
+        sim.pause_at_file_operation(operation, 1m, () => run_command(later), _ => files_in("out"))
+      expect run == CommandResult {} and files_in("out") == runs[1]
+      expect_one_run(found else return, runs)
+    }
+
+    panic("a run has fewer operations than that")
+  })
+}
+
+test "whatever fails, the lines and preview belong to the layers beside them" with scenarios {
+  set_time_limit(120s)
+  (earlier, later) = two_runs()
+  with_tool(() => {
+    runs = [later, earlier].map(command => {
+      expect run_command(command) == CommandResult {}
+      files_in("out")
+    })
+
+    code = simulate(() => run_command(later).exit_code)
+    expect_one_run(files_in("out"), runs)
+    if code == 0 { expect files_in("out") == runs[0] }
   })
 }
 
