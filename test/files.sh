@@ -36,6 +36,17 @@ diff -r named real
 cmp solid.ppm named/flat.ppm
 expect_refusal real/flat.ppm linked
 
+# The lines and the preview are treated as the layers are.
+ln -s ../solid.ppm real/lines.pbm
+ln -s ../solid.ppm real/preview.pgm
+"$PROGRAM" solid.ppm real --lines
+cmp solid.ppm named/flat.ppm
+printf 'P4\n2 2\n\0\0' | cmp - real/lines.pbm
+printf 'P5\n2 2\n255\n\177\177\177\177' | cmp - real/preview.pgm
+expect_refusal - real < real/preview.pgm
+"$PROGRAM" solid.ppm real
+diff -r named real
+
 # The photo can't be a link that leads out of the folder.
 ln -s ../solid.ppm real/photo.ppm
 code=0

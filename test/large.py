@@ -71,7 +71,81 @@ def any_number_of_cores_gives_the_same_picture():
     assert flatten(301, 700, noise, "-t60", cores=1) == flatten(301, 700, noise, "-t60", cores=4)
 
 
+def trace(rows, *options, cores=None):
+    """Returns the rows of the lines and of the preview, for a gray photo that's already flat."""
+    width, height = len(rows[0]), len(rows)
+    env = dict(os.environ, STET_CORES=str(cores)) if cores else None
+    command = [os.environ["PROGRAM"], "-", "out", "-p1", "--lines", *options]
+    header = b"P5\n%d %d\n255\n" % (width, height)
+    subprocess.run(command, input=header + b"".join(rows), env=env, check=True)
+    bits = read_pixels("out/lines.pbm", b"P4\n%d %d\n" % (width, height))
+    grays = read_pixels("out/preview.pgm", header)
+    row_size = (width + 7) // 8
+    assert len(bits) == row_size * height and len(grays) == width * height
+    lines = [
+        int.from_bytes(bits[at:at + row_size], "big") >> (-width % 8)
+        for at in range(0, len(bits), row_size)
+    ]
+    return lines, [grays[at:at + width] for at in range(0, len(grays), width)]
+
+
+def columns(width, first, end):
+    """A row of the lines, as a number, that's black from column `first` up to `end`."""
+    return ((1 << (end - first)) - 1) << (width - end)
+
+
+def a_large_photo_gets_a_wider_pen_and_loses_longer_specks():
+    """At this size the pen is 4 wide, and the shortest stroke is 80 long."""
+    width, height = 6000, 4000
+    rows = [b"\x28" * 2800 + b"\xdc" * 3200] * height
+    for y, length in [(1000, 79), (2000, 80)]:
+        rows[y] = rows[y][:4000] + b"\x28" * length + rows[y][4000 + length:]
+
+    lines, preview = trace(rows)
+    for y in range(height):
+        wanted = columns(width, 2798, 2802)
+        grays = bytearray(b"\x40" * 2798 + bytes(4) + b"\xff" * 3198)
+        if y == 1000:
+            grays[4000:4079] = b"\x40" * 79
+        if 1999 <= y <= 2002:
+            wanted |= columns(width, 3999, 4082)
+            grays[3999:4082] = bytes(83)
+        assert lines[y] == wanted and preview[y] == grays, y
+
+
+def a_stroke_of_millions_of_pixels_is_drawn_whole():
+    """A faint line winds down the whole picture, and only its very last pixel is strong."""
+    width, height = 6000, 3999
+    wall, faint = b"\xc8", b"\x78"
+    across, right, left = faint * width, wall * (width - 1) + faint, faint + wall * (width - 1)
+    turns = [across, right, right, right, across, left, left, left]
+    rows = [wall * width] + [turns[y % 8] for y in range(height - 2)] + [wall * width]
+    options = "-t1", "--edge", "150", "--pen", "1"
+    assert not any(trace(rows, *options)[0])
+
+    rows[-2] = bytes(1) + faint * (width - 1)
+    lines, _ = trace(rows, *options)
+    for y, row in enumerate(rows):
+        assert lines[y] == int(row.translate(bytes.maketrans(b"\0\x78\xc8", b"110")), 2), y
+
+
+def the_longest_stroke_is_kept_either_way_up():
+    side, options = 65535, ("--shortest", "65535", "--pen", "64")
+    assert trace([bytes(side), b"\xff" * side], *options)[0] == [columns(side, 0, side)] * 2
+    assert trace([b"\xff\0"] * side, *options)[0] == [0b11] * side
+    assert trace([b"\xff\0"] * (side - 1), *options)[0] == [0] * (side - 1)
+
+
+def any_number_of_cores_gives_the_same_lines():
+    noise = [random.randbytes(301) for _ in range(700)]
+    assert trace(noise, "--edge", "220", cores=1) == trace(noise, "--edge", "220", cores=4)
+
+
 solid_colors_are_unchanged()
 solid_colors_are_unchanged_on_any_grid()
 a_large_photo_is_flat_with_a_sharp_edge()
 any_number_of_cores_gives_the_same_picture()
+a_large_photo_gets_a_wider_pen_and_loses_longer_specks()
+a_stroke_of_millions_of_pixels_is_drawn_whole()
+the_longest_stroke_is_kept_either_way_up()
+any_number_of_cores_gives_the_same_lines()
