@@ -2,7 +2,8 @@
 // can't change it, and a run without them keeps nothing for them.
 import io
 import parallel
-import ./marks { Edge, Mark, reach }
+import ./mark_rules
+import ./marks { Edge, Mark, image_of, reach }
 import ./netpbm
 import ./pen { Pen }
 import ./picture { Side }
@@ -17,17 +18,56 @@ pub data Style { edge: Edge, shortest: Length, pen: Pen }
 const band_rows = 64
 
 pub fn draw(flat: io.File, shades: Shades, style: Style) -> Layer {
+  proved require flat.name == shades.flat.path
+
   var rows = find_marks(flat, shades, style.edge)
   strokes.keep(edit rows, shades.width, style.shortest)
   pen.ink(rows, shades.width, style.pen)
 }
 
 fn find_marks(flat: io.File, shades: Shades, edge: Edge) -> List<List<Mark>> {
+  require shades.rows == shades.height
+  proved require flat.name == shades.flat.path
+  claim never uses files except [files.read]
+  claim if succeeds {
+    result.size == shades.height and every row in result { row.size == shades.width }
+  }
+
+  claim if succeeds and shades.reads_back() { shades.image().has_marks(result, edge) }
+
   var rows = List<List<Mark>>()
   while rows.size < shades.height {
+    invariant rows.size <= shades.height and every row in rows { row.size == shades.width }
+    invariant if shades.reads_back() {
+      every y, row in rows { shades.image().has_row(row, y, edge) }
+    }
+
     (top, end) = (rows.size, min(rows.size + band_rows, shades.height))
     first_read = max(top - reach, 0)
     band = shades.read_rows(flat, first_read, min(end + reach, shades.height))
+    prove if shades.reads_back() {
+      every y in top..end {
+        every x in 0..shades.width {
+          image_of(band).mark(x, y - first_read, edge) == shades.image().mark(x, y, edge)
+        }
+      }
+    } by {
+      prove every y in top..end {
+        every x in 0..shades.width {
+          image_of(band).mark(x, y - first_read, edge) == shades.image().mark(x, y, edge)
+        }
+      } by {
+        mark_rules.band_is_enough(
+          shades.image(),
+          image_of(band),
+          first_read,
+          x,
+          y - first_read,
+          edge,
+        )
+      }
+    }
+
     rows.append(
       parallel.filled_by(end - top, y => marks.mark_row(band, top + y - first_read, edge))
     )

@@ -2,6 +2,7 @@
 // largest difference in red, green or blue. Where the steps along a row or a column come to a peak,
 // the darker of that step's two pixels is marked.
 import cpu/simd512
+import ./mark_rules { Image }
 import ./picture { Picture }
 import ./tones
 
@@ -16,6 +17,8 @@ pub const reach = 2
 
 pub simd fn mark_row(picture: Picture, y: Int, edge: Edge) -> List<Mark> {
   require 0 <= y < picture.height
+  claim result.size == picture.width
+  claim every x, mark in result { mark == image_of(picture).mark(x, y, edge) }
 
   simd512.enable()
   width = picture.width
@@ -29,6 +32,15 @@ pub simd fn mark_row(picture: Picture, y: Int, edge: Edge) -> List<Mark> {
   across = concat([[0, 0], steps(row[..3 * width - 3], row[3..]), [0, 0]])
   levels = concat([[0], tones.brightness_levels(row), [0]])
 
+  spec image = image_of(picture)
+  prove every x in 0..width { far_up[x] == image.step(x, y - 2, 0, 1) }
+  prove every x in 0..width { up[x] == image.step(x, y - 1, 0, 1) }
+  prove every x in 0..width { down[x] == image.step(x, y, 0, 1) }
+  prove every x in 0..width { far_down[x] == image.step(x, y + 1, 0, 1) }
+  prove every x in 0..width + 3 { across[x] == image.step(x - 2, y, 1, 0) }
+  prove every x in 0..width { levels[x + 1] == image.level(x, y) }
+  prove every x in 0..width { y == 0 or upper[x] == image.level(x, y - 1) }
+  prove every x in 0..width { y == picture.height - 1 or lower[x] == image.level(x, y + 1) }
   List.filled_by(width, x => {
     in_row = marking_step(
       [across[x], across[x + 1], across[x + 2], across[x + 3]],
@@ -63,4 +75,8 @@ inline fn marking_step(around: [u8; 4], levels: [u8; 3]) -> u8 {
 
 inline fn mark_for(step: u8, edge: u8) -> Mark {
   if step >= edge { :strong } else if step >= edge - edge / 2 { :weak } else { :blank }
+}
+
+pub spec fn image_of(picture: Picture) -> Image {
+  Image { width: picture.width, height: picture.height, samples: picture.samples }
 }

@@ -1,6 +1,8 @@
 // Writes the smoothed picture, and then its layers. Those can't be made until the whole picture has
 // been seen, so this keeps the brightness of each band that has been written.
 import io
+import ./mark_rules { Image }
+import ./marks { image_of }
 import ./netpbm
 import ./picture { Picture, Side }
 import ./tones { Count, Histogram, Scale, has_pixel, rec_601 }
@@ -13,7 +15,7 @@ pub unique type Shades {
   pub readonly flat: Transcript,
   pub readonly samples: ProofOnly<List<u8>> = proof_only([]),
   pub readonly bands: List<List<u8>> = [],
-  rows: Size = 0,
+  pub readonly rows: Size = 0,
   pixels_at: Histogram = [0; 256],
 }
   // What's kept is the brightness of what's in the file.
@@ -59,11 +61,21 @@ pub fn Shades.add(edit self, file: io.File, samples: [u8]) {
 pub fn Shades.read_rows(self, file: io.File, top: Int, end: Int) -> Picture {
   require 0 <= top < end <= @rows
   proved require file.name == @flat.path
+  claim never uses files except [files.read]
+  claim if succeeds { result.width == @width and result.height == end - top }
+  claim if succeeds and @reads_back() { @image().has_band(image_of(result), top) }
 
   start = netpbm.ppm_header(@width, @height).size + 3 * @width * top
   samples = @flat.read(file, start, 3 * @width * (end - top))
   Picture { width: @width, height: end - top, samples }
 }
+
+pub spec fn Shades.image(self) -> Image {
+  Image { width: @width, height: @rows, samples: @samples }
+}
+
+// Whether all that has been read from the file is what was written to it.
+pub spec fn Shades.reads_back(self) -> Bool { io.holds(@flat.path, @flat.bytes) }
 
 pub fn Shades.scale(self, count: Count) -> Scale {
   claim result.count == count

@@ -47,7 +47,10 @@ pub fn Transcript.add(edit self, file: io.File, bytes: [u8]) {
 
 // Reads back some of what has been added.
 pub fn Transcript.read(self, file: io.File, at: Size, size: Size) -> List<u8> {
-  proved require file.name == @path
+  proved require file.name == @path, at + size <= @bytes.size
+  claim never uses files except [files.read]
+  claim if succeeds { result.size == size }
+  claim if succeeds and io.holds(@path, @bytes) { result == @bytes[at..at + size] }
 
   file.read_exact(at, size) else fail file.error(:changed)
 }
