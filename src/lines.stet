@@ -2,14 +2,15 @@
 // can't change it, and a run without them keeps nothing for them.
 import io
 import parallel
-import ./mark_rules
+import ./mark_rules { Image }
 import ./marks { Edge, Mark, image_of, reach }
 import ./netpbm
-import ./pen { Pen }
+import ./pen { Pen, covers }
 import ./picture { Side }
-import ./shades { Shades }
-import ./strokes { Length }
-import ./tones { Layer }
+import ./shades { Shades, pbm_start }
+import ./stroke_rules { is_in_kept_stroke }
+import ./strokes { Length, Pixel }
+import ./tones { Layer, has_pixel }
 import ./transcript { Finished }
 
 pub data Style { edge: Edge, shortest: Length, pen: Pen }
@@ -19,10 +20,44 @@ const band_rows = 64
 
 pub fn draw(flat: io.File, shades: Shades, style: Style) -> Layer {
   proved require flat.name == shades.flat.path
+  claim never uses files except [files.read]
+  claim if succeeds { result.size == (shades.width + 7) / 8 * shades.height }
+  claim if succeeds and shades.reads_back() { are_lines(result, shades.image(), style) }
 
   var rows = find_marks(flat, shades, style.edge)
+  spec found = rows
   strokes.keep(edit rows, shades.width, style.shortest)
-  pen.ink(rows, shades.width, style.pen)
+  ink = pen.ink(rows, shades.width, style.pen)
+  prove is_ink_of(ink, found, shades.width, style)
+  ink
+}
+
+// Whether these are the bits of the picture's lines.
+pub spec fn are_lines(ink: [u8], image: Image, style: Style) -> Bool {
+  opaque
+  any rows: List<List<Mark>> {
+    image.has_marks(rows, style.edge) and is_ink_of(ink, rows, image.width, style)
+  }
+}
+
+// There's ink in the square of each pixel of a kept stroke, and nowhere else.
+spec fn is_ink_of(ink: [u8], rows: [List<Mark>], width: Int, style: Style) -> Bool {
+  every y in 0..rows.size {
+    every x in 0..width {
+      has_pixel(ink, width, x, y) == any pixel: Pixel {
+        is_in_kept_stroke(rows, pixel, style.shortest) and covers(pixel, x, y, style.pen)
+      }
+    }
+  }
+}
+
+pub proof fn a_solid_color_has_no_lines(ink: [u8], image: Image, style: Style, x: Int, y: Int) {
+  require image.is_solid(), are_lines(ink, image, style), image.has(x, y)
+  claim not has_pixel(ink, image.width, x, y)
+
+  prove every pixel: Pixel { image.mark(pixel.x, pixel.y, style.edge) is :blank } by {
+    mark_rules.a_solid_color_has_no_marks(image, pixel.x, pixel.y, style.edge)
+  }
 }
 
 fn find_marks(flat: io.File, shades: Shades, edge: Edge) -> List<List<Mark>> {
@@ -81,6 +116,10 @@ spec fn is_unsorted(row: [Mark], width: Int) -> Bool {
 }
 
 pub fn write(folder: io.Folder, name: Str, ink: Layer, width: Side, height: Side) -> Finished {
+  claim if succeeds {
+    result.name == name and result.bytes == pbm_start(width, height) + ink
+  }
+
   var (file, lines) = transcript.create(folder, name)
   lines.add(file, netpbm.pbm_header(width, height))
   lines.add(file, ink)

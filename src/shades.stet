@@ -165,7 +165,7 @@ pub spec fn is_mask(
 
 pub spec fn ppm_start(width: Side, height: Side) -> [u8] { "P6\n{width} {height}\n255\n".bytes }
 
-spec fn pbm_start(width: Side, height: Side) -> [u8] { "P4\n{width} {height}\n".bytes }
+pub spec fn pbm_start(width: Side, height: Side) -> [u8] { "P4\n{width} {height}\n".bytes }
 
 spec fn are_levels(levels: [u8], samples: [u8]) -> Bool {
   samples.size == 3 * levels.size

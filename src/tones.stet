@@ -237,7 +237,7 @@ inline fn pack_eight(levels: [u8], start: Size, low: Cut, high: Cut) -> u8 {
 
 fn row_bytes(width: Size) -> Size { width.ceil_div(8) }
 
-spec fn has_bit(byte: u8, k: Int) -> Bool { 0 <= k < 8 and (byte >> (7 - k)) & 1 == 1 }
+pub spec fn has_bit(byte: u8, k: Int) -> Bool { 0 <= k < 8 and (byte >> (7 - k)) & 1 == 1 }
 
 // A pixel's brightness, to the nearest level.
 pub spec fn rec_601(samples: [u8], pixel: Int) -> Int {
