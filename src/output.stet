@@ -4,10 +4,11 @@ import cores
 import io
 import system { Stat }
 import tasks
-import ./lines { Style }
+import ./lines { Style, are_lines }
+import ./mark_rules { Image }
 import ./picture { Side }
-import ./preview
-import ./shades { Shades, is_mask }
+import ./preview { is_preview }
+import ./shades { Shades, is_mask, pbm_start, ppm_start }
 import ./tones { Count, Scale }
 import ./transcript { Finished }
 
@@ -33,8 +34,15 @@ pub fn save<E>(
   fill: fn(io.File, edit Shades) fails E | io.Error,
 ) {
   claim if succeeds {
-    any publish(into, _, layers, _, _, _, _) returned _ {
-      into.name == folder.name and layers.size == count
+    any publish(into, _, layers, drawing, _, _, _) returned _ {
+      into.name == folder.name and layers.size == count and (drawing is none) == (style is none)
+    }
+  }
+
+  // The lines were drawn as asked, from the picture that they're published with.
+  claim before publish(_, picture, _, published, _, _, _) {
+    any draft_drawing(_, _, source, _, asked) returned drawn {
+      identical(drawn, published) and asked == style and source.flat.bytes == picture.bytes
     }
   }
 
@@ -103,6 +111,18 @@ fn draft_drawing(
   style: Style?,
 ) -> Drawing? {
   proved require flat.name == shades.flat.path
+  claim if succeeds { (result is none) == (style is none) }
+  claim if succeeds and result is some(drawn) {
+    is_drawing(drawn, shades.flat.bytes, shades.width, shades.height, scale)
+  }
+
+  claim if succeeds and result is some(drawn) and style is some(asked) and shades.reads_back() {
+    are_lines(
+      ink_in(drawn, shades.width, shades.height),
+      image_in(shades.flat.bytes, shades.width, shades.height),
+      asked,
+    )
+  }
 
   ink = lines.draw(flat, shades, try style)
   Drawing {
@@ -110,6 +130,26 @@ fn draft_drawing(
     preview: preview.write(folder, draft_name(preview_name), shades, scale, ink),
   }
 }
+
+// The drafts are a whole PBM of the picture's size, and its ink over that picture's tones.
+spec fn is_drawing(drawing: Drawing, flat: [u8], width: Side, height: Side, scale: Scale) -> Bool {
+  ink = ink_in(drawing, width, height)
+  drawing.lines.name == draft_name(lines_name)
+    and drawing.lines.bytes == pbm_start(width, height) + ink
+    and ink.size == (width + 7) / 8 * height
+    and drawing.preview.name == draft_name(preview_name)
+    and is_preview(drawing.preview.bytes, image_in(flat, width, height), scale, ink)
+}
+
+spec fn ink_in(drawing: Drawing, width: Side, height: Side) -> [u8] {
+  after(pbm_start(width, height), drawing.lines.bytes)
+}
+
+spec fn image_in(flat: [u8], width: Side, height: Side) -> Image {
+  Image { width, height, samples: after(ppm_start(width, height), flat) }
+}
+
+spec fn after(header: [u8], file: [u8]) -> [u8] { file[min(header.size, file.size)..] }
 
 fn publish(
   folder: io.Folder,
@@ -123,6 +163,9 @@ fn publish(
   // Each pixel of flat.ppm is black in the mask of its brightness's tone, and in no other.
   proved require flat.name == draft_name(flat_name)
   proved require are_layers(layers, flat.bytes, width, height, scale)
+
+  // The preview shows the lines beside it, over those same tones.
+  proved require drawing is not some(drawn) or is_drawing(drawn, flat.bytes, width, height, scale)
 
   // Those are the files that get their names: the layers, then any drawing, and the picture last.
   claim before io.Folder.rename(within, from, to, _, into) {
@@ -150,6 +193,15 @@ fn publish(
       and is_removed(folder, lines_name)
       and is_removed(folder, preview_name)
       and every tone in 0..tones.max_count { is_removed(folder, layer_name(tone)) }
+  }
+
+  // Of those, flat.ppm goes first, and no layer goes while its lines or preview are still there.
+  claim before io.Folder.remove(_, removed, _) {
+    removed == flat_name
+      or (is_removed(folder, flat_name)
+        and (removed == lines_name
+          or removed == preview_name
+          or (is_removed(folder, lines_name) and is_removed(folder, preview_name))))
   }
 
   folder.remove(flat_name)

@@ -1,24 +1,67 @@
 // The preview, which shows the lines in black over the tones in gray.
 import io
+import ./mark_rules { Image }
 import ./netpbm
 import ./picture { Side }
 import ./shades { Shades }
-import ./tones { Count, Scale }
+import ./tones { Count, Scale, has_bit, has_pixel, rec_601 }
 import ./transcript { Finished }
 
 // Even the darkest tone is light enough for the lines to show on it.
 const darkest_gray = 64
 
 pub fn write(folder: io.Folder, name: Str, shades: Shades, scale: Scale, ink: [u8]) -> Finished {
+  require shades.rows == shades.height, ink.size == (shades.width + 7) / 8 * shades.height
+  claim if succeeds {
+    result.name == name and is_preview(result.bytes, shades.image(), scale, ink)
+  }
+
   var (file, preview) = transcript.create(folder, name)
   preview.add(file, netpbm.pgm_header(shades.width, shades.height))
   grays = scale.tones.map(tone => gray(tone, scale.count))
   var top = 0
-  for levels in shades.bands {
-    preview.add(file, shade(levels, grays, ink, shades.width, top))
+  spec header = pgm_start(shades.width, shades.height)
+  spec var written: [u8] = []
+  for done, levels in shades.bands {
+    invariant preview.path == file.name and preview.name == name
+    invariant preview.bytes == header + written
+
+    // What's written so far is the preview of the bands so far.
+    invariant is_shaded(
+      written,
+      shades.bands[..done].flat_map(band => band),
+      grays,
+      ink,
+      shades.width,
+      0,
+      top,
+    )
+
+    pixels = shade(levels, grays, ink, shades.width, top)
+    preview.add(file, pixels)
+    proof bands_join(
+      written,
+      shades.bands[..done].flat_map(band => band),
+      top,
+      pixels,
+      levels,
+      levels.size / shades.width,
+      grays,
+      ink,
+      shades.width,
+    )
+    spec written = written + pixels
     top += levels.size / shades.width
   }
 
+  proof bands_make_preview(
+    written,
+    shades.bands.flat_map(band => band),
+    grays,
+    ink,
+    shades.image(),
+    scale,
+  )
   preview.finish(file)
 }
 
@@ -28,8 +71,13 @@ fn gray(tone: u8, count: Count) -> u8 {
 
 // The preview of some whole rows, from row `top` on. `grays` goes by the level of brightness.
 fn shade(levels: [u8], grays: [u8], ink: [u8], width: Side, top: Int) -> List<u8> {
+  require grays.size == 256, levels.size % width == 0, top >= 0
+  claim is_shaded(result, levels, grays, ink, width, top, levels.size / width)
+
   var pixels = List<u8>()
   for y in 0..levels.size / width {
+    invariant is_shaded(pixels, levels[..y * width], grays, ink, width, top, y)
+
     pixels.append(shade_row(levels.chunk(y, width), grays, ink.chunk(top + y, width.ceil_div(8))))
   }
 
@@ -38,10 +86,102 @@ fn shade(levels: [u8], grays: [u8], ink: [u8], width: Side, top: Int) -> List<u8
 
 fn shade_row(levels: [u8], grays: [u8], ink: [u8]) -> List<u8> {
   require grays.size == 256, ink.size == levels.size.ceil_div(8)
+  claim result.size == levels.size
+  claim every x, pixel in result {
+    pixel == if has_bit(ink[x / 8], x % 8) { 0 } else { grays[levels[x]] }
+  }
 
   List.filled_by(levels.size, x => if ink[x / 8] & (0x80 >> (x % 8)) == 0 {
     grays[levels[x]]
   } else {
     0
   })
+}
+
+// Whether this is a whole PGM file of the picture's size, that's black where there's ink and
+// elsewhere has the gray of the pixel's tone.
+pub spec fn is_preview(file: [u8], image: Image, scale: Scale, ink: [u8]) -> Bool {
+  opaque
+  header = pgm_start(image.width, image.height)
+  file.size == header.size + image.height * image.width
+    and file[..header.size] == header
+    and every y in 0..image.height {
+      every x in 0..image.width {
+        tone = Int(scale.tones[image.level(x, y)])
+        file[header.size + y * image.width + x]
+          == if has_pixel(ink, image.width, x, y) { 0 } else { 64 + 191 * tone / (scale.count - 1) }
+      }
+    }
+}
+
+spec fn pgm_start(width: Int, height: Int) -> [u8] { "P5\n{width} {height}\n255\n".bytes }
+
+spec fn is_shaded(
+  pixels: [u8],
+  levels: [u8],
+  grays: [u8],
+  ink: [u8],
+  width: Side,
+  top: Int,
+  rows: Int,
+) -> Bool {
+  rows >= 0
+    and grays.size == 256
+    and levels.size == rows * width
+    and pixels.size == rows * width
+    and every y in 0..rows {
+      every x in 0..width {
+        pixels[y * width + x]
+          == if has_pixel(ink, width, x, top + y) { 0 } else { grays[levels[y * width + x]] }
+      }
+    }
+}
+
+proof fn bands_join(
+  pixels: [u8],
+  levels: [u8],
+  rows: Int,
+  more_pixels: [u8],
+  more_levels: [u8],
+  more_rows: Int,
+  grays: [u8],
+  ink: [u8],
+  width: Side,
+) {
+  require is_shaded(pixels, levels, grays, ink, width, 0, rows)
+  require is_shaded(more_pixels, more_levels, grays, ink, width, rows, more_rows)
+  claim is_shaded(
+    pixels + more_pixels,
+    levels + more_levels,
+    grays,
+    ink,
+    width,
+    0,
+    rows + more_rows,
+  )
+
+  prove every y in rows..rows + more_rows {
+    every x in 0..width {
+      (pixels + more_pixels)[y * width + x] == more_pixels[(y - rows) * width + x]
+        and (levels + more_levels)[y * width + x] == more_levels[(y - rows) * width + x]
+    }
+  }
+}
+
+proof fn bands_make_preview(
+  pixels: [u8],
+  levels: [u8],
+  grays: [u8],
+  ink: [u8],
+  image: Image,
+  scale: Scale,
+) {
+  require 1 <= image.width <= 65_535
+  require is_shaded(pixels, levels, grays, ink, image.width, 0, image.height)
+  require every pixel, level in levels { level == rec_601(image.samples, pixel) }
+  require every level in 0..256 {
+    grays[level] == 64 + 191 * Int(scale.tones[level]) / (scale.count - 1)
+  }
+
+  claim is_preview(pgm_start(image.width, image.height) + pixels, image, scale, ink)
 }
