@@ -65,14 +65,14 @@ fn find_marks(flat: io.File, shades: Shades, edge: Edge) -> List<List<Mark>> {
   proved require flat.name == shades.flat.path
   claim never uses files except [files.read]
   claim if succeeds {
-    result.size == shades.height and every row in result { is_unsorted(row, shades.width) }
+    result.size == shades.height and every row in result { is_unsettled(row, shades.width) }
   }
 
   claim if succeeds and shades.reads_back() { shades.image().has_marks(result, edge) }
 
   var rows = List<List<Mark>>()
   while rows.size < shades.height {
-    invariant rows.size <= shades.height and every row in rows { is_unsorted(row, shades.width) }
+    invariant rows.size <= shades.height and every row in rows { is_unsettled(row, shades.width) }
     invariant if shades.reads_back() {
       every y, row in rows { shades.image().has_row(row, y, edge) }
     }
@@ -111,7 +111,7 @@ fn find_marks(flat: io.File, shades: Shades, edge: Edge) -> List<List<Mark>> {
   rows
 }
 
-spec fn is_unsorted(row: [Mark], width: Int) -> Bool {
+spec fn is_unsettled(row: [Mark], width: Int) -> Bool {
   row.size == width and every mark in row { mark is not :kept }
 }
 

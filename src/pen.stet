@@ -41,7 +41,6 @@ simd fn ink_row(marks: [List<Mark>], width: Side, y: Int, pen: Pen) -> Layer {
   (before, after) = (pen / 2, (pen - 1) / 2)
   var columns = List.filled(before + width + after, u8(0))
   for row in max(y - before, 0)..min(y + after + 1, marks.size) {
-    invariant columns.size == before + width + after
     invariant every at, found in columns {
       (found > 0) == any above in y - before..row { is_kept(marks, at - before, above) }
     }
@@ -51,7 +50,6 @@ simd fn ink_row(marks: [List<Mark>], width: Side, y: Int, pen: Pen) -> Layer {
 
   var inked = List.filled(width, u8(0))
   for shift in 0..pen {
-    invariant inked.size == width
     invariant every x, found in inked {
       (found > 0) == any at in x..x + shift { columns[at] > 0 }
     }
@@ -60,10 +58,6 @@ simd fn ink_row(marks: [List<Mark>], width: Side, y: Int, pen: Pen) -> Layer {
   }
 
   prove every x in 0..width { (inked[x] > 0) == is_inked(marks, x, y, pen) } by {
-    prove every at in x..x + pen {
-      (columns[at] > 0) == any row in y - before..y + after + 1 { is_kept(marks, at - before, row) }
-    }
-
     is_inked_from_nearby(marks, width, x, y, pen)
   }
 

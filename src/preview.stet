@@ -23,7 +23,6 @@ pub fn write(folder: io.Folder, name: Str, shades: Shades, scale: Scale, ink: [u
   spec header = pgm_start(shades.width, shades.height)
   spec var written: [u8] = []
   for done, levels in shades.bands {
-    invariant preview.path == file.name and preview.name == name
     invariant preview.bytes == header + written
 
     // What's written so far is the preview of the bands so far.
@@ -39,17 +38,6 @@ pub fn write(folder: io.Folder, name: Str, shades: Shades, scale: Scale, ink: [u
 
     pixels = shade(levels, grays, ink, shades.width, top)
     preview.add(file, pixels)
-    proof bands_join(
-      written,
-      shades.bands[..done].flat_map(band => band),
-      top,
-      pixels,
-      levels,
-      levels.size / shades.width,
-      grays,
-      ink,
-      shades.width,
-    )
     spec written = written + pixels
     top += levels.size / shades.width
   }
@@ -135,37 +123,6 @@ spec fn is_shaded(
           == if has_pixel(ink, width, x, top + y) { 0 } else { grays[levels[y * width + x]] }
       }
     }
-}
-
-proof fn bands_join(
-  pixels: [u8],
-  levels: [u8],
-  rows: Int,
-  more_pixels: [u8],
-  more_levels: [u8],
-  more_rows: Int,
-  grays: [u8],
-  ink: [u8],
-  width: Side,
-) {
-  require is_shaded(pixels, levels, grays, ink, width, 0, rows)
-  require is_shaded(more_pixels, more_levels, grays, ink, width, rows, more_rows)
-  claim is_shaded(
-    pixels + more_pixels,
-    levels + more_levels,
-    grays,
-    ink,
-    width,
-    0,
-    rows + more_rows,
-  )
-
-  prove every y in rows..rows + more_rows {
-    every x in 0..width {
-      (pixels + more_pixels)[y * width + x] == more_pixels[(y - rows) * width + x]
-        and (levels + more_levels)[y * width + x] == more_levels[(y - rows) * width + x]
-    }
-  }
 }
 
 proof fn bands_make_preview(

@@ -70,8 +70,6 @@ pub proof fn a_stroke_is_kept_whole(
     prove every i in 0..other.size { stroke.has(other[i]) == stroke.has(other[0]) } by {
       all_or_none(marks, stroke, other, i)
     }
-
-    prove every member in other { stroke.has(member) }
   }
 }
 

@@ -23,15 +23,11 @@ pub fn keep(edit marks: [List<Mark>], width: Side, shortest: Length) {
   spec found = marks
   var stroke = List<Pixel>()
   for y in 0..marks.size {
-    invariant marks.size == found.size
-      and is_grid(marks, width)
-      and is_partly_sorted(found, marks, shortest)
+    // Strokes are settled whole, and each one that has a strong mark above this row has been.
+    invariant is_partly_settled(found, marks, shortest)
     invariant every pixel: Pixel { pixel.y >= y or mark_at(marks, pixel) is not :strong }
 
     for x in 0..width {
-      invariant marks.size == found.size
-        and is_grid(marks, width)
-        and is_partly_sorted(found, marks, shortest)
       invariant every pixel: Pixel {
         pixel.y > y or (pixel.y == y and pixel.x >= x) or mark_at(marks, pixel) is not :strong
       }
@@ -41,11 +37,11 @@ pub fn keep(edit marks: [List<Mark>], width: Side, shortest: Length) {
       lift(edit marks, width, Pixel { x: u16(x), y: u16(y) }, edit stroke)
       if length(stroke) >= shortest { put_back(edit marks, width, stroke) }
 
-      proof sorts_one_more(found, before, marks, stroke, shortest)
+      proof settles_one_more(found, before, marks, stroke, shortest)
     }
   }
 
-  proof sorts_all(found, marks, shortest)
+  proof settles_all(found, marks, shortest)
 }
 
 // Rubs out the stroke that has this pixel, and lists it. A stroke can wind over the whole picture,
@@ -62,23 +58,12 @@ fn lift(edit marks: [List<Mark>], width: Side, start: Pixel, edit stroke: List<P
   marks[start.y][start.x] = :blank
   var done = 0
   while done < stroke.size {
-    invariant 0 <= done <= stroke.size and stroke.has(start)
-    invariant marks.size == found.size and is_grid(marks, width)
     invariant is_lifting(found, marks, stroke, done)
 
     spec center = stroke[done]
     (column, row) = (Int(stroke[done].x), Int(stroke[done].y))
     for y in max(row - 1, 0)..min(row + 2, marks.size) {
-      invariant done < stroke.size and stroke[done] == center and stroke.has(start)
-      invariant marks.size == found.size and is_grid(marks, width)
-      invariant is_lifting(found, marks, stroke, done)
-      invariant every near: Pixel {
-        not (touches(center, near) and near.y < y and is_marked(marks, near))
-      }
-
       for x in max(column - 1, 0)..min(column + 2, width) {
-        invariant done < stroke.size and stroke[done] == center and stroke.has(start)
-        invariant marks.size == found.size and is_grid(marks, width)
         invariant is_lifting(found, marks, stroke, done)
         invariant every near: Pixel {
           not (touches(center, near)
@@ -103,12 +88,7 @@ fn put_back(edit marks: [List<Mark>], width: Side, stroke: [Pixel]) {
   claim marks.size == (old marks).size and is_grid(marks, width)
   claim is_changed(old marks, marks, stroke, :kept)
 
-  for done, pixel in stroke {
-    invariant marks.size == (old marks).size and is_grid(marks, width)
-    invariant is_changed(old marks, marks, stroke[..done], :kept)
-
-    marks[pixel.y][pixel.x] = :kept
-  }
+  for pixel in stroke { marks[pixel.y][pixel.x] = :kept }
 }
 
 fn length(stroke: [Pixel]) -> Int {
@@ -149,7 +129,7 @@ spec fn is_lifting(found: [List<Mark>], marks: [List<Mark>], stroke: [Pixel], do
 }
 
 // Some whole strokes have been rightly kept or rubbed out, and the rest are as they were found.
-spec fn is_partly_sorted(found: [List<Mark>], marks: [List<Mark>], shortest: Int) -> Bool {
+spec fn is_partly_settled(found: [List<Mark>], marks: [List<Mark>], shortest: Int) -> Bool {
   every pixel: Pixel {
     if is_marked(found, pixel) and not is_marked(marks, pixel) {
       (mark_at(marks, pixel) is :kept) == is_in_kept_stroke(found, pixel, shortest)
@@ -160,18 +140,19 @@ spec fn is_partly_sorted(found: [List<Mark>], marks: [List<Mark>], shortest: Int
   }
 }
 
-proof fn sorts_one_more(
+proof fn settles_one_more(
   found: [List<Mark>],
   before: [List<Mark>],
   after: [List<Mark>],
   stroke: [Pixel],
   shortest: Int,
 ) {
-  require is_partly_sorted(found, before, shortest), is_stroke(before, stroke)
+  require is_partly_settled(found, before, shortest), is_stroke(before, stroke)
   require any pixel in stroke { mark_at(before, pixel) is :strong }
   require is_changed(before, after, stroke, if spans(stroke, shortest) { :kept } else { :blank })
-  claim is_partly_sorted(found, after, shortest)
+  claim is_partly_settled(found, after, shortest)
 
+  // No settled stroke touches it, so it was a whole stroke from the start.
   prove is_stroke(found, stroke)
   prove every pixel in stroke {
     is_in_kept_stroke(found, pixel, shortest) == spans(stroke, shortest)
@@ -181,8 +162,8 @@ proof fn sorts_one_more(
 }
 
 // Once no strong mark is left, no stroke that's left is worth keeping.
-proof fn sorts_all(found: [List<Mark>], marks: [List<Mark>], shortest: Int) {
-  require is_partly_sorted(found, marks, shortest)
+proof fn settles_all(found: [List<Mark>], marks: [List<Mark>], shortest: Int) {
+  require is_partly_settled(found, marks, shortest)
   require every pixel: Pixel { mark_at(marks, pixel) is not :strong }
   claim every pixel: Pixel {
     (mark_at(marks, pixel) is :kept) == is_in_kept_stroke(found, pixel, shortest)
@@ -192,29 +173,5 @@ proof fn sorts_all(found: [List<Mark>], marks: [List<Mark>], shortest: Int) {
     if is_stroke(found, stroke) {
       every at in 0..stroke.size { is_marked(marks, stroke[at]) == is_marked(marks, stroke[0]) }
     }
-  } by {
-    prove every at in 0..stroke.size {
-      is_marked(marks, stroke[at]) == is_marked(marks, stroke[0])
-    } by {
-      is_left_whole(found, marks, shortest, stroke, at)
-    }
-  }
-}
-
-proof fn is_left_whole(
-  found: [List<Mark>],
-  marks: [List<Mark>],
-  shortest: Int,
-  stroke: [Pixel],
-  at: Int,
-) {
-  require is_partly_sorted(found, marks, shortest), is_stroke(found, stroke), 0 <= at < stroke.size
-  claim is_marked(marks, stroke[at]) == is_marked(marks, stroke[0])
-  decreases at
-
-  prove every earlier in 0..at {
-    is_marked(marks, stroke[earlier]) == is_marked(marks, stroke[0])
-  } by {
-    is_left_whole(found, marks, shortest, stroke, earlier)
   }
 }
