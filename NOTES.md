@@ -11,8 +11,8 @@ None.
 5. A damaged picture is refused with a reason. It never crashes the command.
 6. My photograph is never overwritten, and I never get layers of two different runs mixed together.
 7. A raw photo whose header ends in CR LF is always refused, and my earlier files stay as they were.
-8. A stroke is drawn whole or not at all, and there's no ink but the kept strokes'. A solid color has
-   no lines.
+8. A stroke is drawn whole or not at all, and there's no ink but the kept strokes'. A solid color
+   has no lines.
 9. Asking for lines never changes the smoothed picture or a tone layer.
 10. The lines and preview in a folder always belong to the layers beside them.
 

@@ -1,12 +1,13 @@
 # flatten
 
 Smooths a reference photograph into flat areas with crisp edges, for tracing, and divides it into a
-few tone layers.
+few tone layers. It can also draw the lines to trace.
 
     stet build -o tmp/flatten
     printf 'P2 8 1 255  56 66 56 58  200 204 200 204' > tmp/photo.pgm
     tmp/flatten tmp/photo.pgm tmp/traced
     tmp/flatten - tmp/traced --radius 12 --layers 3 < tmp/photo.pgm
+    tmp/flatten tmp/photo.pgm tmp/traced --lines --shortest 1
 
 The photo is an 8-bit PPM or PGM, raw or text, of up to 65,535 pixels a side. Most picture editors
 export those. The folder gets `flat.ppm`, the smoothed picture, and a black-and-white mask for each
@@ -18,9 +19,38 @@ layer, from `tone-1.pbm`, the darkest. A mask is black where the picture has tha
 | `-t`, `--tolerance` | 20 | How far apart colors can be and still blend, from 1 to 255. Raise it if texture remains, and lower it if edges fade |
 | `-p`, `--passes` | 3 | How many times to smooth. More is flatter |
 | `-l`, `--layers` | 4 | How many tone layers to write, from 2 to 8 |
+| `--lines` | Off | Whether to write `lines.pbm` and `preview.pgm` too |
+| `--edge` | The tolerance | How far apart colors have to be to start a line, from 1 to 255 |
+| `--shortest` | 1/75 of the longer side, and at least 4 | The shortest line that's kept, from 1 to 65,535 pixels |
+| `--pen` | 1/1,500 of the longer side, and at least 1 | How wide a line is, from 1 to 64 pixels |
+
+The last three need `--lines`. The defaults are rounded down.
 
 It exits with 1 if the photo is damaged or in another format, with 2 for a bad command line or a
 file that can't be read, and with 3 if the output can't be written.
+
+## The lines
+`lines.pbm` is black on the lines, and `preview.pgm` shows them in black over the tones, which run
+evenly from gray 64 to white. Every run removes an earlier run's two, even without `--lines`.
+
+- **Too many lines?** Raise `--shortest` to lose specks and short scraps, or `--edge` to lose faint
+  outlines. If bricks or leaves are still drawn, smooth them away with a higher `--tolerance`, which
+  raises the default `--edge` too, or with a larger `--radius` or more `--passes`.
+- **Too few?** Lower `--edge` for faint outlines, or `--shortest` for small things. If an outline
+  has been smoothed out of `flat.ppm`, lower `--tolerance`.
+
+The lines go by the colors of `flat.ppm`, so they also part two areas of one tone.
+1. **Steps.** The step between two pixels that are side by side, or one above the other, is their
+   largest difference in red, green or blue. Steps beyond the border are 0.
+2. **Marks.** Along each row from the left, and each column from the top, a step makes a mark if
+   it's greater than the step before it, no less than the one after, and at least half of `--edge`,
+   unrounded. The mark goes on the darker of its two pixels, by whole-number brightness, or on the
+   left or upper one in a tie. A pixel is strong if a step that marked it is at least `--edge`.
+3. **Strokes.** Marks that touch, even at a corner, are one stroke. It's kept if it has a strong
+   pixel, and spans at least `--shortest` columns or that many rows.
+4. **The pen.** Each pixel of a kept stroke blackens a square, `--pen` wide, that's centered on it
+   and cut off at the border. An even width has its extra column on the right, and its extra row
+   below.
 
 ## Limits
 - A raw photo whose header ends in CR LF, a Windows line end, is refused, since the LF could be its
@@ -46,8 +76,10 @@ onto the corners of their cells, blurs those, and reads the pixels back.
 | src/pixel_splat.stet, src/pixel_slice.stet | The loops for busy areas, sixteen pixels at a time |
 | src/cell_splat.stet, src/cell_slice.stet | The loops for flat areas, which give the same answer with less work for each pixel |
 | src/tones.stet, src/shades.stet | Make the layers from the picture as it's written |
+| src/lines.stet, src/marks.stet, src/strokes.stet, src/pen.stet | Read the finished picture back a band at a time, and draw its lines |
+| src/preview.stet | Lays the lines over the tones |
 | src/transcript.stet, src/output.stet | Write the files, and put them in place |
-| src/netpbm_format.stet, src/corners.stet, src/tag_proofs.stet, src/moment_limits.stet | Definitions and lemmas for the proofs, which aren't built |
+| src/netpbm_format.stet, src/corners.stet, src/tag_proofs.stet, src/moment_limits.stet, src/mark_rules.stet, src/stroke_rules.stet | Definitions and lemmas for the proofs, which aren't built |
 
 On four cores with AVX-512, a raw 24-megapixel street scene takes about:
 
@@ -62,6 +94,10 @@ held whole, at three bytes a pixel, and while a gray or text one is read, so is 
 radius needs more memory, as more rows are in reach at once: `-r 1000 -t 10` takes 420 MB.
 Noise with a small tolerance as well needs far more, at worst six points for each pixel.
 
+`--lines` adds about a third to such a street's time, and next to nothing to its memory, as the
+smoothing is over by then. It holds one more byte for each pixel, and four for each pixel of the
+largest stroke, so a photo far larger than that takes about twice the memory.
+
 ## What's proved
 **The layers**
 - In the bytes that the command writes, each pixel of `flat.ppm` is black in exactly one mask. That
@@ -71,6 +107,16 @@ Noise with a small tolerance as well needs far more, at worst six points for eac
   fewest pixels is only tested.
 - The proof ends at the calls that write, sync and rename the files. It trusts the disk, and that no
   other program changes them.
+
+**The lines**
+- In the bytes that the command writes, `lines.pbm` is black just where the four rules above say,
+  for the `flat.ppm` beside it. So a stroke is drawn whole or not at all, there's no ink but the
+  kept strokes', and a solid `flat.ppm` has no lines. This trusts that the file reads back as it was
+  written.
+- `preview.pgm` is 0 just where `lines.pbm` is black, and elsewhere has the gray of the pixel's
+  layer. Both have the right headers, and the picture's size.
+- That the options and their defaults reach those rules is only tested. So is that asking for lines
+  leaves `flat.ppm` and the layers as they would have been.
 
 **The photo**
 - A photo is accepted if and only if it's sound, as src/netpbm_format.stet defines that, unless it
@@ -109,6 +155,8 @@ Noise with a small tolerance as well needs far more, at worst six points for eac
 - No file gets its name until it's synced and an earlier run's files have all been removed.
   `flat.ppm` gets its name last, and a run that exits with 0 has named them all, unless it only
   printed its help.
+- An earlier `flat.ppm` is removed first, and its lines and preview before any layer. New ones get
+  their names only after all their layers have.
 
 ## What's checked on every run
 If one of these failed, the run would stop before it replaced any file.
@@ -124,4 +172,5 @@ If one of these failed, the run would stop before it replaced any file.
   lattice has its own axes and units. The whole command is compared with it too, which shows that
   `--radius`, `--tolerance`, `--passes` and their defaults take effect.
 - However tall the picture is, a pass holds only the levels near one band.
-- A crash, a failing disk or two runs at once never leave layers of different runs in one folder.
+- A crash, a failing disk or two runs at once never leave files of different runs in one folder,
+  apart from hidden drafts.

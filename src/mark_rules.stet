@@ -1,4 +1,4 @@
-// Which pixels are marked, in the ticket's terms. This is for proofs, and isn't built.
+// Which pixels are marked, as README.md has it. This is for proofs, and isn't built.
 import ./marks { Mark }
 import ./tones { rec_601 }
 

@@ -1,4 +1,4 @@
-// The drawing as the ticket words it, a pixel at a time. It shares no code with the real one.
+// The drawing as README.md words it, a pixel at a time. It shares no code with the real one.
 import ./picture { Picture }
 
 // A column and a row.

@@ -1,4 +1,4 @@
-// What a stroke is and which are kept, in the ticket's terms. This is for proofs, and isn't built.
+// What a stroke is and which are kept, as README.md has it. This is for proofs, and isn't built.
 import ./marks { Mark }
 import ./strokes { Pixel }
 
