@@ -1,10 +1,13 @@
 # Notes
 
 ## Open questions
-None.
+- **Should `--stretch` change a photo of one solid color?** The ticket's steps would, unless it's a
+  gray: (100, 150, 200) has the points 100 and 200, and would become (0, 128, 255). That breaks rule
+  1, which the ticket doesn't name, so such a photo isn't stretched. If even one pixel differs, the
+  steps apply as written.
 
 ## Rules that must always hold
-1. A picture of one solid color comes back unchanged.
+1. A picture of one solid color comes back unchanged, even with `--stretch`.
 2. Every pixel is in exactly one tone layer, chosen by its smoothed brightness.
 3. The lattice stores only the corners that pixels touch, and none of them twice.
 4. Fine texture is smoothed away, but a strong edge stays sharp and stays where it was.
@@ -15,8 +18,12 @@ None.
    has no lines.
 9. Asking for lines never changes the smoothed picture or a tone layer.
 10. The lines and preview in a folder always belong to the layers beside them.
+11. Stretching never turns the darker of two samples into the lighter.
+12. A photo is stretched alike whether it's raw or text, named or piped.
+13. Without `--stretch`, no sample is stretched.
 
-The owner accepts the exceptions to 5 and 6 that README.md lists under Limits.
+The owner accepts the exceptions to 5 and 6 that README.md lists under Limits. With `--stretch`,
+rule 4 is about the stretched photo, whose grain is stronger and whose extremes are cut off.
 
 ## Other rules
 - The photo is 8-bit Netpbm. A 16-bit one is refused, since rounding it would change a solid color.
@@ -56,4 +63,6 @@ The owner accepts the exceptions to 5 and 6 that README.md lists under Limits.
   be seen if the photo comes through a pipe, but it can if standard input is the file itself.
 - If a raw PPM changes while it's being read, the run is refused with exit code 2, and an earlier
   run's files stay. That goes by its size and time, so it can miss a write through a memory mapping.
+  `--stretch` reads it once to find the points and again to smooth, and a change between the two
+  counts too.
 - A run waits to start smoothing until another into the same folder has ended.
