@@ -177,6 +177,18 @@ pub fn Photo.band(self, y: Place, rows: Size) -> List<Tile> {
   }
 }
 
+// Returns the samples from number `start` up to `end`.
+pub fn Photo.samples(self, start: Size, end: Size) -> List<u8> {
+  require start <= end <= 3 * @width * @height
+
+  match @pixels {
+    :loaded(samples) => copy samples[start..end]
+    :stored(file, first) => @read_unchanged(file, first + start, end - start) catch error {
+      fail Unreadable { error }
+    }
+  }
+}
+
 // Rows from before and after a change would make a picture that never was.
 fn Photo.read_unchanged(self, file: io.File, at: Size, size: Size) -> List<u8> {
   samples = file.read_exact(at, size) else fail file.error(:changed)
