@@ -12,6 +12,7 @@ import ./picture { Side }
 import ./pipeline
 import ./smoother { Passes, Smoother }
 import ./strokes { Length }
+import ./survey
 import ./tones
 import ./transcript
 
@@ -23,6 +24,7 @@ data Options {
   tolerance: Tolerance = 20,  // how far apart colors can be and still blend
   passes: Passes = 3,         // how many times to smooth; more is flatter
   layers: tones.Count = 4,    // how many tone layers to write
+  stretch: Bool,              // first widen the range of a dark or hazy photo
   lines: Bool,                // also write lines.pbm, the lines to trace, and preview.pgm
   edge: Edge?,                // the contrast that a line needs; by default the tolerance
   shortest: Length?,          // the shortest line; by default 1/75 of the longer side
@@ -127,7 +129,8 @@ fn main() -> u8 {
   passes = Smoother.new(height, grid, options.passes, smoother.best_rows(grid))
   style = options.style(width, height)
   output.save(folder, path, width, height, options.layers, style, (draft, edit shades) => {
-    pipeline.run(photo, passes, draft, edit shades)
+    stretch = if options.stretch { survey.find_stretch(photo) } else { none }
+    pipeline.run(photo, stretch, passes, draft, edit shades)
   }) catch e {
     return match e {
       Unreadable(problem) => io.report(2, "flatten: {problem.error}")

@@ -9,6 +9,7 @@ import ./drawings { SmallSide, draw, roof, with_grain }
 import ./picture { Picture, color_at }
 import ./plain_lattice { plain_smooth }
 import ./plain_lines { plain_lines }
+import ./plain_stretch { plain_stretched }
 
 const solid = "P6\n2 2\n255\nabcabcabcabc"
 
@@ -712,5 +713,99 @@ test "asking for lines changes no other file" with scenarios {
     without = files_in("out")
     flatten(photo, "-l 3 --lines {each("", "--edge 255 --shortest 65535", "--edge 1 --pen 64")}")
     expect files_in("out").filter(file => file.0 is not "lines.pbm" | "preview.pgm") == without
+  })
+}
+
+// A text photo that's one row of grays, each of which is repeated some number of times.
+fn gray_row(runs: [(Int, Int)]) -> Text {
+  grays = runs.map(((gray, count)) => "{gray} ".repeat(count)).join("")
+  "P2 {runs.sum(run => run.1)} 1 255\n{grays.trim()}\n"
+}
+
+test "a stretch takes the low point to black and the high point to white" with scenarios {
+  (photo, stretched) = each(
+    ("P2 8 1 255\n20 20 20 20 60 60 60 60\n", gray_row([(0, 4), (255, 4)])),
+    ("P2 3 1 255\n10 11 12\n", "P2 3 1 255 0 128 255"),
+    ("P6 2 1 255\nAKUsi_", "P3 2 1 255 0 51 102 255 204 153"),
+    (gray_row([(0, 1), (40, 99), (80, 99), (255, 1)]), gray_row([(0, 100), (255, 100)])),
+  )
+  scenarios.run(main, autostart: false, files: [("photo", photo)], () => {
+    expect run_command("photo out --stretch") == CommandResult {}
+    expect read_file_bytes("out/flat.ppm") == as_ppm(netpbm.decode(copy stretched.bytes))
+  })
+}
+
+test "a stretch changes nothing if the points are black and white, or are equal" with scenarios {
+  photo = each(gray_row([(0, 1), (40, 99), (80, 98), (255, 1)]), gray_row([(90, 199), (250, 1)]))
+  scenarios.run(main, autostart: false, files: [("photo", photo)], () => {
+    expect run_command("photo out --stretch") == CommandResult {}
+    expect run_command("photo plain") == CommandResult {}
+    expect files_in("out") == files_in("plain")
+  })
+}
+
+test "a solid color comes back unchanged from a stretch" (color: [u8; 3]) with scenarios {
+  photo = draw(3, 2, (_, _) => color)
+  with_tool(() => {
+    flatten(photo, "-p 1 --stretch")
+    expect read_file_bytes("out/flat.ppm") == as_ppm(photo)
+  })
+}
+
+test "a stretch brings out an outline that's too faint for a line" with scenarios {
+  photo = "P2 8 4 255\n" + "30 30 30 30 40 40 40 40 ".repeat(4).trim() + "\n"
+  (option, row) = each(("--stretch ", 0x10), ("", 0))
+  with_tool(() => {
+    expect run_command("- out {option}--lines", input: photo) == CommandResult {}
+    expect read_file_bytes("out/lines.pbm") == concat(["P4\n8 4\n", [u8(row); 4]])
+  })
+}
+
+test "a damaged photo is refused before it's stretched" with scenarios {
+  scenarios.run(main, autostart: false, files: [("photo", "P6 2 1 255\nAKUsi")], () => {
+    expect run_command("photo out --stretch") == CommandResult {
+      exit_code: 1,
+      stderr: "flatten: can't use the photo: it has fewer pixels than its header says\n",
+    }
+
+    expect not main_host().run_function(() => io.exists("out"))
+  })
+}
+
+// The first bands are of one color, which the check on solid colors has to see as it's stretched.
+test "every file is that of the photo as the plain version stretches it" with scenarios {
+  options = each("", "-r 5 -t 35 -p 2 -l 3 --lines")
+  grainy = with_grain(roof(9, 30), 20)
+  photo = draw(9, 130, (x, y) => if y < 100 { [120; 3] } else { color_at(grainy.row(y - 100), x) })
+  with_tool(() => {
+    flatten(plain_stretched(photo), options)
+    expected = files_in("out")
+    flatten(photo, "--stretch {options}")
+    expect files_in("out") == expected
+
+    // Otherwise this would pass even if the option were ignored, or were always on.
+    flatten(photo, options)
+    expect files_in("out") != expected
+  })
+}
+
+fn as_text(samples: [u8]) -> Text { samples.map(sample => "{sample}").join(" ") }
+
+// Of 67 gray pixels, one sample is set aside at each end, which is a third of a pixel.
+test "a photo is stretched alike whether it's raw or text, gray or color, named or piped"
+    with scenarios {
+  grays = List.filled_by(67, i => u8(40 + i * 29 % 67))
+  photo = draw(1, 67, (_, y) => [grays[y]; 3])
+  file = each(
+    "P2 1 67 255 {as_text(grays)}",
+    "P3 1 67 255 {as_text(photo.samples)}",
+    "P5 1 67 255 {grays.utf8_lossy()}",
+    "P6 1 67 255 {photo.samples.utf8_lossy()}",
+  )
+  scenarios.run(main, autostart: false, files: [("photo", file)], () => {
+    flatten(plain_stretched(photo), "-p 1")
+    expect run_command("photo named -p 1 --stretch") == CommandResult {}
+    expect run_command("- piped -p 1 --stretch", input: file) == CommandResult {}
+    expect files_in("named") == files_in("out") and files_in("piped") == files_in("out")
   })
 }

@@ -7,6 +7,7 @@ import ./photo { Photo }
 import ./shades { Shades }
 import ./smoother { Smoother }
 import ./solid { Seen }
+import ./stretch { Stretch }
 import ./tile { Tile }
 
 // The disk is asked to catch up after this many bytes, so that little is left for the final sync.
@@ -14,6 +15,7 @@ const bytes_between_syncs = 8 << 20
 
 // `incoming` has been read and not yet smoothed, and `outgoing` smoothed and not yet written.
 type Pipeline {
+  stretch: Stretch?,
   smoother: Smoother,
   incoming: List<Tile>? = none,
   outgoing: List<Tile>? = none,
@@ -22,11 +24,17 @@ type Pipeline {
   seen: Seen = :nothing,
 }
 
-pub fn run(photo: Photo, take smoother: Smoother, draft: io.File, edit shades: Shades) {
+pub fn run(
+  photo: Photo,
+  stretch: Stretch?,
+  take smoother: Smoother,
+  draft: io.File,
+  edit shades: Shades,
+) {
   proved require draft.name == shades.flat.path
 
   rows_between_syncs = bytes_between_syncs / (3 * photo.width)
-  var pipeline = Pipeline { smoother }
+  var pipeline = Pipeline { stretch, smoother }
   while pipeline.rows_written < photo.height {
     has_written = pipeline.rows_written > 0
     end = min(pipeline.rows_written + rows_between_syncs, photo.height)
@@ -51,6 +59,7 @@ fn Pipeline.step(edit self, photo: Photo, draft: io.File, edit shades: Shades) {
   if finished is some(tiles) { @rows_written += tiles[0].height }
 
   var incoming = @incoming.take()
+  stretch = @stretch
   edit smoother = @smoother
   edit seen = @seen
   (@incoming, @outgoing) = parallel.both_complete(
@@ -62,7 +71,8 @@ fn Pipeline.step(edit self, photo: Photo, draft: io.File, edit shades: Shades) {
       }
 
       if rows == 0 { return none }
-      band = photo.band(y, rows)
+      var band = photo.band(y, rows)
+      if stretch is some(widening) { widening.apply(edit band) }
       seen.add(band)
       band
     },

@@ -1,4 +1,5 @@
 // Stretching as README.md words it. It shares no code with the real one.
+import ./picture { Picture }
 
 // A half is exact in floating point, and `round` takes it up.
 pub fn plain_sample(sample: u8, low: u8, high: u8) -> u8 {
@@ -13,4 +14,9 @@ pub fn plain_points(samples: [u8]) -> (u8, u8)? {
   left = samples.sorted()[set_aside..samples.size - set_aside]
   (low, high) = (try left.min(), try left.max())
   if low == high { none } else { (low, high) }
+}
+
+pub fn plain_stretched(photo: Picture) -> Picture {
+  (low, high) = plain_points(photo.samples) else return photo
+  Picture { ..photo, samples: photo.samples.map(sample => plain_sample(sample, low, high)) }
 }
