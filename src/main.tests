@@ -809,3 +809,51 @@ test "a photo is stretched alike whether it's raw or text, gray or color, named 
     expect files_in("named") == files_in("out") and files_in("piped") == files_in("out")
   })
 }
+
+// One photo's points would give the other's pixels a different gray.
+test "a photo that's rewritten during a run is never stretched by the other's points"
+    with scenarios {
+  set_time_limit(120s)
+  (before, after) = ("P6\n1 2\n255\naaaccc", "P6\n1 2\n255\nbbbddd")
+  stretched = concat(["P6\n1 2\n255\n", [0, 0, 0, 255, 255, 255]])
+  scenarios.run(main, autostart: false, () => {
+    var refusals = 0
+    for operation in 1..200 {
+      write_file("photo.ppm", before)
+      write_file("out/flat.ppm", solid)
+      (run, change) = sim.pause_at_file_operation(
+        operation,
+        1m,
+        () => run_command("photo.ppm out -r 1 -p 1 -l 2 --stretch"),
+        _ => write_file("photo.ppm", after),
+      )
+
+      if change is none { break }
+      if run.exit_code == 0 {
+        expect read_file_bytes("out/flat.ppm") == stretched
+      } else {
+        expect run.exit_code == 2 and run.stderr.contains("changed")
+        expect read_file("out/flat.ppm") == solid
+        refusals += 1
+      }
+
+      expect read_file("out/.flat.ppm.unfinished") is none
+    }
+
+    expect refusals > 0
+  })
+}
+
+test "whatever fails, a run that succeeds has stretched the photo" with scenarios {
+  set_time_limit(120s)
+  scenarios.run(main, autostart: false, files: [("photo", "P6 2 1 255\nAKUsi_")], () => {
+    runs = ["photo out -l 2 -p 1 --stretch", "photo out -l 3 -p 1"].map(command => {
+      expect run_command(command) == CommandResult {}
+      files_in("out")
+    })
+
+    code = simulate(() => run_command("photo out -l 2 -p 1 --stretch").exit_code)
+    expect_one_run(files_in("out"), runs)
+    if code == 0 { expect files_in("out") == runs[0] }
+  })
+}

@@ -1,0 +1,47 @@
+#!/usr/bin/env python3
+"""Stretches 24-megapixel photos, and those with the longest side, with the built program."""
+import os
+import random
+import subprocess
+
+random.seed(1)
+
+
+def flatten(width, height, samples, *options, is_piped=False, cores=None):
+    header = b"P6\n%d %d\n255\n" % (width, height)
+    env = dict(os.environ, STET_CORES=str(cores)) if cores else None
+    command = [os.environ["PROGRAM"], "-" if is_piped else "photo.ppm", "out", "-p1", *options]
+    if not is_piped:
+        with open("photo.ppm", "wb") as file:
+            file.write(header + samples)
+
+    subprocess.run(command, input=header + samples if is_piped else b"", env=env, check=True)
+    with open("out/flat.ppm", "rb") as file:
+        assert file.read(len(header)) == header
+        return file.read()
+
+
+def a_large_photo_is_stretched_as_in_an_editor():
+    """The lamp and the shadow are each just 1/200 of the photo, so the points are 18 and 72."""
+    width, height = 6000, 4000
+    row = bytes([30, 25, 20]) * 2800 + bytes([60, 65, 70]) * 3200
+    street = bytes(sample + random.randint(-2, 2) for sample in row * 40) * 99
+    photo = b"\xfa" * (20 * len(row)) + street + bytes(20 * len(row))
+    levels = bytes(min(max((510 * (level - 18) + 54) // 108, 0), 255) for level in range(256))
+    wanted = flatten(width, height, photo.translate(levels))
+    assert flatten(width, height, photo, "--stretch") == wanted
+    assert flatten(width, height, photo, "--stretch", is_piped=True, cores=1) == wanted
+
+
+def only_a_wholly_solid_color_escapes_a_stretch():
+    for width, height in [(65535, 3), (3, 65535), (6000, 4000)]:
+        solid = bytes([100, 150, 200]) * (width * height)
+        assert flatten(width, height, solid, "--stretch") == solid
+
+        spotted = solid[:-1] + bytes([201])
+        wanted = bytes([0, 128, 255]) * (width * height)
+        assert flatten(width, height, spotted, "--stretch") == wanted
+
+
+a_large_photo_is_stretched_as_in_an_editor()
+only_a_wholly_solid_color_escapes_a_stretch()
