@@ -1,22 +1,59 @@
 // Widens the range of a dark or hazy photo.
-must not panic
-
-import ./grid { batch }
-import ./tile { Tile }
+import ./grid { Colors, batch }
+import ./picture { Side }
+import ./stretch_rules { all_stretched, stretched }
+import ./tile { Tile, is_band }
 
 // The low point becomes black, and the high point white.
 pub data Stretch { low: u8, high: u8 } where low < high
 
 pub fn Stretch.apply(self, edit band: [Tile]) {
-  for edit tile in band { @apply_to_tile(edit tile) }
+  claim never panics
+
+  // Whatever rows the band had, it now has those rows stretched.
+  claim every samples: List<u8>, width: Side, y: Int {
+    if is_band(old band, samples, width, y) {
+      is_band(band, all_stretched(samples, @low, @high), width, y)
+    }
+  }
+
+  for n in 0..band.size {
+    invariant band[n..] == (old band)[n..]
+    invariant every done in 0..n { @turns_tile((old band)[done], band[done]) }
+
+    @apply_to_tile(edit band[n])
+  }
 }
 
 simd fn Stretch.apply_to_tile(self, edit tile: Tile) {
+  claim never panics
+  claim @turns_tile(old tile, tile)
+
   gain = @gain()
-  for edit colors in tile.batches {
-    for c in 0..3 {
-      for i in 0..batch { colors[c][i] = @stretched(colors[c][i], gain) }
-    }
+  for edit colors in tile.batches { colors = @apply_to_batch(colors, gain) }
+}
+
+inline fn Stretch.apply_to_batch(self, colors: Colors, gain: u32) -> Colors {
+  require gain == @gain()
+  claim @turns_batch(colors, result)
+
+  var widened = colors
+  for c in 0..3 {
+    for i in 0..batch { widened[c][i] = @apply_to_sample(colors[c][i], gain) }
+  }
+
+  widened
+}
+
+spec fn Stretch.turns_tile(self, before: Tile, after: Tile) -> Bool {
+  (after.x, after.y, after.width, after.height) == (before.x, before.y, before.width, before.height)
+    and after.batches.size == before.batches.size
+    and every n, colors in after.batches { @turns_batch(before.batches[n], colors) }
+}
+
+spec fn Stretch.turns_batch(self, before: Colors, after: Colors) -> Bool {
+  every c in 0..3 {
+    every i in 0..batch { after[c][i] == stretched(before[c][i], @low, @high) }
   }
 }
 
@@ -26,9 +63,19 @@ const gain_bits = 17
 
 fn Stretch.gain(self) -> u32 { u32((255 << gain_bits).ceil_div(@high - @low)) }
 
-inline fn Stretch.stretched(self, sample: u8, gain: u32) -> u8 {
+inline fn Stretch.apply_to_sample(self, sample: u8, gain: u32) -> u8 {
   require gain == @gain()
+  claim result == stretched(sample, @low, @high)
 
   above_low = u32(min(max(sample, @low), @high) - @low)
-  u8((above_low * gain + (1 << (gain_bits - 1))) >> gain_bits)
+  prove stretched(sample, @low, @high) == stretched(above_low, 0, @high - @low)
+  proof gain_rounds_exactly(above_low, @high - @low, gain)
+  u8((above_low * gain + (1 << (gain_bits - 1))) / (1 << gain_bits))
+}
+
+proof fn gain_rounds_exactly(part: Int, range: Int, gain: Int) {
+  require 0 <= part <= range, 1 <= range <= 255, gain == (255 << gain_bits).ceil_div(range)
+  claim (part * gain + (1 << (gain_bits - 1))) / (1 << gain_bits) == stretched(part, 0, range) by {
+    cases range
+  }
 }
