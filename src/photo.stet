@@ -39,6 +39,15 @@ pub spec fn Photo.still_holds(self, contents: [u8]) -> Bool {
   @pixels is not :stored(file, _) or io.holds(file.name, contents)
 }
 
+// Whether these are the samples of a file that's this photo, and that still holds.
+pub spec fn Photo.has_samples(self, samples: [u8]) -> Bool {
+  samples.size == 3 * @width * @height and any contents: List<u8> {
+    @is_from(contents)
+      and @still_holds(contents)
+      and every i, sample in samples { sample == sample_of(contents, i) }
+  }
+}
+
 // This tells a failure to read the photo's rows from a failure to write the output.
 pub data Unreadable { error: io.Error }
 
@@ -180,6 +189,11 @@ pub fn Photo.band(self, y: Place, rows: Size) -> List<Tile> {
 // Returns the samples from number `start` up to `end`.
 pub fn Photo.samples(self, start: Size, end: Size) -> List<u8> {
   require start <= end <= 3 * @width * @height
+  claim never uses files except [files.read]
+  claim if succeeds { result.size == end - start }
+  claim every all: List<u8> {
+    if succeeds and @has_samples(all) { result == all[start..end] }
+  }
 
   match @pixels {
     :loaded(samples) => copy samples[start..end]
