@@ -101,6 +101,13 @@ fn main() -> u8 {
   claim before io.Folder.open_or_create(_) { Photo.open returned _ }
   claim if Photo.open failed netpbm.Problem(_) { result == 1 }
 
+  // The photo gets the stretch that was found for it if that was asked for, and otherwise none.
+  claim before pipeline.run(smoothed, given, _, _, _) {
+    any cli.read<Options> returned asked {
+      if asked.stretch { survey.find_stretch(smoothed) returned given } else { given is none }
+    }
+  }
+
   // It opens just one folder.
   claim io.Folder.open_or_create.calls.size <= 1
 

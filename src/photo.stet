@@ -48,6 +48,12 @@ pub spec fn Photo.has_samples(self, samples: [u8]) -> Bool {
   }
 }
 
+pub spec fn Photo.rows_in(self, samples: [u8], y: Int, rows: Int) -> [u8] {
+  require 0 <= y, 0 <= rows, y + rows <= @height, samples.size == 3 * @width * @height
+
+  samples[3 * @width * y..3 * @width * y + 3 * @width * rows]
+}
+
 // This tells a failure to read the photo's rows from a failure to write the output.
 pub data Unreadable { error: io.Error }
 
@@ -171,6 +177,10 @@ pub fn Photo.band(self, y: Place, rows: Size) -> List<Tile> {
           and every i, sample in samples { sample == sample_of(contents, 3 * @width * y + i) }
       }
     }
+  }
+
+  claim every all: List<u8> {
+    if succeeds and @has_samples(all) { is_band(result, @rows_in(all, y, rows), @width, y) }
   }
 
   (offset, size) = (3 * @width * y, 3 * @width * rows)

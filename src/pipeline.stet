@@ -3,12 +3,14 @@
 import io
 import parallel
 import tasks
+import ./grid { Place, max_rows }
 import ./photo { Photo }
 import ./shades { Shades }
 import ./smoother { Smoother }
 import ./solid { Seen }
 import ./stretch { Stretch }
-import ./tile { Tile }
+import ./stretch_rules { all_stretched }
+import ./tile { Tile, is_band }
 
 // The disk is asked to catch up after this many bytes, so that little is left for the final sync.
 const bytes_between_syncs = 8 << 20
@@ -71,11 +73,29 @@ fn Pipeline.step(edit self, photo: Photo, draft: io.File, edit shades: Shades) {
       }
 
       if rows == 0 { return none }
-      var band = photo.band(y, rows)
-      if stretch is some(widening) { widening.apply(edit band) }
+      band = read_band(photo, stretch, y, rows)
       seen.add(band)
       band
     },
     () => smoother.step(incoming.take()),
   )
+}
+
+fn read_band(photo: Photo, stretch: Stretch?, y: Place, rows: Size) -> List<Tile> {
+  proved require 1 <= rows <= max_rows, y + rows <= photo.height
+  claim never uses files except [files.read]
+
+  // It has the photo's own rows, which are stretched just if there's a stretch.
+  claim every samples: List<u8>, own: List<u8> {
+    if succeeds and photo.has_samples(samples) and own == photo.rows_in(samples, y, rows) {
+      match stretch {
+        some(given) => is_band(result, all_stretched(own, given.low, given.high), photo.width, y)
+        none => is_band(result, own, photo.width, y)
+      }
+    }
+  }
+
+  var band = photo.band(y, rows)
+  if stretch is some(given) { given.apply(edit band) }
+  band
 }
