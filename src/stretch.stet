@@ -68,7 +68,6 @@ inline fn Stretch.apply_to_sample(self, sample: u8, gain: u32) -> u8 {
   claim result == stretched(sample, @low, @high)
 
   above_low = u32(min(max(sample, @low), @high) - @low)
-  prove stretched(sample, @low, @high) == stretched(above_low, 0, @high - @low)
   proof gain_rounds_exactly(above_low, @high - @low, gain)
   u8((above_low * gain + (1 << (gain_bits - 1))) / (1 << gain_bits))
 }

@@ -29,9 +29,6 @@ proof fn below_is_a_prefix(limit: Int, place: Int, samples: [u8], in_order: [u8]
   require is_permutation(in_order, samples), 0 <= place < in_order.size, is_in_order(in_order)
   claim (place < count_below(samples, limit)) == (in_order[place] < limit)
 
-  permutation_filter(in_order, samples, other => other < limit)
-  permutation_size(in_order.filter(other => other < limit), samples.filter(other => other < limit))
-  prove count_below(samples, limit) == count_below(in_order, limit)
   count_in_order(limit, place, in_order)
 }
 

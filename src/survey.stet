@@ -168,7 +168,6 @@ fn sample_at(counts: Histogram, place: Int) -> u8 {
     if are_counts(counts, samples) and 0 <= place < samples.size { is_at(result, place, samples) }
   } by {
     counts_add_up(counts, samples, result)
-    counts_add_up(counts, samples, result + 1)
   }
 
   var so_far = 0
@@ -188,13 +187,5 @@ proof fn counts_add_up(counts: Histogram, samples: [u8], limit: Int) {
   claim counts[..limit].sum() == count_below(samples, limit)
   claim if limit == 256 { count_below(samples, limit) == samples.size }
 
-  if limit > 0 {
-    counts_add_up(counts, samples, limit - 1)
-    one_more_level(samples, limit - 1)
-  }
-}
-
-proof fn one_more_level(samples: [u8], level: Int) {
-  claim count_below(samples, level + 1)
-    == count_below(samples, level) + samples.count(sample => sample == level)
+  if limit > 0 { counts_add_up(counts, samples, limit - 1) }
 }

@@ -175,7 +175,6 @@ inline fn count_equal(stretch: [u8], level: u8) -> Size {
 
     mask = masks.bitmask_x64(i => stretch[64 * part + i] == level)
     proof ones_are_matches(mask, stretch[64 * part..64 * (part + 1)], level)
-    prove stretch[..64 * (part + 1)] == stretch[..64 * part] + stretch[64 * part..64 * (part + 1)]
     count += mask.count_ones()
   }
 
@@ -192,10 +191,7 @@ proof fn ones_are_matches(mask: u64, levels: [u8], level: u8) {
   claim mask.count_ones() == count_in(levels, level)
 
   shift_drops_one_bit(mask)
-  if levels.size > 0 {
-    ones_are_matches(mask >> 1, levels[1..], level)
-    prove levels == [levels[0]] + levels[1..]
-  }
+  if levels.size > 0 { ones_are_matches(mask >> 1, levels[1..], level) }
 }
 
 proof fn shift_drops_one_bit(mask: u64) {
