@@ -1,13 +1,14 @@
 # flatten
 
 Smooths a reference photograph into flat areas with crisp edges, for tracing, and divides it into a
-few tone layers. It can also draw the lines to trace.
+few tone layers. It can also stretch a dark or hazy photo first, and draw the lines to trace.
 
     stet build -o tmp/flatten
     printf 'P2 8 1 255  56 66 56 58  200 204 200 204' > tmp/photo.pgm
     tmp/flatten tmp/photo.pgm tmp/traced
     tmp/flatten - tmp/traced --radius 12 --layers 3 < tmp/photo.pgm
     tmp/flatten tmp/photo.pgm tmp/traced --lines --shortest 1
+    tmp/flatten tmp/photo.pgm tmp/traced --stretch
 
 The photo is an 8-bit PPM or PGM, raw or text, of up to 65,535 pixels a side. Most picture editors
 export those. The folder gets `flat.ppm`, the smoothed picture, and a black-and-white mask for each
@@ -19,6 +20,7 @@ layer, from `tone-1.pbm`, the darkest. A mask is black where the picture has tha
 | `-t`, `--tolerance` | 20 | How far apart colors can be and still blend, from 1 to 255. Raise it if texture remains, and lower it if edges fade |
 | `-p`, `--passes` | 3 | How many times to smooth. More is flatter |
 | `-l`, `--layers` | 4 | How many tone layers to write, from 2 to 8 |
+| `--stretch` | Off | Whether to widen the photo's range before smoothing |
 | `--lines` | Off | Whether to write `lines.pbm` and `preview.pgm` too |
 | `--edge` | The tolerance | How far apart colors have to be to start a line, from 1 to 255 |
 | `--shortest` | 1/75 of the longer side, and at least 4 | The shortest line that's kept, from 1 to 65,535 pixels |
@@ -28,6 +30,22 @@ The last three need `--lines`. The defaults are rounded down.
 
 It exits with 1 if the photo is damaged or in another format, with 2 for a bad command line or a
 file that can't be read, and with 3 if the output can't be written.
+
+## Stretching
+Use `--stretch` if a dark or hazy photo lands in just one or two tones, or loses its outlines.
+1. All the photo's red, green and blue samples are put together, in order. A gray pixel counts as
+   three.
+2. 1/200 of them are set aside at each end, rounded down, so that a street lamp doesn't decide the
+   range. The smallest sample left is the low point, and the largest is the high point.
+3. If the two are equal, or the photo is all of one color, it isn't stretched. Otherwise a sample v
+   becomes 255(v − low)/(high − low), rounded to the nearest, with halves going up, and kept within
+   0 to 255.
+
+Smoothing, tones and lines then work on the stretched samples, with the same options and defaults.
+
+**Detail beyond the two points is lost,** as in any editor. Every sample below the low point becomes
+0, and every one above the high point 255. Grain is stretched too, so if it remains, raise
+`--tolerance`.
 
 ## The lines
 `lines.pbm` is black on the lines, and `preview.pgm` shows them in black over the tones, which run
@@ -70,6 +88,7 @@ onto the corners of their cells, blurs those, and reads the pixels back.
 | Where | What it does |
 |-|-|
 | src/pipeline.stet, src/smoother.stet | Send the picture through all the passes a band of rows at a time, while the next band is read and the last one written |
+| src/survey.stet, src/stretch.stet | Find the photo's two points, and stretch each band as it's read |
 | src/lattice.stet, src/level.stet | One pass. It keeps only the levels of the lattice that are near its band |
 | src/point_table.stet | The flat hash table that holds a level's points |
 | src/tile.stet, src/patch.stet | A core's share of a band. Its pixels are added up in a small cache, src/tag_table.stet, so that a corner costs the lattice one lookup |
@@ -79,7 +98,7 @@ onto the corners of their cells, blurs those, and reads the pixels back.
 | src/lines.stet, src/marks.stet, src/strokes.stet, src/pen.stet | Read the finished picture back a band at a time, and draw its lines |
 | src/preview.stet | Lays the lines over the tones |
 | src/transcript.stet, src/output.stet | Write the files, and put them in place |
-| src/netpbm_format.stet, src/corners.stet, src/tag_proofs.stet, src/moment_limits.stet, src/mark_rules.stet, src/stroke_rules.stet | Definitions and lemmas for the proofs, which aren't built |
+| src/netpbm_format.stet, src/corners.stet, src/tag_proofs.stet, src/moment_limits.stet, src/mark_rules.stet, src/stroke_rules.stet, src/stretch_rules.stet | Definitions and lemmas for the proofs, which aren't built |
 
 On four cores with AVX-512, a raw 24-megapixel street scene takes about:
 
@@ -97,6 +116,11 @@ Noise with a small tolerance as well needs far more, at worst six points for eac
 `--lines` adds about a third to such a street's time, and next to nothing to its memory, as the
 smoothing is over by then. It holds one more byte for each pixel, and four for each pixel of the
 largest stroke, so a photo far larger than that takes about twice the memory.
+
+`--stretch` reads the photo once more, a piece at a time, and adds up to a tenth to the time and
+next to nothing to the memory. Beyond that, a photo with more contrast takes more smoothing, just as
+if an editor had stretched it. In all, a very dark street took half as long again as without
+`--stretch`, and 89 MB against 65 MB.
 
 ## What's proved
 **The layers**
@@ -117,6 +141,18 @@ largest stroke, so a photo far larger than that takes about twice the memory.
   layer. Both have the right headers, and the picture's size.
 - That the options and their defaults reach those rules is only tested. So is that asking for lines
   leaves `flat.ppm` and the layers as they would have been.
+
+**Stretching**
+- The two points are those that the steps above give the photo's samples, whether it's raw or text,
+  held whole or read in place, provided that the file doesn't change. A photo is left as it is just
+  if they're equal or it's all of one color.
+- Each band that's read for smoothing has the photo's own rows, with every sample stretched by the
+  exact formula, or untouched if there's no stretch.
+- That formula never turns the darker of two samples into the lighter, and keeps any two between the
+  points apart.
+- The smoothing is given the stretch that was found if `--stretch` is on, and none otherwise. That
+  it passes that on to every band is only tested. So are that a named photo and a piped one give the
+  same files, and that the files are those of a photo that was stretched beforehand.
 
 **The photo**
 - A photo is accepted if and only if it's sound, as src/netpbm_format.stet defines that, unless it
