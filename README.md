@@ -123,76 +123,83 @@ if an editor had stretched it. In all, a very dark street took half as long agai
 `--stretch`, and 89 MB against 65 MB.
 
 ## What's proved
+The proofs trust the disk, and that no other program changes the photo or the output during a run.
+They leave out three things, which are only tested:
+- That the smoothed colors are right.
+- That the options and their defaults take effect, apart from what's said of `--stretch` below.
+- That each file gets the name given above, and has a hidden one until it's finished.
+
 **The layers**
-- In the bytes that the command writes, each pixel of `flat.ppm` is black in exactly one mask. That
-  mask goes by the pixel's Rec. 601 brightness, and a brighter pixel is never in a darker one. The
-  files have the right headers, and are all of one size.
+- Each pixel of `flat.ppm` is black in exactly one mask. That mask goes by the pixel's Rec. 601
+  brightness, and a brighter pixel is never in a darker one. The files have the right headers, and
+  are all of one size.
 - Each tone begins within a quarter of a tone of an even division. That it begins where there are
   fewest pixels is only tested.
-- The proof ends at the calls that write, sync and rename the files. It trusts the disk, and that no
-  other program changes them.
 
 **The lines**
-- In the bytes that the command writes, `lines.pbm` is black just where the four rules above say,
-  for the `flat.ppm` beside it. So a stroke is drawn whole or not at all, there's no ink but the
-  kept strokes', and a solid `flat.ppm` has no lines. This trusts that the file reads back as it was
-  written.
+- `lines.pbm` is black just where the four rules above say, for the `flat.ppm` beside it. So a
+  stroke is drawn whole or not at all, there's no ink but the kept strokes', and a solid `flat.ppm`
+  has no lines.
 - `preview.pgm` is 0 just where `lines.pbm` is black, and elsewhere has the gray of the pixel's
   layer. Both have the right headers, and the picture's size.
-- That the options and their defaults reach those rules is only tested. So is that asking for lines
-  leaves `flat.ppm` and the layers as they would have been.
+- That asking for lines leaves `flat.ppm` and the layers as they would have been is only tested.
 
 **Stretching**
-- The two points are those that the steps above give the photo's samples, whether it's raw or text,
-  held whole or read in place, provided that the file doesn't change. A photo is left as it is just
-  if they're equal or it's all of one color.
-- Each band that's read for smoothing has the photo's own rows, with every sample stretched by the
-  exact formula, or untouched if there's no stretch.
-- That formula never turns the darker of two samples into the lighter, and keeps any two between the
-  points apart.
-- The smoothing is given the stretch that was found if `--stretch` is on, and none otherwise. That
-  it passes that on to every band is only tested. So are that a named photo and a piped one give the
-  same files, and that the files are those of a photo that was stretched beforehand.
+- The low and high points are those that the steps above give, whether the photo is raw or text.
+  It's left unstretched if and only if they're equal or it's all of one color.
+- The smoothing is given that stretch if `--stretch` is on, and none otherwise.
+- A band of rows that's given a stretch has every sample changed by the exact formula. One that's
+  given none is untouched.
+- The formula never turns the darker of two samples into the lighter. Two different samples between
+  the points stay different.
+- That every band is given the stretch is only tested. So is that the files are those of a photo
+  that was stretched beforehand.
 
 **The photo**
-- A photo is accepted if and only if it's sound, as src/netpbm_format.stet defines that, unless it
-  can't be read. Each band that's read has the file's own pixels, whether the photo is held whole or
-  read a band at a time, provided that the file doesn't change.
+- A photo that can be read is accepted if and only if it's one whole 8-bit PPM or PGM, as
+  src/netpbm_format.stet defines that. A text photo that's cut inside its last number still counts
+  as whole.
+- Each band of rows that's read has the file's own pixels.
 - A raw photo whose header ends in CR LF is never accepted. Of the photos that are read to their
   end, just those get that reason. That it's the same when reading stops early is only tested.
 - If the photo is refused as damaged, the run exits with 1, and hasn't opened or made its folder.
-- No bytes can make opening the photo or reading a band panic. Running out of memory isn't counted.
-- Reading only stops early if the photo is damaged. That it does stop soon after any damage, however
-  much follows, is only tested.
-- Which file or stream is read, that the bands are asked for in order, and that smoothed tiles are
-  joined into the right rows, are only tested. So is noticing that the file has changed.
+- No bytes can crash the opening of a photo or the reading of a band, unless memory runs out. That
+  nothing later crashes, such as finding the stretch, smoothing or drawing, is only tested.
+- Reading only stops early if the photo is damaged. That it does stop soon after any damage is only
+  tested.
+- These are only tested too: that the right file is read, that a named photo and a piped one give
+  the same files, that rows are smoothed and written in their right places, and that a photo which
+  changes is noticed.
 
 **The lattice**
-- No point is stored twice in a pass, on one level or on two. A level's table never loses a point,
-  and holds just those that were added. Beyond its first 16 slots, it has at most eight for each.
-- A search finds a point if and only if it's there, and so does the blur's search for many at once.
-- For every radius, tolerance, place and color, two corners never share a key, and a step from a
-  corner's key leads to no corner but its neighbor.
-- Two corners never share a tag within one of the tags' windows, and a corner's tag leads back to
-  its key. Each tag that the loop for busy areas makes is that of a corner of its own pixel.
+
+Each pixel shares its weight among the six corners of its cell, which are the lattice's points. A
+level is all the points at one height in the picture, and has its own hash table.
+- No point is stored twice in a pass, on one level or on two.
+- A table never loses a point, and holds just those that were added. It has at most eight slots for
+  each, or 16 in all if that's more. A search finds a point if and only if it's there.
+- A table knows a point by a number, its key. Two corners never share a key, and a step from one's
+  key leads to no corner but its neighbor.
+- A core's cache knows a point by a shorter number, its tag. Within the area that tags are made to
+  cover, two corners never share one, and each leads back to its corner's key.
 - A level that has been dropped is never asked for again, and no level is blurred while a later row
   could still add to it.
-- The six shares that are worked out to splat a pixel of a busy area add up to its whole weight, and
-  none is negative. In flat areas, no moment overflows.
-- That the stored points are just the corners that pixels touch is only tested as a whole. The
-  proofs leave out the cache between tags and keys, that a patch stays in its window, and how the
-  loop for flat areas names a cell and finds its corners.
+- In busy areas, a pixel's six tags are those of its own corners. Its six shares add up to its whole
+  weight, and none is negative. In flat areas, the sums that are kept for a cell never overflow.
+- That the stored points are just the corners that pixels touch is only tested. The proofs leave out
+  the cache itself, that it stays within its tags' area, and how corners are found in flat areas.
 
 **The folder**
 - A run opens one folder, and changes files only there, even if another takes its name meanwhile.
   That it notices its folder has been moved is only tested.
-- Nothing is saved until the check that the photo isn't among the output's files has passed. That
-  the check recognizes the photo is only tested.
-- No file gets its name until it's synced and an earlier run's files have all been removed.
-  `flat.ppm` gets its name last, and a run that exits with 0 has named them all, unless it only
-  printed its help.
-- An earlier `flat.ppm` is removed first, and its lines and preview before any layer. New ones get
-  their names only after all their layers have.
+- If the photo is known to be in a file, nothing is saved until a check has found that the run won't
+  replace it. That the check recognizes the photo is only tested. A piped photo isn't protected.
+- No new file gets its name until it's on the disk and an earlier run's files have all been removed.
+  So a run that fails or is stopped just then can leave neither run's files complete.
+- At that point the earlier `flat.ppm` is removed first, and its lines and preview before any layer.
+  That they aren't removed sooner, and that other files are left alone, is only tested.
+- The new layers are named first, then any lines and preview, and `flat.ppm` last. A run that gets
+  past its command line and exits with 0 has named them all.
 
 ## What's checked on every run
 If one of these failed, the run would stop before it replaced any file.
