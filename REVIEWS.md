@@ -48,3 +48,41 @@ I saw each of these. They follow from what README.md or NOTES.md says, but could
 Three limits that the owner has accepted are as README.md says. A text photo that's cut inside its
 last number is accepted, `cat out/flat.ppm | flatten - out` replaces the photo, and a write through
 a memory mapping gives a mixed picture.
+
+## 2027-01-09, at 2fdf1c5
+**No bug found.** I looked where the review above didn't.
+
+### What I tried
+- **Every pair of `--radius` and `--tolerance`,** all 255,000, for one pass on a small generated
+  photo each. `flat.ppm` always matched a plain lattice in C, byte for byte. The pairs were shared
+  among the plain build, the release and a build without AVX-512.
+- **A real photograph,** of a circuit board, whose picture, preview and lines looked right. Enlarged
+  or tiled to 24 megapixels in four ways, it gave the same files from all three builds, and with
+  `STET_CORES=32`. I had no real street or full-size camera file.
+- **Pictures with a known answer.** Sharp edges and one-pixel wires, at random angles and with a
+  contrast of 60 or more, came back exactly, even after 200 passes. A grainy wall of any gray from
+  10 to 245 stayed in one layer, with 2, 4 or 8 layers.
+- **Time.** 225 pairs of radius and tolerance had no slow spot. It grows about in step with
+  `--passes`, tried up to 100 at 24 megapixels and 100,000 on two pixels.
+- **3,185 runs of the built program with a system call made to fail,** such as a read, write, sync,
+  rename or lock. Exit code 0 always meant a full, right set of files. No folder mixed two runs, or
+  had `flat.ppm` without the rest. A run that can't start a thread says that it's out of memory,
+  exits with 102, and keeps the earlier files.
+- **Command lines:** Japanese and Shift-JIS names, names with wildcards, paths with `..`, closed
+  standard streams, `/dev/fd`, and mistyped or repeated options.
+
+### For the owner to decide
+The seven points above are still open, and these are new. I saw each, and none breaks a stated rule.
+1. **A soft edge can become a stripe with two lines.** Take a gray photo of 6,000 by 200 that's 60
+   on the left and 180 on the right, with an even ramp 12 pixels wide between them. With `--lines`,
+   `flat.ppm` has a stripe of about 125 there, 5 pixels wide, and `lines.pbm` has two lines, where a
+   tracer would draw one. From black to white it has four, with `--pen 1`. A true bilateral filter
+   makes the stripe too, and the lines follow their rules. But a large photo that's a little out of
+   focus has such edges. For the first photo `-t 30` gives one line, while `-p 10` and `-r 100`
+   still give two, and `--edge 60` gives none. Should README.md say so, or near lines be merged?
+2. **A new run ignores the earlier files' permissions.** Files that were made read-only to keep them
+   are replaced without a word. A private `flat.ppm`, of mode 600, comes back as 644.
+3. **A run that waits for its folder says nothing, and has no time limit.** So
+   `flock out flatten a.ppm out` hangs, since it waits for the lock that its own caller holds.
+4. **A folder named through a missing one is refused for the wrong reason.** If `new` doesn't exist,
+   `flatten a.ppm new/../out` exits with 3, says that access is denied, and mentions package.stet.
