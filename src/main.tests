@@ -726,6 +726,7 @@ test "a stretch takes the low point to black and the high point to white" with s
   (photo, stretched) = each(
     ("P2 8 1 255\n20 20 20 20 60 60 60 60\n", gray_row([(0, 4), (255, 4)])),
     ("P2 3 1 255\n10 11 12\n", "P2 3 1 255 0 128 255"),
+    (gray_row([(100, 4), (124, 4)]), gray_row([(0, 4), (255, 4)])),
     ("P6 2 1 255\nAKUsi_", "P3 2 1 255 0 51 102 255 204 153"),
     (gray_row([(0, 1), (40, 99), (80, 99), (255, 1)]), gray_row([(0, 100), (255, 100)])),
   )
@@ -741,6 +742,30 @@ test "a stretch changes nothing if the points are black and white, or are equal"
     expect run_command("photo out --stretch") == CommandResult {}
     expect run_command("photo plain") == CommandResult {}
     expect files_in("out") == files_in("plain")
+  })
+}
+
+fn low_contrast_notice() -> CommandResult {
+  CommandResult {
+    stderr: "flatten: the photo has too little contrast to stretch, so it wasn't stretched\n",
+  }
+}
+
+test "a photo whose points are less than 24 apart isn't stretched, and the run says so"
+    with scenarios {
+  (photo, options) = each(
+    ("P2 8 1 255\n200 201 201 200 201 200 200 201\n", " --lines --shortest 1"),
+    (gray_row([(100, 4), (123, 4)]), ""),
+    ("P2 3 1 255\n10 11 12\n", ""),
+    (gray_row([(90, 199), (250, 1)]), ""),
+    ("P2 8 4 255\n" + "30 30 30 30 40 40 40 40 ".repeat(4).trim() + "\n", " --lines"),
+  )
+  scenarios.run(main, autostart: false, files: [("photo", photo)], () => {
+    expect run_command("photo plain{options}") == CommandResult {}
+    named = run_command("photo named --stretch{options}")
+    piped = run_command("- piped --stretch{options}", input: photo)
+    expect files_in("named") == files_in("plain") and files_in("piped") == files_in("plain")
+    expect named == low_contrast_notice() and piped == low_contrast_notice()
   })
 }
 
