@@ -13,7 +13,7 @@ pub fn plain_points(samples: [u8]) -> (u8, u8)? {
   set_aside = samples.size / 200
   left = samples.sorted()[set_aside..samples.size - set_aside]
   (low, high) = (try left.min(), try left.max())
-  if low == high { none } else { (low, high) }
+  if high - low < 24 { none } else { (low, high) }
 }
 
 pub fn plain_stretched(photo: Picture) -> Picture {

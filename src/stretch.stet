@@ -4,8 +4,17 @@ import ./picture { Side }
 import ./stretch_rules { all_stretched, stretched }
 import ./tile { Tile, is_band }
 
+// Between points that are any closer, there may be nothing but grain.
+pub const min_contrast = 24
+
 // The low point becomes black, and the high point white.
-pub data Stretch { low: u8, high: u8 } where low < high
+pub data Stretch { low: u8, high: u8 } where low + min_contrast <= high
+
+// No stretch turns the faintest grain into noise.
+pub proof fn samples_one_apart_stay_close(stretch: Stretch, sample: u8) {
+  claim stretched(sample + 1, stretch.low, stretch.high)
+    <= stretched(sample, stretch.low, stretch.high) + 11
+}
 
 pub fn Stretch.apply(self, edit band: [Tile]) {
   claim never panics

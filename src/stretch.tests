@@ -8,13 +8,13 @@ fn applied(stretch: Stretch, samples: [u8], width: Int) -> List<u8> {
 }
 
 test "a half goes up, and what's beyond the points is cut off" {
-  expect applied(Stretch { low: 10, high: 12 }, [0, 9, 10, 11, 12, 255], 2)
+  expect applied(Stretch { low: 10, high: 34 }, [0, 9, 10, 22, 34, 255], 2)
     == [0, 0, 0, 128, 255, 255]
 }
 
 test "every sample is rounded as the exact fraction is, for points at any distance" {
   levels = List.filled_by(3 * 256, i => u8(i / 3))
-  for distance in 1..256 {
+  for distance in 24..256 {
     for low in [0, (255 - distance) / 2, 255 - distance] {
       stretch = Stretch { low: u8(low), high: u8(low + distance) }
       expect applied(stretch, levels, 256)

@@ -10,6 +10,13 @@ pub spec fn are_points(low: Int, high: Int, samples: [u8]) -> Bool {
   is_at(low, set_aside, samples) and is_at(high, samples.size - 1 - set_aside, samples)
 }
 
+// Whether the low point and the high one are less than 24 apart.
+pub spec fn has_close_points(samples: [u8]) -> Bool {
+  any low in 0..256 {
+    any high in 0..256 { are_points(low, high, samples) and high - low < 24 }
+  }
+}
+
 // Whether this sample would be at that place, if they were all put in order.
 pub spec fn is_at(sample: Int, place: Int, samples: [u8]) -> Bool {
   count_below(samples, sample) <= place < count_below(samples, sample + 1)

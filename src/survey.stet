@@ -3,7 +3,7 @@
 import cores
 import ./photo { Photo }
 import ./stretch { Stretch }
-import ./stretch_rules { are_points, count_below, is_at, is_one_color }
+import ./stretch_rules { are_points, count_below, has_close_points, is_at, is_one_color }
 import ./tones { Histogram, are_counts }
 
 // A piece is some whole pixels, which fit in a core's cache.
@@ -18,8 +18,10 @@ pub fn find_stretch(photo: Photo) -> Stretch? {
   claim every samples: List<u8> {
     if succeeds and photo.has_samples(samples) {
       match result {
-        some(found) => not is_one_color(samples) and are_points(found.low, found.high, samples)
-        none => is_one_color(samples) or any point in 0..256 { are_points(point, point, samples) }
+        some(found) => not is_one_color(samples)
+          and are_points(found.low, found.high, samples)
+          and found.high - found.low >= 24
+        none => is_one_color(samples) or has_close_points(samples)
       }
     }
   }

@@ -31,6 +31,12 @@ test "1/200 of the samples are set aside at each end, rounded down" {
   expect found_points(picture) == (u8(set_aside), u8(255 - set_aside))
 }
 
+test "a photo is stretched just if its points are at least 24 apart" {
+  (low, distance) = (each(0, 100, 230), each(0..26))
+  picture = draw(2, 1, (x, _) => [u8(low + x * distance); 3])
+  expect found_points(picture) == if distance < 24 { none } else { (u8(low), u8(low + distance)) }
+}
+
 test "a solid color isn't stretched" (color: Color, width: SmallSide) {
   expect found_points(draw(width, 2, (_, _) => color)) is none
 }
