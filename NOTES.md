@@ -1,10 +1,7 @@
 # Notes
 
 ## Open questions
-- **Should `--stretch` change a photo of one solid color?** The ticket's steps would, unless it's a
-  gray: (100, 150, 200) has the points 100 and 200, and would become (0, 128, 255). That breaks rule
-  1, which the ticket doesn't name, so such a photo isn't stretched. If even one pixel differs, the
-  steps apply as written.
+None.
 
 ## Rules that must always hold
 1. A picture of one solid color comes back unchanged, even with `--stretch`.
@@ -21,6 +18,7 @@
 11. Stretching never turns the darker of two samples into the lighter.
 12. A photo is stretched alike whether it's raw or text, named or piped.
 13. Without `--stretch`, no sample is stretched.
+14. A photo whose points are less than 24 apart is never stretched.
 
 The owner accepts the exceptions to 5 and 6 that README.md lists under Limits. With `--stretch`,
 rule 4 is about the stretched photo, whose grain is stronger and whose extremes are cut off.

@@ -37,11 +37,17 @@ Use `--stretch` if a dark or hazy photo lands in just one or two tones, or loses
    three.
 2. 1/200 of them are set aside at each end, rounded down, so that a street lamp doesn't decide the
    range. The smallest sample left is the low point, and the largest is the high point.
-3. If the two are equal, or the photo is all of one color, it isn't stretched. Otherwise a sample v
-   becomes 255(v − low)/(high − low), rounded to the nearest, with halves going up, and kept within
-   0 to 255.
+3. If the two are less than 24 apart, or the photo is all of one color, it isn't stretched.
+   Otherwise a sample v becomes 255(v − low)/(high − low), rounded to the nearest, with halves going
+   up, and kept within 0 to 255.
 
 Smoothing, tones and lines then work on the stretched samples, with the same options and defaults.
+
+The limit of 24 keeps a blank wall's grain from becoming noise, but it holds for a very faint scene
+too. A photo that isn't stretched gives the same files as without `--stretch`. If that run succeeds,
+it exits with 0, and prints this once on standard error:
+
+    flatten: the photo has too little contrast to stretch, so it wasn't stretched
 
 **Detail beyond the two points is lost,** as in any editor. Every sample below the low point becomes
 0, and every one above the high point 255. Grain is stretched too, so if it remains, raise
@@ -146,14 +152,14 @@ They leave out three things, which are only tested:
 
 **Stretching**
 - The low and high points are those that the steps above give, whether the photo is raw or text.
-  It's left unstretched if and only if they're equal or it's all of one color.
+  It's left unstretched if and only if they're less than 24 apart or it's all of one color.
 - The smoothing is given that stretch if `--stretch` is on, and none otherwise.
 - A band of rows that's given a stretch has every sample changed by the exact formula. One that's
   given none is untouched.
 - The formula never turns the darker of two samples into the lighter. Two different samples between
-  the points stay different.
+  the points stay different, and two that are 1 apart end up at most 11 apart.
 - That every band is given the stretch is only tested. So is that the files are those of a photo
-  that was stretched beforehand.
+  that was stretched beforehand, and that a run says when it has left a photo unstretched.
 
 **The photo**
 - A photo that can be read is accepted if and only if it's one whole 8-bit PPM or PGM, as

@@ -135,14 +135,20 @@ fn main() -> u8 {
   grid = Grid.new(options.radius else default_radius(width, height), options.tolerance)
   passes = Smoother.new(height, grid, options.passes, smoother.best_rows(grid))
   style = options.style(width, height)
+  var is_stretched = false
   output.save(folder, path, width, height, options.layers, style, (draft, edit shades) => {
     stretch = if options.stretch { survey.find_stretch(photo) } else { none }
+    is_stretched = stretch is not none
     pipeline.run(photo, stretch, passes, draft, edit shades)
   }) catch e {
     return match e {
       Unreadable(problem) => io.report(2, "flatten: {problem.error}")
       io.Error(error) => io.report(3, "flatten: {error}")
     }
+  }
+
+  if options.stretch and not is_stretched {
+    Log.line("flatten: the photo has too little contrast to stretch, so it wasn't stretched")
   }
 
   0

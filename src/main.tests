@@ -725,7 +725,7 @@ fn gray_row(runs: [(Int, Int)]) -> Text {
 test "a stretch takes the low point to black and the high point to white" with scenarios {
   (photo, stretched) = each(
     ("P2 8 1 255\n20 20 20 20 60 60 60 60\n", gray_row([(0, 4), (255, 4)])),
-    ("P2 3 1 255\n10 11 12\n", "P2 3 1 255 0 128 255"),
+    ("P2 3 1 255\n10 22 34\n", "P2 3 1 255 0 128 255"),
     (gray_row([(100, 4), (124, 4)]), gray_row([(0, 4), (255, 4)])),
     ("P6 2 1 255\nAKUsi_", "P3 2 1 255 0 51 102 255 204 153"),
     (gray_row([(0, 1), (40, 99), (80, 99), (255, 1)]), gray_row([(0, 100), (255, 100)])),
@@ -736,8 +736,8 @@ test "a stretch takes the low point to black and the high point to white" with s
   })
 }
 
-test "a stretch changes nothing if the points are black and white, or are equal" with scenarios {
-  photo = each(gray_row([(0, 1), (40, 99), (80, 98), (255, 1)]), gray_row([(90, 199), (250, 1)]))
+test "a stretch changes nothing if the points are black and white" with scenarios {
+  photo = gray_row([(0, 1), (40, 99), (80, 98), (255, 1)])
   scenarios.run(main, autostart: false, files: [("photo", photo)], () => {
     expect run_command("photo out --stretch") == CommandResult {}
     expect run_command("photo plain") == CommandResult {}
@@ -769,17 +769,30 @@ test "a photo whose points are less than 24 apart isn't stretched, and the run s
   })
 }
 
+test "a run that fails doesn't say that it left the photo unstretched" with scenarios {
+  with_tool(() => {
+    expect run_command("solid.ppm out --stretch") == low_contrast_notice()
+    run = simulate(() => run_command("solid.ppm out -l 2 -p 1 --stretch"))
+    expect if run.exit_code == 0 {
+      run == low_contrast_notice()
+    } else {
+      not run.stderr.contains("contrast")
+    }
+  })
+}
+
 test "a solid color comes back unchanged from a stretch" (color: [u8; 3]) with scenarios {
   photo = draw(3, 2, (_, _) => color)
   with_tool(() => {
-    flatten(photo, "-p 1 --stretch")
+    write_file("photo.ppm", as_ppm(photo))
+    expect run_command("photo.ppm out -p 1 --stretch") == low_contrast_notice()
     expect read_file_bytes("out/flat.ppm") == as_ppm(photo)
   })
 }
 
 test "a stretch brings out an outline that's too faint for a line" with scenarios {
-  photo = "P2 8 4 255\n" + "30 30 30 30 40 40 40 40 ".repeat(4).trim() + "\n"
-  (option, row) = each(("--stretch ", 0x10), ("", 0))
+  photo = "P2 8 4 255\n" + "30 30 30 42 42 42 54 54 ".repeat(4).trim() + "\n"
+  (option, row) = each(("--stretch ", 0x24), ("", 0))
   with_tool(() => {
     expect run_command("- out {option}--lines", input: photo) == CommandResult {}
     expect read_file_bytes("out/lines.pbm") == concat(["P4\n8 4\n", [u8(row); 4]])
@@ -839,7 +852,7 @@ test "a photo is stretched alike whether it's raw or text, gray or color, named 
 test "a photo that's rewritten during a run is never stretched by the other's points"
     with scenarios {
   set_time_limit(120s)
-  (before, after) = ("P6\n1 2\n255\naaaccc", "P6\n1 2\n255\nbbbddd")
+  (before, after) = ("P6\n1 2\n255\nAAAccc", "P6\n1 2\n255\nBBBddd")
   stretched = concat(["P6\n1 2\n255\n", [0, 0, 0, 255, 255, 255]])
   scenarios.run(main, autostart: false, () => {
     var refusals = 0

@@ -2,7 +2,7 @@
 // piece at a time, so a raw file is still never held whole.
 import cores
 import ./photo { Photo }
-import ./stretch { Stretch }
+import ./stretch { Stretch, min_contrast }
 import ./stretch_rules { are_points, count_below, has_close_points, is_at, is_one_color }
 import ./tones { Histogram, are_counts }
 
@@ -30,7 +30,7 @@ pub fn find_stretch(photo: Photo) -> Stretch? {
   if is_solid(photo) { return none }
 
   (low, high) = points(count_samples(photo))
-  if low == high { none } else { Stretch { low, high } }
+  if Int(high) - low < min_contrast { none } else { Stretch { low, high } }
 }
 
 fn piece_count(photo: Photo) -> Size { (3 * photo.width * photo.height).ceil_div(piece_size) }
