@@ -284,6 +284,29 @@ test "a photo with CR LF anywhere else gives the same files as one without" with
   })
 }
 
+fn second_blank_refusal() -> CommandResult {
+  reason = "it has a second blank after its header and bytes to spare, "
+    + "so it's unclear where its pixels begin"
+  CommandResult { exit_code: 1, stderr: "flatten: can't use the photo: {reason}\n" }
+}
+
+test "a raw photo with a second blank and bytes to spare is refused, and no folder is made"
+    with scenarios {
+  photo = each("P6 2 1 255 \nzA zA ", "P5 2 1 255\n\nAz")
+  scenarios.run(main, autostart: false, files: [("photo", photo)], () => {
+    expect run_command("photo out -t 1") == second_blank_refusal()
+    expect run_command("- out", input: photo) == second_blank_refusal()
+    expect not main_host().run_function(() => io.exists("out"))
+  })
+}
+
+test "a first sample may look like a blank, if the photo ends at its last pixel" with scenarios {
+  scenarios.run(main, autostart: false, files: [("photo", "P5 2 1 255\n z")], () => {
+    expect run_command("photo out -t 1") == CommandResult {}
+    expect read_file("out/flat.ppm") == "P6\n2 1\n255\n   zzz"
+  })
+}
+
 // A sound photo with no comments, in the format that has this number.
 fn gray_photo(format: Int, width: Int, height: Int) -> List<u8> {
   sample = if format is 2 | 3 { "200 " } else { "a" }
