@@ -3,9 +3,9 @@ must not panic
 
 import ./netpbm_format {
   after_comment, after_header, after_word, after_words, are_raw_samples, are_text_samples,
-  from_word, has_cr_lf_header, has_same_header, has_sound_header, header_is_in_prefix, height_of,
-  is_gray, is_sound, is_text, could_be_text_samples, start_could_be_sound, whole_words_stay, number,
-  sample_of, width_of, word,
+  from_word, has_cr_lf_header, has_same_header, has_second_blank, has_sound_header,
+  header_is_in_prefix, height_of, is_gray, is_sound, is_text, could_be_text_samples,
+  start_could_be_sound, whole_words_stay, number, sample_of, width_of, word,
 }
 import ./picture { Picture, Side }
 
@@ -15,6 +15,7 @@ pub table Problem | message: LogLine {
   bad_size        | "its width and height have to be from 1 to 65535"
   not_8_bit       | "its maximum value has to be 255, which is 8 bits for each sample"
   cr_lf_header    | "its header ends in CR LF, so it's unclear where its pixels begin"
+  second_blank    | "it has a second blank after its header and bytes to spare, so it's unclear where its pixels begin"
   bad_sample      | "a sample isn't a number from 0 to 255"
   too_few_pixels  | "it has fewer pixels than its header says"
   too_many_pixels | "there's more after its last pixel"
@@ -35,6 +36,7 @@ pub fn decode(take file: List<u8>) -> Picture {
   // A file is refused if and only if it's damaged, and otherwise every sample is the file's.
   claim succeeds == is_sound(old file)
   claim (fails Problem.cr_lf_header) == has_cr_lf_header(old file)
+  claim (fails Problem.second_blank) == has_second_blank(old file)
   claim if succeeds {
     result.width == width_of(old file)
       and result.height == height_of(old file)

@@ -56,11 +56,30 @@ test "whatever its line ends and pixels, a raw picture never reads back as anoth
   (magic, width, repeats) = each(("P6", 1, 1), ("P5", 3, 3))
   (end, comment) = (each("\n", "\r", "\r\n"), each("", "#a"))
   samples: List<u8> = [each(first, '\n', '\r'), '\n', each(last, ' ')]
-  file = concat(["{magic}{end}{width} 1{end}255{comment}{end}", samples, each("", end)])
+  spare = each("", end)
+  file = concat(["{magic}{end}{width} 1{end}255{comment}{end}", samples, spare])
   if end == "\r\n" or (end == "\r" and samples[0] == '\n') {
     expect decoded(file) fails :cr_lf_header
+  } else if samples[0] is 9..=13 | 32 and not spare.is_empty() {
+    expect decoded(file) fails :second_blank
   } else {
     expect decoded(file).samples == samples.flat_map(sample => List.filled(repeats, sample))
+  }
+}
+
+test "just the six blanks count as a second one, and then any spare byte does" {
+  for first in 0..256 {
+    file = concat(["P5 2 1 255\n", [u8(first)], "z"])
+    expect decoded(file).samples == concat([[u8(first); 3], "zzz"])
+    expect decoded(file[..file.size - 1]) fails :too_few_pixels
+    if first is 9..=13 | 32 {
+      for spare in ["\n", "x", "#", "  x"] {
+        expect decoded(concat([file, spare])) fails :second_blank
+      }
+    } else {
+      expect decoded(concat([file, "\n"])) == decoded(file)
+      expect decoded(concat([file, "x"])) fails :too_many_pixels
+    }
   }
 }
 

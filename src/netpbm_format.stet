@@ -8,7 +8,9 @@ pub spec fn is_sound(file: [u8]) -> Bool {
     and if is_text(file) {
       are_text_samples(after_header(file), count)
     } else {
-      not has_cr_lf_header(file) and are_raw_samples(after_comment(after_header(file)), count)
+      not has_cr_lf_header(file)
+        and not has_second_blank(file)
+        and are_raw_samples(after_comment(after_header(file)), count)
     }
 }
 
@@ -17,6 +19,31 @@ pub spec fn is_sound(file: [u8]) -> Bool {
 pub spec fn has_cr_lf_header(file: [u8]) -> Bool {
   rest = after_comment(after_header(file))
   has_sound_header(file) and not is_text(file) and rest.get(0) == '\r' and rest.get(1) == '\n'
+}
+
+// Whether a raw picture's header is otherwise sound, but the byte that would be its first sample is
+// a blank, and any byte follows what would be its last pixel.
+pub spec fn has_second_blank(file: [u8]) -> Bool {
+  rest = after_comment(after_header(file))
+  has_sound_header(file)
+    and not is_text(file)
+    and not has_cr_lf_header(file)
+    and rest.size > 1 + sample_count(file)
+    and rest.get(1) is some(first)
+    and is_blank(first)
+}
+
+// However many blanks a raw picture was written with between its header and its pixels, it's only
+// sound if they're read from where they were put.
+pub proof fn blanks_never_shift_the_pixels(file: [u8], blanks: Int) {
+  spec rest = after_comment(after_header(file))
+
+  require is_sound(file), not is_text(file), 1 <= blanks <= rest.size - sample_count(file)
+  require every byte in rest[..blanks] { is_blank(byte) }
+
+  claim every i in 0..3 * width_of(file) * height_of(file) {
+    sample_of(file, i) == rest[blanks + if is_gray(file) { i / 3 } else { i }]
+  }
 }
 
 spec fn sample_count(file: [u8]) -> Int {
