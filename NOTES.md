@@ -19,6 +19,7 @@ None.
 12. A photo is stretched alike whether it's raw or text, named or piped.
 13. Without `--stretch`, no sample is stretched.
 14. A photo whose points are less than 24 apart is never stretched.
+15. A photo that's refused for a second blank never costs me an earlier file.
 
 The owner accepts the exceptions to 5 and 6 that README.md lists under Limits. With `--stretch`,
 rule 4 is about the stretched photo, whose grain is stronger and whose extremes are cut off.
@@ -36,7 +37,9 @@ rule 4 is about the stretched photo, whose grain is stronger and whose extremes 
   if that CR ends a comment straight after the 255. That's the reason that's given however many
   bytes follow, unless the header is wrong in another way too.
 - Anything after the last pixel is refused, including a second picture. Whitespace is allowed
-  there, and in a text picture so are comments. A text picture needn't end in whitespace.
+  there, unless a raw picture's first sample is a blank. Then the reason is the second blank,
+  whatever the spare bytes are. A text picture may have comments there, and needn't end in
+  whitespace.
 - A damaged photo is read at most about four times as far as its first damage, so a huge wrong file
   or an endless stream is refused at once. One that's only cut short is read to its end.
 - A tone that no pixel has still gets its layer, which is all white.

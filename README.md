@@ -79,6 +79,10 @@ The lines go by the colors of `flat.ppm`, so they also part two areas of one ton
 ## Limits
 - A raw photo whose header ends in CR LF, a Windows line end, is refused, since the LF could be its
   first sample. Save it with just an LF after the 255, or as text.
+- A raw photo is refused too if the byte that would be its first sample is a blank (9 to 13, or 32),
+  and any byte follows what would be its last pixel. That blank could belong to the header, and
+  would then shift every color. The run exits with 1, and makes no folder. This includes a few sound
+  files. Save it with just an LF after the 255 and nothing after the pixels, or as text.
 - A text photo that's cut inside its last number is accepted, with that one sample wrong.
 - A photo that's a link in the output's folder, and leads out of it, is refused with exit code 2.
   Name it by its real path.
@@ -166,8 +170,10 @@ They leave out three things, which are only tested:
   src/netpbm_format.stet defines that. A text photo that's cut inside its last number still counts
   as whole.
 - Each band of rows that's read has the file's own pixels.
-- A raw photo whose header ends in CR LF is never accepted. Of the photos that are read to their
-  end, just those get that reason. That it's the same when reading stops early is only tested.
+- A raw photo is never accepted if its header ends in CR LF, or if it has a second blank and bytes
+  to spare. So extra blanks between a header and a full set of pixels never shift the colors.
+- Of the photos that are read to their end, just those get those two reasons. That it's the same
+  when reading stops early is only tested.
 - If the photo is refused as damaged, the run exits with 1, and hasn't opened or made its folder.
 - No bytes can crash the opening of a photo or the reading of a band, unless memory runs out. That
   nothing later crashes, such as finding the stretch, smoothing or drawing, is only tested.

@@ -264,7 +264,8 @@ test "a stream whose header ends in CR LF is refused without waiting for its pix
 }
 
 test "a header that's wrong in another way too is refused for that" with scenarios {
-  scenarios.run(main, autostart: false, files: [("photo", "P5\r\n1 1\r\n65535\r\nAz")], () => {
+  photo = each("P5\r\n1 1\r\n65535\r\nAz", "P5 1 1 65535 \nAz")
+  scenarios.run(main, autostart: false, files: [("photo", photo)], () => {
     reason = "its maximum value has to be 255, which is 8 bits for each sample"
     expect run_command("photo out")
       == CommandResult { exit_code: 1, stderr: "flatten: can't use the photo: {reason}\n" }
@@ -297,6 +298,34 @@ test "a raw photo with a second blank and bytes to spare is refused, and no fold
     expect run_command("photo out -t 1") == second_blank_refusal()
     expect run_command("- out", input: photo) == second_blank_refusal()
     expect not main_host().run_function(() => io.exists("out"))
+  })
+}
+
+// The reader looks at the first 4,096 bytes, and then at four times as many.
+test "a second blank is noticed wherever the header ends, and earlier files stay" with scenarios {
+  (magic, cut) = (each("P5 3", "P6 1"), each(4096, 16_384))
+  with_tool(() => {
+    expect run_command("solid.ppm out -p 1") == CommandResult {}
+    earlier = files_in("out")
+    for end in cut - 5..=cut + 1 {
+      for pixels in ["ab ", "abc"] {
+        photo = "{magic} 1 255#".pad_end(end) + "\n\n{pixels}"
+        write_file("photo", photo)
+        expect run_command("photo out") == second_blank_refusal()
+        expect run_command("- out", input: photo) == second_blank_refusal()
+      }
+    }
+
+    expect files_in("out") == earlier
+  })
+}
+
+test "a stream with a second blank is refused without waiting for its end" with scenarios {
+  scenarios.run(main, autostart: false, () => {
+    run = start_command("- out")
+    run.type_bytes("P{each(5, 6)} 2 1 255".pad_end(4096))
+    expect run.wait_for_exit(1m) == 1
+    expect run.stderr() == second_blank_refusal().stderr
   })
 }
 

@@ -51,6 +51,7 @@ pub fn decode(take file: List<u8>) -> Picture {
   } else {
     words.skip_comment()
     if words.is_at_cr_lf() { fail Problem.cr_lf_header }
+    if words.is_at_second_blank(count) { fail Problem.second_blank }
     rest_size = words.rest.size
     raw_samples(file, rest_size, count)
   }
@@ -114,7 +115,7 @@ pub fn is_damaged_start(start: [u8]) -> Bool {
   if format.is_text { return words.has_bad_text_samples(count) }
 
   words.skip_comment()
-  if words.is_at_cr_lf() { return true }
+  if words.is_at_cr_lf() or words.is_at_second_blank(count) { return true }
   words.rest.size > 1 + count and words.rest.skip(1 + count, whitespace) < words.rest.size
 }
 
@@ -176,6 +177,11 @@ fn Words.skip_comment(edit self) {
 }
 
 fn Words.is_at_cr_lf(self) -> Bool { @rest.starts_with("\r\n") }
+
+// With a byte to spare, a blank after the header's last could be more header, or the first sample.
+fn Words.is_at_second_blank(self, count: Int) -> Bool {
+  @rest.size > 1 + count and @rest.get(1) is some(first) and whitespace.has(first)
+}
 
 fn Words.header(edit self) -> (Format, Side, Side) {
   spec file = old @rest

@@ -6,10 +6,10 @@ import ./plain_stretch { plain_points }
 
 with Fs, Disk, FileInfo, FileControl = FakeDisk.new()
 
-// A file that ends at its last pixel is read in place, and one with a blank after that is loaded.
+// A file with a short header is read in place, and one with a long comment there is loaded.
 fn found_points(picture: Picture) -> (u8, u8)? {
-  header = "P6 {picture.width} {picture.height} 255\n"
-  io.save("photo", concat([header, picture.samples, each("", "\n")]))
+  header = "P6 {picture.width} {picture.height} 255#".pad_end(each(0, 4096))
+  io.save("photo", concat([header, "\n", picture.samples]))
   find_stretch(Photo.open("photo")).map(found => (found.low, found.high))
 }
 

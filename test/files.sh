@@ -54,19 +54,25 @@ code=0
 test "$code" = 2
 grep -q 'access is denied' err
 
-expect_cr_lf() {
+expect_reason() {
   code=0
   "$PROGRAM" "$1" named 2> err || code=$?
   test "$code" = 1
-  grep -q 'its header ends in CR LF' err
+  grep -q "$2" err
 }
 
-# With a comment of 4,084 spaces, the CR is the last byte of the first 4,096.
+expect_unclear() {
+  expect_reason unclear.ppm "$1"
+  expect_reason - "$1" < unclear.ppm
+  cat unclear.ppm | expect_reason - "$1"
+}
+
+# A comment of 4,084 spaces ends at the last byte of the first 4,096.
 for spaces in 1 4083 4084 4085 100000; do
-  printf "P6 1 1 255#%${spaces}s\r\nab" '' > windows.ppm
-  expect_cr_lf windows.ppm
-  expect_cr_lf - < windows.ppm
-  cat windows.ppm | expect_cr_lf -
+  printf "P6 1 1 255#%${spaces}s\r\nab" '' > unclear.ppm
+  expect_unclear 'its header ends in CR LF'
+  printf "P6 1 1 255#%${spaces}s\n\nab " '' > unclear.ppm
+  expect_unclear 'a second blank'
 done
 diff -r named piped
 
@@ -89,6 +95,7 @@ expect_damage 'P6 2 ' 'its header needs'
 expect_damage 'P6 70000 2 255 ' 'from 1 to 65535'
 expect_damage 'P6 2 2 65535 ' 'has to be 255'
 expect_damage 'P6 65535 65535 255\r\n' 'ends in CR LF'
+expect_damage 'P6 900 900 255 \n' 'a second blank'
 expect_damage 'P6 900 900 255 ' 'more after its last pixel'
 expect_damage 'P5 900 900 255 ' 'more after its last pixel'
 expect_damage 'P3 65535 65535 255 1 2 3 ' "a sample isn't a number"
