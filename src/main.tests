@@ -428,6 +428,22 @@ test "the photo is never replaced or removed" with scenarios {
   })
 }
 
+fn in_the_way_refusal(name: Str) -> CommandResult {
+  CommandResult { exit_code: 3, stderr: "flatten: \"out/{name}\": it's a folder\n" }
+}
+
+test "a folder in the way costs no earlier file" with scenarios {
+  earlier = "P6\n1 1\n255\nzAz"
+  scenarios.run(main, autostart: false, files: [("photo", "P2 2 1 255\n40 220\n")], () => {
+    write_file("out/flat.ppm", earlier)
+    write_file("out/tone-7.pbm/mine.txt", "mine\n")
+    run = run_command("photo out")
+    expect read_file("out/flat.ppm") == earlier and read_file("out/tone-7.pbm/mine.txt") == "mine\n"
+    expect run == in_the_way_refusal("tone-7.pbm")
+    expect run_command("out/flat.ppm other") == CommandResult {}
+  })
+}
+
 test "an option that's out of range is refused" with scenarios {
   option = each("-r 0", "-r 1001", "-t 0", "-t 256", "-p 0", "-l 1", "-l 9")
   with_tool(() => { expect run_command("solid.ppm out {option}").exit_code == 2 })
