@@ -444,6 +444,72 @@ test "a folder in the way costs no earlier file" with scenarios {
   })
 }
 
+fn make_folder(folder: Path) { main_host().run_function(() => io.make_folders(folder)) }
+
+// The path of all that's below a folder, with the contents of each file.
+fn tree_in(folder: Path) -> List<(Text, List<u8>?)> {
+  main_host().run_function(() => {
+    opened = io.Folder.open_to_read(folder)
+    opened.walk(enter: _ => true).map(entry => {
+      (copy entry.name, if entry.stat.kind == :file { opened.read(entry.name) } else { none })
+    })
+  })
+}
+
+test "a folder with any output's name, even an empty one, is named and changes nothing"
+    with scenarios {
+  names = List.filled_by(8, i => "tone-{i + 1}.pbm") + ["flat.ppm", "lines.pbm", "preview.pgm"]
+  (name, is_empty) = (each(names), each(true, false))
+  with_tool(() => {
+    for other in names.filter(other => other != name) { write_file("out/{other}", other) }
+    make_folder("out/{name}")
+    if not is_empty { write_file("out/{name}/mine.txt", "mine") }
+
+    earlier = tree_in("out")
+    for options in ["", " -l 8 --lines --stretch"] {
+      expect run_command("solid.ppm out{options}") == in_the_way_refusal(name)
+      expect tree_in("out") == earlier
+    }
+  })
+}
+
+test "a folder that's made while a run writes its files costs no earlier file" with scenarios {
+  set_time_limit(120s)
+  with_tool(() => {
+    expect run_command("halves.pgm out -l 3 -p 1 --lines") == CommandResult {}
+    earlier = files_in("out")
+    for operation in 1..200 {
+      (run, has_last_draft) = sim.pause_at_file_operation(
+        operation,
+        1m,
+        () => run_command("solid.ppm out -l 2 -p 1"),
+        _ => {
+          write_file("out/tone-7.pbm/mine.txt", "mine")
+          read_file("out/.tone-2.pbm.unfinished") is not none
+        },
+      )
+
+      expect run == in_the_way_refusal("tone-7.pbm")
+      expect read_file("out/tone-7.pbm/mine.txt") == "mine"
+      remove_folder("out/tone-7.pbm")
+      expect files_in("out") == earlier
+      if has_last_draft else panic("a run has that draft at some point") { return }
+    }
+
+    panic("a run has fewer operations than that")
+  })
+}
+
+test "a photo that's damaged, or would be replaced, is refused for that and not for a folder"
+    with scenarios {
+  scenarios.run(main, autostart: false, files: [("out/tone-8.pbm", halves)], () => {
+    make_folder("out/flat.ppm")
+    expect run_command("- out", input: "P5 2 1 255\n\nAz") == second_blank_refusal()
+    expect run_command("out/tone-8.pbm out")
+      == CommandResult { exit_code: 2, stderr: "flatten: the output would replace the photo\n" }
+  })
+}
+
 test "an option that's out of range is refused" with scenarios {
   option = each("-r 0", "-r 1001", "-t 0", "-t 256", "-p 0", "-l 1", "-l 9")
   with_tool(() => { expect run_command("solid.ppm out {option}").exit_code == 2 })

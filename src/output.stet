@@ -195,6 +195,14 @@ fn publish(
       and every tone in 0..tones.max_count { is_removed(folder, layer_name(tone)) }
   }
 
+  // None of them goes until it's known that no folder is in the way of the rest.
+  claim before io.Folder.remove(_, _, _) {
+    is_no_folder(folder, flat_name)
+      and is_no_folder(folder, lines_name)
+      and is_no_folder(folder, preview_name)
+      and every tone in 0..tones.max_count { is_no_folder(folder, layer_name(tone)) }
+  }
+
   // Of those, flat.ppm goes first, and no layer goes while its lines or preview are still there.
   claim before io.Folder.remove(_, removed, _) {
     removed == flat_name
@@ -236,6 +244,12 @@ spec fn is_drawing_named(folder: io.Folder) -> Bool {
 spec fn is_removed(folder: io.Folder, name: Str) -> Bool {
   any io.Folder.remove(within, removed, _) returned _ {
     within.name == folder.name and removed == name
+  }
+}
+
+spec fn is_no_folder(folder: io.Folder, name: Str) -> Bool {
+  any io.Folder.stat(within, asked) returned found {
+    within.name == folder.name and asked == name and found?.kind != :folder
   }
 }
 
