@@ -19,7 +19,8 @@ None.
 12. A photo is stretched alike whether it's raw or text, named or piped.
 13. Without `--stretch`, no sample is stretched.
 14. A photo whose points are less than 24 apart is never stretched.
-15. A photo that's refused for a second blank never costs me an earlier file.
+15. A photo that's refused for a second blank, or a folder in the way, never costs me an earlier
+    file.
 
 The owner accepts the exceptions to 5 and 6 that README.md lists under Limits. With `--stretch`,
 rule 4 is about the stretched photo, whose grain is stronger and whose extremes are cut off.
@@ -54,12 +55,15 @@ rule 4 is about the stretched photo, whose grain is stronger and whose extremes 
   if it's missing, the run didn't finish.
 - The lines and preview are removed before the layers and named after them, so even after a crash
   they're never there without all their layers.
+- A run looks for a folder in the way before it smooths, and again just before it removes the
+  earlier files. If there are several, it names one.
 - If one of those names is a link, the link is replaced, and what it leads to is left alone.
 - A photo that's a link leading out of the folder is refused, so that the command needn't be allowed
   to read any file.
 - If the folder is moved or removed before a run's files are all written, the run fails with exit
   code 3, and an earlier run's files stay. Another folder that has taken its name is left alone.
-- A run that's killed may leave hidden files, and the next run into that folder removes them.
+- A run that's killed may leave hidden files, and the next run that writes into that folder removes
+  them.
 - If the photo is one of those files, hidden or not, the run is refused with exit code 2. That can't
   be seen if the photo comes through a pipe, but it can if standard input is the file itself.
 - If a raw PPM changes while it's being read, the run is refused with exit code 2, and an earlier

@@ -31,6 +31,11 @@ The last three need `--lines`. The defaults are rounded down.
 It exits with 1 if the photo is damaged or in another format, with 2 for a bad command line or a
 file that can't be read, and with 3 if the output can't be written.
 
+A run replaces or removes what has any of the eleven output names: `flat.ppm`, `tone-1.pbm` to
+`tone-8.pbm`, `lines.pbm` and `preview.pgm`. But if a folder has one, even an empty folder, the run
+exits with 3, names it, and leaves it and the earlier files alone. A link to a folder is still
+replaced. A damaged photo, or one that the output would replace, is refused for that instead.
+
 ## Stretching
 Use `--stretch` if a dark or hazy photo lands in just one or two tones, or loses its outlines.
 1. All the photo's red, green and blue samples are put together, in order. A gray pixel counts as
@@ -88,6 +93,8 @@ The lines go by the colors of `flat.ppm`, so they also part two areas of one ton
   Name it by its real path.
 - A photo that comes through a pipe can't be recognized as one of the output's files, so
   `cat out/flat.ppm | flatten - out` replaces it. Named, or redirected with `<`, it's refused.
+- The last look for a folder in the way comes just before the earlier files are removed. One that
+  another program makes after that can still cost you those files.
 - Don't change the photo during a run. A raw PPM that changes while it's being read is refused, but
   that goes by its size and time, so a write through a memory mapping may give a mixed picture.
 
@@ -208,6 +215,8 @@ level is all the points at one height in the picture, and has its own hash table
   replace it. That the check recognizes the photo is only tested. A piped photo isn't protected.
 - No new file gets its name until it's on the disk and an earlier run's files have all been removed.
   So a run that fails or is stopped just then can leave neither run's files complete.
+- Before it removes any of them, a run has looked at all eleven names and found no folder. That it
+  otherwise exits with 3 and names the folder is only tested.
 - At that point the earlier `flat.ppm` is removed first, and its lines and preview before any layer.
   That they aren't removed sooner, and that other files are left alone, is only tested.
 - The new layers are named first, then any lines and preview, and `flat.ppm` last. A run that gets

@@ -47,6 +47,7 @@ pub fn save<E>(
   }
 
   _lock = folder.lock()
+  check_no_folder_in_the_way(folder)
   remove_drafts(folder)
   {
     var (flat, shades) = Shades.create(folder, draft_name(flat_name), width, height)
@@ -74,6 +75,18 @@ fn check_not_moved(folder: io.Folder, path: Path) {
   found = io.stat(path) else fail io.error(path, :missing)
   opened = folder.stat() else fail io.error(path, :missing)
   if not found.is_same_file(opened) { fail io.error(path, :changed) }
+}
+
+// A link to a folder doesn't count, since it's replaced as any link is.
+fn check_no_folder_in_the_way(folder: io.Folder) {
+  claim if succeeds { is_way_clear(folder) }
+
+  names = all_names()
+  for at, name in names {
+    invariant every done in 0..at { is_no_folder(folder, names[done]) }
+
+    if folder.stat(name)?.kind == :folder { fail folder.error(name, :is_folder) }
+  }
 }
 
 fn draft_layers(folder: io.Folder, shades: Shades, scale: Scale) -> List<Finished> {
@@ -196,12 +209,7 @@ fn publish(
   }
 
   // None of them goes until it's known that no folder is in the way of the rest.
-  claim before io.Folder.remove(_, _, _) {
-    is_no_folder(folder, flat_name)
-      and is_no_folder(folder, lines_name)
-      and is_no_folder(folder, preview_name)
-      and every tone in 0..tones.max_count { is_no_folder(folder, layer_name(tone)) }
-  }
+  claim before io.Folder.remove(_, _, _) { is_way_clear(folder) }
 
   // Of those, flat.ppm goes first, and no layer goes while its lines or preview are still there.
   claim before io.Folder.remove(_, removed, _) {
@@ -212,6 +220,8 @@ fn publish(
           or (is_removed(folder, lines_name) and is_removed(folder, preview_name))))
   }
 
+  // One may have been made during the run.
+  check_no_folder_in_the_way(folder)
   folder.remove(flat_name)
   folder.remove(preview_name)
   folder.remove(lines_name)
@@ -247,6 +257,13 @@ spec fn is_removed(folder: io.Folder, name: Str) -> Bool {
   }
 }
 
+spec fn is_way_clear(folder: io.Folder) -> Bool {
+  is_no_folder(folder, flat_name)
+    and is_no_folder(folder, lines_name)
+    and is_no_folder(folder, preview_name)
+    and every tone in 0..tones.max_count { is_no_folder(folder, layer_name(tone)) }
+}
+
 spec fn is_no_folder(folder: io.Folder, name: Str) -> Bool {
   any io.Folder.stat(within, asked) returned found {
     within.name == folder.name and asked == name and found?.kind != :folder
@@ -265,6 +282,9 @@ fn layer_name(tone: Int) -> Text { "tone-{tone + 1}.pbm" }
 
 // Every file that any run may write, with flat.ppm first.
 fn all_names() -> List<Text> {
+  claim result.size == 3 + tones.max_count and result[..3] == [flat_name, lines_name, preview_name]
+  claim every tone in 0..tones.max_count { result[3 + tone] == layer_name(tone) }
+
   var names: List<Text> = [flat_name, lines_name, preview_name]
   for tone in 0..tones.max_count { names.push(layer_name(tone)) }
   names

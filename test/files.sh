@@ -47,6 +47,20 @@ expect_refusal - real < real/preview.pgm
 "$PROGRAM" solid.ppm real
 diff -r named real
 
+# A folder with an output's name changes nothing. A link to one is replaced.
+mkdir real/tone-7.pbm
+code=0
+"$PROGRAM" solid.ppm real -l 2 2> err || code=$?
+test "$code" = 3
+grep -q 'real/tone-7.pbm' err
+mv real/tone-7.pbm real/mine
+diff -r -x mine named real
+ln -s mine real/tone-7.pbm
+ln -sf ../named real/flat.ppm
+"$PROGRAM" solid.ppm real
+rmdir real/mine
+diff -r named real
+
 # The photo can't be a link that leads out of the folder.
 ln -s ../solid.ppm real/photo.ppm
 code=0
