@@ -23,7 +23,8 @@ None.
     file.
 
 The owner accepts the exceptions to 5 and 6 that README.md lists under Limits. With `--stretch`,
-rule 4 is about the stretched photo, whose grain is stronger and whose extremes are cut off.
+rule 4 is about the stretched photo, whose grain is stronger and whose extremes are cut off. Nor
+does it cover a soft edge, which may become a stripe with a line on each side.
 
 ## Other rules
 - The photo is 8-bit Netpbm. A 16-bit one is refused, since rounding it would change a solid color.

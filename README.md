@@ -67,6 +67,7 @@ evenly from gray 64 to white. Every run removes an earlier run's two, even witho
   raises the default `--edge` too, or with a larger `--radius` or more `--passes`.
 - **Too few?** Lower `--edge` for faint outlines, or `--shortest` for small things. If an outline
   has been smoothed out of `flat.ppm`, lower `--tolerance`.
+- **Two lines along one edge?** See "Soft edges" below.
 
 The lines go by the colors of `flat.ppm`, so they also part two areas of one tone.
 1. **Steps.** The step between two pixels that are side by side, or one above the other, is their
@@ -81,7 +82,26 @@ The lines go by the colors of `flat.ppm`, so they also part two areas of one ton
    and cut off at the border. An even width has its extra column on the right, and its extra row
    below.
 
+### Soft edges
+An edge that's blurred over several pixels, as in a large photo that's a little out of focus, can be
+smoothed into a stripe of an in-between color. Each side of the stripe then gets a line, where a
+tracer would draw one. It could be a real stripe, so the lines aren't merged.
+
+Raising `--tolerance` helps, and the stronger the edge, the more it takes. In a photo of 6,000 by
+200 with an even ramp of 12 pixels:
+
+| The edge | Two lines or more | One line | No line |
+|-|-|-|-|
+| Gray 60 to 180 | The defaults | `-t 40`. With `-t 30`, two run together as a thick one | `-t 80`, unless you add `--edge 20` |
+| Black to white | The defaults, and even `-t 60` | `-t 100` | `-t 160` |
+
+So no one value suits every edge, and a high one smooths fainter outlines away. It also raises the
+default `--edge`, so set that yourself if lines go missing. `--stretch` makes edges stronger, so
+they need more. Shrinking the photo first helps too: at 1,000 wide, with a ramp of 2 pixels, both
+edges get one line. A larger `--radius` or more `--passes` didn't remove the gray edge's stripe.
+
 ## Limits
+- A soft edge can get two lines or more, as "Soft edges" above says.
 - A raw photo whose header ends in CR LF, a Windows line end, is refused, since the LF could be its
   first sample. Save it with just an LF after the 255, or as text.
 - A raw photo is refused too if the byte that would be its first sample is a blank (9 to 13, or 32),

@@ -136,6 +136,24 @@ def the_longest_stroke_is_kept_either_way_up():
     assert trace([b"\xff\0"] * (side - 1), *options)[0] == [0] * (side - 1)
 
 
+def soft_edges_get_the_lines_that_the_readme_says():
+    def count_lines(dark, light, options, width=6000, ramp=12):
+        grays = [round(dark + (light - dark) * (x + 1) / (ramp + 1)) for x in range(ramp)]
+        side = (width - ramp) // 2
+        row = bytes(gray for gray in [dark] * side + grays + [light] * side for _ in range(3))
+        flatten(width, 200, row * 200, "--lines", *options.split())
+        bits = read_pixels("out/lines.pbm", b"P4\n%d 200\n" % width)
+        middle = "".join(f"{byte:08b}" for byte in bits[len(bits) // 2:][:width // 8])
+        return middle.count("01")
+
+    grays = {"": 2, "-r100": 2, "-p10": 2, "-t30": 1, "-t30 --pen 1": 2, "-t40 --pen 1": 1}
+    grays |= {"-t80": 0, "-t80 --edge 20": 1}
+    assert {options: count_lines(60, 180, options) for options in grays} == grays
+    extremes = {"": 2, "--pen 1": 4, "-t60": 2, "-t100 --pen 1": 1, "-t160": 0}
+    assert {options: count_lines(0, 255, options) for options in extremes} == extremes
+    assert count_lines(60, 180, "", 1000, 2) == count_lines(0, 255, "", 1000, 2) == 1
+
+
 def any_number_of_cores_gives_the_same_lines():
     noise = [random.randbytes(301) for _ in range(700)]
     assert trace(noise, "--edge", "220", cores=1) == trace(noise, "--edge", "220", cores=4)
@@ -148,4 +166,5 @@ any_number_of_cores_gives_the_same_picture()
 a_large_photo_gets_a_wider_pen_and_loses_longer_specks()
 a_stroke_of_millions_of_pixels_is_drawn_whole()
 the_longest_stroke_is_kept_either_way_up()
+soft_edges_get_the_lines_that_the_readme_says()
 any_number_of_cores_gives_the_same_lines()
