@@ -67,8 +67,11 @@ does it cover a soft edge, which may become a stripe with a line on each side.
   them.
 - If the photo is one of those files, hidden or not, the run is refused with exit code 2. That can't
   be seen if the photo comes through a pipe, but it can if standard input is the file itself.
-- If a raw PPM changes while it's being read, the run is refused with exit code 2, and an earlier
-  run's files stay. That goes by its size and time, so it can miss a write through a memory mapping.
-  `--stretch` reads it once to find the points and again to smooth, and a change between the two
-  counts too.
+- A change to the photo is only noticed if it alters the file's size or time while it's being read.
+  A raw PPM that's read as it's needed is then refused with exit code 2, and an earlier run's files
+  stay. `--stretch` reads it once to find the points and again to smooth, and a change between the
+  two counts too. A file that's held whole is read again instead, and is only refused if it keeps
+  changing. A pipe or another stream isn't checked.
+- So a run may miss a write that's under way when the reading begins, one through a memory mapping,
+  and any other that keeps the size and time. It may then exit with 0, and give neither picture.
 - A run waits to start smoothing until another into the same folder has ended.

@@ -115,8 +115,27 @@ edges get one line. A larger `--radius` or more `--passes` didn't remove the gra
   `cat out/flat.ppm | flatten - out` replaces it. Named, or redirected with `<`, it's refused.
 - The last look for a folder in the way comes just before the earlier files are removed. One that
   another program makes after that can still cost you those files.
-- Don't change the photo during a run. A raw PPM that changes while it's being read is refused, but
-  that goes by its size and time, so a write through a memory mapping may give a mixed picture.
+
+### A photo that changes
+Let the photo finish saving before you start a run, and don't change it until the run ends. A change
+is only noticed if it alters the file's size or modification time after the reading has begun.
+
+| The photo | If such a change is noticed |
+|-|-|
+| A raw PPM that's read as it's needed (see "How it works") | The run exits with 2, and the earlier files stay. A change after the last row has been read has no effect |
+| Any other file | It's read again, unless it was only added to. If it keeps changing, the run exits with 2. A change after it has been read has no effect |
+| A pipe, or standard input that's partly read or is open for writing too | No change is looked for |
+
+These changes may be missed:
+- A write that's already under way when the reading begins, even a single ordinary one.
+- A write through a memory mapping.
+- A change that keeps the size, and either puts the time back or comes within one tick of the disk's
+  clock of the change before it.
+
+The run may then exit with 0 and give a picture that's neither the old photo nor the new one. It may
+mix the two, or with `--stretch`, stretch one by the other's points. A photo that's caught half
+saved may also be refused as damaged. If another file is renamed over the photo, the run goes on
+with the one that it opened.
 
 ## How it works
 Each pass is a bilateral filter on a permutohedral lattice in five dimensions. It spreads the pixels
@@ -145,9 +164,10 @@ On four cores with AVX-512, a raw 24-megapixel street scene takes about:
 | `-r 10 -t 10` | 1.7 s | 165 MB |
 | `-r 80 -t 35 -p 5 -l 6` | 0.6 s | 120 MB |
 
-A raw PPM in a file is read as it's needed, if the file ends at its last pixel. Any other photo is
-held whole, at three bytes a pixel, and while a gray or text one is read, so is its file. A large
-radius needs more memory, as more rows are in reach at once: `-r 1000 -t 10` takes 420 MB.
+A raw PPM in a file is read as it's needed, if the file ends at its last pixel and its header is at
+most 4,096 bytes. Any other photo is held whole, at three bytes a pixel, and while a gray or text
+one is read, so is its file. A large radius needs more memory, as more rows are in reach at once:
+`-r 1000 -t 10` takes 420 MB.
 Noise with a small tolerance as well needs far more, at worst six points for each pixel.
 
 `--lines` adds about a third to such a street's time, and next to nothing to its memory, as the
@@ -207,8 +227,8 @@ They leave out three things, which are only tested:
 - Reading only stops early if the photo is damaged. That it does stop soon after any damage is only
   tested.
 - These are only tested too: that the right file is read, that a named photo and a piped one give
-  the same files, that rows are smoothed and written in their right places, and that a photo which
-  changes is noticed.
+  the same files, that rows are smoothed and written in their right places, and that a raw PPM
+  that's read as it's needed is refused if its size or time changes.
 
 **The lattice**
 
