@@ -1,7 +1,12 @@
 # Notes
 
 ## Open questions
-None.
+- **Should a raw photo be refused if a blank and then a comment follow its 255?** That comment is
+  read as samples. The photo is then refused for its spare bytes, unless they're all blanks, as in
+  `P6 2 1 255 #\nzA z  `, whose colors shift. Its first sample isn't a blank, so it's accepted.
+- **Is it enough to look for a folder in the way just before the earlier files are removed?** One
+  that another program makes during the removal can still cost those files, despite rule 15. To rule
+  that out, a run would have to move them aside, and put them back if it failed.
 
 ## Rules that must always hold
 1. A picture of one solid color comes back unchanged, even with `--stretch`.

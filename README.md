@@ -108,6 +108,8 @@ edges get one line. A larger `--radius` or more `--passes` didn't remove the gra
   and any byte follows what would be its last pixel. That blank could belong to the header, and
   would then shift every color. The run exits with 1, and makes no folder. This includes a few sound
   files. Save it with just an LF after the 255 and nothing after the pixels, or as text.
+- In a raw photo, a comment that's parted from the 255 by a blank is read as samples. That's refused
+  unless the bytes left over are all blanks, and then every color is shifted.
 - A text photo that's cut inside its last number is accepted, with that one sample wrong.
 - A photo that's a link in the output's folder, and leads out of it, is refused with exit code 2.
   Name it by its real path.
