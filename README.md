@@ -12,7 +12,8 @@ few tone layers. It can also stretch a dark or hazy photo first, and draw the li
 
 The photo is an 8-bit PPM or PGM, raw or text, of up to 65,535 pixels a side. Most picture editors
 export those. The folder gets `flat.ppm`, the smoothed picture, and a black-and-white mask for each
-layer, from `tone-1.pbm`, the darkest. A mask is black where the picture has that tone.
+layer, from `tone-1.pbm`, the darkest. A mask is black where the picture has that tone. The folder
+is made if it's missing. A 16-bit photo is refused, since rounding it would change a solid color.
 
 | Option | Default | What it sets |
 |-|-|-|
@@ -111,8 +112,8 @@ edges get one line. A larger `--radius` or more `--passes` didn't remove the gra
 - In a raw photo, a comment that's parted from the 255 by a blank is read as samples. That's refused
   unless the bytes left over are all blanks, and then every color is shifted.
 - A text photo that's cut inside its last number is accepted, with that one sample wrong.
-- A photo that's a link in the output's folder, and leads out of it, is refused with exit code 2.
-  Name it by its real path.
+- A photo that's a link in the output's folder, and leads out of it, is refused with exit code 2,
+  so that the command needn't be allowed to read every file. Name it by its real path.
 - A photo that comes through a pipe can't be recognized as one of the output's files, so
   `cat out/flat.ppm | flatten - out` replaces it. Named, or redirected with `<`, it's refused.
 - The last look for a folder in the way comes just before the earlier files are removed. One that
