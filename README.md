@@ -118,6 +118,10 @@ edges get one line. A larger `--radius` or more `--passes` didn't remove the gra
   `cat out/flat.ppm | flatten - out` replaces it. Named, or redirected with `<`, it's refused.
 - The last look for a folder in the way comes just before the earlier files are removed. One that
   another program makes after that can still cost you those files.
+- The earlier files' permissions aren't kept. A file that you made read-only is replaced all the
+  same, and one that you made private comes back with the permissions of any new file.
+- A run doesn't start smoothing until any other run into the same folder has ended. It waits
+  silently, with no time limit, so `flock out flatten photo.ppm out` never ends.
 
 ### A photo that changes
 Let the photo finish saving before you start a run, and don't change it until the run ends. A change
