@@ -1,5 +1,4 @@
 // These tests run the real main on a simulated machine.
-import io
 import sim
 import server/scenarios {
   CommandResult, check_concurrent, main_host, read_file, read_file_bytes, run_command,
@@ -10,23 +9,19 @@ import ./picture { Picture, color_at }
 import ./plain_lattice { plain_smooth }
 import ./plain_lines { plain_lines }
 import ./plain_stretch { plain_stretched }
+import ./runs {
+  as_ppm, cr_lf, damage_refusal, exists, expect_one_run, files_in, flatten, halves, is_black,
+  layer_bytes, make_folder, move_folder, overwrite_refusal, remove_folder, saved_bits, saved_flat,
+  saved_tones, second_blank, solid, too_few_pixels, with_samples,
+}
 
-const solid = "P6\n2 2\n255\nabcabcabcabc"
-
-// A dark, grainy half and a light one. The dark half's pixels lie on both sides of 64.
-const halves = "P2 8 1 255  56 66 56 58  200 204 200 204"
-
-fn with_tool(scene: fn()) {
-  scenarios.run(
-    main,
-    autostart: false,
-    files: [("solid.ppm", solid), ("halves.pgm", halves)],
-    scene,
-  )
+// Runs the scene on a machine that has the command and these files.
+pub fn with_files(files: [(Str, [u8])], scene: fn()) {
+  scenarios.run(main, autostart: false, files: files, scene)
 }
 
 test "a solid picture comes back unchanged, from a file or standard input" with scenarios {
-  with_tool(() => {
+  with_samples(() => {
     expect run_command("solid.ppm out") == CommandResult {}
     expect read_file("out/flat.ppm") == solid
     expect run_command("- piped/out", input: solid) == CommandResult {}
@@ -35,11 +30,8 @@ test "a solid picture comes back unchanged, from a file or standard input" with 
 }
 
 test "each kind of failure has its exit code" with scenarios {
-  with_tool(() => {
-    expect run_command("- out", input: "P6 2 2 255 abc") == CommandResult {
-      exit_code: 1,
-      stderr: "flatten: can't use the photo: it has fewer pixels than its header says\n",
-    }
+  with_samples(() => {
+    expect run_command("- out", input: "P6 2 2 255 abc") == damage_refusal(too_few_pixels)
 
     expect run_command("x out")
       == CommandResult { exit_code: 2, stderr: "flatten: \"x\": no such file or folder\n" }
@@ -49,34 +41,15 @@ test "each kind of failure has its exit code" with scenarios {
   })
 }
 
-// The pixels of each layer in the folder, for a picture that's 8 by 1.
-fn layer_bits(folder: Str) -> List<u8> {
-  List.filled_by(9, i => i + 1).filter_map(number => {
-    file = try read_file_bytes("{folder}/tone-{number}.pbm")
-    expect file.size == 8 and file.starts_with("P4\n8 1\n")
-    file[7]
-  })
-}
-
 test "a pixel's layer goes by its smoothed brightness" with scenarios {
-  with_tool(() => {
+  with_samples(() => {
     expect run_command("halves.pgm out") == CommandResult {}
-    expect layer_bits("out") == [0xf0, 0, 0, 0x0f]
+    expect layer_bytes("out") == [0xf0, 0, 0, 0x0f]
 
     // This is too low a tolerance to blend the 66 with its neighbors.
     expect run_command("halves.pgm out --tolerance 1") == CommandResult {}
-    expect layer_bits("out") == [0xb0, 0x40, 0, 0x0f]
+    expect layer_bytes("out") == [0xb0, 0x40, 0, 0x0f]
   })
-}
-
-fn as_ppm(picture: Picture) -> List<u8> {
-  concat(["P6\n{picture.width} {picture.height}\n255\n", picture.samples])
-}
-
-// Runs the command on a photo that's in a file.
-fn flatten(photo: Picture, options: Str) {
-  write_file("photo.ppm", as_ppm(photo))
-  expect run_command("photo.ppm out {options}".trim()) == CommandResult {}
 }
 
 test "each option reaches the lattice, and has its default otherwise" with scenarios {
@@ -94,7 +67,7 @@ test "each option reaches the lattice, and has its default otherwise" with scena
   // Otherwise this would pass even if the option were ignored.
   expect options.is_empty() or expected != plain_smooth(photo, 3, 20, 3)
 
-  with_tool(() => {
+  with_samples(() => {
     flatten(photo, options)
     expect read_file_bytes("out/flat.ppm") == as_ppm(expected)
   })
@@ -106,7 +79,7 @@ test "a long photo gets a larger radius by default, whichever way up it is" with
   expected = plain_smooth(photo, 4, 20)
   expect expected != plain_smooth(photo, 3, 20)
 
-  with_tool(() => {
+  with_samples(() => {
     flatten(photo, "-p 1")
     expect read_file_bytes("out/flat.ppm") == as_ppm(expected)
   })
@@ -116,34 +89,18 @@ test "a long photo gets a larger radius by default, whichever way up it is" with
 test "a photo may be of one color for many bands, and then of another" with scenarios {
   edge = each(47, 48, 49, 60)
   photo = draw(2, 64, (_, y) => if y < edge { [100, 100, 100] } else { [110, 120, 100] })
-  with_tool(() => {
+  with_samples(() => {
     flatten(photo, "")
     expect read_file_bytes("out/flat.ppm") == as_ppm(plain_smooth(photo, 3, 20, 3))
-  })
-}
-
-// The tone of each pixel, by the masks in the folder.
-fn saved_tones(width: Int, height: Int, count: Int) -> List<Int> {
-  (header, row_size) = ("P4\n{width} {height}\n", (width + 7) / 8)
-  masks = List.filled_by(count, tone => read_file_bytes("out/tone-{tone + 1}.pbm") else [])
-  expect masks.all(
-    mask => mask.starts_with(header) and mask.size == header.size + row_size * height
-  )
-
-  List.filled_by(width * height, pixel => {
-    (x, y) = (pixel % width, pixel / width)
-    bits = masks.map(mask => (mask[header.size + y * row_size + x / 8] >> (7 - x % 8)) & 1)
-    expect bits.count(bit => bit == 1) == 1
-    bits.find(1) else panic("there's one")
   })
 }
 
 test "over several bands, the saved masks go by the saved picture's brightness" with scenarios {
   (width, height, count) = (each(5, 67), 60, each(2, 5))
   photo = with_grain(draw(width, height, (x, y) => [u8(4 * y), u8(4 * y), u8(3 * x)]), 20)
-  with_tool(() => {
+  with_samples(() => {
     flatten(photo, "-p 1 -l {count}")
-    flat = (read_file_bytes("out/flat.ppm") else []).last_items(photo.samples.size)
+    flat = saved_flat(photo).samples
     var shades = List<(Int, Int)>()
     for pixel, tone in saved_tones(width, height, count) {
       [red, green, blue] = color_at(flat, pixel)
@@ -163,7 +120,7 @@ test "over several bands, the saved masks go by the saved picture's brightness" 
 test "a wall stays in one layer, whichever band it's in" with scenarios {
   top = each(0, 40, 98)
   photo = draw(1, 100, (_, y) => [u8(if top <= y < top + 2 { 126 + 3 * (y - top) } else { 0 }); 3])
-  with_tool(() => {
+  with_samples(() => {
     flatten(photo, "-r 1 -t 1 -p 1 -l 2")
     expect read_file_bytes("out/flat.ppm") == as_ppm(photo)
 
@@ -173,27 +130,27 @@ test "a wall stays in one layer, whichever band it's in" with scenarios {
 }
 
 test "an earlier run's extra layers are removed, and other files are kept" with scenarios {
-  with_tool(() => {
+  with_samples(() => {
     expect run_command("halves.pgm . --layers 8") == CommandResult {}
-    expect layer_bits(".") == [0, 0xf0, 0, 0, 0, 0, 0x0f, 0]
+    expect layer_bytes(".") == [0, 0xf0, 0, 0, 0, 0, 0x0f, 0]
     expect run_command("halves.pgm . --layers 2") == CommandResult {}
-    expect layer_bits(".") == [0xf0, 0x0f]
+    expect layer_bytes(".") == [0xf0, 0x0f]
     expect read_file("solid.ppm") == solid and read_file("halves.pgm") == halves
   })
 }
 
 test "an earlier run's lines and preview are removed" with scenarios {
-  scenarios.run(main, autostart: false, () => {
+  with_files([], () => {
     write_file("out/lines.pbm", "P4")
     write_file("out/preview.pgm", "P5")
     expect run_command("- out -l 2", input: solid) == CommandResult {}
-    expect files_in("out").map(file => file.0) == ["flat.ppm", "tone-1.pbm", "tone-2.pbm"]
+    expect files_in("out").map(file => file.name) == ["flat.ppm", "tone-1.pbm", "tone-2.pbm"]
   })
 }
 
 test "a raw photo of several bands gives the same from a file as from a pipe" with scenarios {
   photo = "P6 2 150 255 " + "abcabdbbcacc".repeat(75) + each("", "\n")
-  scenarios.run(main, autostart: false, files: [("tall.ppm", photo)], () => {
+  with_files([("tall.ppm", photo)], () => {
     expect run_command("tall.ppm named") == CommandResult {}
     expect run_command("- piped", input: photo) == CommandResult {}
     for name in ["flat.ppm", "tone-2.pbm"] {
@@ -204,20 +161,10 @@ test "a raw photo of several bands gives the same from a file as from a pipe" wi
 }
 
 test "a damaged file leaves an earlier run's files alone" with scenarios {
-  scenarios.run(
-    main,
-    autostart: false,
-    files: [("short.ppm", "P6 2 2 255 abc"), ("out/flat.ppm", solid)],
-    () => {
-      expect run_command("short.ppm out").exit_code == 1
-      expect read_file("out/flat.ppm") == solid
-    },
-  )
-}
-
-fn cr_lf_refusal() -> CommandResult {
-  reason = "its header ends in CR LF, so it's unclear where its pixels begin"
-  CommandResult { exit_code: 1, stderr: "flatten: can't use the photo: {reason}\n" }
+  with_files([("short.ppm", "P6 2 2 255 abc"), ("out/flat.ppm", solid)], () => {
+    expect run_command("short.ppm out").exit_code == 1
+    expect read_file("out/flat.ppm") == solid
+  })
 }
 
 test "a raw photo whose header ends in CR LF is refused, and no folder is made" with scenarios {
@@ -227,25 +174,25 @@ test "a raw photo whose header ends in CR LF is refused, and no folder is made" 
     "P6\n1 1\n255\r\nAz",
     "P5 2 1 255# scan\r\nA\n",
   )
-  scenarios.run(main, autostart: false, files: [("photo", photo)], () => {
-    expect run_command("photo out") == cr_lf_refusal()
-    expect run_command("- out", input: photo) == cr_lf_refusal()
-    expect not main_host().run_function(() => io.exists("out"))
+  with_files([("photo", photo)], () => {
+    expect run_command("photo out") == damage_refusal(cr_lf)
+    expect run_command("- out", input: photo) == damage_refusal(cr_lf)
+    expect not exists("out")
   })
 }
 
 // The reader looks at the first 4,096 bytes, and then at four times as many.
 test "CR LF is noticed wherever the header ends, and earlier files stay" with scenarios {
   (magic, cut) = (each("P5 3", "P6 1"), each(4096, 16_384))
-  with_tool(() => {
+  with_samples(() => {
     expect run_command("solid.ppm out -p 1") == CommandResult {}
     earlier = files_in("out")
     for cr_at in cut - 2..=cut + 1 {
       for pixels in ["", "ab", "abc", "abcd"] {
         photo = "{magic} 1 255#".pad_end(cr_at) + "\r\n{pixels}"
         write_file("photo", photo)
-        expect run_command("photo out") == cr_lf_refusal()
-        expect run_command("- out", input: photo) == cr_lf_refusal()
+        expect run_command("photo out") == damage_refusal(cr_lf)
+        expect run_command("- out", input: photo) == damage_refusal(cr_lf)
       }
     }
 
@@ -255,20 +202,19 @@ test "CR LF is noticed wherever the header ends, and earlier files stay" with sc
 
 test "a stream whose header ends in CR LF is refused without waiting for its pixels"
     with scenarios {
-  scenarios.run(main, autostart: false, () => {
+  with_files([], () => {
     run = start_command("- out")
     run.type_bytes("P{each(5, 6)} 65535 65535 255\r\n".pad_end(4096))
     expect run.wait_for_exit(1m) == 1
-    expect run.stderr() == cr_lf_refusal().stderr
+    expect run.stderr() == damage_refusal(cr_lf).stderr
   })
 }
 
 test "a header that's wrong in another way too is refused for that" with scenarios {
   photo = each("P5\r\n1 1\r\n65535\r\nAz", "P5 1 1 65535 \nAz")
-  scenarios.run(main, autostart: false, files: [("photo", photo)], () => {
+  with_files([("photo", photo)], () => {
     reason = "its maximum value has to be 255, which is 8 bits for each sample"
-    expect run_command("photo out")
-      == CommandResult { exit_code: 1, stderr: "flatten: can't use the photo: {reason}\n" }
+    expect run_command("photo out") == damage_refusal(reason)
   })
 }
 
@@ -278,41 +224,35 @@ test "a photo with CR LF anywhere else gives the same files as one without" with
     ("P5 2 1 255\n\r\n", "P2 2 1 255 13 10"),
     ("P2\r\n2 1\r\n255\r\n200 20", "P2 2 1 255 200 20"),
   )
-  scenarios.run(main, autostart: false, files: [("photo", photo)], () => {
+  with_files([("photo", photo)], () => {
     expect run_command("photo out") == CommandResult {}
     expect run_command("- plain", input: plain) == CommandResult {}
     expect files_in("out") == files_in("plain")
   })
 }
 
-fn second_blank_refusal() -> CommandResult {
-  reason = "it has a second blank after its header and bytes to spare, "
-    + "so it's unclear where its pixels begin"
-  CommandResult { exit_code: 1, stderr: "flatten: can't use the photo: {reason}\n" }
-}
-
 test "a raw photo with a second blank and bytes to spare is refused, and no folder is made"
     with scenarios {
   photo = each("P6 2 1 255 \nzA zA ", "P5 2 1 255\n\nAz")
-  scenarios.run(main, autostart: false, files: [("photo", photo)], () => {
-    expect run_command("photo out -t 1") == second_blank_refusal()
-    expect run_command("- out", input: photo) == second_blank_refusal()
-    expect not main_host().run_function(() => io.exists("out"))
+  with_files([("photo", photo)], () => {
+    expect run_command("photo out -t 1") == damage_refusal(second_blank)
+    expect run_command("- out", input: photo) == damage_refusal(second_blank)
+    expect not exists("out")
   })
 }
 
 // The reader looks at the first 4,096 bytes, and then at four times as many.
 test "a second blank is noticed wherever the header ends, and earlier files stay" with scenarios {
   (magic, cut) = (each("P5 3", "P6 1"), each(4096, 16_384))
-  with_tool(() => {
+  with_samples(() => {
     expect run_command("solid.ppm out -p 1") == CommandResult {}
     earlier = files_in("out")
     for end in cut - 5..=cut + 1 {
       for pixels in ["ab ", "abc"] {
         photo = "{magic} 1 255#".pad_end(end) + "\n\n{pixels}"
         write_file("photo", photo)
-        expect run_command("photo out") == second_blank_refusal()
-        expect run_command("- out", input: photo) == second_blank_refusal()
+        expect run_command("photo out") == damage_refusal(second_blank)
+        expect run_command("- out", input: photo) == damage_refusal(second_blank)
       }
     }
 
@@ -321,16 +261,16 @@ test "a second blank is noticed wherever the header ends, and earlier files stay
 }
 
 test "a stream with a second blank is refused without waiting for its end" with scenarios {
-  scenarios.run(main, autostart: false, () => {
+  with_files([], () => {
     run = start_command("- out")
     run.type_bytes("P{each(5, 6)} 2 1 255".pad_end(4096))
     expect run.wait_for_exit(1m) == 1
-    expect run.stderr() == second_blank_refusal().stderr
+    expect run.stderr() == damage_refusal(second_blank).stderr
   })
 }
 
 test "a first sample may look like a blank, if the photo ends at its last pixel" with scenarios {
-  scenarios.run(main, autostart: false, files: [("photo", "P5 2 1 255\n z")], () => {
+  with_files([("photo", "P5 2 1 255\n z")], () => {
     expect run_command("photo out -t 1") == CommandResult {}
     expect read_file("out/flat.ppm") == "P6\n2 1\n255\n   zzz"
   })
@@ -354,7 +294,7 @@ test "wherever a stream goes wrong, it's refused without waiting for its end" (
   while input.size < 4 * photo.size + 4096 + 4 * junk.size { input.extend(junk) }
 
   _ = netpbm.decode(copy input) catch problem {
-    scenarios.run(main, autostart: false, () => {
+    with_files([], () => {
       run = start_command("- out")
       run.type_bytes(input)
       expect run.wait_for_exit(1m) == 1
@@ -371,7 +311,7 @@ test "a photo that's rewritten during a run is refused, and nothing is left of t
     with scenarios {
   set_time_limit(120s)
   (before, after) = ("P6\n1 20\n255\n" + "abc".repeat(20), "P6\n1 20\n255\n" + "xyz".repeat(20))
-  scenarios.run(main, autostart: false, () => {
+  with_files([], () => {
     var refusals = 0
     for operation in 1..200 {
       write_file("photo.ppm", before)
@@ -402,7 +342,7 @@ test "a photo that's rewritten during a run is refused, and nothing is left of t
 test "what a killed run left unfinished is removed" with scenarios {
   names = ["flat.ppm", "tone-8.pbm", "lines.pbm", "preview.pgm"]
   drafts = names.map(name => "out/.{name}.unfinished")
-  scenarios.run(main, autostart: false, () => {
+  with_files([], () => {
     for draft in drafts { write_file(draft, "P") }
 
     expect run_command("- out", input: solid) == CommandResult {}
@@ -421,9 +361,8 @@ test "the photo is never replaced or removed" with scenarios {
     "out/.lines.pbm.unfinished",
     "out/.preview.pgm.unfinished",
   )
-  scenarios.run(main, autostart: false, files: [(name, halves)], () => {
-    expect run_command("{name} ./out")
-      == CommandResult { exit_code: 2, stderr: "flatten: the output would replace the photo\n" }
+  with_files([(name, halves)], () => {
+    expect run_command("{name} ./out") == overwrite_refusal()
     expect read_file(name) == halves
   })
 }
@@ -434,7 +373,7 @@ fn in_the_way_refusal(name: Str) -> CommandResult {
 
 test "a folder in the way costs no earlier file" with scenarios {
   earlier = "P6\n1 1\n255\nzAz"
-  scenarios.run(main, autostart: false, files: [("photo", "P2 2 1 255\n40 220\n")], () => {
+  with_files([("photo", "P2 2 1 255\n40 220\n")], () => {
     write_file("out/flat.ppm", earlier)
     write_file("out/tone-7.pbm/mine.txt", "mine\n")
     run = run_command("photo out")
@@ -444,38 +383,26 @@ test "a folder in the way costs no earlier file" with scenarios {
   })
 }
 
-fn make_folder(folder: Path) { main_host().run_function(() => io.make_folders(folder)) }
-
-// The path of all that's below a folder, with the contents of each file.
-fn tree_in(folder: Path) -> List<(Text, List<u8>?)> {
-  main_host().run_function(() => {
-    opened = io.Folder.open_to_read(folder)
-    opened.walk(enter: _ => true).map(entry => {
-      (copy entry.name, if entry.stat.kind == :file { opened.read(entry.name) } else { none })
-    })
-  })
-}
-
 test "a folder with any output's name, even an empty one, is named and changes nothing"
     with scenarios {
   names = List.filled_by(8, i => "tone-{i + 1}.pbm") + ["flat.ppm", "lines.pbm", "preview.pgm"]
   (name, is_empty) = (each(names), each(true, false))
-  with_tool(() => {
+  with_samples(() => {
     for other in names.filter(other => other != name) { write_file("out/{other}", other) }
     make_folder("out/{name}")
     if not is_empty { write_file("out/{name}/mine.txt", "mine") }
 
-    earlier = tree_in("out")
+    earlier = files_in("out")
     for options in ["", " -l 8 --lines --stretch"] {
       expect run_command("solid.ppm out{options}") == in_the_way_refusal(name)
-      expect tree_in("out") == earlier
+      expect files_in("out") == earlier
     }
   })
 }
 
 test "a folder that's made while a run writes its files costs no earlier file" with scenarios {
   set_time_limit(120s)
-  with_tool(() => {
+  with_samples(() => {
     expect run_command("halves.pgm out -l 3 -p 1 --lines") == CommandResult {}
     earlier = files_in("out")
     for operation in 1..200 {
@@ -502,35 +429,32 @@ test "a folder that's made while a run writes its files costs no earlier file" w
 
 test "a photo that's damaged, or would be replaced, is refused for that and not for a folder"
     with scenarios {
-  scenarios.run(main, autostart: false, files: [("out/tone-8.pbm", halves)], () => {
+  with_files([("out/tone-8.pbm", halves)], () => {
     make_folder("out/flat.ppm")
-    expect run_command("- out", input: "P5 2 1 255\n\nAz") == second_blank_refusal()
-    expect run_command("out/tone-8.pbm out")
-      == CommandResult { exit_code: 2, stderr: "flatten: the output would replace the photo\n" }
+    expect run_command("- out", input: "P5 2 1 255\n\nAz") == damage_refusal(second_blank)
+    expect run_command("out/tone-8.pbm out") == overwrite_refusal()
   })
 }
 
 test "an option that's out of range is refused" with scenarios {
   option = each("-r 0", "-r 1001", "-t 0", "-t 256", "-p 0", "-l 1", "-l 9")
-  with_tool(() => { expect run_command("solid.ppm out {option}").exit_code == 2 })
+  with_samples(() => { expect run_command("solid.ppm out {option}").exit_code == 2 })
 }
 
 test "two runs into one folder act as if one came after the other" with scenarios {
   set_time_limit(120s)
-  with_tool(() => check_concurrent("halves.pgm out -l 3 -p 1", "solid.ppm out -l 2 -p 1"))
+  with_samples(() => check_concurrent("halves.pgm out -l 3 -p 1", "solid.ppm out -l 2 -p 1"))
 }
 
 test "two runs at once never leave one's lines with the other's layers" with scenarios {
   set_time_limit(120s)
   other = each("solid.ppm out -l 2 -p 1", "solid.ppm out -l 2 -p 1 --lines")
-  with_tool(() => check_concurrent("halves.pgm out -l 2 -p 1 --lines --shortest 1", other))
+  with_samples(() => check_concurrent("halves.pgm out -l 2 -p 1 --lines --shortest 1", other))
 }
-
-fn move_folder(from: Path, to: Path) { main_host().run_function(() => io.rename(from, to)) }
 
 test "a run doesn't publish the picture of another, whose folder has taken its own's place"
     with scenarios {
-  with_tool(() => {
+  with_samples(() => {
     for operation in 1..200 {
       (run, was_moved) = sim.pause_at_file_operation(
         operation,
@@ -553,21 +477,11 @@ test "a run doesn't publish the picture of another, whose folder has taken its o
   })
 }
 
-// The name and the contents of each file in a folder, hidden or not.
-fn files_in(folder: Path) -> List<(Text, List<u8>)> {
-  main_host().run_function(() => {
-    if not io.exists(folder) { return [] }
-    io.list_names(folder).map(name => (name, io.read("{folder}/{name}")))
-  })
-}
-
-fn remove_folder(folder: Path) { main_host().run_function(() => io.remove_tree(folder)) }
-
 test "whenever its folder is replaced, a run keeps to one folder" with scenarios {
   set_time_limit(120s)
   (is_kept, is_finished) = (each(true, false), each(true, false))
   command = "solid.ppm out -p 1 -l 2"
-  with_tool(() => {
+  with_samples(() => {
     expect run_command(command).exit_code == 0
     own = files_in("out")
     for operation in 1..200 {
@@ -603,7 +517,7 @@ test "whenever its folder is replaced, a run keeps to one folder" with scenarios
         }
 
         // The earlier files may have been moved to keep them safe.
-        is_too_late = swapped.any(file => file.0.contains("tone-2.pbm"))
+        is_too_late = swapped.any(file => file.name.contains("tone-2.pbm"))
         expect run.exit_code == 3 or is_too_late
       }
     }
@@ -614,14 +528,14 @@ test "whenever its folder is replaced, a run keeps to one folder" with scenarios
 
 test "whatever fails, the layers are from one run, and flat.ppm has all of its own" with scenarios {
   set_time_limit(120s)
-  with_tool(() => {
+  with_samples(() => {
     expect run_command("halves.pgm out -l 3 -p 1 -t 255").exit_code == 0
-    (old_flat, old_layers) = (read_file_bytes("out/flat.ppm"), layer_bits("out"))
+    (old_flat, old_layers) = (read_file_bytes("out/flat.ppm"), layer_bytes("out"))
     new_layers: List<u8> = [0xf0, 0x0f]
     expect old_layers.all(bits => not new_layers.has(bits))
 
     code = simulate(() => run_command("halves.pgm out -l 2 -p 1").exit_code)
-    (flat, layers) = (read_file_bytes("out/flat.ppm"), layer_bits("out"))
+    (flat, layers) = (read_file_bytes("out/flat.ppm"), layer_bytes("out"))
     expect old_layers.ends_with(layers) or new_layers.starts_with(layers)
     if flat is not none {
       expect layers == if flat == old_flat { old_layers } else { new_layers }
@@ -629,17 +543,6 @@ test "whatever fails, the layers are from one run, and flat.ppm has all of its o
 
     if code == 0 { expect flat is not none and layers == new_layers }
   })
-}
-
-// A drawing has to have all its layers beside it, and flat.ppm all its run's files.
-fn expect_one_run(found: [(Text, List<u8>)], runs: [List<(Text, List<u8>)>]) {
-  named = found.filter(file => not file.0.starts_with("."))
-  whole = runs.first_where(run => named.all(file => run.has(file))) else panic("runs are mixed")
-  if named.any(file => file.0 is "lines.pbm" | "preview.pgm") {
-    expect whole.all(file => named.has(file) or not file.0.starts_with("tone-"))
-  }
-
-  if named.any(file => file.0 == "flat.ppm") { expect named == whole }
 }
 
 // The two runs have no file alike, whichever of them draws lines.
@@ -652,7 +555,7 @@ test "at every moment of a run, the lines and preview belong to the layers besid
     with scenarios {
   set_time_limit(120s)
   (earlier, later) = two_runs()
-  with_tool(() => {
+  with_samples(() => {
     runs = [earlier, later].map(command => {
       expect run_command(command) == CommandResult {}
       files_in("out")
@@ -673,7 +576,7 @@ test "at every moment of a run, the lines and preview belong to the layers besid
 test "whatever fails, the lines and preview belong to the layers beside them" with scenarios {
   set_time_limit(120s)
   (earlier, later) = two_runs()
-  with_tool(() => {
+  with_samples(() => {
     runs = [later, earlier].map(command => {
       expect run_command(command) == CommandResult {}
       files_in("out")
@@ -715,12 +618,8 @@ const walls = """
   40 40 40 220 220 220 220 220
   """
 
-fn with_walls(scene: fn()) {
-  scenarios.run(main, autostart: false, files: [("photo", walls)], scene)
-}
-
 test "an outline is drawn on its darker side, and a speck isn't" with scenarios {
-  with_walls(() => {
+  with_files([("photo", walls)], () => {
     expect run_command("photo out --lines") == CommandResult {}
     expect read_file_bytes("out/lines.pbm") == concat(["P4\n8 5\n", [0x20; 5]])
 
@@ -732,26 +631,21 @@ test "an outline is drawn on its darker side, and a speck isn't" with scenarios 
 }
 
 test "a speck can be kept, and the pen widened" with scenarios {
-  with_walls(() => {
+  with_files([("photo", walls)], () => {
     expect run_command("photo out --lines --shortest 1 --pen 2") == CommandResult {}
     expect read_file_bytes("out/lines.pbm") == concat(["P4\n8 5\n", [0x30, 0x30, 0x33, 0x33, 0x30]])
   })
 }
 
 test "a soft edge gets one line" with scenarios {
-  scenarios.run(
-    main,
-    autostart: false,
-    files: [("photo", "P2 6 1 255\n10 10 40 100 160 190\n")],
-    () => {
-      expect run_command("photo out -t 1 --lines --edge 60 --shortest 1") == CommandResult {}
-      expect read_file_bytes("out/lines.pbm") == concat(["P4\n6 1\n", [0x20]])
-    },
-  )
+  with_files([("photo", "P2 6 1 255\n10 10 40 100 160 190\n")], () => {
+    expect run_command("photo out -t 1 --lines --edge 60 --shortest 1") == CommandResult {}
+    expect read_file_bytes("out/lines.pbm") == concat(["P4\n6 1\n", [0x20]])
+  })
 }
 
 test "a solid color has no lines" (color: [u8; 3]) with scenarios {
-  with_tool(() => {
+  with_samples(() => {
     flatten(draw(3, 2, (_, _) => color), "-p 1 --lines --edge 1 --shortest 1 --pen 64")
     expect read_file_bytes("out/lines.pbm") == concat(["P4\n3 2\n", [0, 0]])
   })
@@ -770,16 +664,11 @@ test "an option of the lines is refused out of range or without --lines, and no 
     ("--lines --pen 0", "--pen"),
     ("--lines --pen 65", "--pen"),
   )
-  with_walls(() => {
+  with_files([("photo", walls)], () => {
     run = run_command("photo out {options}")
     expect run.exit_code == 2 and run.stderr.contains(named)
-    expect not main_host().run_function(() => io.exists("out"))
+    expect not exists("out")
   })
-}
-
-fn saved_flat(photo: Picture) -> Picture {
-  file = read_file_bytes("out/flat.ppm") else panic("the run wrote it")
-  Picture { ..photo, samples: file.last_items(photo.samples.size) }
 }
 
 // The picture is read back in three bands, and the grain puts marks on both sides of each join.
@@ -792,7 +681,7 @@ test "the lines are the plain version's, of the smoothed picture, with each opti
     ("--edge 35 --shortest 9 --pen 4", 35, 9, 4),
   )
   photo = with_grain(roof(11, 131), 30)
-  with_tool(() => {
+  with_samples(() => {
     flatten(photo, "-p 1 --lines {options}")
     expected = plain_lines(saved_flat(photo), edge, shortest, pen)
     expect read_file_bytes("out/lines.pbm") == expected
@@ -809,14 +698,12 @@ test "the preview is black on the lines, and elsewhere has the gray of the pixel
   (width, height) = (each(8, 67), 70)
   photo =
     draw(width, height, (x, y) => [u8(if x == y % 9 { 255 - 7 * y / 2 } else { 7 * y / 2 }); 3])
-  with_tool(() => {
+  with_samples(() => {
     flatten(photo, "-p 1 -l {grays.size} --lines")
-    row_size = (width + 7) / 8
-    ink = (read_file_bytes("out/lines.pbm") else []).last_items(row_size * height)
+    ink = saved_bits("out/lines.pbm", width, height) else panic("the run drew lines")
     var expected = "P5\n{width} {height}\n255\n".into_bytes()
     for pixel, tone in saved_tones(width, height, grays.size) {
-      (x, y) = (pixel % width, pixel / width)
-      is_line = (ink[y * row_size + x / 8] >> (7 - x % 8)) & 1 == 1
+      is_line = is_black(ink, width, pixel % width, pixel / width)
       expected.push(if is_line { 0 } else { grays[tone] })
     }
 
@@ -827,11 +714,10 @@ test "the preview is black on the lines, and elsewhere has the gray of the pixel
 
 test "a preview can't be the photo of its own folder, and a run without lines removes it"
     with scenarios {
-  with_walls(() => {
+  with_files([("photo", walls)], () => {
     expect run_command("photo out --lines") == CommandResult {}
     earlier = files_in("out")
-    expect run_command("out/preview.pgm out")
-      == CommandResult { exit_code: 2, stderr: "flatten: the output would replace the photo\n" }
+    expect run_command("out/preview.pgm out") == overwrite_refusal()
     expect files_in("out") == earlier
 
     expect run_command("photo out") == CommandResult {}
@@ -842,11 +728,11 @@ test "a preview can't be the photo of its own folder, and a run without lines re
 
 test "asking for lines changes no other file" with scenarios {
   photo = with_grain(roof(9, 70), 30)
-  with_tool(() => {
+  with_samples(() => {
     flatten(photo, "-l 3")
     without = files_in("out")
     flatten(photo, "-l 3 --lines {each("", "--edge 255 --shortest 65535", "--edge 1 --pen 64")}")
-    expect files_in("out").filter(file => file.0 is not "lines.pbm" | "preview.pgm") == without
+    expect files_in("out").filter(file => file.name is not "lines.pbm" | "preview.pgm") == without
   })
 }
 
@@ -864,7 +750,7 @@ test "a stretch takes the low point to black and the high point to white" with s
     ("P6 2 1 255\nAKUsi_", "P3 2 1 255 0 51 102 255 204 153"),
     (gray_row([(0, 1), (40, 99), (80, 99), (255, 1)]), gray_row([(0, 100), (255, 100)])),
   )
-  scenarios.run(main, autostart: false, files: [("photo", photo)], () => {
+  with_files([("photo", photo)], () => {
     expect run_command("photo out --stretch") == CommandResult {}
     expect read_file_bytes("out/flat.ppm") == as_ppm(netpbm.decode(copy stretched.bytes))
   })
@@ -872,7 +758,7 @@ test "a stretch takes the low point to black and the high point to white" with s
 
 test "a stretch changes nothing if the points are black and white" with scenarios {
   photo = gray_row([(0, 1), (40, 99), (80, 98), (255, 1)])
-  scenarios.run(main, autostart: false, files: [("photo", photo)], () => {
+  with_files([("photo", photo)], () => {
     expect run_command("photo out --stretch") == CommandResult {}
     expect run_command("photo plain") == CommandResult {}
     expect files_in("out") == files_in("plain")
@@ -894,7 +780,7 @@ test "a photo whose points are less than 24 apart isn't stretched, and the run s
     (gray_row([(90, 199), (250, 1)]), ""),
     ("P2 8 4 255\n" + "30 30 30 30 40 40 40 40 ".repeat(4).trim() + "\n", " --lines"),
   )
-  scenarios.run(main, autostart: false, files: [("photo", photo)], () => {
+  with_files([("photo", photo)], () => {
     expect run_command("photo plain{options}") == CommandResult {}
     named = run_command("photo named --stretch{options}")
     piped = run_command("- piped --stretch{options}", input: photo)
@@ -904,7 +790,7 @@ test "a photo whose points are less than 24 apart isn't stretched, and the run s
 }
 
 test "a run that fails doesn't say that it left the photo unstretched" with scenarios {
-  with_tool(() => {
+  with_samples(() => {
     expect run_command("solid.ppm out --stretch") == low_contrast_notice()
     run = simulate(() => run_command("solid.ppm out -l 2 -p 1 --stretch"))
     expect if run.exit_code == 0 {
@@ -917,7 +803,7 @@ test "a run that fails doesn't say that it left the photo unstretched" with scen
 
 test "a solid color comes back unchanged from a stretch" (color: [u8; 3]) with scenarios {
   photo = draw(3, 2, (_, _) => color)
-  with_tool(() => {
+  with_samples(() => {
     write_file("photo.ppm", as_ppm(photo))
     expect run_command("photo.ppm out -p 1 --stretch") == low_contrast_notice()
     expect read_file_bytes("out/flat.ppm") == as_ppm(photo)
@@ -927,20 +813,17 @@ test "a solid color comes back unchanged from a stretch" (color: [u8; 3]) with s
 test "a stretch brings out an outline that's too faint for a line" with scenarios {
   photo = "P2 8 4 255\n" + "30 30 30 42 42 42 54 54 ".repeat(4).trim() + "\n"
   (option, row) = each(("--stretch ", 0x24), ("", 0))
-  with_tool(() => {
+  with_samples(() => {
     expect run_command("- out {option}--lines", input: photo) == CommandResult {}
     expect read_file_bytes("out/lines.pbm") == concat(["P4\n8 4\n", [u8(row); 4]])
   })
 }
 
 test "a damaged photo is refused before it's stretched" with scenarios {
-  scenarios.run(main, autostart: false, files: [("photo", "P6 2 1 255\nAKUsi")], () => {
-    expect run_command("photo out --stretch") == CommandResult {
-      exit_code: 1,
-      stderr: "flatten: can't use the photo: it has fewer pixels than its header says\n",
-    }
+  with_files([("photo", "P6 2 1 255\nAKUsi")], () => {
+    expect run_command("photo out --stretch") == damage_refusal(too_few_pixels)
 
-    expect not main_host().run_function(() => io.exists("out"))
+    expect not exists("out")
   })
 }
 
@@ -949,7 +832,7 @@ test "every file is that of the photo as the plain version stretches it" with sc
   options = each("", "-r 5 -t 35 -p 2 -l 3 --lines")
   grainy = with_grain(roof(9, 30), 20)
   photo = draw(9, 130, (x, y) => if y < 100 { [120; 3] } else { color_at(grainy.row(y - 100), x) })
-  with_tool(() => {
+  with_samples(() => {
     flatten(plain_stretched(photo), options)
     expected = files_in("out")
     flatten(photo, "--stretch {options}")
@@ -974,7 +857,7 @@ test "a photo is stretched alike whether it's raw or text, gray or color, named 
     "P5 1 67 255 {grays.utf8_lossy()}",
     "P6 1 67 255 {photo.samples.utf8_lossy()}",
   )
-  scenarios.run(main, autostart: false, files: [("photo", file)], () => {
+  with_files([("photo", file)], () => {
     flatten(plain_stretched(photo), "-p 1")
     expect run_command("photo named -p 1 --stretch") == CommandResult {}
     expect run_command("- piped -p 1 --stretch", input: file) == CommandResult {}
@@ -988,7 +871,7 @@ test "a photo that's rewritten during a run is never stretched by the other's po
   set_time_limit(120s)
   (before, after) = ("P6\n1 2\n255\nAAAccc", "P6\n1 2\n255\nBBBddd")
   stretched = concat(["P6\n1 2\n255\n", [0, 0, 0, 255, 255, 255]])
-  scenarios.run(main, autostart: false, () => {
+  with_files([], () => {
     var refusals = 0
     for operation in 1..200 {
       write_file("photo.ppm", before)
@@ -1018,7 +901,7 @@ test "a photo that's rewritten during a run is never stretched by the other's po
 
 test "whatever fails, a run that succeeds has stretched the photo" with scenarios {
   set_time_limit(120s)
-  scenarios.run(main, autostart: false, files: [("photo", "P6 2 1 255\nAKUsi_")], () => {
+  with_files([("photo", "P6 2 1 255\nAKUsi_")], () => {
     runs = ["photo out -l 2 -p 1 --stretch", "photo out -l 3 -p 1"].map(command => {
       expect run_command(command) == CommandResult {}
       files_in("out")
