@@ -167,46 +167,57 @@ test "a damaged file leaves an earlier run's files alone" with scenarios {
   })
 }
 
-test "a raw photo whose header ends in CR LF is refused, and no folder is made" with scenarios {
-  photo = each(
-    "P6\r\n2 1\r\n255\r\nzA zA ",
-    "P5\r\n2 1\r\n255\r\nAz",
-    "P6\n1 1\n255\r\nAz",
-    "P5 2 1 255# scan\r\nA\n",
+test "a raw photo with CR LF or a second blank is refused, and no folder is made" with scenarios {
+  (photo, reason) = each(
+    ("P6\r\n2 1\r\n255\r\nzA zA ", cr_lf),
+    ("P5\r\n2 1\r\n255\r\nAz", cr_lf),
+    ("P6\n1 1\n255\r\nAz", cr_lf),
+    ("P5 2 1 255# scan\r\nA\n", cr_lf),
+    ("P6 2 1 255 \nzA zA ", second_blank),
+    ("P5 2 1 255\n\nAz", second_blank),
   )
   with_files([("photo", photo)], () => {
-    expect run_command("photo out") == damage_refusal(cr_lf)
-    expect run_command("- out", input: photo) == damage_refusal(cr_lf)
+    expect run_command("photo out") == damage_refusal(reason)
+    expect run_command("photo out -t 1") == damage_refusal(reason)
+    expect run_command("- out", input: photo) == damage_refusal(reason)
     expect not exists("out")
   })
 }
 
 // The reader looks at the first 4,096 bytes, and then at four times as many.
-test "CR LF is noticed wherever the header ends, and earlier files stay" with scenarios {
+test "CR LF or a second blank is noticed wherever the header ends, and earlier files stay"
+    with scenarios {
   (magic, cut) = (each("P5 3", "P6 1"), each(4096, 16_384))
+  (ending, reason) = each(
+    ("\r\n", cr_lf),
+    ("\r\nab", cr_lf),
+    ("\r\nabc", cr_lf),
+    ("\r\nabcd", cr_lf),
+    ("\n\nab ", second_blank),
+    ("\n\nabc", second_blank),
+  )
   with_samples(() => {
     expect run_command("solid.ppm out -p 1") == CommandResult {}
     earlier = files_in("out")
-    for cr_at in cut - 2..=cut + 1 {
-      for pixels in ["", "ab", "abc", "abcd"] {
-        photo = "{magic} 1 255#".pad_end(cr_at) + "\r\n{pixels}"
-        write_file("photo", photo)
-        expect run_command("photo out") == damage_refusal(cr_lf)
-        expect run_command("- out", input: photo) == damage_refusal(cr_lf)
-      }
+    for end in cut - 5..=cut + 1 {
+      photo = "{magic} 1 255#".pad_end(end) + ending
+      write_file("photo", photo)
+      expect run_command("photo out") == damage_refusal(reason)
+      expect run_command("- out", input: photo) == damage_refusal(reason)
     }
 
     expect files_in("out") == earlier
   })
 }
 
-test "a stream whose header ends in CR LF is refused without waiting for its pixels"
-    with scenarios {
+// The spaces that it's padded with are the second one's blanks.
+test "a stream with CR LF or a second blank is refused without waiting for its end" with scenarios {
+  (header, reason) = each(("65535 65535 255\r\n", cr_lf), ("2 1 255", second_blank))
   with_files([], () => {
     run = start_command("- out")
-    run.type_bytes("P{each(5, 6)} 65535 65535 255\r\n".pad_end(4096))
+    run.type_bytes("P{each(5, 6)} {header}".pad_end(4096))
     expect run.wait_for_exit(1m) == 1
-    expect run.stderr() == damage_refusal(cr_lf).stderr
+    expect run.stderr() == damage_refusal(reason).stderr
   })
 }
 
@@ -228,44 +239,6 @@ test "a photo with CR LF anywhere else gives the same files as one without" with
     expect run_command("photo out") == CommandResult {}
     expect run_command("- plain", input: plain) == CommandResult {}
     expect files_in("out") == files_in("plain")
-  })
-}
-
-test "a raw photo with a second blank and bytes to spare is refused, and no folder is made"
-    with scenarios {
-  photo = each("P6 2 1 255 \nzA zA ", "P5 2 1 255\n\nAz")
-  with_files([("photo", photo)], () => {
-    expect run_command("photo out -t 1") == damage_refusal(second_blank)
-    expect run_command("- out", input: photo) == damage_refusal(second_blank)
-    expect not exists("out")
-  })
-}
-
-// The reader looks at the first 4,096 bytes, and then at four times as many.
-test "a second blank is noticed wherever the header ends, and earlier files stay" with scenarios {
-  (magic, cut) = (each("P5 3", "P6 1"), each(4096, 16_384))
-  with_samples(() => {
-    expect run_command("solid.ppm out -p 1") == CommandResult {}
-    earlier = files_in("out")
-    for end in cut - 5..=cut + 1 {
-      for pixels in ["ab ", "abc"] {
-        photo = "{magic} 1 255#".pad_end(end) + "\n\n{pixels}"
-        write_file("photo", photo)
-        expect run_command("photo out") == damage_refusal(second_blank)
-        expect run_command("- out", input: photo) == damage_refusal(second_blank)
-      }
-    }
-
-    expect files_in("out") == earlier
-  })
-}
-
-test "a stream with a second blank is refused without waiting for its end" with scenarios {
-  with_files([], () => {
-    run = start_command("- out")
-    run.type_bytes("P{each(5, 6)} 2 1 255".pad_end(4096))
-    expect run.wait_for_exit(1m) == 1
-    expect run.stderr() == damage_refusal(second_blank).stderr
   })
 }
 
@@ -307,10 +280,8 @@ test "wherever a stream goes wrong, it's refused without waiting for its end" (
   panic("the junk damages it")
 }
 
-test "a photo that's rewritten during a run is refused, and nothing is left of that run"
-    with scenarios {
-  set_time_limit(120s)
-  (before, after) = ("P6\n1 20\n255\n" + "abc".repeat(20), "P6\n1 20\n255\n" + "xyz".repeat(20))
+// `flats` are the pictures that a run may give, if the change comes before or after its reading.
+fn check_rewritten_photo(before: Str, after: Str, options: Str, flats: [List<u8>]) {
   with_files([], () => {
     var refusals = 0
     for operation in 1..200 {
@@ -319,16 +290,16 @@ test "a photo that's rewritten during a run is refused, and nothing is left of t
       (run, change) = sim.pause_at_file_operation(
         operation,
         1m,
-        () => run_command("photo.ppm out -r 1 -p 1 -l 2"),
+        () => run_command("photo.ppm out -r 1 -p 1 -l 2 {options}".trim()),
         _ => write_file("photo.ppm", after),
       )
 
       if change is none { break }
-      flat = read_file("out/flat.ppm")
       if run.exit_code == 0 {
-        expect flat == before or flat == after
+        expect read_file_bytes("out/flat.ppm") is some(flat) and flats.has(flat)
       } else {
-        expect run.exit_code == 2 and run.stderr.contains("changed") and flat == solid
+        expect run.exit_code == 2 and run.stderr.contains("changed")
+        expect read_file("out/flat.ppm") == solid
         refusals += 1
       }
 
@@ -337,6 +308,21 @@ test "a photo that's rewritten during a run is refused, and nothing is left of t
 
     expect refusals > 0
   })
+}
+
+test "a photo that's rewritten during a run is refused, and nothing is left of that run"
+    with scenarios {
+  set_time_limit(120s)
+  (before, after) = ("P6\n1 20\n255\n" + "abc".repeat(20), "P6\n1 20\n255\n" + "xyz".repeat(20))
+  check_rewritten_photo(before, after, "", [copy before.bytes, copy after.bytes])
+}
+
+// One photo's points would give the other's pixels a different gray.
+test "a photo that's rewritten during a run is never stretched by the other's points"
+    with scenarios {
+  set_time_limit(120s)
+  stretched = concat(["P6\n1 2\n255\n", [0, 0, 0, 255, 255, 255]])
+  check_rewritten_photo("P6\n1 2\n255\nAAAccc", "P6\n1 2\n255\nBBBddd", "--stretch", [stretched])
 }
 
 test "what a killed run left unfinished is removed" with scenarios {
@@ -862,40 +848,6 @@ test "a photo is stretched alike whether it's raw or text, gray or color, named 
     expect run_command("photo named -p 1 --stretch") == CommandResult {}
     expect run_command("- piped -p 1 --stretch", input: file) == CommandResult {}
     expect files_in("named") == files_in("out") and files_in("piped") == files_in("out")
-  })
-}
-
-// One photo's points would give the other's pixels a different gray.
-test "a photo that's rewritten during a run is never stretched by the other's points"
-    with scenarios {
-  set_time_limit(120s)
-  (before, after) = ("P6\n1 2\n255\nAAAccc", "P6\n1 2\n255\nBBBddd")
-  stretched = concat(["P6\n1 2\n255\n", [0, 0, 0, 255, 255, 255]])
-  with_files([], () => {
-    var refusals = 0
-    for operation in 1..200 {
-      write_file("photo.ppm", before)
-      write_file("out/flat.ppm", solid)
-      (run, change) = sim.pause_at_file_operation(
-        operation,
-        1m,
-        () => run_command("photo.ppm out -r 1 -p 1 -l 2 --stretch"),
-        _ => write_file("photo.ppm", after),
-      )
-
-      if change is none { break }
-      if run.exit_code == 0 {
-        expect read_file_bytes("out/flat.ppm") == stretched
-      } else {
-        expect run.exit_code == 2 and run.stderr.contains("changed")
-        expect read_file("out/flat.ppm") == solid
-        refusals += 1
-      }
-
-      expect read_file("out/.flat.ppm.unfinished") is none
-    }
-
-    expect refusals > 0
   })
 }
 
