@@ -1,5 +1,4 @@
 // These tests run the real main on a simulated machine.
-import sim
 import server/scenarios {
   CommandResult, check_concurrent, main_host, read_file, read_file_bytes, run_command,
   start_command, write_file,
@@ -10,9 +9,9 @@ import ./plain_lattice { plain_smooth }
 import ./plain_lines { plain_lines }
 import ./plain_stretch { plain_stretched }
 import ./runs {
-  as_ppm, cr_lf, damage_refusal, exists, expect_one_run, files_in, flatten, halves, is_black,
-  layer_bytes, make_folder, move_folder, overwrite_refusal, remove_folder, saved_bits, saved_flat,
-  saved_tones, second_blank, solid, too_few_pixels, with_samples,
+  as_ppm, at_each_file_operation, cr_lf, damage_refusal, exists, expect_one_run, files_in, flatten,
+  halves, is_black, layer_bytes, make_folder, move_folder, overwrite_refusal, remove_folder,
+  saved_bits, saved_flat, saved_tones, second_blank, solid, too_few_pixels, with_samples,
 }
 
 // Runs the scene on a machine that has the command and these files.
@@ -284,27 +283,26 @@ test "wherever a stream goes wrong, it's refused without waiting for its end" (
 fn check_rewritten_photo(before: Str, after: Str, options: Str, flats: [List<u8>]) {
   with_files([], () => {
     var refusals = 0
-    for operation in 1..200 {
-      write_file("photo.ppm", before)
-      write_file("out/flat.ppm", solid)
-      (run, change) = sim.pause_at_file_operation(
-        operation,
-        1m,
-        () => run_command("photo.ppm out -r 1 -p 1 -l 2 {options}".trim()),
-        _ => write_file("photo.ppm", after),
-      )
+    _ = at_each_file_operation(
+      "photo.ppm out -r 1 -p 1 -l 2 {options}".trim(),
+      prepare: () => {
+        write_file("photo.ppm", before)
+        write_file("out/flat.ppm", solid)
+      },
+      interrupt: () => write_file("photo.ppm", after),
+      check: (run, _) => {
+        if run.exit_code == 0 {
+          expect read_file_bytes("out/flat.ppm") is some(flat) and flats.has(flat)
+        } else {
+          expect run.exit_code == 2 and run.stderr.contains("changed")
+          expect read_file("out/flat.ppm") == solid
+          refusals += 1
+        }
 
-      if change is none { break }
-      if run.exit_code == 0 {
-        expect read_file_bytes("out/flat.ppm") is some(flat) and flats.has(flat)
-      } else {
-        expect run.exit_code == 2 and run.stderr.contains("changed")
-        expect read_file("out/flat.ppm") == solid
-        refusals += 1
-      }
-
-      expect read_file("out/.flat.ppm.unfinished") is none
-    }
+        expect read_file("out/.flat.ppm.unfinished") is none
+        :go_on
+      },
+    )
 
     expect refusals > 0
   })
@@ -391,25 +389,24 @@ test "a folder that's made while a run writes its files costs no earlier file" w
   with_samples(() => {
     expect run_command("halves.pgm out -l 3 -p 1 --lines") == CommandResult {}
     earlier = files_in("out")
-    for operation in 1..200 {
-      (run, has_last_draft) = sim.pause_at_file_operation(
-        operation,
-        1m,
-        () => run_command("solid.ppm out -l 2 -p 1"),
-        _ => {
-          write_file("out/tone-7.pbm/mine.txt", "mine")
-          read_file("out/.tone-2.pbm.unfinished") is not none
-        },
-      )
+    unpaused = at_each_file_operation(
+      "solid.ppm out -l 2 -p 1",
+      prepare: () => {},
+      interrupt: () => {
+        write_file("out/tone-7.pbm/mine.txt", "mine")
+        read_file("out/.tone-2.pbm.unfinished") is not none
+      },
+      check: (run, has_last_draft) => {
+        expect run == in_the_way_refusal("tone-7.pbm")
+        expect read_file("out/tone-7.pbm/mine.txt") == "mine"
+        remove_folder("out/tone-7.pbm")
+        expect files_in("out") == earlier
+        if has_last_draft { :stop } else { :go_on }
+      },
+    )
 
-      expect run == in_the_way_refusal("tone-7.pbm")
-      expect read_file("out/tone-7.pbm/mine.txt") == "mine"
-      remove_folder("out/tone-7.pbm")
-      expect files_in("out") == earlier
-      if has_last_draft else panic("a run has that draft at some point") { return }
-    }
-
-    panic("a run has fewer operations than that")
+    // A run has that draft at some point.
+    expect unpaused is none
   })
 }
 
@@ -441,26 +438,36 @@ test "two runs at once never leave one's lines with the other's layers" with sce
 test "a run doesn't publish the picture of another, whose folder has taken its own's place"
     with scenarios {
   with_samples(() => {
-    for operation in 1..200 {
-      (run, was_moved) = sim.pause_at_file_operation(
-        operation,
-        1m,
-        () => run_command("solid.ppm out -p 1 -l 2"),
-        _ => {
-          if read_file("out/.flat.ppm.unfinished") is none { return false }
-          move_folder("out", "kept")
-          write_file("out/.flat.ppm.unfinished", "half of another picture")
-          true
-        },
-      )
-
-      if was_moved else panic("a run has a draft at some point") {
+    unpaused = at_each_file_operation(
+      "solid.ppm out -p 1 -l 2",
+      prepare: () => {},
+      interrupt: () => {
+        if read_file("out/.flat.ppm.unfinished") is none { return false }
+        move_folder("out", "kept")
+        write_file("out/.flat.ppm.unfinished", "half of another picture")
+        true
+      },
+      check: (run, was_moved) => {
+        if not was_moved { return :go_on }
         expect read_file("out/flat.ppm") is none
         expect run.exit_code == 3
-        break
-      }
-    }
+        :stop
+      },
+    )
+
+    // A run has a draft at some point.
+    expect unpaused is none
   })
+}
+
+// Leaves an earlier run's picture in `out`, and another run's files or drafts in `other`.
+fn make_two_folders(is_finished: Bool) {
+  remove_folder("kept")
+  remove_folder("out")
+  write_file("out/flat.ppm", "earlier")
+  for name in ["flat.ppm", "tone-1.pbm", "tone-3.pbm"] {
+    write_file(if is_finished { "other/{name}" } else { "other/.{name}.unfinished" }, "other")
+  }
 }
 
 test "whenever its folder is replaced, a run keeps to one folder" with scenarios {
@@ -470,45 +477,36 @@ test "whenever its folder is replaced, a run keeps to one folder" with scenarios
   with_samples(() => {
     expect run_command(command).exit_code == 0
     own = files_in("out")
-    for operation in 1..200 {
-      remove_folder("kept")
-      remove_folder("out")
-      write_file("out/flat.ppm", "earlier")
-      for name in ["flat.ppm", "tone-1.pbm", "tone-3.pbm"] {
-        write_file(if is_finished { "other/{name}" } else { "other/.{name}.unfinished" }, "other")
-      }
+    make_two_folders(is_finished)
+    (earlier, others) = (files_in("out"), files_in("other"))
+    _ = at_each_file_operation(
+      command,
+      prepare: () => make_two_folders(is_finished),
+      interrupt: () => {
+        found = files_in("out")
+        if is_kept { move_folder("out", "kept") } else { remove_folder("out") }
+        move_folder("other", "out")
+        found
+      },
+      check: (run, swapped) => {
+        (now, kept) = (files_in("out"), files_in("kept"))
+        if now == own {
+          // The run hadn't begun on the first folder.
+          expect run.exit_code == 0 and swapped == earlier and (kept == earlier or not is_kept)
+        } else {
+          expect now == others and run.exit_code is 0 | 3
+          if is_kept {
+            expect kept == if run.exit_code == 0 { own } else { earlier }
+          }
 
-      (earlier, others) = (files_in("out"), files_in("other"))
-      (run, at_swap) = sim.pause_at_file_operation(
-        operation,
-        1m,
-        () => run_command(command),
-        _ => {
-          found = files_in("out")
-          if is_kept { move_folder("out", "kept") } else { remove_folder("out") }
-          move_folder("other", "out")
-          found
-        },
-      )
-
-      swapped = at_swap else return
-      (now, kept) = (files_in("out"), files_in("kept"))
-      if now == own {
-        // The run hadn't begun on the first folder.
-        expect run.exit_code == 0 and swapped == earlier and (kept == earlier or not is_kept)
-      } else {
-        expect now == others and run.exit_code is 0 | 3
-        if is_kept {
-          expect kept == if run.exit_code == 0 { own } else { earlier }
+          // The earlier files may have been moved to keep them safe.
+          is_too_late = swapped.any(file => file.name.contains("tone-2.pbm"))
+          expect run.exit_code == 3 or is_too_late
         }
 
-        // The earlier files may have been moved to keep them safe.
-        is_too_late = swapped.any(file => file.name.contains("tone-2.pbm"))
-        expect run.exit_code == 3 or is_too_late
-      }
-    }
-
-    panic("a run has fewer operations than that")
+        :go_on
+      },
+    )
   })
 }
 
@@ -547,15 +545,18 @@ test "at every moment of a run, the lines and preview belong to the layers besid
       files_in("out")
     })
 
-    for operation in 1..300 {
-      expect run_command(earlier) == CommandResult {}
-      (run, found) =
-        sim.pause_at_file_operation(operation, 1m, () => run_command(later), _ => files_in("out"))
-      expect run == CommandResult {} and files_in("out") == runs[1]
-      expect_one_run(found else return, runs)
-    }
+    unpaused = at_each_file_operation(
+      later,
+      prepare: () => { expect run_command(earlier) == CommandResult {} },
+      interrupt: () => files_in("out"),
+      check: (run, found) => {
+        expect run == CommandResult {} and files_in("out") == runs[1]
+        expect_one_run(found, runs)
+        :go_on
+      },
+    )
 
-    panic("a run has fewer operations than that")
+    expect unpaused == CommandResult {} and files_in("out") == runs[1]
   })
 }
 

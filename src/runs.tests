@@ -1,5 +1,6 @@
 // Helpers for the tests that run the real main on a simulated machine.
 import io
+import sim
 import server/scenarios { CommandResult, main_host, read_file_bytes, run_command, write_file }
 import ./main { with_files }
 import ./picture { Picture }
@@ -102,4 +103,29 @@ pub fn saved_tones(width: Int, height: Int, count: Int) -> List<Int> {
 pub fn saved_flat(photo: Picture) -> Picture {
   file = read_file_bytes("out/flat.ppm") else panic("the run wrote it")
   Picture { ..photo, samples: file.last_items(photo.samples.size) }
+}
+
+pub type Next = go_on | stop
+
+// Runs the command over and over, pausing it one file operation later each time. `prepare` comes
+// before each run, and `interrupt` during its pause. `check` gets what the run and `interrupt`
+// gave.
+//
+// Returns the result of the last run, which ended before its pause, or none if `check` stopped
+// sooner.
+pub fn at_each_file_operation<T>(
+  command: Str,
+  prepare: fn(),
+  interrupt: concurrent fn() -> T,
+  check: fn(CommandResult, T) -> Next,
+) -> CommandResult? {
+  for operation in 1..200 {
+    prepare()
+    (run, interrupted) =
+      sim.pause_at_file_operation(operation, 1m, () => run_command(command), _ => interrupt())
+    found = interrupted else return run
+    if check(run, found) is :stop { return none }
+  }
+
+  panic("a run has fewer operations than that")
 }
