@@ -37,7 +37,9 @@ test "a speck can be kept, and the pen widened" with scenarios {
   })
 }
 
-test "a soft edge gets one line" with scenarios {
+// The low tolerance leaves this ramp as it is. One that's smoothed into a stripe has two peaks, and
+// gets two lines, as README.md says and test/large.py checks.
+test "a ramp whose steps come to just one peak gets one line" with scenarios {
   with_files([("photo", "P2 6 1 255\n10 10 40 100 160 190\n")], () => {
     expect run_command("photo out -t 1 --lines --edge 60 --shortest 1") == CommandResult {}
     expect read_file_bytes("out/lines.pbm") == concat(["P4\n6 1\n", [0x20]])
