@@ -2,7 +2,7 @@
 import server/scenarios { CommandResult, read_file, read_file_bytes, run_command }
 import ./drawings { draw, roof, with_grain }
 import ./plain_lattice { plain_smooth }
-import ./runs { as_ppm, damage_refusal, flatten, solid, too_few_pixels, with_samples }
+import ./runs { as_ppm, damage_refusal, exists, flatten, solid, too_few_pixels, with_samples }
 
 // Runs the scene on a machine that has the command and these files.
 pub fn with_files(files: [(Str, [u8])], scene: fn()) {
@@ -21,7 +21,6 @@ test "a solid picture comes back unchanged, from a file or standard input" with 
 test "each kind of failure has its exit code" with scenarios {
   with_samples(() => {
     expect run_command("- out", input: "P6 2 2 255 abc") == damage_refusal(too_few_pixels)
-
     expect run_command("x out")
       == CommandResult { exit_code: 2, stderr: "flatten: \"x\": no such file or folder\n" }
     expect run_command("solid.ppm").exit_code == 2
@@ -76,6 +75,14 @@ test "a photo may be of one color for many bands, and then of another" with scen
 test "an option that's out of range is refused" with scenarios {
   option = each("-r 0", "-r 1001", "-t 0", "-t 256", "-p 0", "-l 1", "-l 9")
   with_samples(() => { expect run_command("solid.ppm out {option}").exit_code == 2 })
+}
+
+test "too many layers are refused by the option's name, and no folder is made" with scenarios {
+  with_files([("photo", "P2 2 1 255\n40 220\n")], () => {
+    run = run_command("photo out --layers 9")
+    expect run.exit_code == 2 and run.stderr.contains("layers")
+    expect not exists("out")
+  })
 }
 
 test "the default radius follows the longer side" {

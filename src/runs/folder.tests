@@ -1,9 +1,9 @@
 // What a run replaces in its folder, and what it leaves alone.
-import server/scenarios { CommandResult, read_file, run_command, write_file }
+import server/scenarios { CommandResult, read_file, read_file_bytes, run_command, write_file }
 import ../main { with_files }
 import ../runs {
-  at_each_file_operation, damage_refusal, files_in, flatten, halves, layer_bytes, make_folder,
-  overwrite_refusal, remove_folder, second_blank, solid, with_samples,
+  at_each_file_operation, damage_refusal, exists, files_in, halves, layer_bytes, make_folder,
+  overwrite_refusal, remove_folder, saved_tones, second_blank, solid, with_samples,
 }
 
 test "an earlier run's extra layers are removed, and other files are kept" with scenarios {
@@ -50,6 +50,30 @@ test "the photo is never replaced or removed" with scenarios {
   with_files([(name, halves)], () => {
     expect run_command("{name} ./out") == overwrite_refusal()
     expect read_file(name) == halves
+  })
+}
+
+test "a layer can't be a photo, and has gone after a run with fewer layers" with scenarios {
+  photo = "P3 # scan\n2 1\n255\n0 0 0 # black\n255 255 255\n# end"
+  with_files([("photo", photo)], () => {
+    expect run_command("photo out --layers 8 --radius 1000 --passes 1") == CommandResult {}
+    expect read_file_bytes("out/flat.ppm") == concat(["P6\n2 1\n255\n", [0, 0, 0, 255, 255, 255]])
+    expect saved_tones(2, 1, 8) == [0, 7]
+    expect run_command("out/tone-8.pbm other") == damage_refusal("it isn't a PPM or PGM picture")
+
+    expect run_command("photo out -l 2") == CommandResult {}
+    expect files_in("out").map(file => file.name) == ["flat.ppm", "tone-1.pbm", "tone-2.pbm"]
+    run = run_command("out/tone-8.pbm other")
+    expect run.exit_code == 2 and run.stderr.contains("tone-8.pbm")
+    expect not exists("other")
+  })
+}
+
+test "a file that has the folder's name is left alone" with scenarios {
+  with_files([("photo", "P2 2 1 255\n40 220\n"), ("out", "mine\n")], () => {
+    run = run_command("photo out")
+    expect run.exit_code == 3 and run.stderr.contains("out")
+    expect read_file("out") == "mine\n"
   })
 }
 

@@ -6,7 +6,7 @@ import ../drawings { SmallSide }
 import ../main { with_files }
 import ../netpbm
 import ../runs {
-  at_each_file_operation, cr_lf, damage_refusal, exists, files_in, flatten, second_blank, solid,
+  at_each_file_operation, cr_lf, damage_refusal, exists, files_in, second_blank, solid,
   with_samples,
 }
 
@@ -29,7 +29,7 @@ test "a damaged file leaves an earlier run's files alone" with scenarios {
   })
 }
 
-test "a raw photo with CR LF or a second blank is refused, and no folder is made" with scenarios {
+test "a damaged photo is refused with its reason, and no folder is made" with scenarios {
   (photo, reason) = each(
     ("P6\r\n2 1\r\n255\r\nzA zA ", cr_lf),
     ("P5\r\n2 1\r\n255\r\nAz", cr_lf),
@@ -37,6 +37,8 @@ test "a raw photo with CR LF or a second blank is refused, and no folder is made
     ("P5 2 1 255# scan\r\nA\n", cr_lf),
     ("P6 2 1 255 \nzA zA ", second_blank),
     ("P5 2 1 255\n\nAz", second_blank),
+    ("P2 2 1 255\n40 256\n", "a sample isn't a number from 0 to 255"),
+    ("P5 1 1 255\nAP5 1 1 255\nB", "there's more after its last pixel"),
   )
   with_files([("photo", photo)], () => {
     expect run_command("photo out") == damage_refusal(reason)
