@@ -2,6 +2,16 @@
 # Tries the built program on real files, pipes and links.
 set -eu
 
+# expect_failure CODE MESSAGE ARGUMENTS... runs the program, which has to exit with that code and
+# have that message among its errors.
+expect_failure() {
+  wanted=$1 message=$2 code=0
+  shift 2
+  "$PROGRAM" "$@" 2> err || code=$?
+  test "$code" = "$wanted"
+  grep -q "$message" err
+}
+
 printf 'P6\n2 2\n255\nabcabcabcabc' > solid.ppm
 
 "$PROGRAM" solid.ppm named
@@ -15,10 +25,7 @@ cat solid.ppm | "$PROGRAM" - piped
 diff -r named piped
 
 expect_refusal() {
-  code=0
-  "$PROGRAM" "$@" 2> err || code=$?
-  test "$code" = 2
-  grep -q 'would replace the photo' err
+  expect_failure 2 'would replace the photo' "$@"
 }
 
 ln -s named/flat.ppm link.ppm
@@ -49,10 +56,7 @@ diff -r named real
 
 # A folder with an output's name changes nothing. A link to one is replaced.
 mkdir real/tone-7.pbm
-code=0
-"$PROGRAM" solid.ppm real -l 2 2> err || code=$?
-test "$code" = 3
-grep -q 'real/tone-7.pbm' err
+expect_failure 3 'real/tone-7.pbm' solid.ppm real -l 2
 mv real/tone-7.pbm real/mine
 diff -r -x mine named real
 ln -s mine real/tone-7.pbm
@@ -63,22 +67,12 @@ diff -r named real
 
 # The photo can't be a link that leads out of the folder.
 ln -s ../solid.ppm real/photo.ppm
-code=0
-"$PROGRAM" real/photo.ppm real 2> err || code=$?
-test "$code" = 2
-grep -q 'access is denied' err
-
-expect_reason() {
-  code=0
-  "$PROGRAM" "$1" named 2> err || code=$?
-  test "$code" = 1
-  grep -q "$2" err
-}
+expect_failure 2 'access is denied' real/photo.ppm real
 
 expect_unclear() {
-  expect_reason unclear.ppm "$1"
-  expect_reason - "$1" < unclear.ppm
-  cat unclear.ppm | expect_reason - "$1"
+  expect_failure 1 "$1" unclear.ppm named
+  expect_failure 1 "$1" - named < unclear.ppm
+  cat unclear.ppm | expect_failure 1 "$1" - named
 }
 
 # A comment of 4,084 spaces ends at the last byte of the first 4,096.
@@ -95,10 +89,7 @@ expect_damage() {
   printf "$1" > huge
   truncate -s 1T huge
   for photo in huge -; do
-    code=0
-    "$PROGRAM" "$photo" named < huge 2> err || code=$?
-    test "$code" = 1
-    grep -q "$2" err
+    expect_failure 1 "$2" "$photo" named < huge
   done
   rm huge
 }

@@ -1,25 +1,10 @@
 #!/usr/bin/env python3
 """Runs the built program on a 24-megapixel photo, and at the ends of every range."""
-import os
 import random
-import subprocess
+
+from program import flatten, read_pixels, run
 
 random.seed(1)
-
-
-def flatten(width, height, samples, *options, cores=None):
-    header = b"P6\n%d %d\n255\n" % (width, height)
-    env = dict(os.environ, STET_CORES=str(cores)) if cores else None
-    command = [os.environ["PROGRAM"], "-", "out", *options]
-    subprocess.run(command, input=header + samples, env=env, check=True)
-    return read_pixels("out/flat.ppm", header)
-
-
-def read_pixels(path, header):
-    with open(path, "rb") as file:
-        contents = file.read()
-    assert contents.startswith(header), path
-    return contents[len(header):]
 
 
 def with_grain(samples):
@@ -74,10 +59,8 @@ def any_number_of_cores_gives_the_same_picture():
 def trace(rows, *options, cores=None):
     """Returns the rows of the lines and of the preview, for a gray photo that's already flat."""
     width, height = len(rows[0]), len(rows)
-    env = dict(os.environ, STET_CORES=str(cores)) if cores else None
-    command = [os.environ["PROGRAM"], "-", "out", "-p1", "--lines", *options]
     header = b"P5\n%d %d\n255\n" % (width, height)
-    subprocess.run(command, input=header + b"".join(rows), env=env, check=True)
+    run(header + b"".join(rows), "-p1", "--lines", *options, cores=cores)
     bits = read_pixels("out/lines.pbm", b"P4\n%d %d\n" % (width, height))
     grays = read_pixels("out/preview.pgm", header)
     row_size = (width + 7) // 8

@@ -1,28 +1,17 @@
 #!/usr/bin/env python3
 """Stretches 24-megapixel photos, and those with the longest side, with the built program."""
-import os
 import random
-import subprocess
+
+from program import flatten, read_pixels
 
 random.seed(1)
 
 NOTICE = b"flatten: the photo has too little contrast to stretch, so it wasn't stretched\n"
 
 
-def flatten(width, height, samples, *options, is_piped=False, cores=None, says=b""):
-    header = b"P6\n%d %d\n255\n" % (width, height)
-    env = dict(os.environ, STET_CORES=str(cores)) if cores else None
-    command = [os.environ["PROGRAM"], "-" if is_piped else "photo.ppm", "out", "-p1", *options]
-    if not is_piped:
-        with open("photo.ppm", "wb") as file:
-            file.write(header + samples)
-
-    piped = header + samples if is_piped else b""
-    run = subprocess.run(command, input=piped, env=env, stderr=subprocess.PIPE)
-    assert (run.returncode, run.stderr) == (0, says), (run.returncode, run.stderr)
-    with open("out/flat.ppm", "rb") as file:
-        assert file.read(len(header)) == header
-        return file.read()
+def one_pass(width, height, samples, *options, is_piped=False, **how):
+    """The photo is in a file unless you say otherwise, so that it's read a piece at a time."""
+    return flatten(width, height, samples, "-p1", *options, is_piped=is_piped, **how)
 
 
 def a_large_photo_is_stretched_as_in_an_editor():
@@ -32,29 +21,28 @@ def a_large_photo_is_stretched_as_in_an_editor():
     street = bytes(sample + random.randint(-2, 2) for sample in row * 40) * 99
     photo = b"\xfa" * (20 * len(row)) + street + bytes(20 * len(row))
     levels = bytes(min(max((510 * (level - 18) + 54) // 108, 0), 255) for level in range(256))
-    wanted = flatten(width, height, photo.translate(levels))
-    assert flatten(width, height, photo, "--stretch") == wanted
-    assert flatten(width, height, photo, "--stretch", is_piped=True, cores=1) == wanted
+    wanted = one_pass(width, height, photo.translate(levels))
+    assert one_pass(width, height, photo, "--stretch") == wanted
+    assert one_pass(width, height, photo, "--stretch", is_piped=True, cores=1) == wanted
 
 
 def a_color_only_escapes_a_stretch_if_it_is_wholly_solid():
     for width, height in [(65535, 3), (3, 65535), (6000, 4000)]:
         solid = bytes([100, 150, 200]) * (width * height)
-        assert flatten(width, height, solid, "--stretch", says=NOTICE) == solid
+        assert one_pass(width, height, solid, "--stretch", says=NOTICE) == solid
 
         spotted = solid[:-1] + bytes([201])
         wanted = bytes([0, 128, 255]) * (width * height)
-        assert flatten(width, height, spotted, "--stretch") == wanted
+        assert one_pass(width, height, spotted, "--stretch") == wanted
 
 
 def a_blank_wall_stays_one_tone_with_no_lines():
     width, height = 6000, 4000
     wall = bytes(gray for _ in range(width * 40) for gray in [random.randint(200, 201)] * 3) * 100
-    wanted = flatten(width, height, wall)
-    assert flatten(width, height, wall, "--stretch", "--lines", says=NOTICE) == wanted
+    wanted = one_pass(width, height, wall)
+    assert one_pass(width, height, wall, "--stretch", "--lines", says=NOTICE) == wanted
     for name, bits in [("tone-4.pbm", b"\xff"), ("lines.pbm", b"\0")]:
-        with open(f"out/{name}", "rb") as file:
-            assert file.read() == b"P4\n6000 4000\n" + bits * (width // 8 * height), name
+        assert read_pixels(f"out/{name}", b"P4\n6000 4000\n") == bits * (width // 8 * height), name
 
 
 a_large_photo_is_stretched_as_in_an_editor()
