@@ -1,11 +1,12 @@
 // Writes the smoothed picture, and then its layers. Those can't be made until the whole picture has
 // been seen, so this keeps the brightness of each band that has been written.
 import io
+import ./histogram { Histogram, count_bytes }
 import ./mark_rules { Image }
 import ./marks { image_of }
 import ./netpbm
 import ./picture { Picture, Side }
-import ./tones { Count, Histogram, Scale, has_pixel, rec_601 }
+import ./tones { Count, Scale, has_pixel, rec_601 }
 import ./transcript { Finished, Transcript }
 
 // `samples` is the picture so far, and `pixels_at` is a count of its levels.
@@ -49,7 +50,7 @@ pub fn Shades.add(edit self, file: io.File, samples: [u8]) {
 
   @flat.add(file, samples)
   levels = tones.brightness_levels(samples)
-  for level, count in tones.histogram(levels) { @pixels_at[level] += count }
+  for level, count in count_bytes(levels) { @pixels_at[level] += count }
 
   proof levels_join(@bands.flat_map(band => band), @samples, levels, samples)
   @rows += samples.size / (3 * @width)

@@ -1,10 +1,10 @@
 // Looks over a whole photo before it's smoothed, to find how to stretch it. The photo is read a
 // piece at a time, so a raw file is still never held whole.
 import cores
+import ./histogram { Histogram, are_counts, count_bytes }
 import ./photo { Photo }
 import ./stretch { Stretch, min_contrast }
 import ./stretch_rules { are_points, count_below, has_close_points, is_at, is_one_color }
-import ./tones { Histogram, are_counts }
 
 // A piece is some whole pixels, which fit in a core's cache.
 const piece_size = 3 << 16
@@ -119,7 +119,7 @@ fn count_samples(photo: Photo) -> Histogram {
     }
 
     spec before = total
-    for level in 0..256 { total[level] += counts[level] }
+    for value in 0..256 { total[value] += counts[value] }
     prove every samples: List<u8> {
       if photo.has_samples(samples) { are_counts(total, first_pieces(samples, number + 1)) }
     } by {
@@ -138,12 +138,12 @@ fn count_piece(photo: Photo, number: Size) -> Histogram {
     if succeeds and photo.has_samples(samples) { are_counts(result, piece_of(samples, number)) }
   }
 
-  tones.histogram(read_piece(photo, number))
+  count_bytes(read_piece(photo, number))
 }
 
 proof fn counts_join(a: Histogram, of_a: [u8], b: Histogram, of_b: [u8], total: Histogram) {
   require are_counts(a, of_a), are_counts(b, of_b)
-  require every level in 0..256 { total[level] == a[level] + b[level] }
+  require every value in 0..256 { total[value] == a[value] + b[value] }
   claim are_counts(total, of_a + of_b)
 }
 
@@ -173,11 +173,11 @@ fn sample_at(counts: Histogram, place: Int) -> u8 {
   }
 
   var so_far = 0
-  for level in 0..255 {
-    invariant so_far == counts[..level].sum() and (place < 0 or so_far <= place)
+  for value in 0..255 {
+    invariant so_far == counts[..value].sum() and (place < 0 or so_far <= place)
 
-    so_far += counts[level]
-    if place < so_far { return u8(level) }
+    so_far += counts[value]
+    if place < so_far { return u8(value) }
   }
 
   255

@@ -3,6 +3,7 @@ must not panic
 
 import masks
 import cpu/simd512
+import ./histogram { Histogram }
 import ./picture { Color, Side, color_at }
 
 pub const max_count = 8
@@ -29,15 +30,7 @@ pub type Scale { pub readonly count: Count, pub readonly tones: List<u8> } where
     }
   }
 
-// How many pixels have each level of brightness.
-pub type Histogram = [Size; 256]
-
-pub spec fn are_counts(counts: Histogram, levels: [u8]) -> Bool {
-  every level in 0..256 { counts[level] == count_in(levels, level) }
-}
-
-spec fn count_in(levels: [u8], level: Int) -> Int { levels.count(found => found == level) }
-
+// `pixels_at` says how many pixels have each level of brightness.
 pub fn Scale.fit(pixels_at: Histogram, count: Count) -> Scale {
   claim result.count == count
 
@@ -108,96 +101,6 @@ pub simd fn brightness_levels(samples: [u8]) -> List<u8> {
 
   simd512.enable()
   List.filled_by(samples.size / 3, pixel => brightness(color_at(samples, pixel)))
-}
-
-// A smoothed picture has long stretches of only a few levels. There it's quicker to count each
-// level with vectors than to add to the same few counts a pixel at a time.
-pub simd fn histogram(levels: [u8]) -> Histogram {
-  claim are_counts(result, levels)
-
-  simd512.enable()
-  var counts = [Size(0); 256]
-  for number in 0..levels.size / 256 {
-    invariant every level in 0..256 { counts[level] <= 256 * number }
-    invariant are_counts(counts, levels[..256 * number])
-
-    stretch = levels.chunk(number, 256)
-    prove levels[..256 * (number + 1)] == levels[..256 * number] + stretch
-    spec before = counts
-    var darkest: u8 = 255, lightest: u8 = 0
-    for i in 0..256 {
-      invariant every earlier in 0..i { darkest <= stretch[earlier] <= lightest }
-
-      (darkest, lightest) = (min(darkest, stretch[i]), max(lightest, stretch[i]))
-    }
-
-    if Int(lightest) - darkest < 32 {
-      for level in Int(darkest)..=lightest {
-        invariant every other in 0..256 { counts[other] <= 256 * (number + Int(other < level)) }
-        invariant every other in 0..256 {
-          counts[other] == before[other] + if other < level { count_in(stretch, other) } else { 0 }
-        }
-
-        counts[level] += count_equal(stretch, u8(level))
-      }
-    } else {
-      for i, level in stretch {
-        invariant every other in 0..256 { counts[other] <= 256 * number + i }
-        invariant every other in 0..256 {
-          counts[other] == before[other] + count_in(stretch[..i], other)
-        }
-
-        counts[level] += 1
-      }
-    }
-
-    prove every level in 0..256 { counts[level] == before[level] + count_in(stretch, level) }
-  }
-
-  for at in levels.size / 256 * 256..levels.size {
-    invariant every level in 0..256 { counts[level] <= at }
-    invariant are_counts(counts, levels[..at])
-
-    counts[levels[at]] += 1
-  }
-
-  counts
-}
-
-inline fn count_equal(stretch: [u8], level: u8) -> Size {
-  require stretch.size == 256
-  claim result <= 256
-  claim result == count_in(stretch, level)
-
-  var count = 0
-  for part in 0..4 {
-    invariant count == count_in(stretch[..64 * part], level)
-
-    mask = masks.bitmask_x64(i => stretch[64 * part + i] == level)
-    proof ones_are_matches(mask, stretch[64 * part..64 * (part + 1)], level)
-    count += mask.count_ones()
-  }
-
-  count
-}
-
-proof fn ones_are_matches(mask: u64, levels: [u8], level: u8) {
-  require levels.size <= 64
-  require every k in 0..64 {
-    ((mask >> k) & 1 == 1) == (k < levels.size and levels[k] == level)
-  }
-
-  decreases levels.size
-  claim mask.count_ones() == count_in(levels, level)
-
-  shift_drops_one_bit(mask)
-  if levels.size > 0 { ones_are_matches(mask >> 1, levels[1..], level) }
-}
-
-proof fn shift_drops_one_bit(mask: u64) {
-  claim mask.count_ones() == (mask >> 1).count_ones() + Int(mask & 1) by bits
-  claim every k in 0..63 { ((mask >> 1) >> k) & 1 == (mask >> (k + 1)) & 1 } by bits
-  claim if (every k in 0..64 { (mask >> k) & 1 != 1 }) { mask.count_ones() == 0 } by bits
 }
 
 // Returns the brightness at which each tone after the first begins. A flat wall that lay right on a

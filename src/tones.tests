@@ -3,7 +3,7 @@ import ./picture { Picture }
 
 fn layers(picture: Picture, count: Count) -> List<Layer> {
   levels = brightness_levels(picture.samples)
-  scale = Scale.fit(histogram(levels), count)
+  scale = Scale.fit(histogram.count_bytes(levels), count)
   List.filled_by(count, tone => scale.layer(levels, picture.width, u8(tone)))
 }
 
@@ -60,7 +60,7 @@ test "wide rows are counted and divided as they would be a pixel at a time" (
   var expected = [Size(0); 256]
   for found in levels { expected[found] += 1 }
 
-  expect histogram(levels) == expected
+  expect histogram.count_bytes(levels) == expected
 
   scale = Scale.fit(expected, count)
   for tone, layer in layers(picture, count) {
