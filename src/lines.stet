@@ -2,6 +2,8 @@
 // can't change it, and a run without them keeps nothing for them.
 import io
 import parallel
+import ./bitmap { Bitmap }
+import ./bitmap_rules { bitmap_size, has_pixel }
 import ./mark_rules { Image }
 import ./marks { Edge, Mark, image_of, reach }
 import ./netpbm
@@ -10,7 +12,6 @@ import ./picture { Side }
 import ./shades { Shades, pbm_start }
 import ./stroke_rules { is_in_kept_stroke }
 import ./strokes { Length, Pixel }
-import ./tones { Layer, has_pixel }
 import ./transcript { Finished }
 
 pub data Style { edge: Edge, shortest: Length, pen: Pen }
@@ -18,10 +19,10 @@ pub data Style { edge: Edge, shortest: Length, pen: Pen }
 // The picture is read back this many rows at a time.
 const band_rows = 64
 
-pub fn draw(flat: io.File, shades: Shades, style: Style) -> Layer {
+pub fn draw(flat: io.File, shades: Shades, style: Style) -> Bitmap {
   proved require flat.name == shades.flat.path
   claim never uses files except [files.read]
-  claim if succeeds { result.size == (shades.width + 7) / 8 * shades.height }
+  claim if succeeds { result.size == bitmap_size(shades.width, shades.height) }
   claim if succeeds and shades.reads_back() { are_lines(result, shades.image(), style) }
 
   var rows = find_marks(flat, shades, style.edge)
@@ -115,7 +116,7 @@ spec fn is_unsettled(row: [Mark], width: Int) -> Bool {
   row.size == width and every mark in row { mark is not :kept }
 }
 
-pub fn write(folder: io.Folder, name: Str, ink: Layer, width: Side, height: Side) -> Finished {
+pub fn write(folder: io.Folder, name: Str, ink: Bitmap, width: Side, height: Side) -> Finished {
   claim if succeeds {
     result.name == name and result.bytes == pbm_start(width, height) + ink
   }

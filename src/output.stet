@@ -4,6 +4,7 @@ import cores
 import io
 import system { Stat }
 import tasks
+import ./bitmap_rules { bitmap_size }
 import ./lines { Style, are_lines }
 import ./mark_rules { Image }
 import ./picture { Side }
@@ -149,7 +150,7 @@ spec fn is_drawing(drawing: Drawing, flat: [u8], width: Side, height: Side, scal
   ink = ink_in(drawing, width, height)
   drawing.lines.name == draft_name(lines_name)
     and drawing.lines.bytes == pbm_start(width, height) + ink
-    and ink.size == (width + 7) / 8 * height
+    and ink.size == bitmap_size(width, height)
     and drawing.preview.name == draft_name(preview_name)
     and is_preview(drawing.preview.bytes, image_in(flat, width, height), scale, ink)
 }

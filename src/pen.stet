@@ -1,25 +1,26 @@
 // Inks the strokes that are kept. Each of their pixels blackens a square that's centered on it. An
 // even width has its extra column on the right, and its extra row below.
 import parallel
+import ./bitmap { Bitmap }
+import ./bitmap_rules { bitmap_size, has_bit, has_pixel }
 import ./marks { Mark }
 import ./picture { Side }
 import ./stroke_rules { is_grid, mark_at }
 import ./strokes { Pixel }
-import ./tones { Layer, has_bit, has_pixel }
 
 // How many pixels wide the square is.
 pub type Pen = Int where 1 <= it <= 64
 
-pub fn ink(marks: [List<Mark>], width: Side, pen: Pen) -> Layer {
+pub fn ink(marks: [List<Mark>], width: Side, pen: Pen) -> Bitmap {
   proved require is_grid(marks, width)
-  claim result.size == (width + 7) / 8 * marks.size
+  claim result.size == bitmap_size(width, marks.size)
   claim every y in 0..marks.size {
     every x in 0..width { has_pixel(result, width, x, y) == is_inked(marks, x, y, pen) }
   }
 
   var lines = List<u8>()
   for done, row in parallel.filled_by(marks.size, y => ink_row(marks, width, y, pen)) {
-    invariant lines.size == (width + 7) / 8 * done
+    invariant lines.size == bitmap_size(width, done)
     invariant every y in 0..done {
       every x in 0..width { has_pixel(lines, width, x, y) == is_inked(marks, x, y, pen) }
     }
@@ -32,9 +33,9 @@ pub fn ink(marks: [List<Mark>], width: Side, pen: Pen) -> Layer {
 
 // The marks are spread up and down, and then sideways, so that the work grows with the pen's width
 // and not with its area.
-simd fn ink_row(marks: [List<Mark>], width: Side, y: Int, pen: Pen) -> Layer {
+simd fn ink_row(marks: [List<Mark>], width: Side, y: Int, pen: Pen) -> Bitmap {
   proved require is_grid(marks, width), 0 <= y < marks.size
-  claim result.size == (width + 7) / 8
+  claim result.size == bitmap_size(width, 1)
   claim every x in 0..width { has_bit(result[x / 8], x % 8) == is_inked(marks, x, y, pen) }
 
   // This is how far from a pixel a mark can be, on either side, and still ink it.
@@ -61,7 +62,7 @@ simd fn ink_row(marks: [List<Mark>], width: Side, y: Int, pen: Pen) -> Layer {
     is_inked_from_nearby(marks, width, x, y, pen)
   }
 
-  tones.layer_row(inked, 1, 256)
+  bitmap.pack_nonzero(inked)
 }
 
 inline fn add_kept(edit inked: [u8], marks: [Mark]) {

@@ -1,17 +1,19 @@
 // The preview, which shows the lines in black over the tones in gray.
 import io
+import ./bitmap { row_bytes }
+import ./bitmap_rules { has_bit, has_pixel }
 import ./mark_rules { Image }
 import ./netpbm
 import ./picture { Side }
 import ./shades { Shades }
-import ./tones { Count, Scale, has_bit, has_pixel, rec_601 }
+import ./tones { Count, Scale, rec_601 }
 import ./transcript { Finished }
 
 // Even the darkest tone is light enough for the lines to show on it.
 const darkest_gray = 64
 
 pub fn write(folder: io.Folder, name: Str, shades: Shades, scale: Scale, ink: [u8]) -> Finished {
-  require shades.rows == shades.height, ink.size == (shades.width + 7) / 8 * shades.height
+  require shades.rows == shades.height, ink.size == row_bytes(shades.width) * shades.height
   claim if succeeds {
     result.name == name and is_preview(result.bytes, shades.image(), scale, ink)
   }
@@ -66,14 +68,14 @@ fn shade(levels: [u8], grays: [u8], ink: [u8], width: Side, top: Int) -> List<u8
   for y in 0..levels.size / width {
     invariant is_shaded(pixels, levels[..y * width], grays, ink, width, top, y)
 
-    pixels.append(shade_row(levels.chunk(y, width), grays, ink.chunk(top + y, width.ceil_div(8))))
+    pixels.append(shade_row(levels.chunk(y, width), grays, ink.chunk(top + y, row_bytes(width))))
   }
 
   pixels
 }
 
 fn shade_row(levels: [u8], grays: [u8], ink: [u8]) -> List<u8> {
-  require grays.size == 256, ink.size == levels.size.ceil_div(8)
+  require grays.size == 256, ink.size == row_bytes(levels.size)
   claim result.size == levels.size
   claim every x, pixel in result {
     pixel == if has_bit(ink[x / 8], x % 8) { 0 } else { grays[levels[x]] }

@@ -1,12 +1,13 @@
 // Writes the smoothed picture, and then its layers. Those can't be made until the whole picture has
 // been seen, so this keeps the brightness of each band that has been written.
 import io
+import ./bitmap_rules { bitmap_size, has_pixel }
 import ./histogram { Histogram, count_bytes }
 import ./mark_rules { Image }
 import ./marks { image_of }
 import ./netpbm
 import ./picture { Picture, Side }
-import ./tones { Count, Scale, has_pixel, rec_601 }
+import ./tones { Count, Scale, rec_601 }
 import ./transcript { Finished, Transcript }
 
 // `samples` is the picture so far, and `pixels_at` is a count of its levels.
@@ -153,7 +154,7 @@ pub spec fn is_mask(
   opaque
   (ppm, pbm) = (ppm_start(width, height), pbm_start(width, height))
   flat.size == ppm.size + 3 * (height * width)
-    and mask.size == pbm.size + (width + 7) / 8 * height
+    and mask.size == pbm.size + bitmap_size(width, height)
     and flat[..ppm.size] == ppm
     and mask[..pbm.size] == pbm
     and every y in 0..height {
@@ -183,7 +184,7 @@ spec fn is_layer(
 ) -> Bool {
   rows >= 0
     and levels.size == rows * width
-    and bits.size == (width + 7) / 8 * rows
+    and bits.size == bitmap_size(width, rows)
     and every y in 0..rows {
       every x in 0..width {
         has_pixel(bits, width, x, y) == (tone == scale.tones[levels[y * width + x]])

@@ -1,17 +1,15 @@
 // Divides a picture into tone layers by brightness.
 must not panic
 
-import masks
 import cpu/simd512
+import ./bitmap { Bitmap, Bound }
+import ./bitmap_rules { bitmap_size, has_pixel }
 import ./histogram { Histogram }
 import ./picture { Color, Side, color_at }
 
 pub const max_count = 8
 
 pub type Count = Int where 2 <= it <= max_count
-
-// A bit for each pixel, laid out as in a PBM: each row starts a new byte, from its highest bit.
-pub type Layer = List<u8>
 
 // The tone for each level of brightness.
 pub type Scale { pub readonly count: Count, pub readonly tones: List<u8> } where tones.size == 256
@@ -47,8 +45,8 @@ pub fn Scale.fit(pixels_at: Histogram, count: Count) -> Scale {
 }
 
 // One tone's layer, for some whole rows that have the given levels of brightness.
-pub fn Scale.layer(self, levels: [u8], width: Side, tone: u8) -> Layer {
-  claim result.size == (width + 7) / 8 * (levels.size / width)
+pub fn Scale.layer(self, levels: [u8], width: Side, tone: u8) -> Bitmap {
+  claim result.size == bitmap_size(width, levels.size / width)
 
   // Each pixel is in the layer for its brightness, and in no other.
   claim every y in 0..levels.size / width {
@@ -60,23 +58,21 @@ pub fn Scale.layer(self, levels: [u8], width: Side, tone: u8) -> Layer {
   (low, high) = (@first_level(tone), @first_level(Int(tone) + 1))
   var layer = List<u8>()
   for y in 0..levels.size / width {
-    invariant layer.size == row_bytes(width) * y
+    invariant layer.size == bitmap_size(width, y)
     invariant every above in 0..y {
       every x in 0..width {
         has_pixel(layer, width, x, above) == (low <= levels[above * width + x] < high)
       }
     }
 
-    layer.append(layer_row(levels.chunk(y, width), low, high))
+    layer.append(bitmap.pack_between(levels.chunk(y, width), low, high))
   }
 
   layer
 }
 
-pub type Cut = Int where 0 <= it <= 256
-
 // The darkest level that has this tone or a lighter one.
-fn Scale.first_level(self, tone: Int) -> Cut {
+fn Scale.first_level(self, tone: Int) -> Bound {
   claim every level in 0..256 { (level < result) == (@tones[level] < tone) }
 
   @tones.find_where(found => found >= tone) else 256
@@ -143,59 +139,10 @@ fn crowding(pixels_at: Histogram, cut: Int) -> Int {
   pixels_at[cut - 2] + pixels_at[cut - 1] + pixels_at[cut] + pixels_at[cut + 1]
 }
 
-// Sets the bits of the pixels whose levels are from `low` up to `high`.
-pub simd fn layer_row(levels: [u8], low: Cut, high: Cut) -> List<u8> {
-  claim result.size == row_bytes(levels.size)
-  claim every x in 0..levels.size { has_bit(result[x / 8], x % 8) == (low <= levels[x] < high) }
-
-  simd512.enable()
-  var bytes = List.filled(row_bytes(levels.size), u8(0))
-  if low >= high { return bytes }
-
-  (darkest, lightest) = (u8(low), u8(high - 1))
-  for block in 0..levels.size / 64 {
-    invariant every x in 0..64 * block { has_bit(bytes[x / 8], x % 8) == (low <= levels[x] < high) }
-
-    // A byte's first pixel is its highest bit.
-    some_levels = levels.chunk(block, 64)
-    var turned = [u8(0); 64]
-    for i in 0..64 { turned[i] = some_levels[i ^ 7] }
-    bytes.store_le64(
-      8 * block,
-      masks.bitmask_x64(i => (darkest <= turned[i]) & (turned[i] <= lightest)),
-    )
-  }
-
-  for at in levels.size / 64 * 8..bytes.size { bytes[at] = pack_eight(levels, 8 * at, low, high) }
-
-  bytes
-}
-
-inline fn pack_eight(levels: [u8], start: Size, low: Cut, high: Cut) -> u8 {
-  claim every k in 0..8 {
-    has_bit(result, k) == (start + k < levels.size and low <= levels[start + k] < high)
-  }
-
-  var bits: u8 = 0
-  for k in 0..8 {
-    bits |= if start + k < levels.size and low <= levels[start + k] < high { 0x80 >> k } else { 0 }
-  }
-
-  bits
-}
-
-fn row_bytes(width: Size) -> Size { width.ceil_div(8) }
-
-pub spec fn has_bit(byte: u8, k: Int) -> Bool { 0 <= k < 8 and (byte >> (7 - k)) & 1 == 1 }
-
 // A pixel's brightness, to the nearest level.
 pub spec fn rec_601(samples: [u8], pixel: Int) -> Int {
   red = samples.get(3 * pixel) else 0
   green = samples.get(3 * pixel + 1) else 0
   blue = samples.get(3 * pixel + 2) else 0
   (299 * Int(red) + 587 * Int(green) + 114 * Int(blue) + 500) / 1000
-}
-
-pub spec fn has_pixel(layer: [u8], width: Int, x: Int, y: Int) -> Bool {
-  layer.get(y * ((width + 7) / 8) + x / 8) is some(byte) and has_bit(byte, x % 8)
 }

@@ -1,7 +1,7 @@
 import ./drawings { SmallSide, draw, with_grain }
 import ./picture { Picture }
 
-fn layers(picture: Picture, count: Count) -> List<Layer> {
+fn layers(picture: Picture, count: Count) -> List<Bitmap> {
   levels = brightness_levels(picture.samples)
   scale = Scale.fit(histogram.count_bytes(levels), count)
   List.filled_by(count, tone => scale.layer(levels, picture.width, u8(tone)))
