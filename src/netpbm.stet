@@ -28,6 +28,14 @@ table Format | magic: Str | is_gray: Bool | is_text: Bool {
   raw_color  | "P6"       | false         | false
 }
 
+// `end` is where the header's last word ends in the file.
+type Header { format: Format, width: Side, height: Side, end: Size }
+
+// How many samples the file has to have.
+fn Header.sample_count(self) -> Size {
+  @width * @height * (if @format.is_gray { 1 } else { 3 })
+}
+
 const whitespace = ascii_set_where(c => c is ' ' | 9..=13)
 const line_ends = ascii_set("\r\n")
 
@@ -44,19 +52,42 @@ pub fn decode(take file: List<u8>) -> Picture {
   }
 
   var words = Words { rest: file }
-  (format, width, height) = words.header()
-  count = width * height * (if format.is_gray { 1 } else { 3 })
-  samples = if format.is_text {
-    words.text_samples(count)
+  header = words.header()
+  samples = if header.format.is_text {
+    words.text_samples(header.sample_count())
   } else {
-    words.skip_comment()
-    if words.is_at_cr_lf() { fail Problem.cr_lf_header }
-    if words.is_at_second_blank(count) { fail Problem.second_blank }
-    rest_size = words.rest.size
-    raw_samples(file, rest_size, count)
+    start = header.raw_start(file, file.size)
+    raw_samples(file, start, header.sample_count())
   }
 
-  Picture { width, height, samples: if format.is_gray { gray_to_color(samples) } else { samples } }
+  Picture {
+    width: header.width,
+    height: header.height,
+    samples: if header.format.is_gray { gray_to_color(samples) } else { samples },
+  }
+}
+
+// Finds where a raw picture's samples start, and fails if that's unclear. `seen` is the file, or as
+// much of it as has been read, and the file has at least `file_size` bytes.
+//
+// Just one blank ends the header, after any comment, since a sample may look like a blank too. So
+// the answer may be wrong unless the byte at that start has been seen.
+fn Header.raw_start(self, seen: [u8], file_size: Int) -> Size {
+  require @end <= seen.size
+
+  var words = Words { rest: seen[@end..] }
+  words.skip_comment()
+  if words.rest.starts_with("\r\n") { fail Problem.cr_lf_header }
+
+  // With a byte to spare, a blank after the header's last could be more header, or the first
+  // sample.
+  start = seen.size - words.rest.size + 1
+  has_spare_bytes = file_size > start + @sample_count()
+  if has_spare_bytes and seen.get(start) is some(first) and whitespace.has(first) {
+    fail Problem.second_blank
+  }
+
+  start
 }
 
 // Where a raw PPM's samples are in its file.
@@ -80,19 +111,19 @@ pub fn raw_layout(prefix: [u8], file_size: Int) -> RawLayout? {
   }
 
   var words = Words { rest: prefix }
-  (format, width, height) = words.header() catch _ { return none }
-  words.skip_comment()
+  header = words.header() catch _ { return none }
+  if header.format is not :raw_color { return none }
+  start = header.raw_start(prefix, file_size) catch _ { return none }
 
   // How the header ends isn't known until its last blank and the next byte are both in the prefix.
-  if format is not :raw_color or words.rest.size < 2 or words.is_at_cr_lf() { return none }
+  if start >= prefix.size or file_size != start + header.sample_count() { return none }
   prove every file: List<u8> {
     if prefix.is_prefix_of(file) { has_same_header(prefix, file) }
   } by {
     header_is_in_prefix(prefix, file)
   }
 
-  start = try Size.of(prefix.size - words.rest.size + 1)
-  if file_size == start + 3 * width * height { RawLayout { width, height, start } } else { none }
+  RawLayout { width: header.width, height: header.height, start }
 }
 
 // Whether a file that begins like this is damaged, whatever comes next.
@@ -104,19 +135,16 @@ pub fn is_damaged_start(start: [u8]) -> Bool {
   }
 
   var words = Words { rest: start }
-  (format, width, height) = words.header() catch _ {
+  header = words.header() catch _ {
     return not words.rest.is_empty() or has_hopeless_header_word(start)
   }
 
   // If nothing's left, the header may go on.
   if words.rest.is_empty() { return false }
 
-  count = width * height * (if format.is_gray { 1 } else { 3 })
-  if format.is_text { return words.has_bad_text_samples(count) }
-
-  words.skip_comment()
-  if words.is_at_cr_lf() or words.is_at_second_blank(count) { return true }
-  words.rest.size > 1 + count and words.rest.skip(1 + count, whitespace) < words.rest.size
+  if header.format.is_text { return words.has_bad_text_samples(header.sample_count()) }
+  first_sample = header.raw_start(start, start.size) catch _ { return true }
+  has_more_after(start, first_sample + header.sample_count())
 }
 
 // The last word may go on, but more of it can't mend one that's too long or isn't a number.
@@ -176,23 +204,16 @@ fn Words.skip_comment(edit self) {
   if @rest.starts_with("#") { @rest = @rest[@rest.find_in_or_end(line_ends)..] }
 }
 
-fn Words.is_at_cr_lf(self) -> Bool { @rest.starts_with("\r\n") }
-
-// With a byte to spare, a blank after the header's last could be more header, or the first sample.
-fn Words.is_at_second_blank(self, count: Int) -> Bool {
-  @rest.size > 1 + count and @rest.get(1) is some(first) and whitespace.has(first)
-}
-
-fn Words.header(edit self) -> (Format, Side, Side) {
+fn Words.header(edit self) -> Header {
   spec file = old @rest
   claim succeeds == has_sound_header(file)
   claim if succeeds {
-    (format, width, height) = result
-    format.is_gray == is_gray(file)
-      and format.is_text == is_text(file)
-      and width == width_of(file)
-      and height == height_of(file)
+    result.format.is_gray == is_gray(file)
+      and result.format.is_text == is_text(file)
+      and result.width == width_of(file)
+      and result.height == height_of(file)
       and @rest == after_header(file)
+      and result.end == file.size - @rest.size
   }
 
   // If the word that it fails on isn't the last, nothing that's added can mend it.
@@ -203,13 +224,14 @@ fn Words.header(edit self) -> (Format, Side, Side) {
     whole_words_stay(file, longer[file.size..])
   }
 
+  size = @rest.size
   magic = @next()
   format = Format.all.first_where(f => f.magic.bytes == magic) else fail Problem.unknown_format
   width = Side.of(@header_number()) else fail Problem.bad_size
   height = Side.of(@header_number()) else fail Problem.bad_size
   if @header_number() != 255 { fail Problem.not_8_bit }
 
-  (format, width, height)
+  Header { format, width, height, end: size - @rest.size }
 }
 
 fn Words.header_number(edit self) -> Int {
@@ -258,19 +280,22 @@ fn Words.has_bad_text_samples(edit self, count: Size) -> Bool {
   not @next().is_empty()
 }
 
-// Just one byte of whitespace follows the header, since a sample may look like whitespace too.
-fn raw_samples(take file: List<u8>, size_after_header: Size, count: Size) -> List<u8> {
-  require size_after_header <= file.size
-  spec rest = (old file)[(old file).size - size_after_header..]
+fn raw_samples(take file: List<u8>, start: Size, count: Size) -> List<u8> {
+  require 1 <= start <= file.size + 1
+  spec rest = (old file)[start - 1..]
   claim succeeds == are_raw_samples(rest, count)
   claim if succeeds { result == rest[1..1 + count] }
 
-  if size_after_header <= count { fail Problem.too_few_pixels }
-  start = file.size - size_after_header + 1
-  if file.skip(start + count, whitespace) < file.size { fail Problem.too_many_pixels }
+  if file.size < start + count { fail Problem.too_few_pixels }
+  if has_more_after(file, start + count) { fail Problem.too_many_pixels }
   file.truncate(start + count)
   file.remove_range(0, start)
   file
+}
+
+// Whether anything but blanks follows raw samples that end there.
+fn has_more_after(bytes: [u8], end: Size) -> Bool {
+  end < bytes.size and bytes.skip(end, whitespace) < bytes.size
 }
 
 fn gray_to_color(grays: [u8]) -> List<u8> {
