@@ -89,7 +89,7 @@ fn Options.style(self, width: Side, height: Side) -> Style? {
 
 fn main() -> u8 {
   // Nothing is saved until the photo's file has been found to be out of harm's way.
-  claim before output.save(into, _, _, _, _, _, _) {
+  claim before output.save(into, _, _, _) {
     any Photo.open(_) returned photo {
       photo.file is not some(file) or any output.would_destroy(folder, checked) returned false {
         folder.name == into.name and checked == file
@@ -134,9 +134,15 @@ fn main() -> u8 {
   (width, height) = (photo.width, photo.height)
   grid = Grid.new(options.radius else default_radius(width, height), options.tolerance)
   passes = Smoother.new(height, grid, options.passes, smoother.best_rows(grid))
-  style = options.style(width, height)
+  plan = output.Plan {
+    width,
+    height,
+    layer_count: options.layers,
+    style: options.style(width, height),
+  }
+
   var is_stretched = false
-  output.save(folder, path, width, height, options.layers, style, (draft, edit shades) => {
+  output.save(folder, path, plan, (draft, edit shades) => {
     stretch = if options.stretch { survey.find_stretch(photo) } else { none }
     is_stretched = stretch is not none
     pipeline.run(photo, stretch, passes, draft, edit shades)

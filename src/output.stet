@@ -19,8 +19,11 @@ pub fn would_destroy(folder: io.Folder, file: Stat) -> Bool {
   names.any(name => folder.stat(name) is some(found) and found.is_same_file(file))
 }
 
+// What a run is to write. With no `style`, there are no lines.
+pub data Plan { width: Side, height: Side, layer_count: Count, style: Style? }
+
 // `fill` adds the smoothed picture's rows to the shades, which write them to the file. `path` is
-// where the folder was when it was opened. With no `style`, there are no lines.
+// where the folder was when it was opened.
 //
 // Each file is written under a hidden name. Once they're all on the disk, an earlier run's files
 // all go, as it may have had more layers, and flat.ppm is the last to get its name. So even after a
@@ -28,22 +31,23 @@ pub fn would_destroy(folder: io.Folder, file: Stat) -> Bool {
 pub fn save<E>(
   folder: io.Folder,
   path: Path,
-  width: Side,
-  height: Side,
-  count: Count,
-  style: Style?,
+  plan: Plan,
   fill: fn(io.File, edit Shades) fails E | io.Error,
 ) {
   claim if succeeds {
-    any publish(into, _, layers, drawing, _, _, _) returned _ {
-      into.name == folder.name and layers.size == count and (drawing is none) == (style is none)
+    any publish(into, drafts) returned _ {
+      into.name == folder.name
+        and drafts.layers.size == plan.layer_count
+        and (drafts.drawing is none) == (plan.style is none)
     }
   }
 
   // The lines were drawn as asked, from the picture that they're published with.
-  claim before publish(_, picture, _, published, _, _, _) {
+  claim before publish(_, drafts) {
     any draft_drawing(_, _, source, _, asked) returned drawn {
-      identical(drawn, published) and asked == style and source.flat.bytes == picture.bytes
+      identical(drawn, drafts.drawing)
+        and asked == plan.style
+        and source.flat.bytes == drafts.flat.bytes
     }
   }
 
@@ -51,19 +55,11 @@ pub fn save<E>(
   check_no_folder_in_the_way(folder)
   remove_drafts(folder)
   {
-    var (flat, shades) = Shades.create(folder, draft_name(flat_name), width, height)
+    var (flat, shades) = Shades.create(folder, draft_name(flat_name), plan.width, plan.height)
     fill(flat, edit shades)
-    scale = shades.scale(count)
-    ((layers, drawing), _) = tasks.all(
-      () => (
-        draft_layers(folder, shades, scale),
-        draft_drawing(folder, flat, shades, scale, style),
-      ),
-      () => flat.sync(),
-    )
-    finished = shades.finish(flat)
+    drafts = finish_drafts(folder, flat, shades, plan)
     check_not_moved(folder, path)
-    publish(folder, finished, layers, drawing, width, height, scale)
+    publish(folder, drafts)
   } catch e {
     // If this fails too, the next run removes them.
     remove_drafts(folder) catch _ {}
@@ -88,6 +84,32 @@ fn check_no_folder_in_the_way(folder: io.Folder) {
 
     if folder.stat(name)?.kind == :folder { fail folder.error(name, :is_folder) }
   }
+}
+
+// All of a run's files, which are on the disk under their hidden names. The size and the scale are
+// those that they were made with.
+data Drafts {
+  flat: Finished,
+  layers: List<Finished>,
+  drawing: Drawing?,
+  width: Side,
+  height: Side,
+  scale: Scale,
+}
+
+// Makes the other drafts from the whole smoothed picture, while the disk catches up with that.
+fn finish_drafts(folder: io.Folder, flat: io.File, take shades: Shades, plan: Plan) -> Drafts {
+  proved require flat.name == shades.flat.path
+
+  (width, height, scale) = (shades.width, shades.height, shades.scale(plan.layer_count))
+  ((layers, drawing), _) = tasks.all(
+    () => (
+      draft_layers(folder, shades, scale),
+      draft_drawing(folder, flat, shades, scale, plan.style),
+    ),
+    () => flat.sync(),
+  )
+  Drafts { flat: shades.finish(flat), layers, drawing, width, height, scale }
 }
 
 fn draft_layers(folder: io.Folder, shades: Shades, scale: Scale) -> List<Finished> {
@@ -165,21 +187,17 @@ spec fn image_in(flat: [u8], width: Side, height: Side) -> Image {
 
 spec fn after(header: [u8], file: [u8]) -> [u8] { file[min(header.size, file.size)..] }
 
-fn publish(
-  folder: io.Folder,
-  flat: Finished,
-  layers: [Finished],
-  drawing: Drawing?,
-  width: Side,
-  height: Side,
-  scale: Scale,
-) {
+// Replaces an earlier run's files with the drafts.
+fn publish(folder: io.Folder, drafts: Drafts) {
   // Each pixel of flat.ppm is black in the mask of its brightness's tone, and in no other.
-  proved require flat.name == draft_name(flat_name)
-  proved require are_layers(layers, flat.bytes, width, height, scale)
+  proved require drafts.flat.name == draft_name(flat_name)
+  proved require are_layers(
+    drafts.layers, drafts.flat.bytes, drafts.width, drafts.height, drafts.scale,
+  )
 
   // The preview shows the lines beside it, over those same tones.
-  proved require drawing is not some(drawn) or is_drawing(drawn, flat.bytes, width, height, scale)
+  proved require drafts.drawing is not some(drawn)
+    or is_drawing(drawn, drafts.flat.bytes, drafts.width, drafts.height, drafts.scale)
 
   // Those are the files that get their names: the layers, then any drawing, and the picture last.
   claim before io.Folder.rename(within, from, to, _, into) {
@@ -187,18 +205,18 @@ fn publish(
       and into is none
       and from == draft_name(to)
       and ((to == flat_name
-          and are_layers_named(folder, layers.size)
-          and (drawing is none or is_drawing_named(folder)))
+          and are_layers_named(folder, drafts.layers.size)
+          and (drafts.drawing is none or is_drawing_named(folder)))
         or ((to == lines_name or to == preview_name)
-          and drawing is not none
-          and are_layers_named(folder, layers.size))
-        or any tone in 0..layers.size { to == layer_name(tone) })
+          and drafts.drawing is not none
+          and are_layers_named(folder, drafts.layers.size))
+        or any tone in 0..drafts.layers.size { to == layer_name(tone) })
   }
 
   claim if succeeds {
     is_named(folder, flat_name)
-      and are_layers_named(folder, layers.size)
-      and (drawing is none or is_drawing_named(folder))
+      and are_layers_named(folder, drafts.layers.size)
+      and (drafts.drawing is none or is_drawing_named(folder))
   }
 
   // By then, all of an earlier run's files have gone.
@@ -227,8 +245,8 @@ fn publish(
   folder.remove(preview_name)
   folder.remove(lines_name)
   for tone in 0..tones.max_count { folder.remove(layer_name(tone)) }
-  for tone in 0..layers.size { put_in_place(folder, layer_name(tone)) }
-  if drawing is not none {
+  for tone in 0..drafts.layers.size { put_in_place(folder, layer_name(tone)) }
+  if drafts.drawing is not none {
     put_in_place(folder, lines_name)
     put_in_place(folder, preview_name)
   }
