@@ -10,7 +10,9 @@ import ./pen { Pen }
 import ./photo { Photo, Unreadable }
 import ./picture { Side }
 import ./pipeline
+import ./shades { Shades }
 import ./smoother { Passes, Smoother }
+import ./stretch { Stretch }
 import ./strokes { Length }
 import ./survey
 import ./tones
@@ -87,6 +89,29 @@ fn Options.style(self, width: Side, height: Side) -> Style? {
   }
 }
 
+fn Options.plan(self, width: Side, height: Side) -> output.Plan {
+  output.Plan { width, height, layer_count: @layers, style: @style(width, height) }
+}
+
+// Returns the stretch that the photo was given, if any. Finding it reads the whole photo, so that
+// waits until `output.save` calls this. A run that can't use its folder then fails at once, and for
+// that reason, even if the photo has changed too.
+fn stretch_and_smooth(
+  photo: Photo,
+  options: Options,
+  draft: io.File,
+  edit shades: Shades,
+) -> Stretch? {
+  proved require draft.name == shades.flat.path
+
+  radius = options.radius else default_radius(photo.width, photo.height)
+  grid = Grid.new(radius, options.tolerance)
+  passes = Smoother.new(photo.height, grid, options.passes, smoother.best_rows(grid))
+  stretch = if options.stretch { survey.find_stretch(photo) } else { none }
+  pipeline.run(photo, stretch, passes, draft, edit shades)
+  stretch
+}
+
 fn main() -> u8 {
   // Nothing is saved until the photo's file has been found to be out of harm's way.
   claim before output.save(into, _, _, _) {
@@ -131,21 +156,9 @@ fn main() -> u8 {
     }
   }
 
-  (width, height) = (photo.width, photo.height)
-  grid = Grid.new(options.radius else default_radius(width, height), options.tolerance)
-  passes = Smoother.new(height, grid, options.passes, smoother.best_rows(grid))
-  plan = output.Plan {
-    width,
-    height,
-    layer_count: options.layers,
-    style: options.style(width, height),
-  }
-
-  var is_stretched = false
-  output.save(folder, path, plan, (draft, edit shades) => {
-    stretch = if options.stretch { survey.find_stretch(photo) } else { none }
-    is_stretched = stretch is not none
-    pipeline.run(photo, stretch, passes, draft, edit shades)
+  plan = options.plan(photo.width, photo.height)
+  stretch = output.save(folder, path, plan, (draft, edit shades) => {
+    stretch_and_smooth(photo, options, draft, edit shades)
   }) catch e {
     return match e {
       Unreadable(problem) => io.report(2, "flatten: {problem.error}")
@@ -153,7 +166,7 @@ fn main() -> u8 {
     }
   }
 
-  if options.stretch and not is_stretched {
+  if options.stretch and stretch is none {
     Log.line("flatten: the photo has too little contrast to stretch, so it wasn't stretched")
   }
 

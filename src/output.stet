@@ -24,18 +24,19 @@ pub fn would_destroy(folder: io.Folder, file: Stat) -> Bool {
 // What a run is to write. With no `style`, there are no lines.
 pub data Plan { width: Side, height: Side, layer_count: Count, style: Style? }
 
-// `fill` adds the smoothed picture's rows to the shades, which write them to the file. `path` is
-// where the folder was when it was opened.
+// `fill` adds the smoothed picture's rows to the shades, which write them to the file, and its
+// answer is returned. It's only called once the folder is locked and has been found fit to write
+// in. `path` is where the folder was when it was opened.
 //
 // Each file is written under a hidden name. Once they're all on the disk, an earlier run's files
 // all go, as it may have had more layers, and flat.ppm is the last to get its name. So even after a
 // crash the files are from one run, and if flat.ppm is there, so are all its run's files.
-pub fn save<E>(
+pub fn save<T: Owned, E>(
   folder: io.Folder,
   path: Path,
   plan: Plan,
-  fill: fn(io.File, edit Shades) fails E | io.Error,
-) {
+  fill: fn(io.File, edit Shades) -> T fails E | io.Error,
+) -> T {
   claim if succeeds {
     any publish(into, drafts) returned _ {
       into.name == folder.name
@@ -58,10 +59,11 @@ pub fn save<E>(
   remove_drafts(folder)
   {
     var (flat, shades) = Shades.create(folder, draft_name(flat_name), plan.width, plan.height)
-    fill(flat, edit shades)
+    answer = fill(flat, edit shades)
     drafts = finish_drafts(folder, flat, shades, plan)
     check_not_moved(folder, path)
     publish(folder, drafts)
+    answer
   } catch e {
     // If this fails too, the next run removes them.
     remove_drafts(folder) catch _ {}
