@@ -1,13 +1,13 @@
-// What's proved about the corners of cells, for every radius, tolerance, place and color.
+// What's proved about the corners of cells, for every radius, tolerance and pixel.
 part of grid
 
 // A lattice point's coordinates.
 pub type Point = [u32; dimensions]
 
-pub data Pixel { x: Place, y: Place, color: Color }
+pub data ColoredPixel { x: ColumnOrRow, y: ColumnOrRow, color: Color }
 
 // Where a pixel lies along an axis, in fixed point.
-pub spec fn Grid.coordinate(self, pixel: Pixel, axis: Int) -> Int {
+pub spec fn Grid.coordinate(self, pixel: ColoredPixel, axis: Int) -> Int {
   red = @units[0] * Int(pixel.color[0])
   green = @units[1] * Int(pixel.color[1])
   blue = @units[2] * Int(pixel.color[2])
@@ -21,7 +21,7 @@ pub spec fn Grid.coordinate(self, pixel: Pixel, axis: Int) -> Int {
 }
 
 // Whether the point is a corner of a cell that the pixel is in, or on the edge of.
-pub spec fn Grid.is_corner(self, point: Point, pixel: Pixel) -> Bool {
+pub spec fn Grid.is_corner(self, point: Point, pixel: ColoredPixel) -> Bool {
   every axis in 0..dimensions {
     gap = whole_weight * Int(point[axis]) - @coordinate(pixel, axis)
     -whole_weight < gap <= whole_weight and every other in 0..axis {
@@ -35,10 +35,10 @@ pub spec fn key_of(point: Point) -> Int {
     + (Int(point[1]) << 9)
     + (Int(point[2]) << 18)
     + (Int(point[3]) << 27)
-    + height_of(point) * (1 << level_shift)
+    + level_of_point(point) * (1 << level_shift)
 }
 
-spec fn height_of(point: Point) -> Int {
+spec fn level_of_point(point: Point) -> Int {
   5 * Int(point[4]) - point[0] - point[1] - point[2] - point[3]
 }
 
@@ -49,7 +49,13 @@ pub spec fn lane<T: Plain>(rows: [[T; batch]; dimensions], i: Int) -> [T; dimens
 }
 
 // Two corners never share a key, and a step from one's key only leads to its true neighbor's.
-pub proof fn keys_are_unique(grid: Grid, a: Point, of_a: Pixel, b: Point, of_b: Pixel) {
+pub proof fn keys_are_unique(
+  grid: Grid,
+  a: Point,
+  of_a: ColoredPixel,
+  b: Point,
+  of_b: ColoredPixel,
+) {
   require grid.is_corner(a, of_a), grid.is_corner(b, of_b)
   claim (key_of(a) == key_of(b)) == (a == b)
   claim every step in 0..corner_count {
@@ -63,14 +69,14 @@ pub proof fn keys_are_unique(grid: Grid, a: Point, of_a: Pixel, b: Point, of_b: 
 }
 
 // A corner is on one of the levels that its pixel's row is given.
-pub proof fn corner_is_in_reach(grid: Grid, point: Point, pixel: Pixel) {
+pub proof fn corner_is_in_reach(grid: Grid, point: Point, pixel: ColoredPixel) {
   require grid.is_corner(point, pixel)
   claim grid.first_level(pixel.y) <= level_of(key_of(point)) <= grid.last_level(pixel.y)
 
-  prove level_of(key_of(point)) == height_of(point)
+  prove level_of(key_of(point)) == level_of_point(point)
 }
 
-pub proof fn corner_fits(grid: Grid, point: Point, pixel: Pixel) {
+pub proof fn corner_fits(grid: Grid, point: Point, pixel: ColoredPixel) {
   require grid.is_corner(point, pixel)
   claim point[0] < 500, point[1] < 500, point[2] < 500, point[3] < 65_000, point[4] < 75_000
 }
@@ -78,7 +84,7 @@ pub proof fn corner_fits(grid: Grid, point: Point, pixel: Pixel) {
 // Whether the pixel is the one in lane i of a batch, some rows down its column.
 pub spec fn Grid.is_in_lane(
   self,
-  pixel: Pixel,
+  pixel: ColoredPixel,
   column: Column,
   row: Int,
   colors: Colors,
@@ -95,7 +101,7 @@ pub spec fn Grid.is_in_lane(
 }
 
 // Whether these are the pixel's coordinates, measured from the column's origin.
-pub spec fn Grid.is_located(self, pixel: Pixel, column: Column, coordinates: Point) -> Bool {
+pub spec fn Grid.is_located(self, pixel: ColoredPixel, column: Column, coordinates: Point) -> Bool {
   column.origin[0] >= 0 and column.origin[1] >= 0 and every axis in 0..dimensions {
     coordinates[axis] + (if axis < 3 { 0 } else { whole_weight * column.origin[axis - 3] })
       == @coordinate(pixel, axis)
@@ -114,7 +120,7 @@ pub spec fn from_origin(point: Point, column: Column) -> Point {
 
 pub proof fn walk_is_around_pixel(
   grid: Grid,
-  pixel: Pixel,
+  pixel: ColoredPixel,
   column: Column,
   coordinates: Point,
   k: Int,

@@ -73,8 +73,8 @@ pub const max_rows = 96
 
 pub type Row = Int where 0 <= it < max_rows
 
-// A column or a row of a picture.
-pub type Place = Int where 0 <= it < max_side
+// An x or a y in a picture.
+pub type ColumnOrRow = Int where 0 <= it < max_side
 
 type Unit = Int where 0 < it < whole_weight
 
@@ -128,7 +128,7 @@ type Offset = u32 where it < 100 * whole_weight
 pub data Column { origin: [Int; 2], across: [Offset; batch], down: [Offset; batch] }
 
 // If the picture ends before the batch does, the spare lanes repeat its last pixel.
-pub inline fn Grid.column(self, x: Place, y: Place, width: Size) -> Column {
+pub inline fn Grid.column(self, x: ColumnOrRow, y: ColumnOrRow, width: Size) -> Column {
   require width > 0
   claim result.origin[0] >= 0 and result.origin[1] >= 0
   claim every i in 0..batch {

@@ -24,8 +24,8 @@ fn center(cell: PlainCell) -> List<F64> {
 test "a pixel's weight is all shared out, among corners that are a step apart" (
   radius: Radius,
   tolerance: Tolerance,
-  x: Place,
-  y: Place,
+  x: ColumnOrRow,
+  y: ColumnOrRow,
   color: Color,
 ) {
   cell = PlainGrid.new(radius, tolerance).cell(x, y, color)
@@ -39,8 +39,8 @@ test "a pixel's weight is all shared out, among corners that are a step apart" (
 test "distances in the lattice are those in position and color" (
   radius: Radius,
   tolerance: Tolerance,
-  a: (Place, Place, Color),
-  b: (Place, Place, Color),
+  a: (ColumnOrRow, ColumnOrRow, Color),
+  b: (ColumnOrRow, ColumnOrRow, Color),
 ) {
   grid = PlainGrid.new(radius, tolerance)
   (from, to) = (center(grid.cell(a.0, a.1, a.2)), center(grid.cell(b.0, b.1, b.2)))
@@ -86,7 +86,13 @@ test "the units are the paper's, for every radius and tolerance" {
 }
 
 // The batch is the last row of its column, unless that would begin above the picture.
-fn check_batch(radius: Radius, tolerance: Tolerance, x: Place, y: Place, samples: [u8; 3 * batch]) {
+fn check_batch(
+  radius: Radius,
+  tolerance: Tolerance,
+  x: ColumnOrRow,
+  y: ColumnOrRow,
+  samples: [u8; 3 * batch],
+) {
   (grid, plain) = (Grid.new(radius, tolerance), PlainGrid.new(radius, tolerance))
   var colors = [[u8(0); batch]; 3]
   for i in 0..3 * batch { colors[i % 3][i / 3] = samples[i] }
@@ -117,8 +123,8 @@ fn check_batch(radius: Radius, tolerance: Tolerance, x: Place, y: Place, samples
 test "a batch has the same cells as its pixels have one at a time" (
   radius: Radius,
   tolerance: Tolerance,
-  x: Place,
-  y: Place,
+  x: ColumnOrRow,
+  y: ColumnOrRow,
   seed: u32,
 ) {
   var rng = random.new(seed), samples = [u8(0); 3 * batch]
@@ -144,8 +150,8 @@ test "the sorting network sorts" {
 test "a row's corners are between its first level and its last" (
   radius: Radius,
   tolerance: Tolerance,
-  x: Place,
-  y: Place,
+  x: ColumnOrRow,
+  y: ColumnOrRow,
   color: Color,
 ) {
   grid = Grid.new(radius, tolerance)

@@ -3,7 +3,7 @@
 // But reading stops soon after any damage, as a wrong file may be far larger than memory.
 import io
 import system { Stat }
-import ./grid { Place, max_rows }
+import ./grid { ColumnOrRow, max_rows }
 import ./netpbm { RawLayout }
 import ./netpbm_format { height_of, is_sound, sample_of, width_of }
 import ./picture { Picture, Side }
@@ -165,7 +165,7 @@ fn loaded(take contents: List<u8>, file: Stat?) -> Photo {
 }
 
 // Returns some whole rows, from row y on.
-pub fn Photo.band(self, y: Place, rows: Size) -> List<Tile> {
+pub fn Photo.band(self, y: ColumnOrRow, rows: Size) -> List<Tile> {
   proved require 1 <= rows <= max_rows, y + rows <= @height
   claim never panics
   claim never uses files except [files.read]

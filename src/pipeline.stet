@@ -3,7 +3,7 @@
 import io
 import parallel
 import tasks
-import ./grid { Place, max_rows }
+import ./grid { ColumnOrRow, max_rows }
 import ./photo { Photo }
 import ./shades { Shades }
 import ./smoother { Smoother }
@@ -81,7 +81,7 @@ fn Pipeline.step(edit self, photo: Photo, draft: io.File, edit shades: Shades) {
   )
 }
 
-fn read_band(photo: Photo, stretch: Stretch?, y: Place, rows: Size) -> List<Tile> {
+fn read_band(photo: Photo, stretch: Stretch?, y: ColumnOrRow, rows: Size) -> List<Tile> {
   proved require 1 <= rows <= max_rows, y + rows <= photo.height
   claim never uses files except [files.read]
 

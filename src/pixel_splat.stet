@@ -1,7 +1,7 @@
 // Splats each pixel straight onto its six corners.
 import cpu/simd
 import cpu/simd512
-import ./grid { Colors, Lanes, Pixel, batch, corner_count }
+import ./grid { Colors, Lanes, ColoredPixel, batch, corner_count }
 import ./tag_table { Spots, TagTable, capacity, touches }
 import ./tags { Tagger }
 import ./tile { Run, Tile }
@@ -101,7 +101,7 @@ spec fn are_corner_tags(
   tagger: Tagger,
 ) -> Bool {
   tile.batches.get(run.first + n) is some(colors) and every i in 0..batch {
-    every pixel: Pixel {
+    every pixel: ColoredPixel {
       if pixel.x == tile.x + run.x + min(i, run.width - 1)
           and pixel.y == tile.y + run.y + n
           and pixel.color == [colors[0][i], colors[1][i], colors[2][i]] {

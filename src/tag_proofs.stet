@@ -3,14 +3,14 @@ part of tags
 
 // Whether the point is a corner of some pixel in the window whose top left is at x and y.
 pub spec fn Tagger.is_in_window(self, point: Point, x: Int, y: Int) -> Bool {
-  any pixel: Pixel {
+  any pixel: ColoredPixel {
     x <= pixel.x < x + @window_width()
       and y <= pixel.y < y + @rows
       and @grid.is_corner(point, pixel)
   }
 }
 
-pub spec fn Tagger.is_corner_tag(self, tag: Tag, pixel: Pixel) -> Bool {
+pub spec fn Tagger.is_corner_tag(self, tag: Tag, pixel: ColoredPixel) -> Bool {
   any point: Point {
     @grid.is_corner(point, pixel) and tag == tag_of(point, 0, @strides)
   }
@@ -98,7 +98,7 @@ spec fn Tagger.has_fields(self, fields: u32, point: Point, axis: Int) -> Bool {
 
 proof fn found_corner_has_its_tag(
   tagger: Tagger,
-  pixel: Pixel,
+  pixel: ColoredPixel,
   column: Column,
   coordinates: Point,
   k: Int,
@@ -126,7 +126,7 @@ proof fn window_is_in_fields(
   require every axis in 0..dimensions { starts[axis] == tagger.start(axis, x, y) }
   claim tagger.is_in_fields(point, starts)
 
-  prove every pixel: Pixel {
+  prove every pixel: ColoredPixel {
     if x <= pixel.x < x + tagger.window_width()
         and y <= pixel.y < y + tagger.rows
         and tagger.grid.is_corner(point, pixel) {
@@ -221,7 +221,7 @@ proof fn low_bits_are_enough(
 }
 
 // Two corners of one window never share a tag.
-pub proof fn tags_are_unique(tagger: Tagger, x: Place, y: Place, a: Point, b: Point) {
+pub proof fn tags_are_unique(tagger: Tagger, x: ColumnOrRow, y: ColumnOrRow, a: Point, b: Point) {
   require tagger.is_in_window(a, x, y), tagger.is_in_window(b, x, y)
   claim if tag_of(a, 0, tagger.strides) == tag_of(b, 0, tagger.strides) { a == b }
 

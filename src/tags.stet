@@ -11,9 +11,9 @@ part tag_proofs
 
 import cpu/simd512
 import ./grid {
-  Cells, Colors, Row, corner_of, find_cells, Column, Coordinates, Grid, Key, Lanes, Pixel, Place,
-  Point, add_orders, axis_at, batch, corner_count, dimensions, first_corners, key_of, keys_of, lane,
-  max_rows, orders, tag_of, whole_weight,
+  Cells, Colors, Row, corner_of, find_cells, Column, Coordinates, Grid, Key, Lanes, ColoredPixel,
+  ColumnOrRow, Point, add_orders, axis_at, batch, corner_count, dimensions, first_corners, key_of,
+  keys_of, lane, max_rows, orders, tag_of, whole_weight,
 }
 import ./tile
 
@@ -98,7 +98,7 @@ pub inline fn Tagger.origin(self, column: Column) -> Tag {
 pub inline fn Tagger.cells(self, column: Column, row: Row, colors: Colors) -> Cells {
   claim every i in 0..batch {
     every k in 0..corner_count {
-      every pixel: Pixel {
+      every pixel: ColoredPixel {
         if @grid.is_in_lane(pixel, column, row, colors, i) {
           @is_corner_tag(result.corners[k][i], pixel)
         }
@@ -112,7 +112,7 @@ pub inline fn Tagger.cells(self, column: Column, row: Row, colors: Colors) -> Ce
 }
 
 // The keys of some corners in the window whose top left is at x and y.
-pub simd fn Tagger.keys(self, x: Place, y: Place, tags: [Tag]) -> List<Key> {
+pub simd fn Tagger.keys(self, x: ColumnOrRow, y: ColumnOrRow, tags: [Tag]) -> List<Key> {
   claim result.size == tags.size
   claim every i in 0..tags.size {
     every point: Point {
@@ -157,7 +157,7 @@ pub inline fn Tagger.cell_tags(self, coordinates: Coordinates, origin: Tag) -> L
 // Sixteen cells: the coordinates of each one's first corner, its order, and its corners' tags.
 pub data Walks { cube: [Lanes; dimensions], orders: Lanes, corners: [Lanes; corner_count] }
 
-pub simd fn Tagger.walks(self, x: Place, y: Place, tags: [Tag]) -> List<Walks> {
+pub simd fn Tagger.walks(self, x: ColumnOrRow, y: ColumnOrRow, tags: [Tag]) -> List<Walks> {
   simd512.enable()
   starts = @starts(x, y)
   var all = List<Walks>()
@@ -268,7 +268,7 @@ inline fn Tagger.take_field(
 }
 
 // The lowest position that a pixel of the window has along each axis, rounded up.
-inline fn Tagger.starts(self, x: Place, y: Place) -> [u32; dimensions] {
+inline fn Tagger.starts(self, x: ColumnOrRow, y: ColumnOrRow) -> [u32; dimensions] {
   claim every axis in 0..dimensions { result[axis] == @start(axis, x, y) }
 
   (left, top) = (@grid.position(3, x), @grid.position(4, y))

@@ -7,8 +7,8 @@ import ./plain_grid { PlainGrid, plain_key }
 fn check_keys(
   tagger: Tagger,
   plain: PlainGrid,
-  left: Place,
-  top: Place,
+  left: ColumnOrRow,
+  top: ColumnOrRow,
   column: Int,
   row: Int,
   color: Color,
@@ -36,7 +36,7 @@ fn check_keys(
 test "a corner's tag leads back to its key, and a cell's to its corners" (
   radius: Radius,
   tolerance: Tolerance,
-  corner: (Place, Place),
+  corner: (ColumnOrRow, ColumnOrRow),
   place: (u8, u8),
   color: Color,
 ) {

@@ -1,13 +1,13 @@
 // A rectangle of the picture, which is one core's job. It's stored a column of batches at a time,
 // in the order that the smoothing visits it.
-import ./grid { Colors, Column, Grid, Place, batch, max_rows }
+import ./grid { Colors, Column, Grid, ColumnOrRow, batch, max_rows }
 import ./picture { Side }
 
 pub const max_width = 32 * batch
 
 pub data Tile {
-  x: Place,
-  y: Place,
+  x: ColumnOrRow,
+  y: ColumnOrRow,
   width: Side,
   height: Int where 1 <= it <= max_rows,
   batches: List<Colors>,
@@ -45,7 +45,7 @@ spec fn is_batch(colors: Colors, rows: [u8], picture_width: Int, left: Int, row:
 }
 
 // A band is some whole rows of a picture, the first of which is row y.
-pub fn cut_band(samples: [u8], width: Side, y: Place) -> List<Tile> {
+pub fn cut_band(samples: [u8], width: Side, y: ColumnOrRow) -> List<Tile> {
   require samples.size % (3 * width) == 0, 1 <= samples.size / (3 * width) <= max_rows
   claim never panics
   claim is_band(result, samples, width, y)
@@ -63,7 +63,7 @@ pub fn join_band(tiles: [Tile], width: Side) -> List<u8> {
 }
 
 // Copies a tile out of some whole rows of a picture, the first of which is row y.
-simd fn Tile.cut(rows: [u8], picture_width: Side, x: Place, y: Place) -> Tile {
+simd fn Tile.cut(rows: [u8], picture_width: Side, x: ColumnOrRow, y: ColumnOrRow) -> Tile {
   require x < picture_width, 1 <= rows.size / (3 * picture_width) <= max_rows
   claim never panics
   claim result.x == x and result.y == y and result.width == min(picture_width - x, max_width)
