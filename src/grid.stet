@@ -13,7 +13,7 @@ import ./picture { Color, max_side }
 // The standard deviation of the blur across the picture, in pixels.
 pub type Radius = Int where 1 <= it <= 1000
 
-// The standard deviation of the blur across colors, in levels out of 255.
+// The standard deviation of the blur across colors, out of 255.
 pub type Tolerance = Int where 1 <= it <= 255
 
 pub const dimensions = 5
@@ -78,7 +78,7 @@ pub type ColumnOrRow = Int where 0 <= it < max_side
 
 type Unit = Int where 0 < it < whole_weight
 
-// The units say how far one level of red, green or blue, or one pixel of x or y, moves a point.
+// The units say how far a change of 1 in red, green, blue, x or y moves a point.
 pub type Grid { pub readonly units: [Unit; dimensions] }
   claim every axis in 0..dimensions { @units[axis] <= largest_units[axis] }
 

@@ -96,13 +96,13 @@ fn ways(picture: Picture, grid: Grid) -> List<Text> {
   patches.map(patch => if patch.pixels is :cells(_, _) { "by cell" } else { "by pixel" })
 }
 
-// Each of red, green and blue takes every level.
-test "a solid color of any level comes back unchanged, by pixel and by cell" {
+// Each of red, green and blue takes every value.
+test "any solid color comes back unchanged, by pixel and by cell" {
   set_time_limit(120s)
   (radius, way) = each((5, "by pixel"), (200, "by cell"))
   grid = Grid.new(radius, 20)
-  for level in 0..256 {
-    solid = draw(17, 2, (_, _) => [u8(level), u8(255 - level), u8(level * 101 % 256)])
+  for value in 0..256 {
+    solid = draw(17, 2, (_, _) => [u8(value), u8(255 - value), u8(value * 101 % 256)])
     expect ways(solid, grid) == [way]
     expect smoothed(solid, grid) == solid
   }

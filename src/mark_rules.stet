@@ -11,7 +11,7 @@ pub spec fn Image.sample(self, x: Int, y: Int, channel: Int) -> Int {
   Int(@samples.get(3 * (y * @width + x) + channel) else 0)
 }
 
-pub spec fn Image.level(self, x: Int, y: Int) -> Int { rec_601(@samples, y * @width + x) }
+pub spec fn Image.brightness(self, x: Int, y: Int) -> Int { rec_601(@samples, y * @width + x) }
 
 // The step from a pixel to the next one, which is `right` and `down` from it.
 pub spec fn Image.step(self, x: Int, y: Int, right: Int, down: Int) -> Int {
@@ -32,7 +32,7 @@ pub spec fn Image.peak(self, x: Int, y: Int, right: Int, down: Int) -> Int {
 
 // Whether that step's mark would go on its first pixel.
 pub spec fn Image.marks_first(self, x: Int, y: Int, right: Int, down: Int) -> Bool {
-  @level(x, y) <= @level(x + right, y + down)
+  @brightness(x, y) <= @brightness(x + right, y + down)
 }
 
 // The largest peak along one axis whose mark would go on this pixel.
@@ -91,7 +91,7 @@ proof fn for_band(whole: Image, band: Image, top: Int, x: Int, y: Int) {
     band.sample(x, y, 0) == whole.sample(x, top + y, 0)
       and band.sample(x, y, 1) == whole.sample(x, top + y, 1)
       and band.sample(x, y, 2) == whole.sample(x, top + y, 2)
-      and band.level(x, y) == whole.level(x, top + y)
+      and band.brightness(x, y) == whole.brightness(x, top + y)
   }
 }
 

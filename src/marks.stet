@@ -26,11 +26,12 @@ pub simd fn mark_row(picture: Picture, y: Int, edge: Edge) -> List<Mark> {
   far_up = steps(nearest_row(picture, y - 2), above)
   (up, down) = (steps(above, row), steps(row, below))
   far_down = steps(below, nearest_row(picture, y + 2))
-  (upper, lower) = (tones.brightness_levels(above), tones.brightness_levels(below))
+  (upper, lower) = (tones.brightnesses_of(above), tones.brightnesses_of(below))
 
-  // These two go on beyond the border. No step there is a peak, so the levels there don't matter.
+  // These two go on beyond the border. No step there is a peak, so the brightnesses there don't
+  // matter.
   across = concat([[0, 0], steps(row[..3 * width - 3], row[3..]), [0, 0]])
-  levels = concat([[0], tones.brightness_levels(row), [0]])
+  brightnesses = concat([[0], tones.brightnesses_of(row), [0]])
 
   spec image = image_of(picture)
   prove every x in 0..width { far_up[x] == image.step(x, y - 2, 0, 1) }
@@ -38,16 +39,21 @@ pub simd fn mark_row(picture: Picture, y: Int, edge: Edge) -> List<Mark> {
   prove every x in 0..width { down[x] == image.step(x, y, 0, 1) }
   prove every x in 0..width { far_down[x] == image.step(x, y + 1, 0, 1) }
   prove every x in 0..width + 3 { across[x] == image.step(x - 2, y, 1, 0) }
-  prove every x in 0..width { levels[x + 1] == image.level(x, y) }
-  prove every x in 0..width { y == 0 or upper[x] == image.level(x, y - 1) }
-  prove every x in 0..width { y == picture.height - 1 or lower[x] == image.level(x, y + 1) }
+  prove every x in 0..width { brightnesses[x + 1] == image.brightness(x, y) }
+  prove every x in 0..width { y == 0 or upper[x] == image.brightness(x, y - 1) }
+  prove every x in 0..width {
+    y == picture.height - 1 or lower[x] == image.brightness(x, y + 1)
+  }
+
   List.filled_by(width, x => {
     in_row = marking_step(
       [across[x], across[x + 1], across[x + 2], across[x + 3]],
-      [levels[x], levels[x + 1], levels[x + 2]],
+      [brightnesses[x], brightnesses[x + 1], brightnesses[x + 2]],
     )
-    in_column =
-      marking_step([far_up[x], up[x], down[x], far_down[x]], [upper[x], levels[x + 1], lower[x]])
+    in_column = marking_step(
+      [far_up[x], up[x], down[x], far_down[x]],
+      [upper[x], brightnesses[x + 1], lower[x]],
+    )
     mark_for(max(in_row, in_column), u8(edge))
   })
 }
@@ -66,10 +72,10 @@ simd fn steps(from: [u8], to: [u8]) -> List<u8> {
 
 // Takes the two steps before a pixel and the two after it, and its brightness between its
 // neighbors'. Returns the peak that falls on it, or else 0.
-inline fn marking_step(around: [u8; 4], levels: [u8; 3]) -> u8 {
+inline fn marking_step(around: [u8; 4], brightnesses: [u8; 3]) -> u8 {
   [far_before, before, after, far_after] = around
-  is_from_before = (before > far_before) & (before >= after) & (levels[1] < levels[0])
-  is_from_after = (after > before) & (after >= far_after) & (levels[1] <= levels[2])
+  is_from_before = (before > far_before) & (before >= after) & (brightnesses[1] < brightnesses[0])
+  is_from_after = (after > before) & (after >= far_after) & (brightnesses[1] <= brightnesses[2])
   if is_from_before { before } else if is_from_after { after } else { 0 }
 }
 

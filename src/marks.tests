@@ -12,8 +12,8 @@ fn marks_along(colors: [Color], edge: Edge) -> Text {
   spell(found)
 }
 
-fn marks_of_grays(levels: [u8], edge: Edge) -> Text {
-  marks_along(levels.map(level => [level; 3]), edge)
+fn marks_of_grays(grays: [u8], edge: Edge) -> Text {
+  marks_along(grays.map(gray => [gray; 3]), edge)
 }
 
 test "a soft edge gets one mark, at the first of its largest steps" {
@@ -44,7 +44,7 @@ test "between two colors of one whole-number brightness, the first is marked" {
   expect marks_along([road, brick], 61) == "w."
 }
 
-// With little grain, many steps and levels tie. The wider pictures fill whole vectors.
+// With little grain, many steps and brightnesses tie. The wider pictures fill whole vectors.
 test "the marks are those of the plain version" (
   width: SmallSide,
   height: SmallSide,

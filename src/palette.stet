@@ -2,7 +2,7 @@
 // corners'.
 //
 // The average is taken in F32, which is much quicker. Where that's too near the middle of two
-// levels to say which way it rounds, it's taken again in F64. So the result is always F64's.
+// whole numbers to say which way it rounds, it's taken again in F64. So the result is always F64's.
 import masks
 import ./grid { Colors, batch, corner_count }
 import ./patch { Sums, no_sums }

@@ -10,7 +10,7 @@ import ./picture { Picture, Side }
 import ./tones { Count, Scale, rec_601 }
 import ./transcript { Finished, Transcript }
 
-// `samples` is the picture so far, and `pixels_at` is a count of its levels.
+// `samples` is the picture so far, and `pixels_at` counts its pixels by brightness.
 pub unique type Shades {
   pub readonly width: Side,
   pub readonly height: Side,
@@ -22,7 +22,7 @@ pub unique type Shades {
 }
   // What's kept is the brightness of what's in the file.
   claim @flat.bytes == ppm_start(@width, @height) + @samples
-  claim are_levels(@bands.flat_map(band => band), @samples)
+  claim are_brightnesses(@bands.flat_map(band => band), @samples)
   claim @samples.size == 3 * (@rows * @width)
   claim every band in @bands { band.size % @width == 0 }
 
@@ -50,12 +50,12 @@ pub fn Shades.add(edit self, file: io.File, samples: [u8]) {
   claim if succeeds { @samples == old @samples + samples }
 
   @flat.add(file, samples)
-  levels = tones.brightness_levels(samples)
-  for level, count in count_bytes(levels) { @pixels_at[level] += count }
+  brightnesses = tones.brightnesses_of(samples)
+  for brightness, count in count_bytes(brightnesses) { @pixels_at[brightness] += count }
 
-  proof levels_join(@bands.flat_map(band => band), @samples, levels, samples)
+  proof brightnesses_join(@bands.flat_map(band => band), @samples, brightnesses, samples)
   @rows += samples.size / (3 * @width)
-  @bands.push(levels)
+  @bands.push(brightnesses)
   @samples = proof_only(@samples + samples)
 }
 
@@ -96,27 +96,27 @@ pub fn Shades.write_layer(self, folder: io.Folder, name: Str, scale: Scale, tone
   spec header = pbm_start(@width, @height)
   spec var bits: [u8] = []
   spec var rows = 0
-  for done, levels in @bands {
+  for done, brightnesses in @bands {
     invariant mask.path == file.name and mask.name == name and mask.bytes == header + bits
 
     // The bits so far are the layer of the bands so far.
     invariant is_layer(bits, @bands[..done].flat_map(band => band), @width, rows, scale, tone)
 
-    layer = scale.layer(levels, @width, tone)
+    layer = scale.layer(brightnesses, @width, tone)
     mask.add(file, layer)
     proof layers_join(
       bits,
       @bands[..done].flat_map(band => band),
       rows,
       layer,
-      levels,
-      levels.size / @width,
+      brightnesses,
+      brightnesses.size / @width,
       @width,
       scale,
       tone,
     )
     spec bits = bits + layer
-    spec rows += levels.size / @width
+    spec rows += brightnesses.size / @width
   }
 
   proof layer_makes_mask(
@@ -169,67 +169,81 @@ pub spec fn ppm_start(width: Side, height: Side) -> [u8] { "P6\n{width} {height}
 
 pub spec fn pbm_start(width: Side, height: Side) -> [u8] { "P4\n{width} {height}\n".bytes }
 
-spec fn are_levels(levels: [u8], samples: [u8]) -> Bool {
-  samples.size == 3 * levels.size
-    and every pixel in 0..levels.size { levels[pixel] == rec_601(samples, pixel) }
+spec fn are_brightnesses(brightnesses: [u8], samples: [u8]) -> Bool {
+  samples.size == 3 * brightnesses.size
+    and every pixel in 0..brightnesses.size { brightnesses[pixel] == rec_601(samples, pixel) }
 }
 
 spec fn is_layer(
   bits: [u8],
-  levels: [u8],
+  brightnesses: [u8],
   width: Side,
   rows: Int,
   scale: Scale,
   tone: Int,
 ) -> Bool {
   rows >= 0
-    and levels.size == rows * width
+    and brightnesses.size == rows * width
     and bits.size == bitmap_size(width, rows)
     and every y in 0..rows {
       every x in 0..width {
-        has_pixel(bits, width, x, y) == (tone == scale.tones[levels[y * width + x]])
+        has_pixel(bits, width, x, y) == (tone == scale.tones[brightnesses[y * width + x]])
       }
     }
 }
 
-proof fn levels_join(levels: [u8], samples: [u8], more_levels: [u8], more_samples: [u8]) {
-  require are_levels(levels, samples), are_levels(more_levels, more_samples)
-  claim are_levels(levels + more_levels, samples + more_samples)
+proof fn brightnesses_join(
+  brightnesses: [u8],
+  samples: [u8],
+  more_brightnesses: [u8],
+  more_samples: [u8],
+) {
+  require are_brightnesses(brightnesses, samples), are_brightnesses(more_brightnesses, more_samples)
+  claim are_brightnesses(brightnesses + more_brightnesses, samples + more_samples)
 }
 
 proof fn layers_join(
   bits: [u8],
-  levels: [u8],
+  brightnesses: [u8],
   rows: Int,
   more_bits: [u8],
-  more_levels: [u8],
+  more_brightnesses: [u8],
   more_rows: Int,
   width: Side,
   scale: Scale,
   tone: Int,
 ) {
-  require is_layer(bits, levels, width, rows, scale, tone)
-  require is_layer(more_bits, more_levels, width, more_rows, scale, tone)
-  claim is_layer(bits + more_bits, levels + more_levels, width, rows + more_rows, scale, tone)
+  require is_layer(bits, brightnesses, width, rows, scale, tone)
+  require is_layer(more_bits, more_brightnesses, width, more_rows, scale, tone)
+  claim is_layer(
+    bits + more_bits,
+    brightnesses + more_brightnesses,
+    width,
+    rows + more_rows,
+    scale,
+    tone,
+  )
 
   prove every y in rows..rows + more_rows {
     every x in 0..width {
       has_pixel(bits + more_bits, width, x, y) == has_pixel(more_bits, width, x, y - rows)
-        and (levels + more_levels)[y * width + x] == more_levels[(y - rows) * width + x]
+        and (brightnesses + more_brightnesses)[y * width + x]
+          == more_brightnesses[(y - rows) * width + x]
     }
   }
 }
 
 proof fn layer_makes_mask(
   bits: [u8],
-  levels: [u8],
+  brightnesses: [u8],
   samples: [u8],
   width: Side,
   height: Side,
   scale: Scale,
   tone: Int,
 ) {
-  require is_layer(bits, levels, width, height, scale, tone), are_levels(levels, samples)
+  require is_layer(bits, brightnesses, width, height, scale, tone),
+    are_brightnesses(brightnesses, samples)
   claim is_mask(
     pbm_start(width, height) + bits,
     ppm_start(width, height) + samples,

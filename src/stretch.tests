@@ -13,12 +13,12 @@ test "a half goes up, and what's beyond the points is cut off" {
 }
 
 test "every sample is rounded as the exact fraction is, for points at any distance" {
-  levels = List.filled_by(3 * 256, i => u8(i / 3))
+  samples = List.filled_by(3 * 256, i => u8(i / 3))
   for distance in 24..256 {
     for low in [0, (255 - distance) / 2, 255 - distance] {
       stretch = Stretch { low: u8(low), high: u8(low + distance) }
-      expect applied(stretch, levels, 256)
-        == levels.map(level => plain_sample(level, stretch.low, stretch.high))
+      expect applied(stretch, samples, 256)
+        == samples.map(sample => plain_sample(sample, stretch.low, stretch.high))
     }
   }
 }

@@ -20,8 +20,8 @@ def a_large_photo_is_stretched_as_in_an_editor():
     row = bytes([30, 25, 20]) * 2800 + bytes([60, 65, 70]) * 3200
     street = bytes(sample + random.randint(-2, 2) for sample in row * 40) * 99
     photo = b"\xfa" * (20 * len(row)) + street + bytes(20 * len(row))
-    levels = bytes(min(max((510 * (level - 18) + 54) // 108, 0), 255) for level in range(256))
-    wanted = one_pass(width, height, photo.translate(levels))
+    stretched = bytes(min(max((510 * (value - 18) + 54) // 108, 0), 255) for value in range(256))
+    wanted = one_pass(width, height, photo.translate(stretched))
     assert one_pass(width, height, photo, "--stretch") == wanted
     assert one_pass(width, height, photo, "--stretch", is_piped=True, cores=1) == wanted
 

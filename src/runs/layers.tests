@@ -24,9 +24,10 @@ test "over several bands, the saved masks go by the saved picture's brightness" 
     var shades = List<(Int, Int)>()
     for pixel, tone in saved_tones(width, height, count) {
       [red, green, blue] = color_at(flat, pixel)
-      level = (299 * Int(red) + 587 * Int(green) + 114 * Int(blue) + 500) / 1000
-      expect 256 * tone - 64 <= level * count + count and level * count < 256 * tone + 256 + 64
-      shades.push((level, tone))
+      brightness = (299 * Int(red) + 587 * Int(green) + 114 * Int(blue) + 500) / 1000
+      expect 256 * tone - 64 <= brightness * count + count
+        and brightness * count < 256 * tone + 256 + 64
+      shades.push((brightness, tone))
     }
 
     shades.sort()
