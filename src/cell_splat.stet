@@ -24,10 +24,10 @@ type CellSpot = u16 where it <= 4 * (max_cells - 1), it % 4 == 0
 const pixels_per_cell = 7
 const free_cells = 64
 
-// Under a radius of about 16, even a solid color has too many cells.
-pub fn suits(tagger: Tagger) -> Bool {
-  tagger.can_name_cells and tagger.grid.position(4, 16) < 5 * whole_weight
-}
+// With a smaller radius, even a solid color has too many cells.
+const min_radius = 15
+
+pub fn suits(tagger: Tagger) -> Bool { tagger.can_name_cells and tagger.grid.radius >= min_radius }
 
 pub fn is_worthwhile(cells: Size, batches: Size) -> Bool {
   cells <= free_cells + batches * batch / pixels_per_cell

@@ -79,7 +79,7 @@ pub type ColumnOrRow = Int where 0 <= it < max_side
 type Unit = Int where 0 < it < whole_weight
 
 // The units say how far a change of 1 in red, green, blue, x or y moves a point.
-pub type Grid { pub readonly units: [Unit; dimensions] }
+pub type Grid { pub readonly radius: Radius, pub readonly units: [Unit; dimensions] }
   claim every axis in 0..dimensions { @units[axis] <= largest_units[axis] }
 
 // A little over the units of the finest grid.
@@ -87,6 +87,7 @@ const largest_units = [605_400, 349_530, 247_160, 191_450, 156_320]
 
 pub fn Grid.new(radius: Radius, tolerance: Tolerance) -> Grid {
   Grid {
+    radius,
     units: [
       unit(0, tolerance),
       unit(1, tolerance),

@@ -96,6 +96,12 @@ fn ways(picture: Picture, grid: Grid) -> List<Text> {
   patches.map(patch => if patch.pixels is :cells(_, _) { "by cell" } else { "by pixel" })
 }
 
+test "a flat area goes by cell from a radius of 15" {
+  solid = draw(17, 2, (_, _) => [90, 50, 40])
+  expect ways(solid, Grid.new(14, 20)) == ["by pixel"]
+  expect ways(solid, Grid.new(15, 20)) == ["by cell"]
+}
+
 // Each of red, green and blue takes every value.
 test "any solid color comes back unchanged, by pixel and by cell" {
   set_time_limit(120s)

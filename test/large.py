@@ -28,8 +28,8 @@ def solid_colors_are_unchanged():
 
 
 def solid_colors_are_unchanged_on_any_grid():
-    """The picture spans two tiles and several bands. Cells take over near a radius of 16."""
-    for radius in [1, 2, 3, 8, 15, 16, 17, 40, 200, 1000]:
+    """The picture spans two tiles and several bands. Cells take over at a radius of 15."""
+    for radius in [1, 2, 3, 8, 14, 15, 16, 17, 40, 200, 1000]:
         for tolerance in [1, 2, 5, 20, 255]:
             solid = random.choice([b"\xff" * 3, bytes(3), *[random.randbytes(3)] * 4]) * (531 * 197)
             options = f"-r{radius}", f"-t{tolerance}"
