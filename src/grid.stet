@@ -44,6 +44,9 @@ pub const steps: [Key; corner_count] = [
 // A cell's corners are on six levels in a row, so none is farther than this from its pixel's level.
 const reach = 5
 
+// How many levels the steps along all six axes climb, which is how far the blur reaches.
+pub const total_climb = 10
+
 pub inline fn level_of(key: Key) -> Int { key >> level_shift }
 
 // Cells are found for this many pixels of a row at once, one in each lane of a vector.
@@ -118,9 +121,13 @@ pub fn Grid.position(self, axis: Int, value: Int) -> Int {
 pub fn Grid.first_level(self, y: Int) -> Int { @position(4, y).ceil_div(whole_weight) - reach }
 pub fn Grid.last_level(self, y: Int) -> Int { @position(4, y) / whole_weight + reach }
 
-// How many rows below a pixel the last one is that can change it. Splatting and slicing each reach
-// 5 levels, and the blur 10.
-pub fn Grid.rows_reached(self) -> Int { (21 * whole_weight).ceil_div(@position(4, 1)) }
+// A pixel can't be changed by one that's this many rows below it, or more. Splatting, blurring and
+// slicing carry a color over some levels, and one more level is the first that's out of their
+// reach.
+pub fn Grid.rows_reached(self) -> Int {
+  carried = reach + total_climb + reach
+  ((carried + 1) * whole_weight).ceil_div(@position(4, 1))
+}
 
 type Offset = u32 where it < 100 * whole_weight
 

@@ -5,7 +5,7 @@
 // The picture goes through in bands, from the top. The blur only reaches a few levels, so a band
 // comes out soon after it went in, and the levels above it are then dropped.
 import parallel
-import ./grid { Grid, corner_count }
+import ./grid { Grid, corner_count, total_climb }
 import ./level { Level, Link, Receipt, climb }
 import ./palette { Palette }
 import ./patch { Patch }
@@ -57,26 +57,18 @@ spec fn are_in_order(bands: [Band], grid: Grid, next_row: Int) -> Bool {
   }
 }
 
-// The most levels that a step climbs, and that the steps along all six axes do.
+// The most levels that a step climbs.
 const longest_climb = 5
-const total_climb = 10
-
-const min_shared_points = 2000
 
 // It begins with some empty levels above the picture, so that every level has neighbors.
 pub fn Lattice.new(tagger: Tagger, height: Side) -> Lattice {
   top = tagger.grid.first_level(0)
-  var levels = List.filled_by(longest_climb, i => Level.new(top - longest_climb + i))
-  for edit level in levels {
-    for n in 1..=corner_count { level.sums[n] = copy level.sums[0] }
-  }
-
   Lattice {
     tagger,
     height,
     next_row: 0,
     first: top - longest_climb,
-    levels,
+    levels: List.filled_by(longest_climb, i => Level.above_picture(top - longest_climb + i)),
     blurred: [top; corner_count + 1],
     waiting: Deque(),
   }
@@ -189,6 +181,10 @@ fn Lattice.link(edit self, start: Int, end: Int) {
     for axis, link in take links { @level(start + i).links[axis] = link }
   }
 }
+
+// Sharing a job among the cores costs more than it saves on a few hundred points, which is all that
+// a narrow picture's levels have. This limit is a rough one, and only affects the speed.
+const min_shared_points = 2000
 
 // Does a job for each of some levels, on one core if they have too few points to be worth sharing.
 fn Lattice.for_levels<T>(self, start: Int, end: Int, job: fn(Int) -> T) -> List<T> {

@@ -37,6 +37,16 @@ pub fn Level.new(number: Int) -> Level {
   }
 }
 
+// A level above the picture has no points, and is never blurred. But the blur of each axis looks in
+// it for the neighbors of the levels below, so every list of sums needs its zeros from the start.
+pub fn Level.above_picture(number: Int) -> Level {
+  claim result.number == number and result.points.keys.is_empty()
+
+  var level = Level.new(number)
+  for edit sums in level.sums { sums = [no_sums] }
+  level
+}
+
 // The step along an axis that goes up the picture, and how many levels it climbs.
 fn step_up(axis: Int) -> Key {
   if level_of(steps[axis]) < 0 { steps[axis] } else { -steps[axis] }
