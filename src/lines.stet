@@ -81,27 +81,16 @@ fn find_marks(flat: io.File, shades: Shades, edge: Edge) -> List<List<Mark>> {
     (top, end) = (rows.size, min(rows.size + band_rows, shades.height))
     first_read = max(top - reach, 0)
     band = shades.read_rows(flat, first_read, min(end + reach, shades.height))
-    prove if shades.reads_back() {
-      every y in top..end {
-        every x in 0..shades.width {
+
+    // The band has the rows that reach these, so it gives them the whole picture's marks.
+    prove every y in top..end {
+      every x in 0..shades.width {
+        if shades.reads_back() {
           image_of(band).mark(x, y - first_read, edge) == shades.image().mark(x, y, edge)
         }
       }
     } by {
-      prove every y in top..end {
-        every x in 0..shades.width {
-          image_of(band).mark(x, y - first_read, edge) == shades.image().mark(x, y, edge)
-        }
-      } by {
-        mark_rules.band_is_enough(
-          shades.image(),
-          image_of(band),
-          first_read,
-          x,
-          y - first_read,
-          edge,
-        )
-      }
+      mark_rules.band_is_enough(shades.image(), image_of(band), first_read, x, y - first_read, edge)
     }
 
     rows.append(
