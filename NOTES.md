@@ -12,8 +12,8 @@
 6. My photograph is never overwritten.
 7. I never get the files of two runs mixed together. Even after a crash, the lines and preview in a
    folder belong to the layers beside them, and are never there without all of those.
-8. Lines are drawn from the smoothed picture, and never change it or a layer. A stroke is drawn whole
-   or not at all, and there's no ink but the kept strokes'.
+8. Lines are drawn from the smoothed picture, and never change it or a layer. A stroke is drawn
+   whole or not at all, and there's no ink but the kept strokes'.
 9. Stretching never turns the darker of two samples into the lighter.
 10. A photo is stretched alike whether it's raw or text, named or piped, and never if its points are
     less than 24 apart.

@@ -1,19 +1,39 @@
 # flatten
 
-Smooths a reference photograph into flat areas with crisp edges, for tracing, and divides it into a
-few tone layers. It can also stretch a dark or hazy photo first, and draw the lines to trace.
+`flatten` is a command for manga assistants, and anyone else who traces backgrounds from
+photographs. Fine texture, such as grain, bricks or leaves, gets in a tracer's way. So the command
+smooths a photo into flat areas with crisp edges, and divides it into a few tone layers, from dark
+to light. It can also stretch a dark or hazy photo first, and draw the lines to trace.
+
+## Try it
+Run these commands from the top of the project. They build the program, make a grainy photo of a
+dark building against a light sky, and flatten it.
 
     stet build -o tmp/flatten
-    printf 'P2 8 1 255  56 66 56 58  200 204 200 204' > tmp/photo.pgm
-    tmp/flatten tmp/photo.pgm tmp/traced
-    tmp/flatten - tmp/traced --radius 12 --layers 3 < tmp/photo.pgm
-    tmp/flatten tmp/photo.pgm tmp/traced --lines --shortest 1
-    tmp/flatten tmp/photo.pgm tmp/traced --stretch
+    awk 'BEGIN {
+      print "P2 300 200 255"
+      for (y = 0; y < 200; y++) for (x = 0; x < 300; x++)
+        print (y >= 60 && x >= 80 && x < 220 ? 80 : 210) + int(20 * rand())
+    }' > tmp/photo.pgm
+    tmp/flatten tmp/photo.pgm tmp/traced --lines
+
+The run prints nothing, and writes seven files into `tmp/traced`. **Open `tmp/traced/preview.pgm`**
+in a picture editor, such as GIMP or Krita. It shows the building in one flat gray, with a black
+outline, against a white sky.
+
+| File | What it holds |
+|-|-|
+| `flat.ppm` | The smoothed picture |
+| `tone-1.pbm` to `tone-4.pbm` | A black-and-white mask for each layer, from the darkest. It's black where the picture has that tone |
+| `lines.pbm` | The lines to trace, in black. It's only written with `--lines` |
+| `preview.pgm` | The lines over the tones. It's only written with `--lines` |
+
+## Using it
+    flatten PHOTO FOLDER [OPTIONS]
 
 The photo is an 8-bit PPM or PGM, raw or text, of up to 65,535 pixels a side. Most picture editors
-export those. The folder gets `flat.ppm`, the smoothed picture, and a black-and-white mask for each
-layer, from `tone-1.pbm`, the darkest. A mask is black where the picture has that tone. The folder
-is made if it's missing. A 16-bit photo is refused, since rounding it would change a solid color.
+export those. A 16-bit photo is refused, since rounding it would change a solid color. To read the
+photo from standard input, write `-` for its name. The folder is made if it's missing.
 
 | Option | Default | What it sets |
 |-|-|-|
@@ -29,13 +49,20 @@ is made if it's missing. A 16-bit photo is refused, since rounding it would chan
 
 The last three need `--lines`. The defaults are rounded down.
 
-It exits with 1 if the photo is damaged or in another format, with 2 for a bad command line or a
-file that can't be read, and with 3 if the output can't be written.
+The command exits with 1 if the photo is damaged or in another format, with 2 for a bad command
+line or a file that can't be read, and with 3 if the output can't be written.
 
 A run replaces or removes what has any of the eleven output names: `flat.ppm`, `tone-1.pbm` to
 `tone-8.pbm`, `lines.pbm` and `preview.pgm`. But if a folder has one, even an empty folder, the run
 exits with 3, names it, and leaves it and the earlier files alone. A link to a folder is still
 replaced. A damaged photo, or one that the output would replace, is refused for that instead.
+Other files in the folder are left alone. `flat.ppm` is put in place last, so if it's missing, the
+run didn't finish.
+
+## The layers
+Each pixel goes into one layer, by its Rec. 601 brightness in `flat.ppm`. The layers divide the
+range from black to white evenly, except that each cut moves by up to a quarter of a tone, to where
+there are fewest pixels. That keeps a flat wall in one layer.
 
 ## Stretching
 Use `--stretch` if a dark or hazy photo lands in just one or two tones, or loses its outlines.
@@ -146,10 +173,13 @@ with the one that it opened.
 
 ## How it works
 Each pass is a bilateral filter on a permutohedral lattice in five dimensions. It spreads the pixels
-onto the corners of their cells, blurs those, and reads the pixels back.
+onto the corners of their cells, which are the lattice's points, blurs those, and reads the pixels
+back. A level is all the points at one height in the picture, and has its own hash table.
 
 | Where | What it does |
 |-|-|
+| src/main.stet | Reads the command line, and chooses the exit code |
+| src/photo.stet, src/netpbm.stet | Read the photo, or refuse it if it's damaged |
 | src/pipeline.stet, src/smoother.stet | Send the picture through all the passes a band of rows at a time, while the next band is read and the last one written |
 | src/survey.stet, src/stretch.stet | Find the photo's two points, and stretch each band as it's read |
 | src/lattice.stet, src/level.stet | One pass. It keeps only the levels of the lattice that are near its band |
@@ -160,8 +190,12 @@ onto the corners of their cells, blurs those, and reads the pixels back.
 | src/tones.stet, src/shades.stet | Make the layers from the picture as it's written |
 | src/lines.stet, src/marks.stet, src/strokes.stet, src/pen.stet | Read the finished picture back a band at a time, and draw its lines |
 | src/preview.stet | Lays the lines over the tones |
-| src/transcript.stet, src/output.stet | Write the files, and put them in place |
-| src/netpbm_format.stet, src/corners.stet, src/tag_proofs.stet, src/moment_limits.stet, src/mark_rules.stet, src/stroke_rules.stet, src/stretch_rules.stet | Definitions and lemmas for the proofs, which aren't built |
+| src/histogram.stet, src/bitmap.stet | Count bytes for the survey and the tones, and pack bits for the layers and the lines |
+| src/transcript.stet, src/output.stet, src/output/ | Write the files under hidden names, and put them in place |
+| src/netpbm_format.stet, src/corners.stet, src/tag_proofs.stet, src/moment_limits.stet, src/mark_rules.stet, src/stroke_rules.stet, src/stretch_rules.stet, src/bitmap_rules.stet, src/output/rules.stet | Definitions and lemmas for the proofs, which aren't built |
+| src/main.tests, src/runs/ | Test the whole command on a simulated machine, with the helpers in src/runs.tests |
+| src/plain_*.tests | Slow, plain versions that the tests compare the code with |
+| test/ | Scripts that try the built program on real files and large photos |
 
 On four cores with AVX-512, a raw 24-megapixel street scene takes about:
 
@@ -187,18 +221,15 @@ if an editor had stretched it. In all, a very dark street took half as long agai
 `--stretch`, and 89 MB against 65 MB.
 
 ## What's proved
-The proofs trust the disk, and that no other program changes the photo or the output during a run.
-They leave out three things, which are only tested:
-- That the smoothed colors are right.
-- That the options and their defaults take effect, apart from what's said of `--stretch` below.
-- That each file gets the name given above, and has a hidden one until it's finished.
+`stet prove` shows that these hold for every photo and option. The proofs trust the disk, and that
+no other program changes the photo or the output during a run. They don't show that the smoothed
+colors are right, or anything else that's under "What's only tested".
 
 **The layers**
 - Each pixel of `flat.ppm` is black in exactly one mask. That mask goes by the pixel's Rec. 601
   brightness, and a brighter pixel is never in a darker one. The files have the right headers, and
   are all of one size.
-- Each tone begins within a quarter of a tone of an even division. That it begins where there are
-  fewest pixels is only tested.
+- Each tone begins within a quarter of a tone of an even division.
 
 **The lines**
 - `lines.pbm` is black just where the four rules above say, for the `flat.ppm` beside it. So a
@@ -206,7 +237,6 @@ They leave out three things, which are only tested:
   has no lines.
 - `preview.pgm` is 0 just where `lines.pbm` is black, and elsewhere has the gray of the pixel's
   layer. Both have the right headers, and the picture's size.
-- That asking for lines leaves `flat.ppm` and the layers as they would have been is only tested.
 
 **Stretching**
 - The low and high points are those that the steps above give, whether the photo is raw or text.
@@ -216,8 +246,6 @@ They leave out three things, which are only tested:
   given none is untouched.
 - The formula never turns the darker of two samples into the lighter. Two different samples between
   the points stay different, and two that are 1 apart end up at most 11 apart.
-- That every band is given the stretch is only tested. So is that the files are those of a photo
-  that was stretched beforehand, and that a run says when it has left a photo unstretched.
 
 **The photo**
 - A photo that can be read is accepted if and only if it's one whole 8-bit PPM or PGM, as
@@ -226,21 +254,12 @@ They leave out three things, which are only tested:
 - Each band of rows that's read has the file's own pixels.
 - A raw photo is never accepted if its header ends in CR LF, or if it has a second blank and bytes
   to spare. So extra blanks between a header and a full set of pixels never shift the colors.
-- Of the photos that are read to their end, just those get those two reasons. That it's the same
-  when reading stops early is only tested.
+- Of the photos that are read to their end, just those get those two reasons.
 - If the photo is refused as damaged, the run exits with 1, and hasn't opened or made its folder.
-- No bytes can crash the opening of a photo or the reading of a band, unless memory runs out. That
-  nothing later crashes, such as finding the stretch, smoothing or drawing, is only tested.
-- Reading only stops early if the photo is damaged. That it does stop soon after any damage is only
-  tested.
-- These are only tested too: that the right file is read, that a named photo and a piped one give
-  the same files, that rows are smoothed and written in their right places, and that a raw PPM
-  that's read as it's needed is refused if its size or time changes.
+- No bytes can crash the opening of a photo or the reading of a band, unless memory runs out.
+- Reading only stops early if the photo is damaged.
 
 **The lattice**
-
-Each pixel shares its weight among the six corners of its cell, which are the lattice's points. A
-level is all the points at one height in the picture, and has its own hash table.
 - No point is stored twice in a pass, on one level or on two.
 - A table never loses a point, and holds just those that were added. It has at most eight slots for
   each, or 16 in all if that's more. A search finds a point if and only if it's there.
@@ -250,38 +269,66 @@ level is all the points at one height in the picture, and has its own hash table
   cover, two corners never share one, and each leads back to its corner's key.
 - A level that has been dropped is never asked for again, and no level is blurred while a later row
   could still add to it.
-- In busy areas, a pixel's six tags are those of its own corners. Its six shares add up to its whole
-  weight, and none is negative. In flat areas, the sums that are kept for a cell never overflow.
-- That the stored points are just the corners that pixels touch is only tested. The proofs leave out
-  the cache itself, that it stays within its tags' area, and how corners are found in flat areas.
+- In busy areas, a pixel's six tags are those of its cell's six corners. Its six shares add up to
+  its whole weight, and none is negative. In flat areas, the sums that are kept for a cell never
+  overflow.
 
 **The folder**
 - A run opens one folder, and changes files only there, even if another takes its name meanwhile.
-  That it notices its folder has been moved is only tested.
-- If the photo is known to be in a file, nothing is saved until a check has found that the run won't
-  replace it. That the check recognizes the photo is only tested. A piped photo isn't protected.
+- If the photo is known to be in a file, nothing is saved until a check has answered that the run
+  won't replace it. A piped photo isn't protected.
 - No new file gets its name until it's on the disk and an earlier run's files have all been removed.
   So a run that fails or is stopped just then can leave neither run's files complete.
-- Before it removes any of them, a run has looked at all eleven names and found no folder. That it
-  otherwise exits with 3 and names the folder is only tested.
+- Before it removes any of them, a run has looked at all eleven names and found no folder.
 - At that point the earlier `flat.ppm` is removed first, and its lines and preview before any layer.
-  That they aren't removed sooner, and that other files are left alone, is only tested.
 - The new layers are named first, then any lines and preview, and `flat.ppm` last. A run that gets
   past its command line and exits with 0 has named them all.
 
 ## What's checked on every run
 If one of these failed, the run would stop before it replaced any file.
 - A picture of one solid color comes back unchanged. This isn't proved, since the prover can't
-  follow the exact sums in F64 or the rounding from F32. It's also tested at every level, in both
-  ways of splatting and slicing, and from the finest grid to the coarsest.
+  follow the exact sums in F64 or the rounding from F32. It's also tested with every value of red,
+  green and blue, in the loops for both flat and busy areas, and from the finest grid to the
+  coarsest.
 - Each pass gets its bands in order, and `flat.ppm` gets as many rows as its header says.
 
 ## What's only tested
+`stet test --scripts` tries these on many cases, but nothing proves them.
+
+**The smoothing and the options**
+- The smoothed colors are right. They equal those of a plain lattice in exact arithmetic, which has
+  its own axes and units, in flat areas and busy ones.
 - Grain is smoothed away, while strong edges and thin lines stay. The result is close to a true
   bilateral filter, and is the same on one core as on four.
-- The result equals that of a plain lattice in exact arithmetic, in flat areas and busy ones. That
-  lattice has its own axes and units. The whole command is compared with it too, which shows that
-  `--radius`, `--tolerance`, `--passes` and their defaults take effect.
+- Rows are smoothed and written in their right places.
+- The options and their defaults take effect, beyond what's proved of `--stretch`. For `--radius`,
+  `--tolerance` and `--passes`, the whole command is compared with the plain lattice.
+
+**The layers and the lines**
+- Each tone begins where there are fewest pixels.
+- Asking for lines leaves `flat.ppm` and the layers as they would have been.
+
+**Stretching**
+- Every band is given the stretch, and the files are those of a photo that was stretched beforehand.
+- A run says when it has left a photo unstretched.
+
+**The photo**
+- The right file is read, and a named photo and a piped one give the same files.
+- Reading stops soon after any damage. CR LF or a second blank is then still given as the reason.
+- Nothing crashes after the photo has been opened, such as finding the stretch, smoothing or
+  drawing.
+- A raw PPM that's read as it's needed is refused if its size or time changes.
+
+**The lattice**
+- The stored points are just the corners that pixels touch. The proofs leave out a core's cache
+  itself, that it stays within its tags' area, and how corners are found in flat areas.
 - However tall the picture is, a pass holds only the levels near one band.
+
+**The folder**
+- Each file gets the name given above, and has a hidden one until it's finished.
+- The check that a run won't replace the photo does recognize the photo.
+- A run notices that its folder has been moved.
+- If a folder has an output's name, the run exits with 3 and names it.
+- The earlier files aren't removed until the new ones are ready, and other files are left alone.
 - A crash, a failing disk or two runs at once never leave files of different runs in one folder,
   apart from hidden drafts.
