@@ -21,6 +21,8 @@ pub fn ink(marks: [List<Mark>], width: Side, pen: Pen) -> Bitmap {
   var lines = List<u8>()
   for done, row in parallel.filled_by(marks.size, y => ink_row(marks, width, y, pen)) {
     invariant lines.size == bitmap_size(width, done)
+
+    // The rows so far have their ink.
     invariant every y in 0..done {
       every x in 0..width { has_pixel(lines, width, x, y) == is_inked(marks, x, y, pen) }
     }

@@ -23,8 +23,10 @@ pub fn keep(edit marks: [List<Mark>], width: Side, shortest: Length) {
   spec found = marks
   var stroke = List<Pixel>()
   for y in 0..marks.size {
-    // Strokes are settled whole, and each one that has a strong mark above this row has been.
+    // Strokes are settled whole.
     invariant is_partly_settled(found, marks, shortest)
+
+    // Each one that has a strong mark above this row has been.
     invariant every pixel: Pixel { pixel.y >= y or mark_at(marks, pixel) is not :strong }
 
     for x in 0..width {

@@ -231,6 +231,7 @@ pub proof fn tags_are_unique(tagger: Tagger, x: ColumnOrRow, y: ColumnOrRow, a: 
   window_is_in_fields(tagger, a, x, y, starts)
   window_is_in_fields(tagger, b, x, y, starts)
   if tag_of(a, 0, tagger.strides) == tag_of(b, 0, tagger.strides) {
+    // The two points' tags are equal, so the fields that they unscramble to are too.
     unscrambling_gives_fields(tagger, a)
     unscrambling_gives_fields(tagger, b)
     first_bit = field_start(tagger.bits, tagger.can_name_cells, 0)
